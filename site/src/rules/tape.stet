@@ -1,4 +1,4 @@
-// A loop of tape, which moves past a record head.
+// A loop of tape, which moves past a record head, and can be cut and spliced.
 import ./level { Level }
 
 // At normal speed, this many samples pass a head each second.
@@ -17,12 +17,19 @@ pub data Ink { note: Int = 0, age: Int = 0 }
 pub data Sample { level: Level = 0, ink: Ink = Ink {}, serial: Int }
 
 // `at` is the sample that's under the record head. It goes up as the tape runs forward.
-pub type Tape { pub readonly samples: List<Sample>, pub readonly at: Int }
+// `offcut` is the stretch that's on the splicing block, and is empty if there's none. It came from
+// between the last of the samples and the first.
+pub type Tape {
+  pub readonly samples: List<Sample>,
+  pub readonly at: Int = 0,
+  pub readonly offcut: List<Sample> = [],
+  pub readonly is_flipped: Bool = false,
+}
   claim 0 <= @at < @samples.size
-  claim least_length <= @samples.size <= full_length
+  claim least_length <= @samples.size and @samples.size + @offcut.size <= full_length
 
 pub fn Tape.new() -> Tape {
-  Tape { samples: List.filled_by(full_length, serial => Sample { serial }), at: 0 }
+  Tape { samples: List.filled_by(full_length, serial => Sample { serial }) }
 }
 
 pub fn Tape.length(self) -> Int { @samples.size }
@@ -60,4 +67,104 @@ pub fn Tape.record(edit self, level: Level, ink: Ink) {
   sample.level = level
   sample.ink.note = ink.note
   sample.ink.age = ink.age
+}
+
+// The whole loop in playing order, if it were opened just after the sample at `distance`.
+spec fn Tape.opened_at(self, distance: Int) -> [Sample] {
+  start = (@at - distance + 1).floor_mod(@samples.size)
+  @samples[start..] + @samples[..start]
+}
+
+// Renumbers the samples so that the one at `distance` is the last. Nothing moves on the deck.
+fn Tape.open_at(edit self, distance: Int) {
+  require 1 <= distance <= @length()
+  claim @samples == (old self).opened_at(distance)
+  claim is_permutation(@samples, old @samples)
+  claim identical(self, Tape { ..old self, samples: @samples, at: distance - 1 })
+
+  @samples.rotate_left((@at - distance + 1).floor_mod(@length()))
+  @at = distance - 1
+}
+
+// The tape from `near` up to `far`, which are distances from the record head.
+pub data Stretch { near: Size, far: Size }
+
+// Whether a loop of this length has the stretch, and would still fit its wheels without it.
+pub fn can_spare(length: Size, stretch: Stretch) -> Bool {
+  0 < stretch.near < stretch.far <= length and length - (stretch.far - stretch.near) >= least_length
+}
+
+// Moves a stretch to the splicing block, and joins the loop up without it. It does nothing while
+// the block is in use, since that would lose an offcut that nobody threw away.
+pub fn Tape.cut(edit self, stretch: Stretch) {
+  spec is_allowed = old @offcut.is_empty() and can_spare(old @length(), stretch)
+  claim never panics
+  claim is_permutation(@samples + @offcut, old @samples + old @offcut)
+  claim if is_allowed {
+    @samples + @offcut == (old self).opened_at(stretch.near)
+      and @offcut.size == stretch.far - stretch.near
+      and @at == stretch.near - 1
+  } else {
+    identical(self, old self)
+  }
+
+  if not @offcut.is_empty() or not can_spare(@length(), stretch) { return }
+  @open_at(stretch.near)
+  @offcut = @samples.split_off(@length() - (stretch.far - stretch.near))
+  @is_flipped = false
+}
+
+// Turns the offcut end for end.
+pub fn Tape.flip(edit self) {
+  claim @offcut == (old @offcut).reversed()
+  claim @samples == old @samples and @at == old @at
+
+  @offcut.reverse()
+  @is_flipped = not @is_flipped
+}
+
+// Returns the offcut to the join that it was cut from, wherever that has got to.
+pub fn Tape.splice_back(edit self) {
+  claim @samples == old @samples + old @offcut and @offcut.is_empty() and @at == old @at
+
+  @samples.append(@offcut.take())
+}
+
+// Splices the offcut in at another place, so that it starts `distance` from the record head.
+pub fn Tape.splice_at(edit self, distance: Int) {
+  require 1 <= distance <= @length()
+  claim is_permutation(@samples, old @samples + old @offcut)
+  claim @samples == (old self).opened_at(distance) + old @offcut
+  claim @offcut.is_empty() and @at == distance - 1
+
+  @open_at(distance)
+  @splice_back()
+}
+
+pub fn Tape.throw_away(edit self) {
+  claim @offcut.is_empty() and @samples == old @samples and @at == old @at
+
+  @offcut.clear()
+}
+
+pub proof fn flipping_twice_restores(tape: Tape) { claim identical(flipped_twice(tape), tape) }
+
+spec fn flipped_twice(tape: Tape) -> Tape {
+  var changed = tape
+  changed.flip()
+  changed.flip()
+  changed
+}
+
+// Cutting a stretch and splicing it straight back leaves every sample where it was on the deck.
+pub proof fn splicing_undoes_cutting(tape: Tape, stretch: Stretch, distance: Int) {
+  require tape.offcut.is_empty() and 0 <= distance < tape.length()
+  claim cut_and_spliced(tape, stretch).beneath(distance) == tape.beneath(distance)
+}
+
+spec fn cut_and_spliced(tape: Tape, stretch: Stretch) -> Tape {
+  var changed = tape
+  changed.cut(stretch)
+  changed.splice_back()
+  changed
 }

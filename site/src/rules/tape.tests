@@ -13,3 +13,53 @@ test "running backward takes a sample round the other way" {
   tape.step(:backward)
   expect tape.beneath(full_length - 1).level == 900
 }
+
+// Sample 10 is under the record head, so sample 9 is at a distance of 1, and so on.
+fn wound_tape() -> Tape {
+  var tape = Tape()
+  for _ in 0..10 { tape.step(:forward) }
+  tape
+}
+
+fn nearest_serials(tape: Tape) -> List<Int> {
+  List.filled_by(8, distance => tape.beneath(distance).serial)
+}
+
+test "a cut takes just what's between the blades, and closes the loop" {
+  var tape = wound_tape()
+  tape.cut(Stretch { near: 2, far: 5 })
+  expect tape.offcut.map(sample => sample.serial) == [6, 7, 8]
+  expect nearest_serials(tape) == [10, 9, 5, 4, 3, 2, 1, 0]
+  expect tape.length() == full_length - 3
+}
+
+test "a flipped offcut goes back in its own join, though the tape has moved on" {
+  var tape = wound_tape()
+  tape.cut(Stretch { near: 2, far: 5 })
+  tape.flip()
+  tape.step(:forward)
+  tape.splice_back()
+  expect nearest_serials(tape) == [11, 10, 9, 6, 7, 8, 5, 4]
+}
+
+test "an offcut can be spliced in somewhere else" {
+  var tape = wound_tape()
+  tape.cut(Stretch { near: 1, far: 3 })
+  tape.splice_at(4)
+  expect nearest_serials(tape) == [10, 7, 6, 5, 9, 8, 4, 3]
+}
+
+test "a second cut doesn't replace the offcut" {
+  var tape = wound_tape()
+  tape.cut(Stretch { near: 2, far: 5 })
+  tape.cut(Stretch { near: 1, far: 9 })
+  expect tape.offcut.map(sample => sample.serial) == [6, 7, 8]
+}
+
+test "the loop can be cut down to its least length, and no further" {
+  var tape = Tape()
+  tape.cut(Stretch { near: 1, far: 1 + full_length - least_length })
+  tape.throw_away()
+  tape.cut(Stretch { near: 1, far: 2 })
+  expect tape.length() == least_length and tape.offcut.is_empty()
+}
