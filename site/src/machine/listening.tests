@@ -1,0 +1,16 @@
+// Ways for a test to measure a sound.
+import ../rules/tape { sample_rate }
+
+pub fn samples_in(time: Duration) -> Int { time.ms() * sample_rate / 1000 }
+
+pub fn peak(sound: [F64]) -> F64 { sound.map(F64.abs).max() else panic("there's no sound") }
+
+// How many times a second the wave rises through zero.
+pub fn hertz(sound: [F64]) -> F64 {
+  var rises = 0
+  for i in 1..sound.size {
+    if sound[i - 1] < 0.0 and sound[i] >= 0.0 { rises += 1 }
+  }
+
+  F64(rises * sample_rate) / F64(sound.size)
+}

@@ -1,0 +1,98 @@
+// The keyboard's synthesizer, which makes one sample at a time.
+import math { tau }
+import ../rules/tape { sample_rate }
+
+// The times are in seconds. A held note falls toward `sustain`, by about two thirds in `decay`.
+pub table Voice | label: Str | attack: F64 | decay: F64 | sustain: F64 | release: F64 {
+  melodica      | "Melodica" | 0.012       | 0.2        | 0.55         | 0.045
+  skank         | "Skank"    | 0.003       | 0.07       | 0.12         | 0.035
+  bell          | "Bell"     | 0.002       | 0.4        | 0.0          | 0.28
+  bass          | "Bass"     | 0.006       | 0.3        | 0.6          | 0.05
+  siren         | "Siren"    | 0.005       | 0.3        | 0.6          | 0.06
+}
+
+// A MIDI note number, in which 60 is middle C.
+pub type Pitch = Int where 0 <= it <= 127
+
+pub data Note { voice: Voice, pitch: Pitch }
+
+const tick = 1.0 / F64(sample_rate)
+const loudness = 7500.0
+const most_tones = 12
+
+// A tap whose press and release arrive together still sounds for this many seconds.
+const shortest_note = 0.06
+
+// A note that's sounding. `cycles` counts the turns of its wave, and `age` is in seconds.
+type Tone {
+  note: Note,
+  hertz: F64,
+  cycles: F64 = 0.0,
+  age: F64 = 0.0,
+  level: F64 = 0.0,
+  is_held: Bool = true,
+}
+
+fn Tone.next(edit self) -> F64 {
+  voice = @note.voice
+  @age += tick
+  @cycles += @hertz * tick * if voice is :siren { wail(@age) } else { 1.0 }
+  @level += tick
+    * if @age <= voice.attack {
+      1.0 / voice.attack
+    } else if @is_held or @age < shortest_note {
+      (voice.sustain - @level) / voice.decay
+    } else {
+      -@level / voice.release
+    }
+
+  @level * wave(voice, @cycles * tau, @level)
+}
+
+fn Tone.is_over(self) -> Bool { @age > shortest_note and @level < 0.001 }
+
+// The siren sweeps up by a fifth and back, five times a second.
+fn wail(age: F64) -> F64 { 1.25 - 0.25 * (age * 5.0 * tau).cos() }
+
+// Each voice is a sine that another bends. A louder note is bent more, and so is brighter.
+fn wave(voice: Voice, angle: F64, level: F64) -> F64 {
+  match voice {
+    :melodica => 0.7 * bent(angle, 1.0, 1.2 + level) + 0.3 * bent(angle * 1.003, 3.0, 1.1)
+    :skank => 0.45 * minor_chord.sum(ratio => bent(angle * ratio, 2.0, 0.7 + 1.5 * level))
+    :bell => bent(angle, 3.5, 2.0 * level)
+    :bass => 1.3 * bent(angle / 4.0, 1.0, 0.55 + 0.4 * level)
+    :siren => 0.7 * bent(angle * 2.0, 2.0, 0.9)
+  }
+}
+
+const minor_chord = [1.0, 1.1892, 1.4983]
+
+fn bent(angle: F64, ratio: F64, depth: F64) -> F64 { (angle + depth * (angle * ratio).sin()).sin() }
+
+// `latest` is the pitch that was last pressed, which gives the marks their color.
+pub type Synth { tones: List<Tone> = [], pub readonly latest: Pitch = 60 }
+
+pub fn Synth.new() -> Synth { Synth {} }
+
+pub fn Synth.press(edit self, note: Note) {
+  @release(note)
+  if @tones.size == most_tones {
+    @tones.remove(@tones.find_where(tone => not tone.is_held) else 0)
+  }
+
+  @tones.push(Tone { note, hertz: 440.0 * (F64(note.pitch - 69) / 12.0).exp2() })
+  @latest = note.pitch
+}
+
+pub fn Synth.release(edit self, note: Note) {
+  for edit tone in @tones {
+    if tone.note == note { tone.is_held = false }
+  }
+}
+
+pub fn Synth.next(edit self) -> F64 {
+  var sum = 0.0
+  for edit tone in @tones { sum += tone.next() }
+  if @tones.any(Tone.is_over) { @tones.retain(tone => not tone.is_over()) }
+  sum * loudness
+}
