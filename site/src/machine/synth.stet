@@ -1,6 +1,6 @@
 // The keyboard's synthesizer, which makes one sample at a time.
 import math { tau }
-import ../rules/tape { sample_rate }
+import ./easing { tick }
 
 // The times are in seconds. A held note falls toward `sustain`, by about two thirds in `decay`.
 pub table Voice | label: Str | attack: F64 | decay: F64 | sustain: F64 | release: F64 {
@@ -16,7 +16,6 @@ pub type Pitch = Int where 0 <= it <= 127
 
 pub data Note { voice: Voice, pitch: Pitch }
 
-const tick = 1.0 / F64(sample_rate)
 const loudness = 7500.0
 const most_tones = 12
 
