@@ -14,3 +14,10 @@ pub fn hertz(sound: [F64]) -> F64 {
 
   F64(rises * sample_rate) / F64(sound.size)
 }
+
+// How fast the wave moves for its size, which is higher for a sound with more treble.
+pub fn brightness(sound: [F64]) -> F64 {
+  var movement = 0.0
+  for i in 1..sound.size { movement += (sound[i] - sound[i - 1]).abs() }
+  movement / sound.sum(F64.abs)
+}

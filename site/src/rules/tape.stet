@@ -41,6 +41,14 @@ pub fn Tape.beneath(self, distance: Int) -> read Sample {
 
 pub type Direction = forward | backward
 
+// Which way round the tape between two distances lies, or none if there's a splice in it.
+pub fn Tape.grain(self, near: Int, far: Int) -> Direction? {
+  rise = (@beneath(near).serial - @beneath(far).serial).floor_mod(full_length)
+  if rise == far - near { return :forward }
+  if rise == full_length - (far - near) { return :backward }
+  none
+}
+
 // Moves the tape by one sample.
 pub fn Tape.step(edit self, direction: Direction) {
   spec moved = if direction is :forward { 1 } else { -1 }

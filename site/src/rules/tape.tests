@@ -40,6 +40,8 @@ test "a flipped offcut goes back in its own join, though the tape has moved on" 
   tape.step(:forward)
   tape.splice_back()
   expect nearest_serials(tape) == [11, 10, 9, 6, 7, 8, 5, 4]
+  expect tape.grain(3, 5) is some(:backward) and tape.grain(6, 20) is some(:forward)
+  expect tape.grain(2, 3) is none
 }
 
 test "an offcut can be spliced in somewhere else" {

@@ -1,0 +1,113 @@
+import ./controls { HeadSetting }
+import ./listening { brightness, hertz, peak, samples_in }
+import ./synth { Voice }
+
+// The heads are 0.3, 0.75 and 1.2 seconds from the record head.
+const plain = Controls { wobble: 0, feedback: 0, volume: 100 }
+
+fn solo(name: HeadName) -> Controls {
+  var controls = plain
+  for other in HeadName.all { controls.head(other).is_on = other == name }
+  controls
+}
+
+// Returns what the left speaker plays.
+fn listen(edit machine: Machine, time: Duration) -> List<F64> {
+  var block = List.filled(samples_in(time) * 2, F32(0.0))
+  machine.fill(edit block)
+  List.filled_by(samples_in(time), frame => F64(block[frame * 2]))
+}
+
+fn after_a_tap(controls: Controls, voice: Voice = :skank) -> Machine {
+  var machine = Machine(controls)
+  machine.obey(:press(Note { voice, pitch: 69 }))
+  machine.obey(:release(Note { voice, pitch: 69 }))
+  machine
+}
+
+// When each sound begins, in milliseconds, to within 50.
+fn onsets(sound: [F64]) -> List<Int> {
+  var times = List<Int>(), was_loud = false
+  for i, window in sound.chunks(samples_in(50ms)).list() {
+    is_loud = peak(window) > 0.008
+    if is_loud and not was_loud { times.push(i * 50) }
+    was_loud = is_loud
+  }
+
+  times
+}
+
+test "a note echoes as it reaches each head, and again on the next lap" {
+  var machine = after_a_tap(plain)
+  expect onsets(listen(edit machine, 7s)) == [0, 300, 750, 1200, 5100, 5550, 6000]
+}
+
+test "a muted head is silent, and a head that has moved plays from its new place" {
+  var moved = solo(:two)
+  moved.head(:two).distance = 64_160
+  var machine = after_a_tap(solo(:two))
+  machine.obey(:adjust(moved))
+  expect onsets(listen(edit machine, 3s)) == [0, 2000]
+}
+
+test "each lap is darker and quieter than the one before" {
+  var machine = after_a_tap(solo(:three))
+  _ = listen(edit machine, 1s)
+  [first, second, third] =
+    List.filled_by(3, _ => listen(edit machine, 4800ms)) else panic("three laps")
+  expect brightness(second) < 0.8 * brightness(first)
+  expect brightness(third) < 0.9 * brightness(second)
+  expect 0.0 < peak(third) < peak(second) < peak(first)
+}
+
+test "feedback repeats a note at the distance of the head that it's taken from" {
+  var machine = after_a_tap(Controls { ..solo(:one), feedback: 80, source: :two })
+  expect onsets(listen(edit machine, 2s)) == [0, 300, 1050, 1800]
+}
+
+test "feedback over 100% builds up, and is held at the safe level" {
+  var machine = after_a_tap(Controls { ..plain, feedback: 130, darkening: 0 })
+  sound = listen(edit machine, 5s)
+  expect peak(sound[samples_in(4s)..]) == 0.5 and peak(sound) == 0.5
+  expect machine.tape.samples.map(sample => sample.level.abs()).max() == 16_384
+}
+
+test "feedback under 100% dies away, even at full sustain" {
+  var machine = after_a_tap(Controls { ..plain, feedback: each(40, 90), sustain: 100 })
+  start = listen(edit machine, 12s)
+  expect peak(listen(edit machine, 4800ms)) < 0.25 * peak(start)
+}
+
+test "pushing the reel bends what's already recorded" {
+  var machine = Machine(solo(:three))
+  machine.obey(:press(Note { voice: :bass, pitch: 69 }))
+  _ = listen(edit machine, 4800ms)
+  machine.obey(:release(Note { voice: :bass, pitch: 69 }))
+  machine.obey(:adjust(Controls { ..solo(:three), hand: :pushing }))
+  _ = listen(edit machine, 1500ms)
+  expect hertz(listen(edit machine, 1s)).is_near(165.0, 1.0)
+}
+
+test "stopped tape is silent, until a head slides over a mark" {
+  var stopped = Controls { ..solo(:three), is_running: false }
+  var machine = after_a_tap(solo(:three))
+  _ = listen(edit machine, 1100ms)
+  machine.obey(:adjust(stopped))
+  _ = listen(edit machine, 2s)
+  expect machine.tape.beneath(38_400).level != 0
+  expect peak(listen(edit machine, 100ms)) == 0.0
+
+  stopped.head(:three).distance = 44_000
+  machine.obey(:adjust(stopped))
+  expect peak(listen(edit machine, 300ms)) > 0.05
+}
+
+test "with recording off, a whole lap leaves the tape just as it was" {
+  var machine = after_a_tap(Controls {})
+  _ = listen(edit machine, 1s)
+  before = machine.tape.samples
+  machine.obey(:adjust(Controls { is_recording: false }))
+  machine.obey(:press(Note { voice: :bell, pitch: 60 }))
+  _ = listen(edit machine, 5s)
+  expect machine.tape.samples == before
+}
