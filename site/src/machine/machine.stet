@@ -5,7 +5,7 @@ import ./controls { Controls, HeadName, fit, ratio }
 import ./easing { eased }
 import ./head { Head }
 import ./motor { Motor }
-import ./recorder { Input, Recorder }
+import ./recorder { Recorder }
 import ./mixer { Mixer }
 import ./synth { Note, Synth }
 
@@ -56,29 +56,25 @@ fn Machine.run_tape(edit self, note: F64) {
     @heads[i].play(@tape, @phase, @motor.speed)
   }
 
+  source = @heads[Int(@controls.source)]
+  @recorder.note.feed(note, Ink { note: @synth.latest })
+  @recorder.echo.feed(F64(source.level), source.ink)
+
   @travel += @motor.speed
   @phase += @motor.speed
   while @phase >= 1.0 {
     @phase -= 1.0
-    @step(:forward, note)
+    @step(:forward, @phase / @motor.speed)
   }
 
   while @phase < 0.0 {
+    @step(:backward, @phase / @motor.speed)
     @phase += 1.0
-    @step(:backward, note)
   }
 }
 
-fn Machine.step(edit self, direction: Direction, note: F64) {
+// The next sample reached the record head `ago` of a tick before now.
+fn Machine.step(edit self, direction: Direction, ago: F64) {
   @tape.step(direction)
-  if not @controls.is_recording { return }
-
-  source = @heads[Int(@controls.source)]
-  played = Input { level: note, ink: Ink { note: @synth.latest } }
-  @recorder.record(
-    edit @tape,
-    played,
-    Input { level: F64(source.level), ink: source.ink },
-    @controls,
-  )
+  if @controls.is_recording { @recorder.record(edit @tape, ago, @controls) }
 }

@@ -111,3 +111,18 @@ test "with recording off, a whole lap leaves the tape just as it was" {
   _ = listen(edit machine, 5s)
   expect machine.tape.samples == before
 }
+
+// The sharpest corner in the first half second of a held bass note, as it lies on the tape.
+fn sharpest_corner(controls: Controls) -> Int {
+  var machine = Machine(controls)
+  machine.obey(:press(Note { voice: :bass, pitch: 69 }))
+  _ = listen(edit machine, 1s)
+  levels = machine.tape.samples[1000..16_000].map(sample => sample.level)
+  corners = List.filled_by(levels.size - 2, i => levels[i] - 2 * levels[i + 1] + levels[i + 2])
+  corners.map(Int.abs).max() else panic("there are thousands")
+}
+
+test "wobbling tape records without crackle" {
+  steady = Controls { ..plain, feedback: 80, darkening: 0 }
+  expect sharpest_corner(Controls { ..steady, wobble: 100 }) < 2 * sharpest_corner(steady)
+}

@@ -8,23 +8,40 @@ import ./easing { tick }
 // Feedback would pile up a rumble below this frequency, so that's filtered out.
 const rumble_hertz = 12.0
 
-// One sample of a sound, and the ink that it leaves if it's the loudest.
-pub data Input { level: F64, ink: Ink }
+// The last two samples of a sound, and the ink that it leaves where it's the loudest.
+pub type Input { level: F64 = 0.0, previous: F64 = 0.0, ink: Ink = Ink {} }
+
+pub fn Input.feed(edit self, level: F64, ink: Ink) {
+  @previous = @level
+  @level = level
+  @ink = ink
+}
+
+// Unless the tape is at just its normal speed, its samples arrive between the sound's. Taking the
+// nearest one would crackle.
+fn Input.level_at(self, ago: F64) -> F64 { @level + (@previous - @level) * ago }
 
 // `dark` and `rumble` are the states of two low-pass filters.
-pub type Recorder { pub readonly limiter: Limiter = Limiter(), dark: F64 = 0.0, rumble: F64 = 0.0 }
+pub type Recorder {
+  pub note: Input = Input {},
+  pub echo: Input = Input {},
+  pub readonly limiter: Limiter = Limiter(),
+  dark: F64 = 0.0,
+  rumble: F64 = 0.0,
+}
 
 pub fn Recorder.new() -> Recorder { Recorder {} }
 
-pub fn Recorder.record(edit self, edit tape: Tape, note: Input, echo: Input, controls: Controls) {
+pub fn Recorder.record(edit self, edit tape: Tape, ago: F64, controls: Controls) {
+  played = @note.level_at(ago)
   kept = F64(tape.beneath(0).level) * share_kept(controls)
-  fed_back = echo.level * ratio(controls.feedback)
+  fed_back = @echo.level_at(ago) * ratio(controls.feedback)
   copied = @darken(kept + fed_back, controls.darkening)
 
-  original = if fed_back.abs() > kept.abs() { echo.ink } else { tape.beneath(0).ink }
-  is_fresh = note.level.abs() > copied.abs()
-  ink = if is_fresh { note.ink } else { Ink { ..original, age: original.age + 1 } }
-  tape.record(@limiter.rein(to_signal(copied + note.level)), ink)
+  original = if fed_back.abs() > kept.abs() { @echo.ink } else { tape.beneath(0).ink }
+  is_fresh = played.abs() > copied.abs()
+  ink = if is_fresh { @note.ink } else { Ink { ..original, age: original.age + 1 } }
+  tape.record(@limiter.rein(to_signal(copied + played)), ink)
 }
 
 // The last lap gets only the room that the feedback leaves, so the two together can't make an echo
