@@ -31,6 +31,7 @@ pub data Controls {
   volume: Int = 80,
   is_running: Bool = true,
   is_recording: Bool = true,
+  is_riffing: Bool = false,
   hand: Hand = :off,
   source: HeadName = :one,
   heads: List<HeadSetting> = [

@@ -1,12 +1,12 @@
 // The whole instrument. It's a plain value, so it runs the same on the audio thread as in a test.
-import ../rules/level { Limiter, full_scale, to_signal }
-import ../rules/tape { Direction, Ink, Stretch, Tape }
-import ./controls { Controls, HeadName, fit, ratio }
-import ./easing { eased }
+import ../rules/level { full_scale }
+import ../rules/tape { Direction, Ink, Tape }
+import ./controls { Controls }
 import ./head { Head }
 import ./motor { Motor }
 import ./recorder { Recorder }
 import ./mixer { Mixer }
+import ./riff { Riff }
 import ./synth { Note, Synth }
 
 // `phase` is how far the tape is past its last whole step, from 0 up to 1.
@@ -21,6 +21,7 @@ pub type Machine {
   pub readonly mixer: Mixer = Mixer(),
   pub readonly travel: F64 = 0.0,
   phase: F64 = 0.0,
+  riff: Riff = Riff(),
 }
 
 pub fn Machine.new(controls: Controls) -> Machine {
@@ -31,7 +32,10 @@ pub type Command = adjust(Controls) | press(Note) | release(Note) | turn_reel(sa
 
 pub fn Machine.obey(edit self, command: Command) {
   match command {
-    :adjust(controls) => @controls = controls
+    :adjust(controls) => {
+      if not controls.is_riffing { @riff = Riff() }
+      @controls = controls
+    }
     :press(note) => @synth.press(note)
     :release(note) => @synth.release(note)
     :turn_reel(samples) => @motor.turn_by_hand(samples)
@@ -41,6 +45,7 @@ pub fn Machine.obey(edit self, command: Command) {
 // Fills a block with left and right samples in turn. This is all that the speakers ever get.
 pub fn Machine.fill(edit self, edit block: [F32]) {
   for frame in 0..block.size / 2 {
+    if @controls.is_riffing { @riff.advance(edit @synth, @motor.speed) }
     note = @synth.next()
     @run_tape(note)
     (left, right) = @mixer.mix(note, @heads, @controls)

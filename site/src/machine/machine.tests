@@ -1,4 +1,4 @@
-import ./controls { HeadSetting }
+import ./controls { HeadName }
 import ./listening { brightness, hertz, peak, samples_in }
 import ./synth { Voice }
 
@@ -125,4 +125,15 @@ fn sharpest_corner(controls: Controls) -> Int {
 test "wobbling tape records without crackle" {
   steady = Controls { ..plain, feedback: 80, darkening: 0 }
   expect sharpest_corner(Controls { ..steady, wobble: 100 }) < 2 * sharpest_corner(steady)
+}
+
+test "the riff keeps time, and starts from the top when it's turned on again" {
+  var dry = plain
+  for edit head in dry.heads { head.is_on = false }
+  var machine = Machine(Controls { ..dry, is_riffing: true })
+  expect onsets(listen(edit machine, 3s)) == [0, 900, 1350, 2400]
+  machine.obey(:adjust(dry))
+  expect onsets(listen(edit machine, 2s)).is_empty()
+  machine.obey(:adjust(Controls { ..dry, is_riffing: true }))
+  expect onsets(listen(edit machine, 3s)) == [0, 900, 1350, 2400]
 }

@@ -23,13 +23,15 @@ const most_tones = 12
 const shortest_note = 0.06
 
 // A note that's sounding. `cycles` counts the turns of its wave, and `age` is in seconds.
+// It starts to fade once it's no longer held and is `length` seconds old.
 type Tone {
   note: Note,
   hertz: F64,
   cycles: F64 = 0.0,
   age: F64 = 0.0,
   level: F64 = 0.0,
-  is_held: Bool = true,
+  length: F64,
+  is_held: Bool,
 }
 
 fn Tone.next(edit self) -> F64 {
@@ -39,7 +41,7 @@ fn Tone.next(edit self) -> F64 {
   @level += tick
     * if @age <= voice.attack {
       1.0 / voice.attack
-    } else if @is_held or @age < shortest_note {
+    } else if @is_held or @age < @length {
       (voice.sustain - @level) / voice.decay
     } else {
       -@level / voice.release
@@ -75,11 +77,18 @@ pub fn Synth.new() -> Synth { Synth {} }
 
 pub fn Synth.press(edit self, note: Note) {
   @release(note)
+  @start(note, shortest_note, is_held: true)
+}
+
+// Plays a note that ends by itself, and leaves alone any key that's down.
+pub fn Synth.strike(edit self, note: Note, seconds: F64) { @start(note, seconds) }
+
+fn Synth.start(edit self, note: Note, length: F64, is_held: Bool = false) {
   if @tones.size == most_tones {
     @tones.remove(@tones.find_where(tone => not tone.is_held) else 0)
   }
 
-  @tones.push(Tone { note, hertz: 440.0 * (F64(note.pitch - 69) / 12.0).exp2() })
+  @tones.push(Tone { note, length, is_held, hertz: 440.0 * (F64(note.pitch - 69) / 12.0).exp2() })
   @latest = note.pitch
 }
 
