@@ -54,6 +54,11 @@ pub fn Machine.fill(edit self, edit block: [F32]) {
   }
 }
 
+pub fn Machine.run_unheard(edit self, samples: Size) {
+  var block = List.filled(samples * 2, F32(0.0))
+  @fill(edit block)
+}
+
 fn Machine.run_tape(edit self, note: F64) {
   @motor.advance(@controls)
   for i in 0..@heads.size {

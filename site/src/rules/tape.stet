@@ -41,12 +41,17 @@ pub fn Tape.beneath(self, distance: Int) -> read Sample {
 
 pub type Direction = forward | backward
 
-// Which way round the tape between two distances lies, or none if there's a splice in it.
-pub fn Tape.grain(self, near: Int, far: Int) -> Direction? {
-  rise = (@beneath(near).serial - @beneath(far).serial).floor_mod(full_length)
-  if rise == far - near { return :forward }
-  if rise == full_length - (far - near) { return :backward }
+// Which way round the tape lies between two samples that are `span` apart, or none if there's a
+// splice between them.
+pub fn grain_between(first: Sample, last: Sample, span: Int) -> Direction? {
+  rise = (last.serial - first.serial).floor_mod(full_length)
+  if rise == span { return :forward }
+  if rise == full_length - span { return :backward }
   none
+}
+
+pub fn Tape.grain(self, near: Int, far: Int) -> Direction? {
+  grain_between(@beneath(far), @beneath(near), far - near)
 }
 
 // Moves the tape by one sample.

@@ -1,0 +1,54 @@
+// What the page needs to draw the machine, which is small enough to send back for every frame.
+import ../rules/tape { Direction, Ink, Sample, grain_between }
+import ./machine { Machine }
+
+// A mark stands for this many samples, which is a hundredth of a second.
+pub const mark_length = 320
+
+// `grain` is which way round that bit of tape lies, and is none if it has a splice in it.
+pub data Mark { peak: Int, ink: Ink, grain: Direction? }
+
+// `marks` go round the loop in the order of the tape's samples, and `at` is the tape's own.
+pub data Snapshot { length: Size, at: Int, travel: F64, speed: F64, marks: List<Mark> }
+
+pub fn Snapshot.of(machine: Machine) -> Snapshot {
+  Snapshot {
+    length: machine.tape.length(),
+    at: machine.tape.at,
+    travel: machine.travel,
+    speed: machine.motor.speed,
+    marks: marks_of(machine.tape.samples),
+  }
+}
+
+// How far the middle of a mark is from the record head.
+pub fn Snapshot.distance_of(self, index: Int) -> Int {
+  (@at - index * mark_length - mark_length / 2).floor_mod(@length)
+}
+
+pub fn Snapshot.mark_at(self, distance: Int) -> Mark {
+  @marks[(@at - distance).floor_mod(@length) / mark_length]
+}
+
+fn marks_of(samples: [Sample]) -> List<Mark> {
+  List.filled_by(samples.size.ceil_div(mark_length), index => {
+    start = index * mark_length
+    end = min(start + mark_length, samples.size)
+    loudest = loudest_of(samples[start..end])
+    Mark {
+      peak: loudest.level.abs(),
+      ink: loudest.ink,
+      grain: grain_between(samples[start], samples[end % samples.size], end - start),
+    }
+  })
+}
+
+// This runs on the audio thread, so it saves time by looking at only every fifth sample.
+fn loudest_of(samples: [Sample]) -> read Sample {
+  var best = 0
+  for i in 0..samples.size by 5 {
+    if samples[i].level.abs() > samples[best].level.abs() { best = i }
+  }
+
+  samples[best]
+}

@@ -1,0 +1,18 @@
+import ./controls { Controls }
+import ./synth { Note }
+
+test "a note leaves a mark, and its echo leaves an older and smaller one behind it" {
+  var played = Machine(Controls { wobble: 0 })
+  played.obey(:press(Note { voice: :skank, pitch: 65 }))
+  played.obey(:release(Note { voice: :skank, pitch: 65 }))
+  played.run_unheard(16_000)
+
+  // The echo is 0.3 seconds later, which is 30 marks.
+  seen = Snapshot.of(played)
+  expect seen.marks[1].ink == Ink { note: 65, age: 0 }
+  expect seen.marks[31].ink == Ink { note: 65, age: 1 }
+  expect seen.marks[1].peak > seen.marks[31].peak > seen.marks[28].peak
+  expect seen.marks[51..].all(mark => mark.peak == 0)
+  expect seen.marks.all(mark => mark.grain is some(:forward))
+  expect seen.distance_of(1) == 15_520 and seen.mark_at(15_520) == seen.marks[1]
+}
