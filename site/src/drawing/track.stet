@@ -27,6 +27,13 @@ pub fn Track.new(length: Int) -> Track {
 
 pub fn Track.idler_center(self) -> Point { Point { ..reel_center, x: reel_center.x + @straight } }
 
+// An SVG path along the middle of the tape, which starts at the record head.
+pub fn Track.outline(self) -> Text {
+  arc = "a{radius} {radius} 0 0 1 0"
+  "M{reel_center.x} {reel_center.y - radius} h{@straight} {arc} {2.0 * radius}"
+    + " h{-@straight} {arc} {-2.0 * radius}Z"
+}
+
 // A place on the middle of the tape. `turn` is the way that it faces, clockwise from straight up.
 pub data Spot { point: Point, turn: F64 }
 

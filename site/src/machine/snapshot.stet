@@ -1,5 +1,5 @@
 // What the page needs to draw the machine, which is small enough to send back for every frame.
-import ../rules/tape { Direction, Ink, Sample, grain_between }
+import ../rules/tape { Direction, Ink, Sample, full_length, grain_between }
 import ./machine { Machine }
 
 // A mark stands for this many samples, which is a hundredth of a second.
@@ -9,7 +9,13 @@ pub const mark_length = 320
 pub data Mark { peak: Int, ink: Ink, grain: Direction? }
 
 // `marks` go round the loop in the order of the tape's samples, and `at` is the tape's own.
-pub data Snapshot { length: Size, at: Int, travel: F64, speed: F64, marks: List<Mark> }
+pub data Snapshot {
+  length: Size,
+  at: Int = 0,
+  travel: F64 = 0.0,
+  speed: F64 = 0.0,
+  marks: List<Mark>,
+}
 
 pub fn Snapshot.of(machine: Machine) -> Snapshot {
   Snapshot {
@@ -19,6 +25,11 @@ pub fn Snapshot.of(machine: Machine) -> Snapshot {
     speed: machine.motor.speed,
     marks: marks_of(machine.tape.samples),
   }
+}
+
+pub fn Snapshot.blank() -> Snapshot {
+  marks = List.filled(full_length / mark_length, Mark { peak: 0, ink: Ink {}, grain: :forward })
+  Snapshot { length: full_length, marks }
 }
 
 // How far the middle of a mark is from the record head.

@@ -1,0 +1,10 @@
+.flange { stroke: #5d625f; stroke-width: 2 }
+.knurl { fill: none; stroke: #6b706e; stroke-width: 8; stroke-dasharray: 0.7 1.3 }
+.window { fill: #2b2622; stroke: #2b2622; stroke-width: 9; stroke-linejoin: round }
+.hub { fill: var(--red); stroke: #2b2622; stroke-width: 3 }
+.spindle { stroke: var(--cream); stroke-width: 7; stroke-linecap: round }
+
+.idler { fill: #3a403b }
+.rim, .spoke { fill: none; stroke: #8f9590; stroke-width: 11 }
+.spoke { stroke-width: 8 }
+.cap { stroke: #5d625f; stroke-width: 2 }
