@@ -28,3 +28,33 @@ main {
 main > header { display: flex; flex-wrap: wrap; align-items: center; gap: 8px }
 
 h1 { margin: 0 auto 0 0; font: italic 700 1.75rem/1.2 Georgia, "Times New Roman", serif }
+
+.console { display: grid; grid-template-columns: 1fr 1.9fr 1fr; gap: 10px }
+
+.panel {
+  display: grid;
+  gap: 8px;
+  min-width: 0;
+  padding: 10px 12px;
+  border-radius: 12px;
+  background: linear-gradient(#2c332c, #212621);
+  box-shadow: inset 0 1px 0 #fff2, 0 4px 12px #0007;
+}
+
+main button {
+  min-height: 32px;
+  padding: 0 10px;
+  border: 1px solid #0c0e0c;
+  background: linear-gradient(#48514a, #363d37);
+  box-shadow: inset 0 1px 0 #fff2;
+  color: var(--cream);
+  font-size: 0.85rem;
+  font-weight: 600;
+}
+
+main button:hover:enabled { filter: brightness(1.15) }
+
+main button:is([aria-pressed="true"], .primary:enabled) {
+  background: var(--lit, var(--gold));
+  color: #17130a;
+}

@@ -1,26 +1,61 @@
-// Runs the machine, and keeps a snapshot of it for the views.
+// Runs the machine, passes it the player's commands, and keeps a snapshot of it for the views.
 import ../machine/controls { Controls }
-import ../machine/machine { Machine }
+import ../machine/machine { Command, Machine }
 import ../machine/snapshot { Snapshot }
 import ../rules/tape { sample_rate }
 
 // The riff has been playing for this many samples when the page opens, so the tape isn't bare.
 const head_start = 136_000
 
+pub var controls = Controls { is_riffing: true }
 pub var seen = Snapshot.blank()
 
-task run_machine {
-  var machine = Machine(Controls { is_riffing: true })
-  machine.run_unheard(head_start)
-  var last_frame = await Window.next_frame()
+var waiting: List<Command> = []
+
+// How many samples' worth of frames have gone by since the last snapshot.
+var elapsed = 0
+
+pub fn send(command: Command) { @waiting.push(command) }
+
+pub fn adjust(change: fn(edit Controls)) {
+  var changed = @controls
+  change(edit changed)
+  @controls = changed
+  send(:adjust(@controls))
+}
+
+task count_frames {
+  var last = samples_at(await Window.next_frame())
   loop {
-    @seen = Snapshot.of(machine)
-    now = await Window.next_frame()
+    now = samples_at(await Window.next_frame())
 
     // A hidden tab gets no frames, so a long gap counts as a short one.
-    machine.run_unheard(
-      (min(now - last_frame, 250.0) * F64(sample_rate) / 1000.0).round().to_int_clamped()
-    )
-    last_frame = now
+    @elapsed = min(@elapsed + now - last, sample_rate / 4)
+    last = now
   }
+}
+
+fn samples_at(milliseconds: F64) -> Int {
+  (milliseconds * F64(sample_rate) / 1000.0).to_int_clamped()
+}
+
+task run_machine {
+  var machine = Machine(@controls)
+  machine.run_unheard(head_start)
+  loop {
+    (commands, samples) = await next_work()
+    machine.run_unheard(samples)
+    @seen = exchange(edit machine, commands)
+  }
+}
+
+// A command doesn't wait for a frame, since that would make notes late.
+fn next_work() -> (List<Command>, Int) {
+  await until @elapsed > 0 or not @waiting.is_empty()
+  (@waiting.take(), replace(edit @elapsed, 0))
+}
+
+fn exchange(edit machine: Machine, commands: [Command]) -> Snapshot {
+  for command in commands { machine.obey(command) }
+  Snapshot.of(machine)
 }

@@ -1,0 +1,28 @@
+// What the computer's keyboard does.
+import ../drawing/keys { key_for }
+import ./playing
+
+pub fn key_down(event: KeyEvent) {
+  // A Mac doesn't report the keys that are let go while Command is down.
+  if event.meta { let_go() }
+  if event.ctrl or event.meta or event.alt { return }
+
+  if key_for(event.code) is some(key) {
+    event.prevent_default()
+    if not event.repeat { playing.press(:typing(key), key) }
+  }
+}
+
+pub fn key_up(event: KeyEvent) {
+  if key_for(event.code) is some(key) { playing.lift(:typing(key)) }
+}
+
+// A key that's let go in another window is never reported.
+task let_go_on_leaving {
+  loop {
+    await Window.wait_for(["blur"])
+    let_go()
+  }
+}
+
+fn let_go() { playing.lift_all() }
