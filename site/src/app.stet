@@ -1,13 +1,35 @@
+import icons { Icon }
 import ./state/engine
 import ./state/playing
+import ./state/speakers { BrowserSoundCard, SoundCard }
 import ./state/typing
 import ./views/deck { Deck }
 import ./views/keyboard { Keyboard }
 
+with SoundCard = BrowserSoundCard {}
+
 view Page() {
-  <main class="dark" on.keydown={typing.key_down(event)} on.keyup={typing.key_up(event)}>
+  <main
+    class="dark"
+    on.pointerdown={speakers.wake()}
+    on.pointerup={speakers.wake()}
+    on.keydown={
+      speakers.wake()
+      typing.key_down(event)
+    }
+    on.keyup={typing.key_up(event)}
+  >
     <header>
       <h1>"Hands on the Tape"</h1>
+      match speakers.status {
+        :asleep => <button class="primary" on.click={speakers.wake()}>
+          <Icon name={icons.volume_2}/>"Turn the sound on"
+        </button>
+        :missing => <p role="alert">
+          "This browser won't make sound here, so the tape runs in silence."
+        </p>
+        :awake => {}
+      }
       <button aria-pressed={engine.controls.is_riffing} on.click={playing.toggle_riff()}>
         "Riff"
       </button>

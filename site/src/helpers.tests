@@ -1,5 +1,13 @@
 // Steps and questions that the page tests share.
 import test_tabs { BrowserTab, css, open_tab, wait }
+import ./state/speakers { SoundCard }
+
+// With this, the machine runs on the page, by the test's clock.
+pub data NoSoundCard {}
+
+pub NoSoundCard is SoundCard {
+  fn is_present(self) -> Bool { false }
+}
 
 pub fn open_deck() -> BrowserTab {
   tab = open_tab("/")

@@ -40,7 +40,7 @@ pub fn Head.play(edit self, tape: Tape, phase: F64, speed: F64) {
   is_at_splice = tape.grain(distance - splice_reach, distance + splice_reach) is none
   @contact = eased(@contact, if is_at_splice { 0.0 } else { 1.0 }, 0.001)
 
-  @ink = tape.beneath(distance).ink
+  @ink = tape.beneath(distance).ink()
   @level = pick_up(tape, Gap {
     distance,
     between: place % parts,

@@ -38,7 +38,7 @@ pub fn Recorder.record(edit self, edit tape: Tape, ago: F64, controls: Controls)
   fed_back = @echo.level_at(ago) * ratio(controls.feedback)
   copied = @darken(kept + fed_back, controls.darkening)
 
-  original = if fed_back.abs() > kept.abs() { @echo.ink } else { tape.beneath(0).ink }
+  original = if fed_back.abs() > kept.abs() { @echo.ink } else { tape.beneath(0).ink() }
   is_fresh = played.abs() > copied.abs()
   ink = if is_fresh { @note.ink } else { Ink { ..original, age: original.age + 1 } }
   tape.record(@limiter.rein(to_signal(copied + played)), ink)

@@ -48,7 +48,7 @@ fn marks_of(samples: [Sample]) -> List<Mark> {
     loudest = loudest_of(samples[start..end])
     Mark {
       peak: loudest.level.abs(),
-      ink: loudest.ink,
+      ink: loudest.ink(),
       grain: grain_between(samples[start], samples[end % samples.size], end - start),
     }
   })

@@ -14,7 +14,10 @@ pub const least_length = 86_400
 pub data Ink { note: Int = 0, age: Int = 0 }
 
 // `serial` is the sample's place on the fresh loop, and stays with it wherever it's spliced.
-pub data Sample { level: Level = 0, ink: Ink = Ink {}, serial: Int }
+// It holds its ink as two numbers, since flat records are much quicker to send to the audio thread.
+pub data Sample { level: Level = 0, note: Int = 0, age: Int = 0, serial: Int }
+
+pub fn Sample.ink(self) -> Ink { Ink { note: @note, age: @age } }
 
 // `at` is the sample that's under the record head. It goes up as the tape runs forward.
 // `offcut` is the stretch that's on the splicing block, and is empty if there's none. It came from
@@ -72,14 +75,15 @@ pub fn Tape.step(edit self, direction: Direction) {
 // Records over the sample that's under the record head, and no other.
 pub fn Tape.record(edit self, level: Level, ink: Ink) {
   claim @at == old @at and @length() == old @length()
-  claim @beneath(0) == Sample { level, ink, serial: old @beneath(0).serial }
+  claim @beneath(0)
+    == Sample { level, note: ink.note, age: ink.age, serial: old @beneath(0).serial }
   claim every i in 0..@length() { i == @at or @samples[i] == (old @samples)[i] }
 
   // Writing a field at a time leaves no garbage for the audio thread to collect.
   edit sample = @samples[@at]
   sample.level = level
-  sample.ink.note = ink.note
-  sample.ink.age = ink.age
+  sample.note = ink.note
+  sample.age = ink.age
 }
 
 // The whole loop in playing order, if it were opened just after the sample at `distance`.

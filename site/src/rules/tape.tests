@@ -4,7 +4,7 @@ test "a recorded sample travels away from the record head, and is back after one
   for _ in 0..5 { tape.step(:forward) }
   expect [4, 5, 6].map(distance => tape.beneath(distance).level) == [0, 900, 0]
   for _ in 5..full_length { tape.step(:forward) }
-  expect tape.beneath(0) == Sample { level: 900, ink: Ink { note: 60 }, serial: 0 }
+  expect tape.beneath(0) == Sample { level: 900, note: 60, serial: 0 }
 }
 
 test "running backward takes a sample round the other way" {

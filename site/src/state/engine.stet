@@ -1,8 +1,11 @@
 // Runs the machine, passes it the player's commands, and keeps a snapshot of it for the views.
+import browser
+import sound
 import ../machine/controls { Controls }
 import ../machine/machine { Command, Machine }
 import ../machine/snapshot { Snapshot }
 import ../rules/tape { sample_rate }
+import ./speakers
 
 // The riff has been playing for this many samples when the page opens, so the tape isn't bare.
 const head_start = 136_000
@@ -39,6 +42,7 @@ fn samples_at(milliseconds: F64) -> Int {
   (milliseconds * F64(sample_rate) / 1000.0).to_int_clamped()
 }
 
+// The tape turns in silence until there can be sound, and goes on so if there can't.
 task run_machine {
   var machine = Machine(@controls)
   machine.run_unheard(head_start)
@@ -46,6 +50,20 @@ task run_machine {
     (commands, samples) = await next_work()
     machine.run_unheard(samples)
     @seen = exchange(edit machine, commands)
+    if speakers.status is :awake and speakers.context is some(context) {
+      await play_aloud(machine, context)
+      speakers.give_up()
+    }
+  }
+}
+
+// Carries on with a copy of the machine on the audio thread. It returns only if that can't start.
+fn play_aloud(machine: Machine, context: AudioContext) {
+  var (node, kept) = await sound.keep(context, () => machine, Machine.fill, channels: 2) else return
+  node.connect(context.destination)
+  loop {
+    (commands, _) = await next_work()
+    @seen = await kept.run((edit it) => exchange(edit it, commands))
   }
 }
 

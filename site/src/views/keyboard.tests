@@ -1,7 +1,8 @@
 import test_tabs { css, wait }
-import ../helpers { open_deck, shades }
+import ../helpers { NoSoundCard, open_deck, shades }
+import ../state/speakers { SoundCard }
 
-with test_tabs
+with test_tabs, SoundCard = NoSoundCard {}
 
 test "a letter plays its key, which marks the tape in its color" {
   tab = open_deck()

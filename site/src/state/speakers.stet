@@ -1,0 +1,51 @@
+// Gets the browser's leave to make sound, which it gives only after a click, a tap or a key.
+import browser
+import ../rules/tape { sample_rate }
+
+// The audio thread doesn't follow a test's clock, so most tests say that there's no sound.
+pub port SoundCard {
+  is_present() -> Bool
+}
+
+pub data BrowserSoundCard {}
+
+pub BrowserSoundCard is SoundCard {
+  fn is_present(self) -> Bool { window.supports("AudioContext") }
+}
+
+pub type Status = asleep | awake | missing
+
+pub var status = Status.asleep
+pub var context: AudioContext? = none
+
+pub action wake() {
+  overlap if running
+
+  if @status is not :asleep { return }
+  if @context is none { open() }
+  audio = @context else return give_up()
+  await audio.resume() catch _ { return give_up() }
+  note_state(audio)
+}
+
+pub fn give_up() { @status = :missing }
+
+fn open() {
+  if not SoundCard.is_present() { return }
+  @context = AudioContext(sample_rate: F64(sample_rate)) catch _ { return }
+}
+
+// A phone may put the sound back to sleep, as it does for a call.
+task follow_state {
+  run while @context is not none
+
+  audio = @context else return
+  audio.on_statechange(_ => note_state(audio))
+  await until @status is :missing
+}
+
+fn note_state(audio: AudioContext) {
+  if @status is not :missing {
+    @status = if audio.state is :running { :awake } else { :asleep }
+  }
+}

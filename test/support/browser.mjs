@@ -1,0 +1,75 @@
+// Opens the built site in Chromium, on the real clock.
+import { spawn } from "node:child_process"
+import { once } from "node:events"
+import { mkdtempSync, readFile, rmSync } from "node:fs"
+import { createServer } from "node:http"
+import { tmpdir } from "node:os"
+import { extname, join } from "node:path"
+
+const types = { ".html": "text/html", ".css": "text/css", ".js": "text/javascript" }
+
+function serve(site) {
+  return createServer((request, response) => {
+    const { pathname } = new URL(request.url, "http://127.0.0.1")
+    const file = join(site, pathname === "/" ? "index.html" : pathname)
+    readFile(file, (error, body) => {
+      response.writeHead(error ? 404 : 200, { "content-type": types[extname(file)] ?? "" })
+      response.end(body)
+    })
+  }).listen(0, "127.0.0.1")
+}
+
+// Returns a function that sends a DevTools command, and waits for its result.
+function connect(chromium) {
+  const waiting = []
+  let unread = ""
+  chromium.stdio[4].on("data", (data) => {
+    const messages = (unread + data).split("\0")
+    unread = messages.pop()
+    for (const message of messages.map((text) => JSON.parse(text))) waiting[message.id]?.(message)
+  })
+
+  return (method, params, sessionId) =>
+    new Promise((resolve, reject) => {
+      const id = waiting.push(({ result, error }) => (error ? reject(error) : resolve(result))) - 1
+      chromium.stdio[3].write(JSON.stringify({ id, method, params, sessionId }) + "\0")
+    })
+}
+
+// Runs `prepare` in the page before the site's own code, and then calls `steps` with the page.
+export async function withPage(site, prepare, steps) {
+  const server = serve(site)
+  const profile = mkdtempSync(join(tmpdir(), "tape-"))
+  const chromium = spawn(
+    process.env.CHROME_PATH ?? "chromium",
+    ["--headless", "--no-sandbox", "--remote-debugging-pipe", `--user-data-dir=${profile}`],
+    { stdio: ["ignore", "ignore", "ignore", "pipe", "pipe"], timeout: 180_000 },
+  )
+  const closed = once(chromium, "close")
+
+  try {
+    const call = connect(chromium)
+    const { targetId } = await call("Target.createTarget", { url: "about:blank" })
+    const { sessionId } = await call("Target.attachToTarget", { targetId, flatten: true })
+    const send = (method, params) => call(method, params, sessionId)
+    await send("Page.enable")
+    await send("Page.addScriptToEvaluateOnNewDocument", { source: `(${prepare})()` })
+    await send("Page.navigate", { url: `http://127.0.0.1:${server.address().port}/` })
+    await steps({
+      run: async (code) => {
+        const { result } = await send("Runtime.evaluate", { expression: `(${code})()` })
+        return result.value
+      },
+      press: async (key) => {
+        for (const type of ["keyDown", "keyUp"]) {
+          await send("Input.dispatchKeyEvent", { type, key, code: `Key${key.toUpperCase()}` })
+        }
+      },
+    })
+  } finally {
+    chromium.kill()
+    await closed
+    server.close()
+    rmSync(profile, { recursive: true, force: true, maxRetries: 10 })
+  }
+}
