@@ -58,3 +58,13 @@ main button:is([aria-pressed="true"], .primary:enabled) {
   background: var(--lit, var(--gold));
   color: #17130a;
 }
+
+.head-one { --lit: #f0654e }
+.head-two { --lit: var(--gold) }
+.head-three { --lit: var(--green) }
+
+svg text { font-weight: 700; text-anchor: middle; dominant-baseline: central }
+svg [tabindex] { cursor: grab }
+svg [tabindex]:focus:not(:focus-visible) { outline: none }
+svg [tabindex]:focus-visible { outline: 2px dashed var(--print) }
+svg .held { cursor: grabbing }

@@ -1,5 +1,6 @@
 // What the computer's keyboard does.
 import ../drawing/keys { key_for }
+import ./dragging
 import ./playing
 
 pub fn key_down(event: KeyEvent) {
@@ -25,4 +26,7 @@ task let_go_on_leaving {
   }
 }
 
-fn let_go() { playing.lift_all() }
+fn let_go() {
+  playing.lift_all()
+  dragging.let_go_of_all()
+}

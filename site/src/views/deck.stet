@@ -1,21 +1,41 @@
 // The top of the machine, where the tape runs.
 import ../drawing/strokes { draw, tape_width }
-import ../drawing/track { Track, height, width }
+import ../drawing/track { Point, height, width }
+import ../machine/controls { HeadName }
+import ../state/dragging
 import ../state/engine
 import ./marks { Marks }
+import ./tape_heads { PlaybackHead, RecordHead }
 import ./wheels { Idler, Reel }
 
-live path = Track(engine.seen.length)
+live path = dragging.path
 live drawing = draw(engine.seen.marks, index => @path.spot(engine.seen.distance_of(index)))
 
 pub view Deck() {
   <div class="plate">
-    <svg id="deck" viewBox="0 0 {width} {height}" role="group" aria-label="Tape deck">
+    <svg
+      id="deck"
+      viewBox="0 0 {width} {height}"
+      role="group"
+      aria-label="Tape deck"
+      on.pointerdown={dragging.move(event.id, point_of(event))}
+      on.pointermove={dragging.move(event.id, point_of(event))}
+      on.pointerup={dragging.let_go(event.id)}
+      on.pointercancel={dragging.let_go(event.id)}
+    >
       <Idler track={@path}/>
       <path class="shadow" d={@path.outline()} stroke-width={tape_width + 4.0}/>
       <path class="tape" d={@path.outline()} stroke-width={tape_width}/>
       <Marks drawing={@drawing}/>
       <Reel/>
+      <RecordHead/>
+      for name in HeadName.all { <PlaybackHead name={name}/> }
     </svg>
   </div>
+}
+
+// The event gives pixels on the screen, and the deck may be drawn at any size.
+fn point_of(event: PointerEvent) -> Point {
+  scale = width / event.width
+  Point { x: event.x * scale, y: event.y * scale }
 }

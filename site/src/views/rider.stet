@@ -1,0 +1,53 @@
+// Something that sits on the tape, and slides along it by the pointer or the arrow keys.
+import ../rules/tape { sample_rate }
+import ../state/dragging { Part }
+import ../state/engine
+
+// An arrow key moves it by this many samples, which is a twentieth of a second.
+const nudge = 1600
+
+// How long this much tape takes to go by, at the speed that's set.
+pub fn seconds(samples: Int) -> Text {
+  "{(F64(samples * 100) / F64(sample_rate * engine.controls.speed)).to_fixed(2)} s"
+}
+
+// Puts the origin on the middle of the tape, with up pointing out of the loop.
+pub view OnTape(distance: Int, children: view()) {
+  live spot = dragging.path.spot(distance)
+
+  <g transform="translate({@spot.point.x} {@spot.point.y}) rotate({@spot.turn.to_degrees()})">
+    children()
+  </g>
+}
+
+// Words that stay the right way up, `out` from the middle of the tape.
+pub view Caption(distance: Int, out: F64, children: view(), ...text) {
+  live point = dragging.path.spot(distance).outward(out)
+
+  <g transform="translate({@point.x} {@point.y})"><text ...>children()</text></g>
+}
+
+pub view Rider(part: Part, distance: Int, on.nudge: Int, children: view(), ...g) {
+  <g
+    role="slider"
+    tabindex="0"
+    aria-valuemin="0"
+    aria-valuemax={engine.seen.length}
+    aria-valuenow={distance}
+    aria-valuetext="{seconds(distance)} after the record head"
+    class.held={dragging.is_held(part)}
+    on.pointerdown={dragging.grab(event, part)}
+    on.pointermove={}
+    on.keydown={
+      match event.key {
+        "ArrowRight" | "ArrowUp" => on.nudge(distance + nudge)
+        "ArrowLeft" | "ArrowDown" => on.nudge(distance - nudge)
+        else => return
+      }
+      event.prevent_default()
+    }
+    ...
+  >
+    children()
+  </g>
+}

@@ -1,0 +1,43 @@
+// The record head, and the playback heads that light up as marks go by.
+import ../drawing/strokes { strength }
+import ../machine/controls { HeadName }
+import ../state/engine
+import ../state/heads
+import ./rider { Caption, OnTape, Rider, seconds }
+
+pub view RecordHead() {
+  <g class="record" class.muted-head={not engine.controls.is_recording}>
+    <OnTape distance={0}><Casing/></OnTape>
+    <Caption distance={0} out={54.0} class="name">"REC"</Caption>
+  </g>
+}
+
+pub view PlaybackHead(name: HeadName) {
+  live distance = heads.distance(name)
+  live is_on = engine.controls.head(name).is_on
+  live is_playing = @is_on and engine.seen.speed.abs() > 0.01
+  live glow = if @is_playing { strength(engine.seen.mark_at(@distance).peak) } else { 0.0 }
+
+  <Rider
+    part={:head(name)}
+    distance={@distance}
+    on.nudge={heads.move(name, value)}
+    aria-label="Head {name.number}"
+  >
+    <g class="head-{name.name}" class.muted-head={not @is_on}>
+      <OnTape distance={@distance}>
+        <circle class="glow" cy="-50" r={if @glow > 0.0 { 24.0 + 30.0 * @glow } else { 0.0 }}/>
+        <rect x="-36" y="-84" width="72" height="112" fill="transparent"/>
+        <Casing/>
+      </OnTape>
+      <Caption distance={@distance} out={54.0} class="name">"{name.number}"</Caption>
+      <Caption distance={@distance} out={-52.0} class="delay">{seconds(@distance)}</Caption>
+    </g>
+  </Rider>
+}
+
+view Casing() {
+  <path class="gap" d="M0 -27V27"/>
+  <path class="casing" d="M-25 -74H25V-44Q25 -30 0 -24Q-25 -30 -25 -44Z" fill="url(#metal)"/>
+  <rect class="tag" x="-20" y="-68" width="40" height="28" rx="5"/>
+}
