@@ -20,3 +20,8 @@ pub fn open_deck() -> BrowserTab {
 pub fn shades(tab: BrowserTab, hue: Int) -> Int {
   tab.count(css("#deck .marks path[stroke^='hsl({hue} ']"))
 }
+
+// What the speed gauge reads, in percent.
+pub fn speed(tab: BrowserTab) -> Int {
+  tab.texts(css("#speed"))[0].replace("%", "").to_int() else panic("the gauge shows a number")
+}

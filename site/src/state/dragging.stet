@@ -3,8 +3,9 @@ import ../drawing/track { Point, Track }
 import ../machine/controls { HeadName }
 import ./engine
 import ./heads
+import ./reel
 
-pub type Part = head(HeadName)
+pub type Part = reel | head(HeadName)
 
 // `last` is where the pointer was, once the deck has heard from it.
 type Grip { part: Part, last: Point? = none }
@@ -18,18 +19,23 @@ pub fn is_held(part: Part) -> Bool { @grips.any((_, grip) => grip.part == part) 
 pub fn grab(event: PointerEvent, part: Part) {
   if event.button != 0 or is_held(part) { return }
   @grips[event.id] = Grip { part }
+  if part is :reel { reel.set_gripped(true) }
 }
 
 pub fn move(pointer: Int, point: Point) {
   grip = @grips.get(pointer) else return
   @grips[pointer] = Grip { ..grip, last: point }
-  if grip.last is none { return }
+  last = grip.last else return
   match grip.part {
+    :reel => reel.turn(last, point)
     :head(name) => heads.move(name, @path.distance_near(point))
   }
 }
 
-pub fn let_go(pointer: Int) { @grips.swap_remove(pointer) }
+pub fn let_go(pointer: Int) {
+  grip = @grips.swap_remove(pointer) else return
+  if grip.part is :reel { reel.set_gripped(false) }
+}
 
 pub fn let_go_of_all() {
   for pointer in @grips.keys() { let_go(pointer) }

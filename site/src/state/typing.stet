@@ -1,7 +1,16 @@
 // What the computer's keyboard does.
 import ../drawing/keys { key_for }
+import ../machine/controls { Hand }
 import ./dragging
 import ./playing
+import ./reel
+
+// These are the keys that have < and > on them.
+table lean_for(code: Str) -> Hand? {
+  "Comma"  => :braking
+  "Period" => :pushing
+  else     => none
+}
 
 pub fn key_down(event: KeyEvent) {
   // A Mac doesn't report the keys that are let go while Command is down.
@@ -11,11 +20,14 @@ pub fn key_down(event: KeyEvent) {
   if key_for(event.code) is some(key) {
     event.prevent_default()
     if not event.repeat { playing.press(:typing(key), key) }
+  } else if lean_for(event.code) is some(lean) {
+    reel.set_leaning(lean, true)
   }
 }
 
 pub fn key_up(event: KeyEvent) {
   if key_for(event.code) is some(key) { playing.lift(:typing(key)) }
+  if lean_for(event.code) is some(lean) { reel.set_leaning(lean, false) }
 }
 
 // A key that's let go in another window is never reported.
@@ -29,4 +41,5 @@ task let_go_on_leaving {
 fn let_go() {
   playing.lift_all()
   dragging.let_go_of_all()
+  reel.stop_leaning()
 }

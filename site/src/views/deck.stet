@@ -4,6 +4,7 @@ import ../drawing/track { Point, height, width }
 import ../machine/controls { HeadName }
 import ../state/dragging
 import ../state/engine
+import ./faceplate { Faceplate }
 import ./marks { Marks }
 import ./tape_heads { PlaybackHead, RecordHead }
 import ./wheels { Idler, Reel }
@@ -23,6 +24,7 @@ pub view Deck() {
       on.pointerup={dragging.let_go(event.id)}
       on.pointercancel={dragging.let_go(event.id)}
     >
+      <Faceplate/>
       <Idler track={@path}/>
       <path class="shadow" d={@path.outline()} stroke-width={tape_width + 4.0}/>
       <path class="tape" d={@path.outline()} stroke-width={tape_width}/>

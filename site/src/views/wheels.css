@@ -1,3 +1,5 @@
+.reel:not(.held) { cursor: grab }
+.reel:is(:hover, .held) .flange { stroke: var(--red); stroke-width: 4 }
 .flange { stroke: #5d625f; stroke-width: 2 }
 .knurl { fill: none; stroke: #6b706e; stroke-width: 8; stroke-dasharray: 0.7 1.3 }
 .window { fill: #2b2622; stroke: #2b2622; stroke-width: 9; stroke-linejoin: round }

@@ -1,11 +1,18 @@
 // The reel that drives the tape, and the idler that keeps it taut.
 import ../drawing/track { Track, radius, reel_center, units_per_sample }
+import ../state/dragging
 import ../state/engine
 
 live degrees = (engine.seen.travel * units_per_sample / radius).to_degrees().floor_mod(360.0)
 
 pub view Reel() {
-  <g class="reel" transform="translate({reel_center.x} {reel_center.y})">
+  <g
+    class="reel"
+    class.held={dragging.is_held(:reel)}
+    on.pointerdown={dragging.grab(event, :reel)}
+    on.pointermove={}
+    transform="translate({reel_center.x} {reel_center.y})"
+  >
     <radialGradient id="metal" cx="0.35" cy="0.3" r="0.9">
       <stop offset="0" stop-color="#fbfbf8"/>
       <stop offset="0.55" stop-color="#c3c6c4"/>

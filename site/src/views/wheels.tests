@@ -1,0 +1,56 @@
+import test_tabs { BrowserTab, css, wait }
+import ../helpers { NoSoundCard, open_deck, speed }
+import ../state/speakers { SoundCard }
+
+with test_tabs, SoundCard = NoSoundCard {}
+
+fn angle(tab: BrowserTab) -> F64? {
+  rotation = try tab.attribute(css(".reel > g"), "transform")
+  rotation.replace("rotate(", "").replace(")", "").to_float()
+}
+
+test "holding the reel stops the tape, and dragging turns it as far as the pointer goes" {
+  tab = open_deck()
+  tab.press("a")
+  tab.point_at(css("#deck"), 275.0, 175.0)
+  tab.pointer_down()
+  wait(2s)
+  expect speed(tab) == 0
+
+  // This is a quarter turn backward, across the top.
+  before = angle(tab) else panic("the reel has an angle")
+  tab.point_at(css("#deck"), 175.0, 175.0)
+  wait(1s)
+  after = angle(tab) else panic("the reel has an angle")
+  expect (before - after).floor_mod(360.0).is_near(90.0, 1.0)
+
+  tab.pointer_up()
+  wait(1s)
+  expect speed(tab) == 100
+}
+
+test "an interrupted touch lets the reel go" {
+  tab = open_deck()
+  tab.finger_down(css("#deck"), 275.0, 175.0)
+  wait(1s)
+  expect speed(tab) == 0
+  tab.cancel_touch()
+  wait(2s)
+  expect speed(tab) == 100
+}
+
+test "< brakes and > pushes, and the later of the two wins" {
+  tab = open_deck()
+  tab.key_down(",")
+  wait(2s)
+  expect speed(tab) == 50
+  tab.key_down(".")
+  wait(2s)
+  expect 149 <= speed(tab) <= 151  // The wobble is over half a percent at this speed.
+  tab.key_up(".")
+  wait(2s)
+  expect speed(tab) == 50
+  tab.key_up(",")
+  wait(2s)
+  expect speed(tab) == 100
+}
