@@ -5,6 +5,7 @@
 :root {
   --radius: 7px;
   --cream: #f3ead2;
+  --dim: #b9b7a2;
   --tape: #2a1a12;
   --print: #5c523c;
   --red: #e2503a;

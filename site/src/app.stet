@@ -1,10 +1,10 @@
 import icons { Icon }
-import ./state/engine
-import ./state/playing
+import widgets/tooltips
 import ./state/speakers { BrowserSoundCard, SoundCard }
 import ./state/typing
 import ./views/deck { Deck }
 import ./views/keyboard { Keyboard }
+import ./views/panels { EchoPanel, MotorPanel }
 
 with SoundCard = BrowserSoundCard {}
 
@@ -30,13 +30,13 @@ view Page() {
         </p>
         :awake => {}
       }
-      <button aria-pressed={engine.controls.is_riffing} on.click={playing.toggle_riff()}>
-        "Riff"
-      </button>
     </header>
     <Deck/>
     <div class="console">
+      <EchoPanel/>
       <Keyboard/>
+      <MotorPanel/>
     </div>
+    <tooltips.Tooltips/>
   </main>
 }

@@ -28,6 +28,11 @@ pub fn Machine.new(controls: Controls) -> Machine {
   Machine { controls, heads: controls.heads.map(Head.new) }
 }
 
+// The record head's limiter only works while tape is being recorded.
+pub fn Machine.is_reined_in(self) -> Bool {
+  @recorder.limiter.is_working() and @controls.is_recording and @motor.speed.abs() > 0.01
+}
+
 pub type Command = adjust(Controls) | press(Note) | release(Note) | turn_reel(samples: F64)
 
 pub fn Machine.obey(edit self, command: Command) {

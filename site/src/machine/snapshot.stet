@@ -14,6 +14,7 @@ pub data Snapshot {
   at: Int = 0,
   travel: F64 = 0.0,
   speed: F64 = 0.0,
+  is_reined_in: Bool = false,
   marks: List<Mark>,
 }
 
@@ -23,6 +24,7 @@ pub fn Snapshot.of(machine: Machine) -> Snapshot {
     at: machine.tape.at,
     travel: machine.travel,
     speed: machine.motor.speed,
+    is_reined_in: machine.is_reined_in(),
     marks: marks_of(machine.tape.samples),
   }
 }

@@ -3,3 +3,11 @@
 .glass { fill: #211d19; stroke: #fff8; stroke-width: 1.5 }
 .figure { fill: var(--gold); font: 700 18px ui-monospace, Menlo, Consolas, monospace }
 .legend { font-size: 12px; letter-spacing: 0.1em }
+
+.bar { fill: var(--green); opacity: 0.16 }
+.bar:nth-last-of-type(-n + 6) { fill: var(--gold) }
+.bar:nth-last-of-type(-n + 2) { fill: var(--red) }
+.bar.lit { opacity: 1 }
+
+#limiter { fill: #958e7c; font-size: 14px }
+#limiter.reined { fill: #ff7a62 }

@@ -1,7 +1,12 @@
 // What's printed on the deck, and the gauges that are set into it.
+import ../drawing/strokes { strength }
 import ../state/engine
 
+const meter_bars = 20
+
 live percent = (engine.seen.speed * 100.0).round().to_int_clamped()
+live loudest = engine.seen.marks.map(mark => mark.peak).max() else panic("a loop has marks")
+live lit_bars = (strength(@loudest) * F64(meter_bars)).round().to_int_clamped()
 
 pub view Faceplate() {
   <g class="hints">
@@ -12,6 +17,23 @@ pub view Faceplate() {
   </g>
   <Gauge x={400} width={76} label="SPEED">
     <text id="speed" class="figure">"{@percent}%"</text>
+  </Gauge>
+  <Gauge x={580} width={252} label="LOUDEST ON TAPE">
+    for bar in 0..meter_bars {
+      <rect
+        class="bar"
+        class.lit={bar < @lit_bars}
+        x={bar * 12 - 118}
+        y="-8"
+        width="8"
+        height="16"
+      />
+    }
+  </Gauge>
+  <Gauge x={774} width={104} label="LIMITER">
+    <text id="limiter" class.reined={engine.seen.is_reined_in}>
+      if engine.seen.is_reined_in { "REINING IN" } else { "AT REST" }
+    </text>
   </Gauge>
 }
 
