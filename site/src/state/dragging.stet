@@ -1,11 +1,13 @@
 // What each pointer is holding on the deck. Several fingers can hold different things at once.
+import ../drawing/blades { Blade }
 import ../drawing/track { Point, Track }
 import ../machine/controls { HeadName }
 import ./engine
 import ./heads
 import ./reel
+import ./splicing
 
-pub type Part = reel | head(HeadName)
+pub type Part = reel | head(HeadName) | blade(Blade)
 
 // `last` is where the pointer was, once the deck has heard from it.
 type Grip { part: Part, last: Point? = none }
@@ -29,6 +31,7 @@ pub fn move(pointer: Int, point: Point) {
   match grip.part {
     :reel => reel.turn(last, point)
     :head(name) => heads.move(name, @path.distance_near(point))
+    :blade(blade) => splicing.move_blade(blade, @path.distance_near(point))
   }
 }
 

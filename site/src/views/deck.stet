@@ -6,6 +6,7 @@ import ../state/dragging
 import ../state/engine
 import ./faceplate { Faceplate }
 import ./marks { Marks }
+import ./razors { CuttingMat, Razor }
 import ./tape_heads { PlaybackHead, RecordHead }
 import ./wheels { Idler, Reel }
 
@@ -25,12 +26,15 @@ pub view Deck() {
       on.pointercancel={dragging.let_go(event.id)}
     >
       <Faceplate/>
+      <CuttingMat/>
       <Idler track={@path}/>
       <path class="shadow" d={@path.outline()} stroke-width={tape_width + 4.0}/>
       <path class="tape" d={@path.outline()} stroke-width={tape_width}/>
       <Marks drawing={@drawing}/>
       <Reel/>
       <RecordHead/>
+      <Razor blade={:first}/>
+      <Razor blade={:second}/>
       for name in HeadName.all { <PlaybackHead name={name}/> }
     </svg>
   </div>

@@ -16,5 +16,6 @@ legend {
 }
 
 .fader { grid-template-columns: 4.2rem 1fr 2.3rem; align-items: center; gap: 4px; font-size: 0.82rem }
+.fader > * { grid-column: auto }
 .fader input { width: 100%; min-width: 0; min-height: 24px; margin: 0; accent-color: var(--gold) }
 .fader span { color: var(--dim); font-variant-numeric: tabular-nums; text-align: end }

@@ -1,0 +1,45 @@
+// Where the two blades are. They're kept as shares of the loop, so they're on it at any length.
+import ../machine/snapshot { mark_length }
+import ../rules/tape { Stretch }
+
+// The tape reaches the first blade before the second.
+pub table Blade | label: Str {
+  first         | "First blade"
+  second        | "Second blade"
+}
+
+// These are all in ten-thousandths of the loop. The widest gap is one that a fresh loop can spare.
+const whole = 10_000
+const narrowest = 200
+const widest = 4300
+
+pub type Blades { first: Int, second: Int }
+  claim narrowest <= @first and @second <= whole - narrowest
+  claim narrowest <= @second - @first <= widest
+
+// They begin on the far side of the loop from the heads, a quarter of it apart.
+pub fn Blades.new() -> Blades { Blades { first: 5333, second: 7833 } }
+
+// A blade pushes the other one ahead of it, or tows it behind.
+pub fn Blades.move(edit self, blade: Blade, distance: Int, length: Int) {
+  share = distance * whole / length
+  match blade {
+    :first => {
+      @first = share.clamp(narrowest, whole - 2 * narrowest)
+      @second = @second.clamp(@first + narrowest, @first + widest)
+    }
+    :second => {
+      @second = share.clamp(2 * narrowest, whole - narrowest)
+      @first = @first.clamp(@second - widest, @second - narrowest)
+    }
+  }
+}
+
+pub fn Blades.stretch(self, length: Int) -> Stretch {
+  Stretch { near: distance_of(@first, length), far: distance_of(@second, length) }
+}
+
+// Cutting a whole number of marks leaves the rest evenly spaced.
+fn distance_of(share: Int, length: Int) -> Int {
+  (share * length / whole + mark_length / 2) / mark_length * mark_length
+}
