@@ -1,7 +1,9 @@
 import icons { Icon }
 import widgets/tooltips
+import ./state/engine
 import ./state/speakers { BrowserSoundCard, SoundCard }
 import ./state/typing
+import ./views/block { SplicingBlock }
 import ./views/deck { Deck }
 import ./views/keyboard { Keyboard }
 import ./views/panels { EchoPanel, MotorPanel }
@@ -30,8 +32,15 @@ view Page() {
         </p>
         :awake => {}
       }
+      <button
+        data-tip="Throw away the loop and any offcut, and start on blank tape."
+        on.click={engine.send(:fresh_tape)}
+      >
+        "Fresh tape"
+      </button>
     </header>
     <Deck/>
+    <SplicingBlock/>
     <div class="console">
       <EchoPanel/>
       <Keyboard/>

@@ -1,6 +1,6 @@
 // The whole instrument. It's a plain value, so it runs the same on the audio thread as in a test.
 import ../rules/level { full_scale }
-import ../rules/tape { Direction, Ink, Tape }
+import ../rules/tape { Direction, Ink, Stretch, Tape }
 import ./controls { Controls }
 import ./head { Head }
 import ./motor { Motor }
@@ -33,7 +33,17 @@ pub fn Machine.is_reined_in(self) -> Bool {
   @recorder.limiter.is_working() and @controls.is_recording and @motor.speed.abs() > 0.01
 }
 
-pub type Command = adjust(Controls) | press(Note) | release(Note) | turn_reel(samples: F64)
+pub type Command =
+  | adjust(Controls)
+  | press(Note)
+  | release(Note)
+  | turn_reel(samples: F64)
+  | cut(Stretch)
+  | flip
+  | splice_back
+  | splice_at(distance: Int)
+  | throw_away
+  | fresh_tape
 
 pub fn Machine.obey(edit self, command: Command) {
   match command {
@@ -44,6 +54,14 @@ pub fn Machine.obey(edit self, command: Command) {
     :press(note) => @synth.press(note)
     :release(note) => @synth.release(note)
     :turn_reel(samples) => @motor.turn_by_hand(samples)
+    :cut(stretch) => @tape.cut(stretch)
+    :flip => @tape.flip()
+    :splice_back => @tape.splice_back()
+
+    // The page may not have heard yet that a cut has shortened the loop.
+    :splice_at(distance) => @tape.splice_at(min(distance, @tape.length()))
+    :throw_away => @tape.throw_away()
+    :fresh_tape => @tape = Tape()
   }
 }
 

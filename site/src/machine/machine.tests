@@ -137,3 +137,30 @@ test "the riff keeps time, and starts from the top when it's turned on again" {
   machine.obey(:adjust(Controls { ..dry, is_riffing: true }))
   expect onsets(listen(edit machine, 3s)) == [0, 900, 1350, 2400]
 }
+
+test "in a flipped stretch, the echoes swell up before their note" {
+  var machine = after_a_tap(Controls { ..solo(:one), feedback: 60 })
+  _ = listen(edit machine, 2s)
+  machine.obey(:adjust(Controls { ..solo(:one), is_recording: false }))
+  machine.obey(:cut(Stretch { near: samples_in(1100ms), far: samples_in(2s) }))
+  machine.obey(:flip)
+  machine.obey(:splice_back)
+
+  // The stretch holds the note and two repeats, and is back at the head after 5.1 seconds in all.
+  _ = listen(edit machine, 3100ms)
+  peaks = List.filled_by(3, _ => peak(listen(edit machine, 300ms)))
+  expect 0.0 < 1.5 * peaks[0] < peaks[1] and 1.5 * peaks[1] < peaks[2]
+}
+
+test "a splice in the middle of a note passes a head without a click" {
+  var machine = Machine(solo(:three))
+  machine.obey(:press(Note { voice: :bass, pitch: 69 }))
+  _ = listen(edit machine, 600ms)
+  machine.obey(:release(Note { voice: :bass, pitch: 69 }))
+
+  // This is half a wave, so the two ends don't meet.
+  machine.obey(:cut(Stretch { near: 3000, far: 3145 }))
+  expect (machine.tape.beneath(2999).level - machine.tape.beneath(3000).level).abs() > 6000
+  sound = listen(edit machine, 1500ms)
+  expect peak(List.filled_by(sound.size - 1, i => sound[i + 1] - sound[i])) < 0.01
+}

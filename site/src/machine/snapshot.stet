@@ -16,6 +16,9 @@ pub data Snapshot {
   speed: F64 = 0.0,
   is_reined_in: Bool = false,
   marks: List<Mark>,
+  offcut: List<Mark> = [],
+  offcut_length: Int = 0,
+  is_flipped: Bool = false,
 }
 
 pub fn Snapshot.of(machine: Machine) -> Snapshot {
@@ -26,6 +29,9 @@ pub fn Snapshot.of(machine: Machine) -> Snapshot {
     speed: machine.motor.speed,
     is_reined_in: machine.is_reined_in(),
     marks: marks_of(machine.tape.samples),
+    offcut: marks_of(machine.tape.offcut),
+    offcut_length: machine.tape.offcut.size,
+    is_flipped: machine.tape.is_flipped,
   }
 }
 

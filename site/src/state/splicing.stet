@@ -1,9 +1,17 @@
 // The blades, and what can be done with them just now.
 import ../drawing/blades { Blade, Blades }
+import ../rules/tape { can_spare }
 import ./engine
 
 var blades = Blades()
 
 pub live stretch = @blades.stretch(engine.seen.length)
+pub live has_offcut = not engine.seen.offcut.is_empty()
+pub live can_cut = not @has_offcut and can_spare(engine.seen.length, @stretch)
 
 pub fn move_blade(blade: Blade, to: Int) { @blades.move(blade, to, engine.seen.length) }
+
+pub fn cut() { engine.send(:cut(@stretch)) }
+
+// Only the first blade is on the deck while there's an offcut.
+pub fn splice_at_blade() { engine.send(:splice_at(@stretch.near)) }

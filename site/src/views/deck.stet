@@ -4,6 +4,7 @@ import ../drawing/track { Point, height, width }
 import ../machine/controls { HeadName }
 import ../state/dragging
 import ../state/engine
+import ../state/splicing
 import ./faceplate { Faceplate }
 import ./marks { Marks }
 import ./razors { CuttingMat, Razor }
@@ -26,7 +27,7 @@ pub view Deck() {
       on.pointercancel={dragging.let_go(event.id)}
     >
       <Faceplate/>
-      <CuttingMat/>
+      if not splicing.has_offcut { <CuttingMat/> }
       <Idler track={@path}/>
       <path class="shadow" d={@path.outline()} stroke-width={tape_width + 4.0}/>
       <path class="tape" d={@path.outline()} stroke-width={tape_width}/>
@@ -34,7 +35,7 @@ pub view Deck() {
       <Reel/>
       <RecordHead/>
       <Razor blade={:first}/>
-      <Razor blade={:second}/>
+      if not splicing.has_offcut { <Razor blade={:second}/> }
       for name in HeadName.all { <PlaybackHead name={name}/> }
     </svg>
   </div>

@@ -1,8 +1,11 @@
 .hints text { font: italic 400 18px Georgia, "Times New Roman", serif }
 
+/* The idler slides along this. */
+.slot { stroke: #3a342b; stroke-width: 11; stroke-linecap: round }
+
 .glass { fill: #211d19; stroke: #fff8; stroke-width: 1.5 }
 .figure { fill: var(--gold); font: 700 18px ui-monospace, Menlo, Consolas, monospace }
-.legend { font-size: 12px; letter-spacing: 0.1em }
+.legend { font-size: 12px; letter-spacing: 0.1em; text-anchor: end }
 
 .bar { fill: var(--green); opacity: 0.16 }
 .bar:nth-last-of-type(-n + 6) { fill: var(--gold) }

@@ -1,6 +1,7 @@
 // What's printed on the deck, and the gauges that are set into it.
 import ../drawing/strokes { strength }
 import ../state/engine
+import ./rider { seconds }
 
 const meter_bars = 20
 
@@ -15,10 +16,14 @@ pub view Faceplate() {
     <text x="1112" y="40">"Slide the heads"</text>
     <text x="1112" y="60">"along the tape"</text>
   </g>
-  <Gauge x={400} width={76} label="SPEED">
+  <path class="slot" d="M455 225H975"/>
+  <Gauge x={258} width={88} label="LAP">
+    <text id="lap" class="figure">{seconds(engine.seen.length)}</text>
+  </Gauge>
+  <Gauge x={424} width={76} label="SPEED">
     <text id="speed" class="figure">"{@percent}%"</text>
   </Gauge>
-  <Gauge x={580} width={252} label="LOUDEST ON TAPE">
+  <Gauge x={712} width={252} label="TAPE PEAK">
     for bar in 0..meter_bars {
       <rect
         class="bar"
@@ -30,7 +35,7 @@ pub view Faceplate() {
       />
     }
   </Gauge>
-  <Gauge x={774} width={104} label="LIMITER">
+  <Gauge x={986} width={104} label="LIMITER">
     <text id="limiter" class.reined={engine.seen.is_reined_in}>
       if engine.seen.is_reined_in { "REINING IN" } else { "AT REST" }
     </text>
@@ -38,9 +43,9 @@ pub view Faceplate() {
 }
 
 view Gauge(x: Int, width: Int, label: Str, children: view()) {
-  <g transform="translate({x} 174)">
+  <g transform="translate({x} 423)">
     <rect class="glass" x={-width / 2} y="-15" width={width} height="30" rx="5"/>
     children()
-    <text class="legend" y="26">{label}</text>
+    <text class="legend" x={-width / 2 - 8}>{label}</text>
   </g>
 }

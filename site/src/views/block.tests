@@ -1,0 +1,72 @@
+import test_tabs { BrowserTab, css, role, wait }
+import ../helpers { NoSoundCard, open_deck }
+import ../state/speakers { SoundCard }
+
+with test_tabs, SoundCard = NoSoundCard {}
+
+fn lap(tab: BrowserTab) -> Text { tab.texts(css("#lap"))[0] }
+
+// How many marks' worth of the loop are drawn in this way.
+fn marks_drawn(tab: BrowserTab, way: Str) -> Int? {
+  tab.attribute(css("#deck .{way}"), "d").map(path => path.bytes.count(c => c == 'M'))
+}
+
+test "a stretch is cut, flipped and spliced back" {
+  tab = open_deck()
+  expect tab.texts(role(:status)) == ["Cut takes out the 1.20 s between the blue blades."]
+  expect lap(tab) == "4.80 s" and tab.is_disabled("Flip") and tab.is_disabled("Splice back")
+
+  tab.click("Cut")
+  expect lap(tab) == "3.60 s" and tab.is_disabled("Cut")
+  tab.click("Flip")
+  expect tab.has_text(role(:status), "1.20 s of tape, flipped.")
+
+  tab.click(each("Splice back", "Splice at blade"))
+  expect lap(tab) == "4.80 s" and tab.count(css("#offcut")) == 0
+  expect marks_drawn(tab, "flipped") == 119
+}
+
+test "splicing back leaves no join, and splicing elsewhere leaves three" {
+  (button, joins) = each(("Splice back", 0), ("Splice at blade", 3))
+  tab = open_deck()
+  tab.click("Cut")
+  wait(1s)
+  expect marks_drawn(tab, "splices") == 1
+  tab.click(button)
+  expect marks_drawn(tab, "splices") == joins
+}
+
+test "flipping twice draws the offcut just as it was" {
+  tab = open_deck()
+  stroke = css("#offcut .marks path:first-child")
+  tab.click("Cut")
+  before = tab.attribute(stroke, "d")
+  tab.click("Flip")
+  expect tab.attribute(stroke, "d") != before
+  tab.click("Flip")
+  expect tab.attribute(stroke, "d") == before and tab.has_text(role(:status), "just as it was cut")
+}
+
+test "a short loop refuses a long cut, and fresh tape starts over" {
+  tab = open_deck()
+  tab.click("Riff")
+  for _ in 0..2 {
+    tab.click("Cut")
+    tab.click("Throw away")
+  }
+
+  expect lap(tab) == "2.70 s" and tab.is_disabled("Cut")
+  expect tab.has_text(role(:status), "The loop can't spare that much.")
+  tab.click("Fresh tape")
+  expect lap(tab) == "4.80 s" and tab.is_enabled("Cut") and tab.count(css(".marks path")) == 0
+}
+
+test "a head that a cut pushes along goes back when the tape does" {
+  tab = open_deck()
+  for _ in 0..56 { tab.press_in("Head 3", "right") }
+  tab.click("Cut")
+  wait(500ms)
+  expect tab.texts(css(".delay")) == ["0.30 s", "0.75 s", "3.50 s"]
+  tab.click("Splice back")
+  expect tab.texts(css(".delay")) == ["0.30 s", "0.75 s", "4.00 s"]
+}
