@@ -10,6 +10,7 @@
   --print: #5c523c;
   --red: #e2503a;
   --gold: #f0b429;
+  --blue: #4d9fdc;
   --green: #45ad6a;
 }
 
@@ -19,7 +20,7 @@ body { min-height: 100dvh; background: radial-gradient(ellipse at top, #29322a, 
 main {
   display: grid;
   gap: 10px;
-  max-width: clamp(1000px, (100dvh - 385px) * 2.67, 1500px);
+  max-width: clamp(1000px, (100dvh - 372px) * 2.67, 1500px);
   margin: 0 auto;
   padding: 10px 12px;
   background: none;
@@ -27,8 +28,10 @@ main {
 }
 
 main > header { display: flex; flex-wrap: wrap; align-items: center; gap: 8px }
+main > header p { flex: 1; margin: 6px 0 0 8px; color: var(--dim); font-size: 0.85rem }
+main > header [role="alert"] { color: var(--gold) }
 
-h1 { margin: 0 auto 0 0; font: italic 700 1.75rem/1.2 Georgia, "Times New Roman", serif }
+h1 { margin: 0; font: italic 700 1.75rem/1.2 Georgia, "Times New Roman", serif }
 
 .console { display: grid; grid-template-columns: 1fr 1.9fr 1fr; gap: 10px }
 

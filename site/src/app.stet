@@ -23,14 +23,15 @@ view Page() {
   >
     <header>
       <h1>"Hands on the Tape"</h1>
-      match speakers.status {
-        :asleep => <button class="primary" on.click={speakers.wake()}>
+      if speakers.status is :missing {
+        <p role="alert">"This browser won't make sound, so the tape runs in silence."</p>
+      } else {
+        <p>"Play a few keys, then bend and cut their echoes."</p>
+      }
+      if speakers.status is :asleep {
+        <button class="primary" on.click={speakers.wake()}>
           <Icon name={icons.volume_2}/>"Turn the sound on"
         </button>
-        :missing => <p role="alert">
-          "This browser won't make sound here, so the tape runs in silence."
-        </p>
-        :awake => {}
       }
       <button
         data-tip="Throw away the loop and any offcut, and start on blank tape."

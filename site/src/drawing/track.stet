@@ -18,11 +18,17 @@ const bend = pi * radius
 const longest_straight = 750.0
 pub const units_per_sample = 2.0 * (longest_straight + bend) / F64(full_length)
 
-// `straight` is the distance between the wheels' centers.
-pub type Track { straight: F64 }
+// `straight` is the distance between the wheels' centers, and `scale` is one sample's length.
+pub type Track { straight: F64, scale: F64 = units_per_sample }
 
 pub fn Track.new(length: Int) -> Track {
   Track { straight: F64(length) * units_per_sample / 2.0 - bend }
+}
+
+// The same tape, drawn round wheels that are set for another length.
+pub fn Track.stretched_to(self, length: Int) -> Track {
+  straight = Track(length).straight
+  Track { straight, scale: @scale * (straight + bend) / (@straight + bend) }
 }
 
 pub fn Track.idler_center(self) -> Point { Point { ..reel_center, x: reel_center.x + @straight } }
@@ -45,7 +51,7 @@ pub fn Spot.outward(self, by: F64) -> Point {
 // `distance` is in samples from the record head, which is at the top of the reel.
 pub fn Track.spot(self, distance: Int) -> Spot {
   half = @straight + bend
-  along = (F64(distance) * units_per_sample).floor_mod(2.0 * half)
+  along = (F64(distance) * @scale).floor_mod(2.0 * half)
   is_returning = along >= half
   part = if is_returning { along - half } else { along }
   across = min(part, @straight)
@@ -60,7 +66,7 @@ pub fn Track.distance_near(self, point: Point) -> Int {
   across = x - reel_center.x
   turn = turn_toward(point, Point { ..reel_center, x })
   straights = if turn >= pi { 2.0 * @straight - across } else { across }
-  ((straights + turn * radius) / units_per_sample).round().to_int_clamped()
+  ((straights + turn * radius) / @scale).round().to_int_clamped()
 }
 
 // The angle of a point round a center, clockwise from straight up, from 0 to a full turn.

@@ -1,9 +1,9 @@
 // What each pointer is holding on the deck. Several fingers can hold different things at once.
 import ../drawing/blades { Blade }
-import ../drawing/track { Point, Track }
+import ../drawing/track { Point }
 import ../machine/controls { HeadName }
-import ./engine
 import ./heads
+import ./layout
 import ./reel
 import ./splicing
 
@@ -13,8 +13,6 @@ pub type Part = reel | head(HeadName) | blade(Blade)
 type Grip { part: Part, last: Point? = none }
 
 var grips = Map<Int, Grip>()
-
-pub live path = Track(engine.seen.length)
 
 pub fn is_held(part: Part) -> Bool { @grips.any((_, grip) => grip.part == part) }
 
@@ -30,8 +28,8 @@ pub fn move(pointer: Int, point: Point) {
   last = grip.last else return
   match grip.part {
     :reel => reel.turn(last, point)
-    :head(name) => heads.move(name, @path.distance_near(point))
-    :blade(blade) => splicing.move_blade(blade, @path.distance_near(point))
+    :head(name) => heads.move(name, layout.path.distance_near(point))
+    :blade(blade) => splicing.move_blade(blade, layout.path.distance_near(point))
   }
 }
 

@@ -6,6 +6,12 @@ with test_tabs, SoundCard = NoSoundCard {}
 
 fn lap(tab: BrowserTab) -> Text { tab.texts(css("#lap"))[0] }
 
+fn idler_x(tab: BrowserTab) -> Text? {
+  place = try tab.attribute(css(".idler"), "transform")
+  x = try place.replace("translate(", "").cut(' ').0.to_float()
+  x.to_fixed(0)
+}
+
 // How many marks' worth of the loop are drawn in this way.
 fn marks_drawn(tab: BrowserTab, way: Str) -> Int? {
   tab.attribute(css("#deck .{way}"), "d").map(path => path.bytes.count(c => c == 'M'))
@@ -61,12 +67,15 @@ test "a short loop refuses a long cut, and fresh tape starts over" {
   expect lap(tab) == "4.80 s" and tab.is_enabled("Cut") and tab.count(css(".marks path")) == 0
 }
 
-test "a head that a cut pushes along goes back when the tape does" {
+test "a cut moves the idler and any head that's in the way, and a splice moves them back" {
   tab = open_deck()
   for _ in 0..56 { tab.press_in("Head 3", "right") }
   tab.click("Cut")
   wait(500ms)
+  expect idler_x(tab) == "678"
   expect tab.texts(css(".delay")) == ["0.30 s", "0.75 s", "3.50 s"]
   tab.click("Splice back")
+  wait(500ms)
+  expect idler_x(tab) == "975"
   expect tab.texts(css(".delay")) == ["0.30 s", "0.75 s", "4.00 s"]
 }

@@ -4,6 +4,7 @@ import ../drawing/track { Point, height, width }
 import ../machine/controls { HeadName }
 import ../state/dragging
 import ../state/engine
+import ../state/layout
 import ../state/splicing
 import ./faceplate { Faceplate }
 import ./marks { Marks }
@@ -11,8 +12,7 @@ import ./razors { CuttingMat, Razor }
 import ./tape_heads { PlaybackHead, RecordHead }
 import ./wheels { Idler, Reel }
 
-live path = dragging.path
-live drawing = draw(engine.seen.marks, index => @path.spot(engine.seen.distance_of(index)))
+live drawing = draw(engine.seen.marks, index => layout.path.spot(engine.seen.distance_of(index)))
 
 pub view Deck() {
   <div class="plate">
@@ -28,9 +28,9 @@ pub view Deck() {
     >
       <Faceplate/>
       if not splicing.has_offcut { <CuttingMat/> }
-      <Idler track={@path}/>
-      <path class="shadow" d={@path.outline()} stroke-width={tape_width + 4.0}/>
-      <path class="tape" d={@path.outline()} stroke-width={tape_width}/>
+      <Idler track={layout.path}/>
+      <path class="shadow" d={layout.path.outline()} stroke-width={tape_width + 4.0}/>
+      <path class="tape" d={layout.path.outline()} stroke-width={tape_width}/>
       <Marks drawing={@drawing}/>
       <Reel/>
       <RecordHead/>

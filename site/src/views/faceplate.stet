@@ -1,5 +1,6 @@
 // What's printed on the deck, and the gauges that are set into it.
 import ../drawing/strokes { strength }
+import ../machine/controls { HeadName }
 import ../state/engine
 import ./rider { seconds }
 
@@ -16,7 +17,12 @@ pub view Faceplate() {
     <text x="1112" y="40">"Slide the heads"</text>
     <text x="1112" y="60">"along the tape"</text>
   </g>
+  <text class="model" x="600" y="181">"THREE-HEAD TAPE ECHO"</text>
+  for name in HeadName.all {
+    <rect class="stripe head-{name.name}" x={450 + 100 * Int(name)} y="197" width="100" height="6"/>
+  }
   <path class="slot" d="M455 225H975"/>
+  <path class="ruler" d="M454 241H977"/>
   <Gauge x={258} width={88} label="LAP">
     <text id="lap" class="figure">{seconds(engine.seen.length)}</text>
   </Gauge>

@@ -1,8 +1,8 @@
 // The two blades on the deck, and the stretch between them.
 import ../drawing/blades { Blade }
 import ../drawing/strokes { tape_width }
-import ../state/dragging
 import ../state/engine
+import ../state/layout
 import ../state/splicing
 import ./rider { OnTape, Rider }
 
@@ -12,7 +12,7 @@ pub view CuttingMat() {
 
   <path
     class="mat"
-    d={dragging.path.outline()}
+    d={layout.path.outline()}
     pathLength={engine.seen.length}
     stroke-dasharray="0 {@stretch.near} {@stretch.far - @stretch.near} {engine.seen.length}"
     stroke-width={tape_width + 16.0}

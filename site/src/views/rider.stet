@@ -2,6 +2,7 @@
 import ../rules/tape { sample_rate }
 import ../state/dragging { Part }
 import ../state/engine
+import ../state/layout
 
 // An arrow key moves it by this many samples, which is a twentieth of a second.
 const nudge = 1600
@@ -13,7 +14,7 @@ pub fn seconds(samples: Int) -> Text {
 
 // Puts the origin on the middle of the tape, with up pointing out of the loop.
 pub view OnTape(distance: Int, children: view()) {
-  live spot = dragging.path.spot(distance)
+  live spot = layout.path.spot(distance)
 
   <g transform="translate({@spot.point.x} {@spot.point.y}) rotate({@spot.turn.to_degrees()})">
     children()
@@ -22,7 +23,7 @@ pub view OnTape(distance: Int, children: view()) {
 
 // Words that stay the right way up, `out` from the middle of the tape.
 pub view Caption(distance: Int, out: F64, children: view(), ...text) {
-  live point = dragging.path.spot(distance).outward(out)
+  live point = layout.path.spot(distance).outward(out)
 
   <g transform="translate({@point.x} {@point.y})"><text ...>children()</text></g>
 }
