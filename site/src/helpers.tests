@@ -13,6 +13,9 @@ pub fn open_deck() -> BrowserTab {
   tab = open_tab("/")
   tab.set_frame_rate(10)
   wait(200ms)
+
+  // The first key or click brings up the notice that there's no sound.
+  tab.press("escape")
   tab
 }
 

@@ -14,13 +14,14 @@ const splice_reach = 96
 const slide_lag = 0.09
 
 // `distance` is from the record head, in samples. `slide` is how fast that's growing.
-// `level` and `ink` are what it last played.
+// `level` and `ink` are what it last played, and `loudness` is its recent peak.
 pub type Head {
-  distance: F64,
+  pub readonly distance: F64,
   slide: F64 = 0.0,
   contact: F64 = 1.0,
   pub readonly level: Level = 0,
   pub readonly ink: Ink = Ink {},
+  pub readonly loudness: F64 = 0.0,
 }
 
 pub fn Head.new(setting: HeadSetting) -> Head { Head { distance: F64(setting.distance) } }
@@ -47,4 +48,6 @@ pub fn Head.play(edit self, tape: Tape, phase: F64, speed: F64) {
     passing: ((speed - @slide).abs() * F64(parts)).to_int_clamped(),
     contact: (@contact * F64(parts)).to_int_clamped(),
   })
+
+  @loudness = max(F64(@level).abs(), eased(@loudness, 0.0, 0.05))
 }

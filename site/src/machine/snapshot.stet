@@ -1,5 +1,6 @@
 // What the page needs to draw the machine, which is small enough to send back for every frame.
 import ../rules/tape { Direction, Ink, Sample, full_length, grain_between }
+import ./controls { Controls }
 import ./machine { Machine }
 
 // A mark stands for this many samples, which is a hundredth of a second.
@@ -8,6 +9,9 @@ pub const mark_length = 320
 // `grain` is which way round that bit of tape lies, and is none if it has a splice in it.
 pub data Mark { peak: Int, ink: Ink, grain: Direction? }
 
+// Where a playback head has really got to, and how loud it is.
+pub data Reading { distance: Int, peak: Int = 0 }
+
 // `marks` go round the loop in the order of the tape's samples, and `at` is the tape's own.
 pub data Snapshot {
   length: Size,
@@ -15,6 +19,7 @@ pub data Snapshot {
   travel: F64 = 0.0,
   speed: F64 = 0.0,
   is_reined_in: Bool = false,
+  heads: List<Reading>,
   marks: List<Mark>,
   offcut: List<Mark> = [],
   offcut_length: Int = 0,
@@ -28,6 +33,10 @@ pub fn Snapshot.of(machine: Machine) -> Snapshot {
     travel: machine.travel,
     speed: machine.motor.speed,
     is_reined_in: machine.is_reined_in(),
+    heads: machine.heads.map(head => Reading {
+      distance: head.distance.round().to_int_clamped(),
+      peak: head.loudness.to_int_clamped(),
+    }),
     marks: marks_of(machine.tape.samples),
     offcut: marks_of(machine.tape.offcut),
     offcut_length: machine.tape.offcut.size,
@@ -35,18 +44,15 @@ pub fn Snapshot.of(machine: Machine) -> Snapshot {
   }
 }
 
-pub fn Snapshot.blank() -> Snapshot {
+pub fn Snapshot.blank(controls: Controls) -> Snapshot {
   marks = List.filled(full_length / mark_length, Mark { peak: 0, ink: Ink {}, grain: :forward })
-  Snapshot { length: full_length, marks }
+  heads = controls.heads.map(head => Reading { distance: head.distance })
+  Snapshot { length: full_length, heads, marks }
 }
 
 // How far the middle of a mark is from the record head.
 pub fn Snapshot.distance_of(self, index: Int) -> Int {
   (@at - index * mark_length - mark_length / 2).floor_mod(@length)
-}
-
-pub fn Snapshot.mark_at(self, distance: Int) -> Mark {
-  @marks[(@at - distance).floor_mod(@length) / mark_length]
 }
 
 fn marks_of(samples: [Sample]) -> List<Mark> {

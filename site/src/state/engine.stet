@@ -10,8 +10,10 @@ import ./speakers
 // The riff has been playing for this many samples when the page opens, so the tape isn't bare.
 const head_start = 136_000
 
-pub var controls = Controls { is_riffing: true }
-pub var seen = Snapshot.blank()
+const opening_controls = Controls { is_riffing: true }
+
+pub var controls = opening_controls
+pub var seen = Snapshot.blank(opening_controls)
 
 var waiting: List<Command> = []
 

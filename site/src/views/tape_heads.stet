@@ -12,15 +12,17 @@ pub view RecordHead() {
   </g>
 }
 
+// It's drawn where the machine has it, a little behind the pointer, so it's over what it plays.
 pub view PlaybackHead(name: HeadName) {
-  live distance = heads.distance(name)
+  live reading = engine.seen.heads[Int(name)]
+  live distance = @reading.distance
+  live setting = heads.distance(name)
   live is_on = engine.controls.head(name).is_on
-  live is_playing = @is_on and engine.seen.speed.abs() > 0.01
-  live glow = if @is_playing { strength(engine.seen.mark_at(@distance).peak) } else { 0.0 }
+  live glow = if @is_on { strength(@reading.peak) } else { 0.0 }
 
   <Rider
     part={:head(name)}
-    distance={@distance}
+    distance={@setting}
     on.nudge={heads.move(name, value)}
     aria-label="Head {name.number}"
   >
@@ -31,7 +33,7 @@ pub view PlaybackHead(name: HeadName) {
         <Casing/>
       </OnTape>
       <Caption distance={@distance} out={54.0} class="name">"{name.number}"</Caption>
-      <Caption distance={@distance} out={-52.0} class="delay">{seconds(@distance)}</Caption>
+      <Caption distance={@distance} out={-52.0} class="delay">{seconds(@setting)}</Caption>
     </g>
   </Rider>
 }

@@ -1,4 +1,4 @@
-import test_tabs { becomes_true, css }
+import test_tabs { css, wait }
 import ../helpers { NoSoundCard, open_deck }
 import ../state/speakers { SoundCard }
 
@@ -6,7 +6,6 @@ with test_tabs, SoundCard = NoSoundCard {}
 
 test "a head follows a drag round to the far side, and stays where it's dropped" {
   tab = open_deck()
-  tab.press("a")
   expect tab.texts(css(".delay")) == ["0.30 s", "0.75 s", "1.20 s"]
   tab.point_at(css("#deck"), 597.0, 35.0)
   tab.pointer_down()
@@ -25,7 +24,6 @@ test "the arrow keys move a head, but not onto the record head" {
 
 test "two fingers move two heads, until they're interrupted" {
   tab = open_deck()
-  tab.press("a")
   tab.finger_down(css("#deck"), 374.0, 35.0)
   tab.finger_down(css("#deck"), 820.0, 35.0, finger: 2)
   tab.finger_move(css("#deck"), 473.0, 35.0)
@@ -34,4 +32,26 @@ test "two fingers move two heads, until they're interrupted" {
   expect tab.count(css(".held")) == 2
   tab.cancel_touch()
   expect tab.count(css(".held")) == 0
+}
+
+test "a head lights up only when a mark reaches it" {
+  tab = open_deck()
+  lit = css("g:has(> g > .glow:not([r='0'])) .name")
+  tab.click("Riff")
+  tab.type("Feedback", "0")
+  wait(2s)
+  tab.click("Fresh tape")
+  wait(1s)
+  tab.click("Skank")
+  tab.set_frame_rate(50)
+  wait(100ms)
+  tab.press("a")
+  wait(200ms)
+  expect tab.count(lit) == 0
+  wait(200ms)
+  expect tab.texts(lit) == ["1"]
+  wait(500ms)
+  expect tab.texts(lit) == ["2"]
+  wait(400ms)
+  expect tab.texts(lit) == ["3"]
 }

@@ -11,7 +11,6 @@ fn angle(tab: BrowserTab) -> F64? {
 
 test "holding the reel stops the tape, and dragging turns it as far as the pointer goes" {
   tab = open_deck()
-  tab.press("a")
   tab.point_at(css("#deck"), 275.0, 175.0)
   tab.pointer_down()
   wait(2s)
