@@ -28,11 +28,6 @@ pub fn Machine.new(controls: Controls) -> Machine {
   Machine { controls, heads: controls.heads.map(Head.new) }
 }
 
-// The record head's limiter only works while tape is being recorded.
-pub fn Machine.is_reined_in(self) -> Bool {
-  @recorder.limiter.is_working() and @controls.is_recording and @motor.speed.abs() > 0.01
-}
-
 pub type Command =
   | adjust(Controls)
   | press(Note)
@@ -92,6 +87,7 @@ fn Machine.run_tape(edit self, note: F64) {
   source = @heads[Int(@controls.source)]
   @recorder.note.feed(note, Ink { note: @synth.latest })
   @recorder.echo.feed(F64(source.level), source.ink)
+  @recorder.follow(@controls, @motor.speed)
 
   @travel += @motor.speed
   @phase += @motor.speed
@@ -109,5 +105,5 @@ fn Machine.run_tape(edit self, note: F64) {
 // The next sample reached the record head `ago` of a tick before now.
 fn Machine.step(edit self, direction: Direction, ago: F64) {
   @tape.step(direction)
-  if @controls.is_recording { @recorder.record(edit @tape, ago, @controls) }
+  @recorder.record(edit @tape, ago, @controls)
 }

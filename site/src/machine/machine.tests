@@ -105,8 +105,9 @@ test "stopped tape is silent, until a head slides over a mark" {
 test "with recording off, a whole lap leaves the tape just as it was" {
   var machine = after_a_tap(Controls {})
   _ = listen(edit machine, 1s)
-  before = machine.tape.samples
   machine.obey(:adjust(Controls { is_recording: false }))
+  _ = listen(edit machine, 50ms)
+  before = machine.tape.samples
   machine.obey(:press(Note { voice: :bell, pitch: 60 }))
   _ = listen(edit machine, 5s)
   expect machine.tape.samples == before
@@ -163,4 +164,14 @@ test "a splice in the middle of a note passes a head without a click" {
   expect (machine.tape.beneath(2999).level - machine.tape.beneath(3000).level).abs() > 6000
   sound = listen(edit machine, 1500ms)
   expect peak(List.filled_by(sound.size - 1, i => sound[i + 1] - sound[i])) < 0.01
+}
+
+test "switching Record off in the middle of a note leaves no click on the tape" {
+  var machine = Machine(plain)
+  machine.obey(:press(Note { voice: :bass, pitch: 69 }))
+  _ = listen(edit machine, 502ms)
+  machine.obey(:adjust(Controls { ..plain, is_recording: false }))
+  _ = listen(edit machine, 500ms)
+  levels = machine.tape.samples.map(sample => F64(sample.level))
+  expect peak(List.filled_by(levels.size - 1, i => levels[i + 1] - levels[i])) < 500.0
 }

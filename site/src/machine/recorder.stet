@@ -3,7 +3,7 @@ import math { tau }
 import ../rules/level { Limiter, to_signal }
 import ../rules/tape { Ink, Tape }
 import ./controls { Controls, ratio }
-import ./easing { tick }
+import ./easing { eased, tick }
 
 // Feedback would pile up a rumble below this frequency, so that's filtered out.
 const rumble_hertz = 12.0
@@ -21,27 +21,41 @@ pub fn Input.feed(edit self, level: F64, ink: Ink) {
 // nearest one would crackle.
 fn Input.level_at(self, ago: F64) -> F64 { @level + (@previous - @level) * ago }
 
-// `dark` and `rumble` are the states of two low-pass filters.
+// `depth` is how much of the old sample is replaced, from 0 to 1. `dark` and `rumble` are the
+// states of two low-pass filters.
 pub type Recorder {
   pub note: Input = Input {},
   pub echo: Input = Input {},
-  pub readonly limiter: Limiter = Limiter(),
+  limiter: Limiter = Limiter(),
+  depth: F64 = 1.0,
   dark: F64 = 0.0,
   rumble: F64 = 0.0,
 }
 
 pub fn Recorder.new() -> Recorder { Recorder {} }
 
+pub fn Recorder.is_reined_in(self) -> Bool { @limiter.is_working() and @depth > 0.01 }
+
+// The head fades out when it's switched off, and as the tape stops or turns back. A sudden end
+// would leave a step on the tape, which would click on every lap.
+pub fn Recorder.follow(edit self, controls: Controls, speed: F64) {
+  wanted = if controls.is_recording { min(speed.abs() * 4.0, 1.0) } else { 0.0 }
+  @depth = eased(@depth, wanted, 0.003)
+}
+
 pub fn Recorder.record(edit self, edit tape: Tape, ago: F64, controls: Controls) {
+  if @depth == 0.0 { return }
+  before = F64(tape.beneath(0).level)
   played = @note.level_at(ago)
-  kept = F64(tape.beneath(0).level) * share_kept(controls)
+  kept = before * share_kept(controls)
   fed_back = @echo.level_at(ago) * ratio(controls.feedback)
   copied = @darken(kept + fed_back, controls.darkening)
 
   original = if fed_back.abs() > kept.abs() { @echo.ink } else { tape.beneath(0).ink() }
   is_fresh = played.abs() > copied.abs()
   ink = if is_fresh { @note.ink } else { Ink { ..original, age: original.age + 1 } }
-  tape.record(@limiter.rein(to_signal(copied + played)), ink)
+  after = before + (copied + played - before) * @depth
+  tape.record(@limiter.rein(to_signal(after)), ink)
 }
 
 // The last lap gets only the room that the feedback leaves, so the two together can't make an echo

@@ -32,7 +32,7 @@ pub fn Snapshot.of(machine: Machine) -> Snapshot {
     at: machine.tape.at,
     travel: machine.travel,
     speed: machine.motor.speed,
-    is_reined_in: machine.is_reined_in(),
+    is_reined_in: machine.recorder.is_reined_in(),
     heads: machine.heads.map(head => Reading {
       distance: head.distance.round().to_int_clamped(),
       peak: head.loudness.to_int_clamped(),

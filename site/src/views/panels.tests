@@ -40,6 +40,7 @@ test "runaway feedback fills the meter and is reined in, until it's turned down"
 test "with Record off, a note leaves no mark" {
   tab = open_deck()
   tab.click("Record")
+  wait(100ms)
   tab.press("f")
   wait(500ms)
   expect shades(tab, 285) == 0 and tab.is_visible(css(".record.muted-head"))
