@@ -72,3 +72,18 @@ svg [tabindex] { cursor: grab }
 svg [tabindex]:focus:not(:focus-visible) { outline: none }
 svg [tabindex]:focus-visible { outline: 2px dashed var(--print) }
 svg .held { cursor: grabbing }
+
+/* Unless it's on a touch screen, a button shows its shortcut in a corner. */
+@media not (pointer: coarse) {
+  button[aria-keyshortcuts] { position: relative }
+
+  button[aria-keyshortcuts]::after {
+    content: attr(aria-keyshortcuts) / "";
+    position: absolute;
+    inset: 2px 3px auto auto;
+    font-size: 0.6rem;
+    line-height: 1;
+    text-transform: uppercase;
+    opacity: 0.75;
+  }
+}

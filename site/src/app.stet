@@ -5,6 +5,7 @@ import ./state/speakers { BrowserSoundCard, SoundCard }
 import ./state/typing
 import ./views/block { SplicingBlock }
 import ./views/deck { Deck }
+import ./views/help { Help }
 import ./views/keyboard { Keyboard }
 import ./views/panels { EchoPanel, MotorPanel }
 
@@ -39,6 +40,7 @@ view Page() {
       >
         "Fresh tape"
       </button>
+      <Help/>
     </header>
     <Deck/>
     <SplicingBlock/>

@@ -29,8 +29,6 @@ pub fn adjust(change: fn(edit Controls)) {
   send(:adjust(@controls))
 }
 
-pub fn toggle_motor() { adjust((edit it) => it.is_running = not it.is_running) }
-
 task count_frames {
   var last = samples_at(await Window.next_frame())
   loop {

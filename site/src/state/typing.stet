@@ -1,9 +1,13 @@
 // What the computer's keyboard does.
+import widgets/shortcuts
 import ../drawing/keys { key_for }
 import ../machine/controls { Hand }
+import ./actions
 import ./dragging
 import ./playing
 import ./reel
+
+var listener = shortcuts.Listener()
 
 // These are the keys that have < and > on them.
 table lean_for(code: Str) -> Hand? {
@@ -22,6 +26,8 @@ pub fn key_down(event: KeyEvent) {
     if not event.repeat { playing.press(:typing(key), key) }
   } else if lean_for(event.code) is some(lean) {
     reel.set_leaning(lean, true)
+  } else if not event.repeat and @listener.press(event, actions.commands) is some(chosen) {
+    actions.run(chosen)
   }
 }
 
@@ -38,7 +44,7 @@ task let_go_on_leaving {
   }
 }
 
-fn let_go() {
+pub fn let_go() {
   playing.lift_all()
   dragging.let_go_of_all()
   reel.stop_leaning()

@@ -21,6 +21,7 @@ p { margin: 0; font-size: 0.8rem; line-height: 1.25 }
 #offcut { width: 100%; height: 42px; fill: var(--tape) }
 
 .choices { display: grid; grid-template-columns: 1fr 1fr; gap: 4px }
+.choices :global(button) { padding: 0 14px }
 
 @media (prefers-reduced-motion: no-preference) {
   #offcut { animation: turn-over 160ms ease-out }

@@ -4,6 +4,7 @@ import ../drawing/strokes { draw, tape_width }
 import ../drawing/track { Point, Spot }
 import ../state/engine
 import ../state/splicing
+import ./action_button { ActionButton }
 import ./marks { Marks }
 import ./rider { seconds }
 
@@ -26,30 +27,22 @@ pub view SplicingBlock() {
   live is_empty = not splicing.has_offcut
 
   <section class="panel block" aria-label="Splicing block">
-    <button class="primary cut" disabled={not splicing.can_cut} on.click={splicing.cut()}>
+    <ActionButton does={:cut} class="primary cut" disabled={not splicing.can_cut}>
       <Icon name={icons.scissors}/>"Cut"
-    </button>
+    </ActionButton>
     <div class="groove" class.vacant={@is_empty}>
       if not @is_empty { <Offcut/> }
       <p role="status">{@advice}</p>
     </div>
     <div class="choices">
-      <button
-        disabled={@is_empty}
-        class.primary={not engine.seen.is_flipped}
-        on.click={engine.send(:flip)}
-      >
+      <ActionButton does={:flip} disabled={@is_empty} class.primary={not engine.seen.is_flipped}>
         <Icon name={icons.arrow_left_right}/>"Flip"
-      </button>
-      <button
-        disabled={@is_empty}
-        class.primary={engine.seen.is_flipped}
-        on.click={engine.send(:splice_back)}
-      >
+      </ActionButton>
+      <ActionButton does={:splice_back} disabled={@is_empty} class.primary={engine.seen.is_flipped}>
         <Icon name={icons.bandage}/>"Splice back"
-      </button>
+      </ActionButton>
       <button disabled={@is_empty} on.click={engine.send(:throw_away)}>"Throw away"</button>
-      <button disabled={@is_empty} on.click={splicing.splice_at_blade()}>"Splice at blade"</button>
+      <ActionButton does={:splice_at_blade} disabled={@is_empty}>"Splice at blade"</ActionButton>
     </div>
   </section>
 }

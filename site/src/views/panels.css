@@ -3,7 +3,7 @@
 .switches { display: flex; gap: 12px }
 
 fieldset { display: flex; flex: 1; flex-flow: row nowrap; gap: 3px; min-width: 0; margin: 0; padding: 0; border: 0 }
-fieldset button { flex: 1; min-width: 0; padding: 0 }
+fieldset :global(button) { flex: 1; min-width: 0; padding: 0 }
 
 legend {
   margin: 0 0 4px;

@@ -2,7 +2,7 @@
 import ../machine/controls { HeadName }
 import ../state/engine { adjust }
 import ../state/heads
-import ../state/playing
+import ./action_button { ActionButton }
 
 pub view EchoPanel() {
   <section class="panel" aria-label="Echo">
@@ -61,27 +61,27 @@ pub view MotorPanel() {
     <div class="switches">
       <fieldset>
         <legend>"Transport"</legend>
-        <button
+        <ActionButton
+          does={:motor}
           data-tip="Stop the tape, to line up a cut."
           aria-pressed={engine.controls.is_running}
-          on.click={engine.toggle_motor()}
         >
           "Motor"
-        </button>
-        <button
+        </ActionButton>
+        <ActionButton
+          does={:record}
           data-tip="Turn this off to keep the loop as it is, and play over it."
           aria-pressed={engine.controls.is_recording}
-          on.click={adjust((edit it) => it.is_recording = not it.is_recording)}
         >
           "Record"
-        </button>
-        <button
+        </ActionButton>
+        <ActionButton
+          does={:riff}
           data-tip="Four bars that play themselves, while you work the tape."
           aria-pressed={engine.controls.is_riffing}
-          on.click={playing.toggle_riff()}
         >
           "Riff"
-        </button>
+        </ActionButton>
       </fieldset>
     </div>
     <Fader

@@ -1,0 +1,44 @@
+// The keyboard shortcuts, which keep clear of the letters that play notes.
+import widgets/shortcuts { Command }
+import ../machine/controls { HeadName }
+import ./engine
+import ./heads
+import ./playing
+import ./splicing
+
+pub type Action =
+  | cut
+  | flip
+  | splice_back
+  | splice_at_blade
+  | mute(HeadName)
+  | motor
+  | record
+  | riff
+
+pub const commands: List<Command<Action>> = [
+  Command { id: :cut, label: "Cut between the blades", keys: "x" },
+  Command { id: :flip, label: "Flip the offcut", keys: "c" },
+  Command { id: :splice_back, label: "Splice it back where it was", keys: "v" },
+  Command { id: :splice_at_blade, label: "Splice it in at the blade", keys: "b" },
+  Command { id: :mute(:one), label: "Mute or unmute head 1", keys: "1" },
+  Command { id: :mute(:two), label: "Mute or unmute head 2", keys: "2" },
+  Command { id: :mute(:three), label: "Mute or unmute head 3", keys: "3" },
+  Command { id: :motor, label: "Stop or start the motor", keys: "8" },
+  Command { id: :record, label: "Stop or start recording", keys: "9" },
+  Command { id: :riff, label: "Stop or start the riff", keys: "0" },
+]
+
+// The tape itself refuses a step that doesn't apply, so quick keys needn't wait for a snapshot.
+pub fn run(chosen: Action) {
+  match chosen {
+    :cut => splicing.cut()
+    :flip => engine.send(:flip)
+    :splice_back => engine.send(:splice_back)
+    :splice_at_blade => splicing.splice_at_blade()
+    :mute(name) => heads.toggle(name)
+    :motor => engine.adjust((edit it) => it.is_running = not it.is_running)
+    :record => engine.adjust((edit it) => it.is_recording = not it.is_recording)
+    :riff => playing.toggle_riff()
+  }
+}

@@ -1,0 +1,41 @@
+import test_tabs { css, role }
+import ../helpers { NoSoundCard, open_deck }
+import ./speakers { SoundCard }
+
+with test_tabs, SoundCard = NoSoundCard {}
+
+test "X, C and V cut, flip and splice, and a held key flips only once" {
+  tab = open_deck()
+  tab.press("x")
+  tab.key_down("c")
+  tab.key_repeat("c")
+  tab.key_up("c")
+  expect tab.has_text(role(:status), "1.20 s of tape, flipped.")
+  tab.press("v")
+  expect tab.texts(css("#lap")) == ["4.80 s"]
+}
+
+test "keys that come out of order, or twice, lose no tape" {
+  tab = open_deck()
+  for letter in ["c", "v", "b", "x", "x"] { tab.press(letter) }
+  expect tab.has_text(role(:status), "1.20 s of tape, just as it was cut.")
+  for letter in ["b", "v"] { tab.press(letter) }
+  expect tab.texts(css("#lap")) == ["4.80 s"]
+}
+
+test "the number keys work the switches" {
+  (digit, switch) = each(("2", "Listen to head 2"), ("8", "Motor"), ("9", "Record"), ("0", "Riff"))
+  tab = open_deck()
+  tab.press(digit)
+  expect tab.attribute(switch, "aria-pressed") == "false"
+}
+
+test "Help lists the shortcuts, and leaves no note stuck" {
+  tab = open_deck()
+  tab.key_down("a")
+  tab.click("Help")
+  tab.key_up("a")
+  expect tab.has_text(role(:dialog), "Flip the offcut")
+  tab.click("Back to the tape")
+  expect tab.count(role(:dialog)) == 0 and tab.count(css(".key.down")) == 0
+}

@@ -1,0 +1,61 @@
+// The button that explains how to play.
+import widgets/dialog
+import widgets/shortcuts
+import ../state/actions { commands }
+import ../state/typing
+
+data Idea { key step: Text, outcome: Text }
+
+const ideas = [
+  Idea {
+    step: "Play one note.",
+    outcome: "Its mark sounds as it passes each head, and comes round darker on every lap.",
+  },
+  Idea { step: "Slide a head.", outcome: "Its echo swoops, and lands on a new beat." },
+  Idea {
+    step: "Thumb the reel.",
+    outcome: "Hold it to drag the tape to a stop, or wind it either way. < and > slow and hurry it.",
+  },
+  Idea {
+    step: "Cut, flip and splice.",
+    outcome: "Catch a note and its repeats between the blades, and they'll swell up backward.",
+  },
+  Idea {
+    step: "Turn Record off.",
+    outcome: "The loop stops fading, so you can cut it at leisure.",
+  },
+  Idea {
+    step: "Push Feedback past 100%.",
+    outcome: "The echoes build until the limiter holds them.",
+  },
+]
+
+pub view Help() {
+  var is_open = false
+
+  <button
+    on.click={
+      typing.let_go()
+      @is_open = true
+    }
+  >
+    "Help"
+  </button>
+  if @is_open {
+    <dialog.Dialog class="help" aria-label="How to play" on.close={@is_open = false}>
+      <div class="halves" tabindex="-1" autofocus>
+        <section>
+          <h2>"Things to try"</h2>
+          <ol>
+            for idea in ideas { <li><b>{idea.step}</b>" {idea.outcome}"</li> }
+          </ol>
+        </section>
+        <section>
+          <h2>"Keys"</h2>
+          <shortcuts.Sheet commands={commands}/>
+        </section>
+      </div>
+      <button class="primary" on.click={@is_open = false}>"Back to the tape"</button>
+    </dialog.Dialog>
+  }
+}
