@@ -27,12 +27,6 @@ main {
   color: var(--cream);
 }
 
-main > header { display: flex; flex-wrap: wrap; align-items: center; gap: 8px }
-main > header p { flex: 1; margin: 6px 0 0 8px; color: var(--dim); font-size: 0.85rem }
-main > header [role="alert"] { color: var(--gold) }
-
-h1 { margin: 0; font: italic 700 1.75rem/1.2 Georgia, "Times New Roman", serif }
-
 .console { display: grid; grid-template-columns: 1fr 1.9fr 1fr; gap: 10px }
 
 .panel {

@@ -1,12 +1,10 @@
-import icons { Icon }
 import widgets/tooltips
-import ./state/engine
 import ./state/speakers { BrowserSoundCard, SoundCard }
 import ./state/typing
 import ./views/block { SplicingBlock }
 import ./views/deck { Deck }
-import ./views/help { Help }
 import ./views/keyboard { Keyboard }
+import ./views/masthead { Masthead }
 import ./views/panels { EchoPanel, MotorPanel }
 
 with SoundCard = BrowserSoundCard {}
@@ -22,26 +20,7 @@ view Page() {
     }
     on.keyup={typing.key_up(event)}
   >
-    <header>
-      <h1>"Hands on the Tape"</h1>
-      if speakers.status is :missing {
-        <p role="alert">"This browser won't make sound, so the tape runs in silence."</p>
-      } else {
-        <p>"Play a few keys, then bend and cut their echoes."</p>
-      }
-      if speakers.status is :asleep {
-        <button class="primary" on.click={speakers.wake()}>
-          <Icon name={icons.volume_2}/>"Turn the sound on"
-        </button>
-      }
-      <button
-        data-tip="Throw away the loop and any offcut, and start on blank tape."
-        on.click={engine.send(:fresh_tape)}
-      >
-        "Fresh tape"
-      </button>
-      <Help/>
-    </header>
+    <Masthead/>
     <Deck/>
     <SplicingBlock/>
     <div class="console">

@@ -4,6 +4,7 @@ import sound
 import ../machine/controls { Controls }
 import ../machine/machine { Command, Machine }
 import ../machine/snapshot { Snapshot }
+import ../rules/level { Level }
 import ../rules/tape { sample_rate }
 import ./speakers
 
@@ -15,12 +16,15 @@ const opening_controls = Controls { is_riffing: true }
 pub var controls = opening_controls
 pub var seen = Snapshot.blank(opening_controls)
 
-var waiting: List<Command> = []
+// What has built up for the machine since its last reply. `elapsed` is time, in samples.
+data Errand { commands: List<Command> = [], elapsed: Int = 0, wants_loop: Bool = false }
 
-// How many samples' worth of frames have gone by since the last snapshot.
-var elapsed = 0
+data Reply { seen: Snapshot, levels: List<Level>? }
 
-pub fn send(command: Command) { @waiting.push(command) }
+var errand = Errand {}
+var copied_loop: List<Level>? = none
+
+pub fn send(command: Command) { @errand.commands.push(command) }
 
 pub fn adjust(change: fn(edit Controls)) {
   var changed = @controls
@@ -29,13 +33,20 @@ pub fn adjust(change: fn(edit Controls)) {
   send(:adjust(@controls))
 }
 
+// Waits for one lap of the tape.
+pub fn copy_loop() -> List<Level> {
+  @errand.wants_loop = true
+  await until @copied_loop is not none
+  @copied_loop.take() else panic("it has just arrived")
+}
+
 task count_frames {
   var last = samples_at(await Window.next_frame())
   loop {
     now = samples_at(await Window.next_frame())
 
     // A hidden tab gets no frames, so a long gap counts as a short one.
-    @elapsed = min(@elapsed + now - last, sample_rate / 4)
+    @errand.elapsed = min(@errand.elapsed + now - last, sample_rate / 4)
     last = now
   }
 }
@@ -49,9 +60,9 @@ task run_machine {
   var machine = Machine(@controls)
   machine.run_unheard(head_start)
   loop {
-    (commands, samples) = await next_work()
-    machine.run_unheard(samples)
-    @seen = exchange(edit machine, commands)
+    next = await next_errand()
+    machine.run_unheard(next.elapsed)
+    receive(run_errand(edit machine, next))
     if speakers.status is :awake and speakers.context is some(context) {
       await play_aloud(machine, context)
       speakers.give_up()
@@ -64,18 +75,26 @@ fn play_aloud(machine: Machine, context: AudioContext) {
   var (node, kept) = await sound.keep(context, () => machine, Machine.fill, channels: 2) else return
   node.connect(context.destination)
   loop {
-    (commands, _) = await next_work()
-    @seen = await kept.run((edit it) => exchange(edit it, commands))
+    next = await next_errand()
+    receive(await kept.run((edit it) => run_errand(edit it, next)))
   }
 }
 
 // A command doesn't wait for a frame, since that would make notes late.
-fn next_work() -> (List<Command>, Int) {
-  await until @elapsed > 0 or not @waiting.is_empty()
-  (@waiting.take(), replace(edit @elapsed, 0))
+fn next_errand() -> Errand {
+  await until @errand != (Errand {})
+  replace(edit @errand, Errand {})
 }
 
-fn exchange(edit machine: Machine, commands: [Command]) -> Snapshot {
-  for command in commands { machine.obey(command) }
-  Snapshot.of(machine)
+fn run_errand(edit machine: Machine, next: Errand) -> Reply {
+  for command in next.commands { machine.obey(command) }
+  Reply {
+    seen: Snapshot.of(machine),
+    levels: if next.wants_loop { machine.tape.samples.map(sample => sample.level) } else { none },
+  }
+}
+
+fn receive(reply: Reply) {
+  @seen = reply.seen
+  if reply.levels is some(levels) { @copied_loop = levels }
 }

@@ -1,0 +1,10 @@
+header { display: grid; grid-template-columns: auto 1fr auto; align-items: center; gap: 6px 18px }
+
+h1 { margin: 0; font: italic 700 1.75rem/1.2 Georgia, "Times New Roman", serif }
+
+p { margin: 0; color: var(--dim); font-size: 0.85rem; line-height: 1.15 }
+[role="alert"] { color: var(--gold) }
+
+/* Its height is fixed, so that nothing moves under the finger that turns the sound on. */
+.invitation { display: flex; align-items: center; height: 32px }
+.tools { display: flex; gap: 4px }
