@@ -18,9 +18,12 @@ body { min-height: 100dvh; background: radial-gradient(ellipse at top, #29322a, 
 
 /* The deck narrows in a low window, so that the keyboard stays in view below it. */
 main {
+  --width-that-fits: calc((100dvh - 372px) * 2.67);
+
   display: grid;
+  grid-template-columns: minmax(0, 1fr);
   gap: 10px;
-  max-width: clamp(1000px, (100dvh - 372px) * 2.67, 1500px);
+  max-width: clamp(1000px, var(--width-that-fits) + 24px, 1500px);
   margin: 0 auto;
   padding: 10px 12px;
   background: none;
@@ -28,6 +31,11 @@ main {
 }
 
 .console { display: grid; grid-template-columns: 1fr 1.9fr 1fr; gap: 10px }
+
+@media (max-width: 960px) {
+  .console { grid-template-columns: repeat(auto-fit, minmax(max(16rem, 40%), 1fr)) }
+  .keyboard { grid-area: 1 / 1 / 2 / -1 }
+}
 
 .panel {
   display: grid;

@@ -30,3 +30,9 @@ p { margin: 0; font-size: 0.8rem; line-height: 1.25 }
 @keyframes turn-over {
   from { scale: 0 1 }
 }
+
+@media (max-width: 700px) {
+  .block { grid-template-columns: 1fr auto; gap: 6px }
+  .cut { min-width: 0 }
+  .groove { grid-area: 1 / 1 / 2 / 3; min-height: 86px }
+}

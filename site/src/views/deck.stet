@@ -7,6 +7,7 @@ import ../state/engine
 import ../state/layout
 import ../state/splicing
 import ./faceplate { Faceplate }
+import ./gauges { Gauges }
 import ./marks { Marks }
 import ./razors { CuttingMat, Razor }
 import ./tape_heads { PlaybackHead, RecordHead }
@@ -16,6 +17,7 @@ live drawing = draw(engine.seen.marks, index => layout.path.spot(engine.seen.dis
 
 pub view Deck() {
   <div class="plate">
+    <p class="hint">"Drag the reel, the heads and the blades."</p>
     <svg
       id="deck"
       viewBox="0 0 {width} {height}"
@@ -38,6 +40,7 @@ pub view Deck() {
       if not splicing.has_offcut { <Razor blade={:second}/> }
       for name in HeadName.all { <PlaybackHead name={name}/> }
     </svg>
+    <Gauges/>
   </div>
 }
 

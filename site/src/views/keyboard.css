@@ -1,7 +1,7 @@
 .keyboard { grid-template-rows: auto 1fr }
 
 .voices { display: flex; gap: 4px }
-.voices button { flex: 1 1 auto }
+.voices button { flex: 1 1 auto; padding: 0 4px }
 
 #keys { position: relative; min-height: 120px; cursor: pointer; touch-action: none; user-select: none }
 

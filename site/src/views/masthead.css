@@ -8,3 +8,11 @@ p { margin: 0; color: var(--dim); font-size: 0.85rem; line-height: 1.15 }
 /* Its height is fixed, so that nothing moves under the finger that turns the sound on. */
 .invitation { display: flex; align-items: center; height: 32px }
 .tools { display: flex; gap: 4px }
+
+@media (max-width: 700px) {
+  header { grid-template-columns: 1fr auto; column-gap: 4px }
+  h1 { font-size: 1.15rem }
+  .invitation { grid-area: 2 / 1 / 3 / 3; justify-content: center }
+  .invitation button { flex: 1 }
+  .tools > :global(button) { padding: 0 6px; font-size: 0.78rem }
+}

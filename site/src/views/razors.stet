@@ -29,7 +29,7 @@ pub view Razor(blade: Blade) {
     aria-label={blade.label}
   >
     <OnTape distance={@distance}>
-      <rect x="-32" y="-28" width="64" height="116" fill="transparent"/>
+      <rect class="reach" x="-32" y="-28" width="64" height="116" fill="transparent"/>
       <path class="line" d="M0 -35V30"/>
       <path class="steel" d="M0 27L13 46V86H-13V46Z" fill="url(#metal)"/>
       <path class="grip" d="M-13 60H13V86H-13Z"/>

@@ -11,3 +11,12 @@
 
 .muted-head { --lit: #98958a }
 .muted-head .name { fill: #4b483f }
+
+/* On a phone the deck is small, so the heads grow to suit a finger. */
+@media (max-width: 600px) {
+  .casing, .tag, .glow { scale: 1.5; transform-origin: 0 -54px }
+  .reach { scale: 1.9 1.3 }
+  .name { font-size: 36px }
+  .record .name { font-size: 24px }
+  .delay { font-size: 30px }
+}

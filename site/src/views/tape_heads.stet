@@ -29,7 +29,7 @@ pub view PlaybackHead(name: HeadName) {
     <g class="head-{name.name}" class.muted-head={not @is_on}>
       <OnTape distance={@distance}>
         <circle class="glow" cy="-50" r={if @glow > 0.0 { 24.0 + 30.0 * @glow } else { 0.0 }}/>
-        <rect x="-36" y="-84" width="72" height="112" fill="transparent"/>
+        <rect class="reach" x="-36" y="-84" width="72" height="112" fill="transparent"/>
         <Casing/>
       </OnTape>
       <Caption distance={@distance} out={54.0} class="name">"{name.number}"</Caption>

@@ -7,6 +7,6 @@
 .spindle { stroke: var(--cream); stroke-width: 7; stroke-linecap: round }
 
 .idler { fill: #3a403b }
-.rim, .spoke { fill: none; stroke: #8f9590; stroke-width: 11 }
-.spoke { stroke-width: 8 }
+.rim { fill: #3d443e; stroke: #a9aeab; stroke-width: 11 }
+.spoke { fill: none; stroke: #a9aeab; stroke-width: 9 }
 .cap { stroke: #5d625f; stroke-width: 2 }
