@@ -8,6 +8,9 @@ import ./easing { eased, tick }
 // Feedback would pile up a rumble below this frequency, so that's filtered out.
 const rumble_hertz = 12.0
 
+// The limiter's lamp stays on for this long, so that it doesn't flicker between repeats.
+const lamp_seconds = 0.8
+
 // The last two samples of a sound, and the ink that it leaves where it's the loudest.
 pub type Input { level: F64 = 0.0, previous: F64 = 0.0, ink: Ink = Ink {} }
 
@@ -22,25 +25,27 @@ pub fn Input.feed(edit self, level: F64, ink: Ink) {
 fn Input.level_at(self, ago: F64) -> F64 { @level + (@previous - @level) * ago }
 
 // `depth` is how much of the old sample is replaced, from 0 to 1. `dark` and `rumble` are the
-// states of two low-pass filters.
+// states of two low-pass filters. `lamp` is how long the limiter's lamp has left to shine.
 pub type Recorder {
   pub note: Input = Input {},
   pub echo: Input = Input {},
   limiter: Limiter = Limiter(),
   depth: F64 = 1.0,
+  lamp: F64 = 0.0,
   dark: F64 = 0.0,
   rumble: F64 = 0.0,
 }
 
 pub fn Recorder.new() -> Recorder { Recorder {} }
 
-pub fn Recorder.is_reined_in(self) -> Bool { @limiter.is_working() and @depth > 0.01 }
+pub fn Recorder.is_reined_in(self) -> Bool { @lamp > 0.0 }
 
 // The head fades out when it's switched off, and as the tape stops or turns back. A sudden end
 // would leave a step on the tape, which would click on every lap.
 pub fn Recorder.follow(edit self, controls: Controls, speed: F64) {
   wanted = if controls.is_recording { min(speed.abs() * 4.0, 1.0) } else { 0.0 }
   @depth = eased(@depth, wanted, 0.003)
+  @lamp -= tick
 }
 
 pub fn Recorder.record(edit self, edit tape: Tape, ago: F64, controls: Controls) {
@@ -56,6 +61,7 @@ pub fn Recorder.record(edit self, edit tape: Tape, ago: F64, controls: Controls)
   ink = if is_fresh { @note.ink } else { Ink { ..original, age: original.age + 1 } }
   after = before + (copied + played - before) * @depth
   tape.record(@limiter.rein(to_signal(after)), ink)
+  if @limiter.is_working() { @lamp = lamp_seconds }
 }
 
 // The last lap gets only the room that the feedback leaves, so the two together can't make an echo

@@ -25,7 +25,7 @@ const ideas = [
     outcome: "The loop stops fading, so you can cut it at leisure.",
   },
   Idea {
-    step: "Push Feedback past 100%.",
+    step: "Turn Feedback right up.",
     outcome: "The echoes build until the limiter holds them.",
   },
 ]

@@ -36,7 +36,7 @@ pub view EchoPanel() {
     </div>
     <Fader
       label="Feedback"
-      tip="How much of one head is recorded again. Over 100%, it runs away."
+      tip="How much of one head is recorded again. Over 100%, it can run away."
       most={130}
       percent={engine.controls.feedback}
       on.slide={adjust((edit it) => it.feedback = value)}

@@ -24,11 +24,16 @@ test "half speed doubles the heads' delays, and the motor switch stops the tape"
 }
 
 test "runaway feedback fills the meter and is reined in, until it's turned down" {
+  set_time_limit(2m)
   tab = open_deck()
   expect tab.texts(css("#limiter")) == ["AT REST"] and 10 < tab.count(css(".bar.lit")) < 18
   tab.type("Feedback", "130")
   wait(5s)
   expect tab.texts(css("#limiter")) == ["REINING IN"] and tab.count(css(".bar.lit")) == 20
+  for _ in 0..10 {
+    wait(100ms)
+    expect tab.texts(css("#limiter")) == ["REINING IN"]
+  }
 
   tab.click("Riff")
   tab.type("Feedback", "0")
