@@ -37,7 +37,7 @@ pub fn Snapshot.of(machine: Machine) -> Snapshot {
       distance: head.distance.round().to_int_clamped(),
       peak: head.loudness.to_int_clamped(),
     }),
-    marks: marks_of(machine.tape.samples),
+    marks: marks_of(machine.tape.samples, is_loop: true),
     offcut: marks_of(machine.tape.offcut),
     offcut_length: machine.tape.offcut.size,
     is_flipped: machine.tape.is_flipped,
@@ -55,15 +55,16 @@ pub fn Snapshot.distance_of(self, index: Int) -> Int {
   (@at - index * mark_length - mark_length / 2).floor_mod(@length)
 }
 
-fn marks_of(samples: [Sample]) -> List<Mark> {
+fn marks_of(samples: [Sample], is_loop: Bool = false) -> List<Mark> {
   List.filled_by(samples.size.ceil_div(mark_length), index => {
     start = index * mark_length
     end = min(start + mark_length, samples.size)
+    next = if is_loop { end } else { min(end, samples.size - 1) }
     loudest = loudest_of(samples[start..end])
     Mark {
       peak: loudest.level.abs(),
       ink: loudest.ink(),
-      grain: grain_between(samples[start], samples[end % samples.size], end - start),
+      grain: grain_between(samples[start], samples[next % samples.size], next - start),
     }
   })
 }

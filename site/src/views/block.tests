@@ -46,6 +46,7 @@ test "flipping twice draws the offcut just as it was" {
   tab = open_deck()
   stroke = css("#offcut .marks path:first-child")
   tab.click("Cut")
+  expect tab.attribute(css("#offcut .splices"), "d") == ""
   before = tab.attribute(stroke, "d")
   tab.click("Flip")
   expect tab.attribute(stroke, "d") != before
