@@ -1,5 +1,5 @@
 // The whole instrument. It's a plain value, so it runs the same on the audio thread as in a test.
-import ../rules/level { full_scale }
+import ../rules/level { for_speaker }
 import ../rules/tape { Direction, Ink, Stretch, Tape }
 import ./controls { Controls }
 import ./head { Head }
@@ -41,6 +41,10 @@ pub type Command =
   | fresh_tape
 
 pub fn Machine.obey(edit self, command: Command) {
+  // Whatever the player does, and in whatever order, only these two commands lose any tape.
+  claim command is :throw_away | :fresh_tape
+    or is_permutation(@tape.samples + @tape.offcut, old @tape.samples + old @tape.offcut)
+
   match command {
     :adjust(controls) => {
       if not controls.is_riffing { @riff = Riff() }
@@ -62,13 +66,18 @@ pub fn Machine.obey(edit self, command: Command) {
 
 // Fills a block with left and right samples in turn. This is all that the speakers ever get.
 pub fn Machine.fill(edit self, edit block: [F32]) {
+  claim every i in 0..block.size / 2 * 2 { block[i].abs() <= 0.5 }
+  claim @tape.offcut == old @tape.offcut and @tape.length() == old @tape.length()
+
   for frame in 0..block.size / 2 {
+    invariant every i in 0..frame * 2 { block[i].abs() <= 0.5 }
+
     if @controls.is_riffing { @riff.advance(edit @synth, @motor.speed) }
     note = @synth.next()
     @run_tape(note)
     (left, right) = @mixer.mix(note, @heads, @controls)
-    block[frame * 2] = F32(left) / F32(full_scale)
-    block[frame * 2 + 1] = F32(right) / F32(full_scale)
+    block[frame * 2] = for_speaker(left)
+    block[frame * 2 + 1] = for_speaker(right)
   }
 }
 

@@ -1,13 +1,20 @@
 // How loud a sample may be, and the limiter that keeps it so.
 
 // The loudest sample that a sound card can play.
-pub const full_scale = 32_768
+const full_scale = 32_768
 
 // Half of full scale, which is 6 dB short of clipping.
 pub const safe_level = 16_384
 
 // The tape and the speakers take only Levels, so nothing louder can reach either.
 pub type Level = Int where -safe_level <= it <= safe_level
+
+// The browser takes samples from -1 to 1.
+pub fn for_speaker(level: Level) -> F32 {
+  claim result.abs() <= 0.5
+
+  F32(level) / F32(full_scale)
+}
 
 // A signal on its way to a limiter. The bound is far beyond any mix, and only keeps sums in range.
 pub type Signal = Int where -loudest_signal <= it <= loudest_signal

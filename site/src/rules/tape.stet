@@ -74,7 +74,7 @@ pub fn Tape.step(edit self, direction: Direction) {
 
 // Records over the sample that's under the record head, and no other.
 pub fn Tape.record(edit self, level: Level, ink: Ink) {
-  claim @at == old @at and @length() == old @length()
+  claim @at == old @at and @length() == old @length() and @offcut == old @offcut
   claim @beneath(0)
     == Sample { level, note: ink.note, age: ink.age, serial: old @beneath(0).serial }
   claim every i in 0..@length() { i == @at or @samples[i] == (old @samples)[i] }
