@@ -52,6 +52,8 @@ export async function withPage(site, prepare, steps) {
     const { targetId } = await call("Target.createTarget", { url: "about:blank" })
     const { sessionId } = await call("Target.attachToTarget", { targetId, flatten: true })
     const send = (method, params) => call(method, params, sessionId)
+    const sendKey = (type, key) =>
+      send("Input.dispatchKeyEvent", { type, key, code: `Key${key.toUpperCase()}` })
     await send("Page.enable")
     await send("Page.addScriptToEvaluateOnNewDocument", { source: `(${prepare})()` })
     await send("Page.navigate", { url: `http://127.0.0.1:${server.address().port}/` })
@@ -60,11 +62,8 @@ export async function withPage(site, prepare, steps) {
         const { result } = await send("Runtime.evaluate", { expression: `(${code})()` })
         return result.value
       },
-      press: async (key) => {
-        for (const type of ["keyDown", "keyUp"]) {
-          await send("Input.dispatchKeyEvent", { type, key, code: `Key${key.toUpperCase()}` })
-        }
-      },
+      hold: (key) => sendKey("keyDown", key),
+      press: (key) => sendKey("keyDown", key).then(() => sendKey("keyUp", key)),
     })
   } finally {
     chromium.kill()

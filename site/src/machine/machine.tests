@@ -175,3 +175,39 @@ test "switching Record off in the middle of a note leaves no click on the tape" 
   levels = machine.tape.samples.map(sample => F64(sample.level))
   expect peak(List.filled_by(levels.size - 1, i => levels[i + 1] - levels[i])) < 500.0
 }
+
+type Move =
+  | cut(near: u8, far: u8)
+  | flip
+  | splice_back
+  | splice_at(u8)
+  | slide(HeadName, u8)
+  | scratch(i16)
+
+fn command_for(move: Move, take controls: Controls) -> Command {
+  match move {
+    :cut(near, far) => :cut(Stretch { near: 600 * Int(near), far: 600 * Int(far) })
+    :flip => :flip
+    :splice_back => :splice_back
+    :splice_at(place) => :splice_at(1 + 600 * Int(place))
+    :scratch(samples) => :turn_reel(F64(samples))
+    :slide(name, place) => {
+      controls.head(name).distance = 3200 + 577 * Int(place)
+      :adjust(controls)
+    }
+  }
+}
+
+test "after any session of cutting and scratching, every bit of tape is there" (moves: [Move; 12]) {
+  set_time_limit(5m)
+  var machine = Machine(Controls { feedback: 130, is_riffing: true, hand: :holding })
+  for move in moves {
+    machine.obey(command_for(move, machine.controls))
+    expect peak(listen(edit machine, 30ms)) <= 0.5
+  }
+
+  machine.obey(:splice_back)
+  var found = List.filled(153_600, 0)
+  for sample in machine.tape.samples { found[sample.serial] += 1 }
+  expect found.all(count => count == 1)
+}

@@ -39,3 +39,10 @@ test "Help lists the shortcuts, and leaves no note stuck" {
   tab.click("Back to the tape")
   expect tab.count(role(:dialog)) == 0 and tab.count(css(".key.down")) == 0
 }
+
+test "keys still work after a click has disabled the button that had the focus" {
+  tab = open_deck()
+  tab.tap("Cut")
+  tab.press("c")
+  expect tab.has_text(role(:status), "flipped")
+}

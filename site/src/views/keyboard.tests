@@ -43,3 +43,30 @@ test "fingers play chords and slides, and an interruption lifts them all" {
   tab.cancel_touch()
   expect tab.count(css(".key.down")) == 0
 }
+
+test "a note ends when its key does, though the voice has changed meanwhile" {
+  tab = open_deck()
+  tab.type("Feedback", "0")
+  tab.key_down("f")
+  tab.click("Siren")
+  wait(2s)
+  tab.key_up("f")
+  wait(500ms)
+  expect shades(tab, 285) > 0 and tab.attribute("Siren", "aria-pressed") == "true"
+  tab.click("Fresh tape")
+  wait(300ms)
+  expect shades(tab, 285) == 0
+}
+
+test "a note that's held by a letter and by the mouse lasts until both let go" {
+  tab = open_deck()
+  tab.type("Feedback", "0")
+  tab.key_down("a")
+  tab.point_at(css("#keys"), 10.0, 100.0)
+  tab.pointer_down()
+  tab.pointer_up()
+  wait(2s)
+  tab.click("Fresh tape")
+  wait(300ms)
+  expect shades(tab, 315) == 1
+}
