@@ -60,7 +60,10 @@ pub fn Machine.obey(edit self, command: Command) {
     // The page may not have heard yet that a cut has shortened the loop.
     :splice_at(distance) => @tape.splice_at(min(distance, @tape.length()))
     :throw_away => @tape.throw_away()
-    :fresh_tape => @tape = Tape()
+    :fresh_tape => {
+      @tape = Tape()
+      @recorder = Recorder()
+    }
   }
 }
 

@@ -211,3 +211,10 @@ test "after any session of cutting and scratching, every bit of tape is there" (
   for sample in machine.tape.samples { found[sample.serial] += 1 }
   expect found.all(count => count == 1)
 }
+
+test "fresh tape gets no trace of the note that was passing the record head" {
+  var machine = after_a_tap(plain)
+  _ = listen(edit machine, 4820ms)
+  machine.obey(:fresh_tape)
+  expect peak(listen(edit machine, 1s)) == 0.0
+}

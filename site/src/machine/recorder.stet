@@ -30,7 +30,7 @@ pub type Recorder {
   pub note: Input = Input {},
   pub echo: Input = Input {},
   limiter: Limiter = Limiter(),
-  depth: F64 = 1.0,
+  depth: F64 = 0.0,
   lamp: F64 = 0.0,
   dark: F64 = 0.0,
   rumble: F64 = 0.0,
