@@ -218,3 +218,16 @@ test "fresh tape gets no trace of the note that was passing the record head" {
   machine.obey(:fresh_tape)
   expect peak(listen(edit machine, 1s)) == 0.0
 }
+
+fn second_lap(controls: Controls) -> List<F64> {
+  var machine = after_a_tap(controls)
+  _ = listen(edit machine, 5s)
+  listen(edit machine, 2s)
+}
+
+test "volume and sustain scale the second lap, and darkening dulls it" {
+  usual = second_lap(plain)
+  expect (peak(second_lap(Controls { ..plain, volume: 50 })) / peak(usual)).is_near(0.5, 0.01)
+  expect (peak(second_lap(Controls { ..plain, sustain: 45 })) / peak(usual)).is_near(0.5, 0.01)
+  expect brightness(second_lap(Controls { ..plain, darkening: 100 })) < 0.9 * brightness(usual)
+}

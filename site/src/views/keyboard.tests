@@ -61,12 +61,30 @@ test "a note ends when its key does, though the voice has changed meanwhile" {
 test "a note that's held by a letter and by the mouse lasts until both let go" {
   tab = open_deck()
   tab.type("Feedback", "0")
-  tab.key_down("a")
-  tab.point_at(css("#keys"), 10.0, 100.0)
+  tab.key_down("f")
+  tab.point_at(css("#keys"), tab.bounding_box(css("#keys")).width * 0.35, 100.0)
   tab.pointer_down()
   tab.pointer_up()
   wait(2s)
   tab.click("Fresh tape")
   wait(300ms)
-  expect shades(tab, 315) == 1
+  expect shades(tab, 285) == 1
+}
+
+test "a note's mark is drawn as far along as it has traveled, and a bell's is the longer" {
+  (voice, is_still_ringing) = each(("Skank", false), ("Bell", true))
+  tab = open_deck()
+  tab.click(voice)
+  tab.type("Feedback", "0")
+  tab.click("Riff")
+  wait(2s)
+  tab.click("Fresh tape")
+  tab.press("f")
+  wait(1s)
+
+  // The top of the loop starts at 225, and a second of tape is 496 long. Marks are 5 apart.
+  path = tab.attribute(css("#deck [stroke='hsl(285 88% 74%)']"), "d") else panic("there's no mark")
+  places = path.split('M').list().filter_map(line => line.cut(' ').0.to_float()).sorted()
+  expect places[places.size - 1].is_near(721.0, 5.0)
+  expect (places[0] < 231.0) == is_still_ringing
 }

@@ -19,6 +19,8 @@ test "holding the reel stops the tape, and dragging turns it as far as the point
   // This is a quarter turn backward, across the top.
   before = angle(tab) else panic("the reel has an angle")
   tab.point_at(css("#deck"), 175.0, 175.0)
+  wait(100ms)
+  expect speed(tab) < 0
   wait(1s)
   after = angle(tab) else panic("the reel has an angle")
   expect (before - after).floor_mod(360.0).is_near(90.0, 1.0)
