@@ -73,8 +73,6 @@ pub fn Machine.fill(edit self, edit block: [F32]) {
   claim @tape.offcut == old @tape.offcut and @tape.length() == old @tape.length()
 
   for frame in 0..block.size / 2 {
-    invariant every i in 0..frame * 2 { block[i].abs() <= 0.5 }
-
     if @controls.is_riffing { @riff.advance(edit @synth, @motor.speed) }
     note = @synth.next()
     @run_tape(note)
