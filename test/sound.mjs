@@ -32,7 +32,8 @@ await withPage(process.env.SITE, tapSpeakers, async (page) => {
   await eventually("echoes outlast the note", () => audio.currentTime > 2 && peak() > 0.02)
 
   await page.press("x")
-  await eventually("a cut shortens the lap", () => document.querySelector("#lap").innerText === "3.60 s")
+  await eventually("a cut shortens the lap", () =>
+    document.querySelector("#lap").innerText === "3.60 s")
   for (const key of "cv") await page.press(key)
   await eventually("flipped tape is spliced in", () =>
     document.querySelector("#deck .flipped").getAttribute("d"))
@@ -43,7 +44,8 @@ await withPage(process.env.SITE, tapSpeakers, async (page) => {
     fader.value = 130
     fader.dispatchEvent(new Event("input", { bubbles: true }))
   })
-  await eventually("feedback is reined in", () => document.querySelector("#limiter.reined") !== null)
+  await eventually("feedback is reined in", () =>
+    document.querySelector("#limiter.reined") !== null)
   for (let count = 0; count < 10; count++) {
     await sleep(200)
     const loudest = await page.run(() => peak())
@@ -52,5 +54,6 @@ await withPage(process.env.SITE, tapSpeakers, async (page) => {
 
   await eventually("the key is still down", () => document.querySelector(".key.down") !== null)
   await page.run(() => window.dispatchEvent(new Event("blur")))
-  await eventually("leaving the window lifts it", () => document.querySelector(".key.down") === null)
+  await eventually("leaving the window lifts it", () =>
+    document.querySelector(".key.down") === null)
 })

@@ -18,7 +18,8 @@ live advice = if splicing.has_offcut {
     "{length} of tape, just as it was cut. Try flipping it."
   }
 } else if splicing.can_cut {
-  "Cut takes out the {seconds(splicing.stretch.far - splicing.stretch.near)} between the blue blades."
+  length = seconds(splicing.stretch.far - splicing.stretch.near)
+  "Cut takes out the {length} between the blue blades."
 } else {
   "The loop can't spare that much. Move the blades closer, or start on fresh tape."
 }

@@ -9,7 +9,13 @@ dl {
 
 dl > div { display: flex; align-items: center; gap: 8px }
 
-dt { color: var(--print); font-size: 0.68rem; font-weight: 700; letter-spacing: 0.1em; text-transform: uppercase }
+dt {
+  color: var(--print);
+  font-size: 0.68rem;
+  font-weight: 700;
+  letter-spacing: 0.1em;
+  text-transform: uppercase;
+}
 
 dd {
   display: flex;

@@ -14,7 +14,7 @@ const ideas = [
   Idea { step: "Slide a head.", outcome: "Its echo swoops, and lands on a new beat." },
   Idea {
     step: "Thumb the reel.",
-    outcome: "Hold it to drag the tape to a stop, or wind it either way. < and > slow and hurry it.",
+    outcome: "Hold it to stop the tape, or wind it either way. < and > slow and hurry it.",
   },
   Idea {
     step: "Cut, flip and splice.",

@@ -3,7 +3,13 @@
 .voices { display: flex; gap: 4px }
 .voices button { flex: 1 1 auto; padding: 0 4px }
 
-#keys { position: relative; min-height: 120px; cursor: pointer; touch-action: none; user-select: none }
+#keys {
+  position: relative;
+  min-height: 120px;
+  cursor: pointer;
+  touch-action: none;
+  user-select: none;
+}
 
 /* The strip at a key's foot is the color of the marks that it makes. */
 .key {

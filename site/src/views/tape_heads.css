@@ -3,7 +3,15 @@
 .gap { stroke: var(--lit); stroke-width: 3 }
 .glow { fill: var(--lit); opacity: 0.45 }
 .name { fill: #17130a; font-size: 21px }
-.delay { font-size: 15px; stroke: #eadfc2; stroke-width: 5; stroke-linejoin: round; paint-order: stroke; pointer-events: none }
+
+.delay {
+  font-size: 15px;
+  stroke: #eadfc2;
+  stroke-width: 5;
+  stroke-linejoin: round;
+  paint-order: stroke;
+  pointer-events: none;
+}
 
 .record { --lit: #2b2622 }
 .record .gap { stroke: var(--cream) }
