@@ -1,6 +1,6 @@
 // The whole instrument. It's a plain value, so it runs the same on the audio thread as in a test.
 import ../rules/level { for_speaker }
-import ../rules/tape { Direction, Ink, Stretch, Tape }
+import ../rules/tape { Direction, Ink, Stretch, Tape, can_spare }
 import ./controls { Controls }
 import ./head { Head }
 import ./motor { Motor }
@@ -44,6 +44,21 @@ pub fn Machine.obey(edit self, command: Command) {
   // Whatever the player does, and in whatever order, only these two commands lose any tape.
   claim command is :throw_away | :fresh_tape
     or is_permutation(@tape.samples + @tape.offcut, old @tape.samples + old @tape.offcut)
+
+  // Each edit does just its own job, and no other command touches the tape at all.
+  spec before = old @tape
+  claim match command {
+    :cut(stretch) if before.offcut.is_empty() and can_spare(before.length(), stretch) =>
+      @tape.is_cut_from(before, stretch)
+    :flip => @tape.has_loop_of(before) and @tape.offcut == before.offcut.reversed()
+    :splice_back => @tape.samples == before.samples + before.offcut
+      and @tape.at == before.at
+      and @tape.offcut.is_empty()
+    :splice_at(distance) => @tape.is_spliced_from(before, min(distance, before.length()))
+    :throw_away => @tape.has_loop_of(before) and @tape.offcut.is_empty()
+    :fresh_tape => @tape.is_fresh()
+    else => identical(@tape, before)
+  }
 
   match command {
     :adjust(controls) => {

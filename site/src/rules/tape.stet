@@ -31,7 +31,15 @@ pub type Tape {
   claim 0 <= @at < @samples.size
   claim least_length <= @samples.size and @samples.size + @offcut.size <= full_length
 
+pub spec fn Tape.is_fresh(self) -> Bool {
+  @length() == full_length
+    and @offcut.is_empty()
+    and every i, sample in @samples { sample.level == 0 and sample.serial == i }
+}
+
 pub fn Tape.new() -> Tape {
+  claim result.is_fresh()
+
   Tape { samples: List.filled_by(full_length, serial => Sample { serial }) }
 }
 
@@ -111,6 +119,17 @@ pub fn can_spare(length: Size, stretch: Stretch) -> Bool {
   0 < stretch.near < stretch.far <= length and length - (stretch.far - stretch.near) >= least_length
 }
 
+// As it looks on the deck: the offcut is what lay in the stretch, in playing order. The tape before
+// the stretch hasn't moved, and the tape after it has closed the gap.
+pub spec fn Tape.is_cut_from(self, before: Tape, stretch: Stretch) -> Bool {
+  size = stretch.far - stretch.near
+  @offcut.size == size
+    and @length() == before.length() - size
+    and every i in 0..size { @offcut[i] == before.beneath(stretch.far - 1 - i) }
+    and every place in 0..stretch.near { @beneath(place) == before.beneath(place) }
+    and every place in stretch.near..@length() { @beneath(place) == before.beneath(place + size) }
+}
+
 // Moves a stretch to the splicing block, and joins the loop up without it. It does nothing while
 // the block is in use, since that would lose an offcut that nobody threw away.
 pub fn Tape.cut(edit self, stretch: Stretch) {
@@ -125,10 +144,16 @@ pub fn Tape.cut(edit self, stretch: Stretch) {
     identical(self, old self)
   }
 
+  claim if is_allowed { @is_cut_from(old self, stretch) }
+
   if not @offcut.is_empty() or not can_spare(@length(), stretch) { return }
   @open_at(stretch.near)
   @offcut = @samples.split_off(@length() - (stretch.far - stretch.near))
   @is_flipped = false
+}
+
+pub spec fn Tape.has_loop_of(self, other: Tape) -> Bool {
+  @samples == other.samples and @at == other.at
 }
 
 // Turns the offcut end for end.
@@ -147,12 +172,25 @@ pub fn Tape.splice_back(edit self) {
   @samples.append(@offcut.take())
 }
 
+// As it looks on the deck: the offcut lies from `distance` on. The tape before it hasn't moved, and
+// the tape after it has made room.
+pub spec fn Tape.is_spliced_from(self, before: Tape, distance: Int) -> Bool {
+  size = before.offcut.size
+  0 <= distance <= before.length()
+    and @offcut.is_empty()
+    and @length() == before.length() + size
+    and every place in 0..distance { @beneath(place) == before.beneath(place) }
+    and every i in 0..size { @beneath(distance + size - 1 - i) == before.offcut[i] }
+    and every place in distance..before.length() { @beneath(place + size) == before.beneath(place) }
+}
+
 // Splices the offcut in at another place, so that it starts `distance` from the record head.
 pub fn Tape.splice_at(edit self, distance: Int) {
   require 1 <= distance <= @length()
   claim is_permutation(@samples, old @samples + old @offcut)
   claim @samples == (old self).opened_at(distance) + old @offcut
   claim @offcut.is_empty() and @at == distance - 1
+  claim @is_spliced_from(old self, distance)
 
   @open_at(distance)
   @splice_back()
