@@ -9,6 +9,8 @@ import ./mixer { Mixer }
 import ./riff { Riff }
 import ./synth { Note, Synth }
 
+part sessions
+
 // `phase` is how far the tape is past its last whole step, from 0 up to 1.
 // `travel` is how many samples the reel has turned in all.
 pub type Machine {
