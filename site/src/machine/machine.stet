@@ -84,12 +84,26 @@ pub fn Machine.obey(edit self, command: Command) {
   }
 }
 
+spec fn Machine.is_only_playing(self) -> Bool {
+  not @controls.is_recording and @recorder.is_faded_out()
+}
+
+// Running changes only the samples that pass the record head. Once Record is off and that head has
+// faded out, it changes none.
+spec fn Machine.has_only_run_since(self, before: Machine) -> Bool {
+  @tape.has_only_run_since(before.tape)
+    and if before.is_only_playing() { @is_only_playing() and @tape.samples == before.tape.samples }
+}
+
 // Fills a block with left and right samples in turn. This is all that the speakers ever get.
 pub fn Machine.fill(edit self, edit block: [F32]) {
   claim every i in 0..block.size / 2 * 2 { block[i].abs() <= 0.5 }
   claim @tape.offcut == old @tape.offcut and @tape.length() == old @tape.length()
+  claim @has_only_run_since(old self)
 
   for frame in 0..block.size / 2 {
+    invariant @has_only_run_since(old self)
+
     if @controls.is_riffing { @riff.advance(edit @synth, @motor.speed) }
     note = @synth.next()
     @run_tape(note)
@@ -105,6 +119,8 @@ pub fn Machine.run_unheard(edit self, samples: Size) {
 }
 
 fn Machine.run_tape(edit self, note: F64) {
+  claim @has_only_run_since(old self)
+
   @motor.advance(@controls)
   for i in 0..@heads.size {
     @heads[i].slide_toward(@controls.heads[i].distance, @tape.length())
@@ -119,11 +135,15 @@ fn Machine.run_tape(edit self, note: F64) {
   @travel += @motor.speed
   @phase += @motor.speed
   while @phase >= 1.0 {
+    invariant @has_only_run_since(old self)
+
     @phase -= 1.0
     @step(:forward, @phase / @motor.speed)
   }
 
   while @phase < 0.0 {
+    invariant @has_only_run_since(old self)
+
     @step(:backward, @phase / @motor.speed)
     @phase += 1.0
   }
@@ -131,6 +151,8 @@ fn Machine.run_tape(edit self, note: F64) {
 
 // The next sample reached the record head `ago` of a tick before now.
 fn Machine.step(edit self, direction: Direction, ago: F64) {
+  claim @has_only_run_since(old self)
+
   @tape.step(direction)
   @recorder.record(edit @tape, ago, @controls)
 }

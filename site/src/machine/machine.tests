@@ -113,6 +113,29 @@ test "with recording off, a whole lap leaves the tape just as it was" {
   expect machine.tape.samples == before
 }
 
+test "the tape moves as far as the reel, and just what passed the record head is recorded over" {
+  (speed, controls) = each(
+    (1.0, plain),
+    (2.5, Controls { ..plain, speed: 200, hand: :pushing }),
+    (0.0, Controls { ..plain, is_running: false }),
+    (-0.5, Controls { ..plain, is_running: false, hand: :braking }),
+  )
+  var machine = Machine(controls)
+  _ = listen(edit machine, 3s)
+  machine.obey(:fresh_tape)
+  start = machine.travel
+  _ = listen(edit machine, 500ms)
+  moved = (speed * 16_000.0).to_int_clamped()
+  expect (machine.travel - start).is_near(F64(moved), 0.001)
+  expect machine.tape.beneath(moved).serial == 0
+
+  // Copying a sample adds one to its age, even if it's silent.
+  passed = if moved >= 0 { (1, moved + 1) } else { (153_600 + moved, 153_600) }
+  for i, sample in machine.tape.samples {
+    expect sample.serial == i and sample.age == if passed.0 <= i < passed.1 { 1 } else { 0 }
+  }
+}
+
 // The sharpest corner in the first half second of a held bass note, as it lies on the tape.
 fn sharpest_corner(controls: Controls) -> Int {
   var machine = Machine(controls)

@@ -40,6 +40,8 @@ pub fn Recorder.new() -> Recorder { Recorder {} }
 
 pub fn Recorder.is_reined_in(self) -> Bool { @lamp > 0.0 }
 
+pub spec fn Recorder.is_faded_out(self) -> Bool { @depth == 0.0 }
+
 // The head fades out when it's switched off, and as the tape stops or turns back. A sudden end
 // would leave a step on the tape, which would click on every lap.
 pub fn Recorder.follow(edit self, controls: Controls, speed: F64) {

@@ -22,11 +22,13 @@ pub fn Sample.ink(self) -> Ink { Ink { note: @note, age: @age } }
 // `at` is the sample that's under the record head. It goes up as the tape runs forward.
 // `offcut` is the stretch that's on the splicing block, and is empty if there's none. It came from
 // between the last of the samples and the first.
+// `passed` is only for proofs. It has the `at` of each sample that has come under the record head.
 pub type Tape {
   pub readonly samples: List<Sample>,
   pub readonly at: Int = 0,
   pub readonly offcut: List<Sample> = [],
   pub readonly is_flipped: Bool = false,
+  pub readonly passed: ProofOnly<List<Int>> = proof_only([]),
 }
   claim 0 <= @at < @samples.size
   claim least_length <= @samples.size and @samples.size + @offcut.size <= full_length
@@ -68,7 +70,8 @@ pub fn Tape.grain(self, near: Int, far: Int) -> Direction? {
 // Moves the tape by one sample.
 pub fn Tape.step(edit self, direction: Direction) {
   spec moved = if direction is :forward { 1 } else { -1 }
-  claim identical(self, Tape { ..old self, at: @at })
+  claim identical(self, Tape { ..old self, at: @at, passed: @passed })
+  claim @passed == old @passed + [@at]
   claim every distance in 1..@length() - 1 {
     @beneath(distance + moved) == (old self).beneath(distance)
   }
@@ -78,6 +81,8 @@ pub fn Tape.step(edit self, direction: Direction) {
     :forward => if @at == last { 0 } else { @at + 1 }
     :backward => if @at == 0 { last } else { @at - 1 }
   }
+
+  @passed = proof_only(@passed + [@at])
 }
 
 // Records over the sample that's under the record head, and no other.
@@ -92,6 +97,20 @@ pub fn Tape.record(edit self, level: Level, ink: Ink) {
   sample.level = level
   sample.note = ink.note
   sample.age = ink.age
+}
+
+// All that running may do to a tape. Every sample keeps its place in the loop, one is recorded over
+// only if it has come under the record head meanwhile, and the splicing block is left alone.
+pub spec fn Tape.has_only_run_since(self, before: Tape) -> Bool {
+  @offcut == before.offcut
+    and @is_flipped == before.is_flipped
+    and @length() == before.length()
+    and @passed.size >= before.passed.size
+    and @passed[..before.passed.size] == before.passed
+    and every i in 0..@length() { @samples[i].serial == before.samples[i].serial }
+    and every i in 0..@length() {
+      @samples[i] == before.samples[i] or @passed[before.passed.size..].has(i)
+    }
 }
 
 // The whole loop in playing order, if it were opened just after the sample at `distance`.
