@@ -4,6 +4,18 @@ part of machine
 // The player gives a command, or lets the machine run for a while.
 pub type Event = command(Command) | wait(samples: Size)
 
+fn Machine.undergo(edit self, event: Event) {
+  claim throws_tape_away(event) or is_permutation(serials(@tape), serials(old @tape))
+
+  match event {
+    :command(command) => @obey(command)
+    :wait(samples) => {
+      @run_unheard(samples)
+      prove serials(@tape) == serials(old @tape)
+    }
+  }
+}
+
 fn handles_offcut(event: Event) -> Bool {
   event is :command(:flip | :splice_back | :splice_at(_) | :throw_away | :fresh_tape)
 }
@@ -17,13 +29,20 @@ pub fn flips_restore_offcut(take machine: Machine, between: [Event]) -> Bool {
 
   offcut = copy machine.tape.offcut
   machine.obey(:flip)
-  for event in between {
-    match event {
-      :command(command) => machine.obey(command)
-      :wait(samples) => machine.run_unheard(samples)
-    }
-  }
-
+  for event in between { machine.undergo(event) }
   machine.obey(:flip)
   machine.tape.offcut == offcut
+}
+
+fn throws_tape_away(event: Event) -> Bool { event is :command(:throw_away | :fresh_tape) }
+
+spec fn serials(tape: Tape) -> [Int] { (tape.samples + tape.offcut).map(sample => sample.serial) }
+
+// Until the player throws some away, no bit of tape is lost or doubled, though the machine runs and
+// records between the edits.
+pub fn keeps_every_bit(edit machine: Machine, events: [Event]) {
+  require not events.any(throws_tape_away)
+  claim is_permutation(serials(machine.tape), serials(old machine.tape))
+
+  for event in events { machine.undergo(event) }
 }
