@@ -30,8 +30,10 @@ pub fn Head.slide_toward(edit self, distance: Int, length: Int) {
   wanted = (F64(fit(distance, length)) - @distance) * tick / slide_lag
   @slide = eased(@slide, wanted.clamp(-top_speed, top_speed), 0.015)
 
-  // A cut may leave a head beyond the end of the loop.
-  @distance = min(@distance + @slide, F64(fit(length, length)))
+  // A cut may leave a head beyond the end of the loop. It's pushed back, and stops sliding.
+  reached = @distance + @slide
+  @distance = min(reached, F64(fit(length, length)))
+  if @distance != reached { @slide = 0.0 }
 }
 
 // The tape is moving at `speed`, and is `phase` of a sample past its last whole step.

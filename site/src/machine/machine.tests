@@ -102,6 +102,24 @@ test "stopped tape is silent, until a head slides over a mark" {
   expect peak(listen(edit machine, 300ms)) > 0.05
 }
 
+test "a sliding head that a cut has stopped is silent on stopped tape" {
+  var stopped = Controls { ..solo(:three), is_running: false }
+  var machine = Machine(solo(:three))
+  machine.obey(:press(Note { voice: :bass, pitch: 69 }))
+  _ = listen(edit machine, 4800ms)
+  machine.obey(:release(Note { voice: :bass, pitch: 69 }))
+  machine.obey(:adjust(stopped))
+  _ = listen(edit machine, 3s)
+  stopped.head(:three).distance = 150_000
+  machine.obey(:adjust(stopped))
+  expect peak(listen(edit machine, 500ms)) > 0.01
+
+  machine.obey(:cut(Stretch { near: 10_000, far: 50_000 }))
+  sound = listen(edit machine, 100ms)
+  expect machine.heads[2].distance == 110_400.0 and machine.tape.beneath(110_400).level != 0
+  expect peak(sound) == 0.0
+}
+
 test "with recording off, a whole lap leaves the tape just as it was" {
   var machine = after_a_tap(Controls {})
   _ = listen(edit machine, 1s)
