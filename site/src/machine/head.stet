@@ -1,8 +1,8 @@
 // A playback head, which slides along the tape.
 import ../rules/level { Level }
 import ../rules/pickup { Gap, parts, pick_up }
-import ../rules/tape { Ink, Tape }
-import ./controls { HeadSetting, fit }
+import ../rules/tape { Ink, Tape, full_length }
+import ./controls { HeadSetting, clearance, fit }
 import ./easing { eased, tick }
 import ./motor { top_speed }
 
@@ -23,22 +23,58 @@ pub type Head {
   pub readonly ink: Ink = Ink {},
   pub readonly loudness: F64 = 0.0,
 }
+  claim F64(clearance) <= @distance <= F64(full_length)
+  claim @slide.abs() <= top_speed + 1.0
 
 pub fn Head.new(setting: HeadSetting) -> Head { Head { distance: F64(setting.distance) } }
 
+// It's on the loop, and `slide` is how far it really moved, unless it has met one of the ends.
+pub spec fn Head.has_slid_from(self, before: Head, length: Int) -> Bool {
+  (first, last) = (F64(clearance), F64(length - clearance))
+  first <= @distance <= last
+    and (@distance == before.distance + @slide
+      or (@slide == 0.0 and (@distance == first or @distance == last)))
+}
+
 pub fn Head.slide_toward(edit self, distance: Int, length: Int) {
+  claim @has_slid_from(old self, length)
+
   wanted = (F64(fit(distance, length)) - @distance) * tick / slide_lag
   @slide = eased(@slide, wanted.clamp(-top_speed, top_speed), 0.015)
 
   // A cut may leave a head beyond the end of the loop. It's pushed back, and stops sliding.
   reached = @distance + @slide
-  @distance = min(reached, F64(fit(length, length)))
+  @distance = reached.clamp(F64(clearance), F64(fit(length, length)))
   if @distance != reached { @slide = 0.0 }
+}
+
+// The head is between the sample at this distance and the next.
+spec fn Head.sample_beneath(self, phase: F64) -> Int { in_parts(@distance - phase) / parts }
+
+// It adds nothing to the two samples that it's between, and is silent if they aren't passing it.
+// From a quarter of normal speed up, in either direction, it plays them in full unless it's lifted.
+pub spec fn Head.is_playing(self, tape: Tape, phase: F64, speed: F64) -> Bool {
+  near = @sample_beneath(phase)
+  (one, other) = (tape.beneath(near).level, tape.beneath(near + 1).level)
+  (lower, higher) = (min(one, other), max(one, other))
+  passing = (speed - @slide).abs()
+  min(lower, 0) <= @level <= max(higher, 0)
+    and @ink == tape.beneath(near).ink()
+    and if passing == 0.0 { @level == 0 }
+    and if passing >= 0.25 and @contact == 1.0 { lower <= @level <= higher }
 }
 
 // The tape is moving at `speed`, and is `phase` of a sample past its last whole step.
 pub fn Head.play(edit self, tape: Tape, phase: F64, speed: F64) {
-  place = ((@distance - phase) * F64(parts)).to_int_clamped()
+  require 0.0 <= phase <= 1.0
+  claim @is_playing(tape, phase, speed)
+  claim identical(@distance, old @distance) and identical(@slide, old @slide)
+
+  // Only a splice lifts it off the tape.
+  spec near = (old self).sample_beneath(phase)
+  claim if old @contact == 1.0 and tape.grain(near - 96, near + 96) is not none { @contact == 1.0 }
+
+  place = in_parts(@distance - phase)
   distance = place / parts
   is_at_splice = tape.grain(distance - splice_reach, distance + splice_reach) is none
   @contact = eased(@contact, if is_at_splice { 0.0 } else { 1.0 }, 0.001)
@@ -47,9 +83,38 @@ pub fn Head.play(edit self, tape: Tape, phase: F64, speed: F64) {
   @level = pick_up(tape, Gap {
     distance,
     between: place % parts,
-    passing: ((speed - @slide).abs() * F64(parts)).to_int_clamped(),
-    contact: (@contact * F64(parts)).to_int_clamped(),
+    passing: in_parts((speed - @slide).abs()),
+    contact: in_parts(@contact),
   })
 
   @loudness = max(F64(@level).abs(), eased(@loudness, 0.0, 0.05))
+}
+
+// Whatever is on the rest of the loop, or on the splicing block, makes no difference to what a head
+// plays. The tape close by matters only in whether it has a splice.
+pub proof fn plays_nothing_else(head: Head, tape: Tape, other: Tape, phase: F64, speed: F64) {
+  require 0.0 <= phase <= 1.0
+
+  spec near = head.sample_beneath(phase)
+
+  require tape.beneath(near).level == other.beneath(near).level
+  require tape.beneath(near + 1).level == other.beneath(near + 1).level
+  require (tape.grain(near - 96, near + 96) is none) == (other.grain(near - 96, near + 96) is none)
+
+  claim level_played(head, tape, phase, speed) == level_played(head, other, phase, speed)
+}
+
+fn level_played(head: Head, tape: Tape, phase: F64, speed: F64) -> Level {
+  var playing = head
+  playing.play(tape, phase, speed)
+  playing.level
+}
+
+fn in_parts(samples: F64) -> Int {
+  claim if 0.0 <= samples <= 1e6 { F64(result) <= samples * F64(parts) < F64(result) + 1.0 }
+  claim if samples == 0.0 { result == 0 }
+  claim if samples >= 0.25 { result >= parts / 4 }
+  claim if samples == 1.0 { result == parts }
+
+  (samples * F64(parts)).to_int_clamped()
 }

@@ -121,6 +121,13 @@ pub fn Machine.run_unheard(edit self, samples: Size) {
 fn Machine.run_tape(edit self, note: F64) {
   claim @has_only_run_since(old self)
 
+  // Every head plays the tape that's beneath it, at the speed that the reel really turns.
+  claim @heads.size == old @heads.size
+  claim every i, head in @heads {
+    head.has_slid_from((old @heads)[i], @tape.length())
+      and head.is_playing(old @tape, old @phase, @motor.speed)
+  }
+
   @motor.advance(@controls)
   for i in 0..@heads.size {
     @heads[i].slide_toward(@controls.heads[i].distance, @tape.length())

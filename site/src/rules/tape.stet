@@ -72,7 +72,7 @@ pub fn Tape.step(edit self, direction: Direction) {
   spec moved = if direction is :forward { 1 } else { -1 }
   claim identical(self, Tape { ..old self, at: @at, passed: @passed })
   claim @passed == old @passed + [@at]
-  claim every distance in 1..@length() - 1 {
+  claim every distance in 0..@length() {
     @beneath(distance + moved) == (old self).beneath(distance)
   }
 
