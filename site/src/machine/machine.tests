@@ -11,11 +11,12 @@ fn solo(name: HeadName) -> Controls {
   controls
 }
 
-// Returns what the left speaker plays.
-fn listen(edit machine: Machine, time: Duration) -> List<F64> {
+type Speaker = left | right
+
+fn listen(edit machine: Machine, time: Duration, speaker: Speaker = :left) -> List<F64> {
   var block = List.filled(samples_in(time) * 2, F32(0.0))
   machine.fill(edit block)
-  List.filled_by(samples_in(time), frame => F64(block[frame * 2]))
+  List.filled_by(samples_in(time), frame => F64(block[frame * 2 + Int(speaker)]))
 }
 
 fn after_a_tap(controls: Controls, voice: Voice = :skank) -> Machine {
@@ -39,7 +40,8 @@ fn onsets(sound: [F64]) -> List<Int> {
 
 test "a note echoes as it reaches each head, and again on the next lap" {
   var machine = after_a_tap(plain)
-  expect onsets(listen(edit machine, 7s)) == [0, 300, 750, 1200, 5100, 5550, 6000]
+  expect onsets(listen(edit machine, 7s, each(Speaker.left, :right)))
+    == [0, 300, 750, 1200, 5100, 5550, 6000]
 }
 
 test "a muted head is silent, and a head that has moved plays from its new place" {
@@ -47,7 +49,18 @@ test "a muted head is silent, and a head that has moved plays from its new place
   moved.head(:two).distance = 64_160
   var machine = after_a_tap(solo(:two))
   machine.obey(:adjust(moved))
-  expect onsets(listen(edit machine, 3s)) == [0, 2000]
+  expect onsets(listen(edit machine, 3s, each(Speaker.left, :right))) == [0, 2000]
+}
+
+test "each speaker plays just the heads that are switched on" {
+  var controls = plain, expected: List<Int> = [0]
+  for i, delay in [300, 750, 1200] {
+    controls.heads[i].is_on = each(true, false)
+    if controls.heads[i].is_on { expected.push(delay) }
+  }
+
+  var machine = after_a_tap(controls)
+  expect onsets(listen(edit machine, 2s, each(Speaker.left, :right))) == expected
 }
 
 test "each lap is darker and quieter than the one before" {
@@ -70,6 +83,13 @@ test "feedback over 100% builds up, and is held at the safe level" {
   sound = listen(edit machine, 5s)
   expect peak(sound[samples_in(4s)..]) == 0.5 and peak(sound) == 0.5
   expect machine.tape.samples.map(sample => sample.level.abs()).max() == 16_384
+}
+
+test "three heads on the same runaway echo are held at the safe level in each speaker" {
+  var controls = Controls { ..plain, feedback: 130, darkening: 0 }
+  for edit head in controls.heads { head.distance = 9600 }
+  var machine = after_a_tap(controls)
+  expect peak(listen(edit machine, 5s, each(Speaker.left, :right))) == 0.5
 }
 
 test "feedback under 100% dies away, even at full sustain" {
