@@ -28,3 +28,29 @@ pub fn shades(tab: BrowserTab, hue: Int) -> Int {
 pub fn speed(tab: BrowserTab) -> Int {
   tab.texts(css("#speed"))[0].replace("%", "").to_int() else panic("the gauge shows a number")
 }
+
+// With the tape stopped and Record off, nothing changes but by the test's own steps.
+pub fn open_stopped_deck() -> BrowserTab {
+  tab = open_deck()
+  for switch in ["Riff", "Record", "Motor"] { tab.click(switch) }
+  wait(3s)
+  tab
+}
+
+pub fn saved_samples(tab: BrowserTab) -> List<u16> {
+  tab.click("Save loop")
+  file = tab.downloads().last() else panic("nothing was saved")
+  file.body[44..].chunks(2).list().filter_map(pair => pair.le16(0))
+}
+
+// Where on the deck the blade or head with this label is drawn.
+pub fn place_of(tab: BrowserTab, label: Str) -> (F64, F64) {
+  part = css("[aria-label='{label}'] g[transform*=rotate]")
+  transform = tab.attribute(part, "transform") else panic("it's on the tape")
+  [x, y] = numbers_in(transform.replace("translate(", "").cut(')').0) else panic("it's a point")
+  (x, y)
+}
+
+pub fn numbers_in(text: Str) -> List<F64> {
+  text.words().list().filter_map(word => word.to_float())
+}

@@ -1,5 +1,5 @@
-import test_tabs { css }
-import ../helpers { NoSoundCard, open_deck }
+import test_tabs { BrowserTab, css, wait }
+import ../helpers { NoSoundCard, numbers_in, open_deck, open_stopped_deck, place_of, saved_samples }
 import ../state/speakers { SoundCard }
 
 with test_tabs, SoundCard = NoSoundCard {}
@@ -13,4 +13,49 @@ test "the blades move by dragging and by keys, and the mat shows what's between 
   tab.pointer_up()
   expect tab.attribute("First blade", "aria-valuetext") == "2.40 s after the record head"
   expect tab.attribute(css(".mat"), "stroke-dasharray") == "0 76800 45120 153600"
+}
+
+test "Cut takes what's between the blades, and Splice at blade puts it at the blade, to the sample" {
+  set_time_limit(2m)
+  tab = open_stopped_deck()
+
+  // A saved loop ends at the last cut or splice, which for this one is 81,920 from the record head.
+  for step in ["Cut", "Splice back"] { tab.click(step) }
+  var deck = saved_samples(tab).reversed()
+  deck.rotate_right(81_920)
+
+  for _ in 0..2 { tab.press_in("First blade", "left") }
+  tab.press_in("Second blade", "right")
+  expect tab.attribute("First blade", "aria-valuenow") == "78720"
+  expect tab.attribute("Second blade", "aria-valuenow") == "121920"
+  tab.click("Cut")
+  for _ in 0..3 { tab.press_in("First blade", "left") }
+  expect tab.attribute("First blade", "aria-valuenow") == "51840"
+  if each(true, false) { tab.click("Splice at blade") } else { tab.press("b") }
+
+  var spliced = saved_samples(tab).reversed()
+  spliced.rotate_right(51_840)
+  expect spliced[..51_840] == deck[..51_840]
+  expect spliced[51_840..95_040] == deck[78_720..121_920]
+  expect spliced[95_040..121_920] == deck[51_840..78_720]
+  expect spliced[121_920..] == deck[121_920..] and spliced != deck
+}
+
+// How far a blade is from the nearest splice that's drawn. Marks are 5 apart.
+fn gap_to_splice(tab: BrowserTab, blade: Str) -> F64 {
+  (x, y) = place_of(tab, blade)
+  path = tab.attribute(css("#deck .splices"), "d") else panic("it's always drawn")
+  gaps = path.split('M').list().filter_map(line => {
+    [x1, y1, x2, y2] = numbers_in(line.replace("L", " ")) else return none
+    some(((x1 + x2) / 2.0 - x).hypot((y1 + y2) / 2.0 - y))
+  })
+
+  gaps.min() else panic("there's no splice")
+}
+
+test "the splices of a flipped stretch are drawn under the blades that cut it" {
+  tab = open_stopped_deck()
+  for step in ["Cut", "Flip", "Splice back"] { tab.click(step) }
+  wait(500ms)
+  expect gap_to_splice(tab, "First blade") < 5.0 and gap_to_splice(tab, "Second blade") < 5.0
 }

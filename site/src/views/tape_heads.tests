@@ -1,5 +1,5 @@
-import test_tabs { css, wait }
-import ../helpers { NoSoundCard, open_deck }
+import test_tabs { BrowserTab, css, wait }
+import ../helpers { NoSoundCard, open_deck, place_of }
 import ../state/speakers { SoundCard }
 
 with test_tabs, SoundCard = NoSoundCard {}
@@ -54,4 +54,18 @@ test "a head lights up only when a mark reaches it" {
   expect tab.texts(lit) == ["2"]
   wait(400ms)
   expect tab.texts(lit) == ["3"]
+}
+
+fn head_places(tab: BrowserTab) -> List<(F64, F64)> {
+  [1, 2, 3].map(number => place_of(tab, "Head {number}")).map(((x, y)) => (x.round(), y.round()))
+}
+
+// The top of the loop starts at 225, and a second of tape is 496 long.
+test "each head is drawn at its own distance, with or without an offcut" {
+  tab = open_deck()
+  expect head_places(tab) == [(374.0, 85.0), (597.0, 85.0), (820.0, 85.0)]
+  for _ in 0..12 { tab.press_in("Head 3", "left") }
+  tab.click("Cut")
+  wait(2s)
+  expect head_places(tab) == [(374.0, 85.0), (597.0, 85.0), (522.0, 85.0)]
 }
