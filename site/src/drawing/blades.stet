@@ -1,6 +1,6 @@
 // Where the two blades are. They're kept as shares of the loop, so they're on it at any length.
 import ../machine/snapshot { mark_length }
-import ../rules/tape { Stretch }
+import ../rules/tape { Stretch, can_spare, full_length, least_length }
 
 // The tape reaches the first blade before the second.
 pub table Blade | label: Str {
@@ -36,6 +36,18 @@ pub fn Blades.move(edit self, blade: Blade, distance: Int, length: Int) {
 }
 
 pub fn Blades.stretch(self, length: Int) -> Stretch {
+  require least_length <= length <= full_length
+
+  // Both blades are on the loop and in order, so a splice at the first always has a place to go.
+  claim 0 < result.near < result.far <= length
+
+  // Each is within half a mark of its share of the loop.
+  claim (result.near - @first * length / whole).abs() <= mark_length / 2
+  claim (result.far - @second * length / whole).abs() <= mark_length / 2
+
+  // Wherever they are, a fresh loop can be cut.
+  claim if length == full_length { can_spare(length, result) }
+
   Stretch { near: distance_of(@first, length), far: distance_of(@second, length) }
 }
 
