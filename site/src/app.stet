@@ -1,6 +1,12 @@
 import widgets/tooltips
+import ./state/actions
+import ./state/engine
+import ./state/playing
+import ./state/reel
 import ./state/speakers { BrowserSoundCard, SoundCard }
+import ./state/splicing
 import ./state/typing
+import ./views/action_button { ActionButton }
 import ./views/block { SplicingBlock }
 import ./views/deck { Deck }
 import ./views/keyboard { Keyboard }
@@ -8,6 +14,22 @@ import ./views/masthead { Masthead }
 import ./views/panels { EchoPanel, MotorPanel }
 
 with SoundCard = BrowserSoundCard {}
+
+// Only these give the machine commands, and each claims which it gives. So nothing edits the tape
+// but a shortcut or a button, and nothing throws tape away but its two buttons.
+claim never uses engine.send except [
+  actions.run,
+  engine.adjust,
+  playing.press,
+  playing.lift,
+  reel.turn,
+  splicing.throw_away,
+  splicing.start_afresh,
+]
+
+claim never uses actions.run except [typing.key_down, ActionButton]
+claim never uses splicing.throw_away except [SplicingBlock]
+claim never uses splicing.start_afresh except [Masthead]
 
 view Page() {
   <main

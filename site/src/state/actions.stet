@@ -31,6 +31,18 @@ pub const commands: List<Command<Action>> = [
 
 // The tape itself refuses a step that doesn't apply, so quick keys needn't wait for a snapshot.
 pub fn run(chosen: Action) {
+  // Each action sends its own kind of command, once.
+  claim engine.send.calls.size == 1
+  claim before engine.send(command) {
+    match chosen {
+      :cut => command is :cut(_)
+      :flip => command is :flip
+      :splice_back => command is :splice_back
+      :splice_at_blade => command is :splice_at(_)
+      else => command is :adjust(_)
+    }
+  }
+
   match chosen {
     :cut => splicing.cut()
     :flip => engine.send(:flip)

@@ -27,6 +27,8 @@ var copied_loop: List<Level>? = none
 pub fn send(command: Command) { @errand.commands.push(command) }
 
 pub fn adjust(change: fn(edit Controls)) {
+  claim before send(command) { command is :adjust(_) }
+
   var changed = @controls
   change(edit changed)
   @controls = changed

@@ -23,6 +23,8 @@ pub fn toggle_riff() {
 pub fn is_down(key: Key) -> Bool { @held.any((_, note) => note.pitch == key.pitch) }
 
 pub fn press(finger: Finger, key: Key) {
+  claim before engine.send(command) { command is :adjust(_) | :press(_) | :release(_) }
+
   if @is_demo { toggle_riff() }
   lift(finger)
   note = Note { voice: @voice, pitch: key.pitch }
@@ -36,6 +38,8 @@ pub fn slide(finger: Finger, key: Key) {
 }
 
 pub fn lift(finger: Finger) {
+  claim before engine.send(command) { command is :release(_) }
+
   note = @held.swap_remove(finger) else return
   if not @held.any((_, other) => other == note) { engine.send(:release(note)) }
 }

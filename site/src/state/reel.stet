@@ -34,6 +34,8 @@ fn tell_machine() {
 }
 
 pub fn turn(from: Point, to: Point) {
+  claim before engine.send(command) { command is :turn_reel(_) }
+
   if is_on_spindle(from) or is_on_spindle(to) { return }
   change = turn_toward(to, reel_center) - turn_toward(from, reel_center)
   shortest = (change + pi).floor_mod(tau) - pi

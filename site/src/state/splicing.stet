@@ -15,3 +15,15 @@ pub fn cut() { engine.send(:cut(@stretch)) }
 
 // Only the first blade is on the deck while there's an offcut.
 pub fn splice_at_blade() { engine.send(:splice_at(@stretch.near)) }
+
+pub fn throw_away() {
+  claim before engine.send(command) { command is :throw_away }
+
+  engine.send(:throw_away)
+}
+
+pub fn start_afresh() {
+  claim before engine.send(command) { command is :fresh_tape }
+
+  engine.send(:fresh_tape)
+}

@@ -17,6 +17,9 @@ table lean_for(code: Str) -> Hand? {
 }
 
 pub fn key_down(event: KeyEvent) {
+  // A piano key or a key that's repeating is never a shortcut.
+  claim if event.repeat or key_for(event.code) is not none { actions.run never called }
+
   // A Mac doesn't report the keys that are let go while Command is down.
   if event.meta { let_go() }
   if event.ctrl or event.meta or event.alt { return }

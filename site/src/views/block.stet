@@ -42,7 +42,7 @@ pub view SplicingBlock() {
       <ActionButton does={:splice_back} disabled={@is_empty} class.primary={engine.seen.is_flipped}>
         <Icon name={icons.bandage}/>"Splice back"
       </ActionButton>
-      <button disabled={@is_empty} on.click={engine.send(:throw_away)}>"Throw away"</button>
+      <button disabled={@is_empty} on.click={splicing.throw_away()}>"Throw away"</button>
       <ActionButton does={:splice_at_blade} disabled={@is_empty}>"Splice at blade"</ActionButton>
     </div>
   </section>

@@ -1,5 +1,5 @@
 import test_tabs { BrowserTab, css, role, wait }
-import ../helpers { NoSoundCard, open_deck }
+import ../helpers { NoSoundCard, open_deck, open_stopped_deck, saved_samples }
 import ../state/speakers { SoundCard }
 
 with test_tabs, SoundCard = NoSoundCard {}
@@ -52,6 +52,26 @@ test "flipping twice draws the offcut just as it was" {
   expect tab.attribute(stroke, "d") != before
   tab.click("Flip")
   expect tab.attribute(stroke, "d") == before and tab.has_text(role(:status), "just as it was cut")
+}
+
+test "two flips restore every sample, though the player plays and fiddles between them" {
+  set_time_limit(2m)
+  tab = open_stopped_deck()
+  for step in ["Cut", "Splice back"] { tab.click(step) }
+  before = saved_samples(tab)
+
+  for step in ["Cut", "Flip"] { tab.click(step) }
+  for letter in ["a", "2", "x"] { tab.press(letter) }
+  for part in ["Head 1", "First blade"] { tab.press_in(part, "right") }
+  for button in ["Bell", "Feed back head 3", "Save loop", "Help", "Back to the tape"] {
+    tab.click(button)
+  }
+
+  tab.type("Feedback", "130")
+  wait(1s)
+  for step in ["Flip", "Splice back"] { tab.click(step) }
+  expect saved_samples(tab) == before
+  expect before[115_200..].reversed() != before[115_200..]
 }
 
 test "a short loop refuses a long cut, and fresh tape starts over" {

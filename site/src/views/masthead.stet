@@ -4,6 +4,7 @@ import icons { Icon }
 import ../machine/wav { wav_of }
 import ../state/engine
 import ../state/speakers
+import ../state/splicing
 import ./help { Help }
 
 action save_loop() {
@@ -30,7 +31,7 @@ pub view Masthead() {
     <div class="tools">
       <button
         data-tip="Throw away the loop and any offcut, and start on blank tape."
-        on.click={engine.send(:fresh_tape)}
+        on.click={splicing.start_afresh()}
       >
         "Fresh tape"
       </button>
