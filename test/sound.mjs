@@ -3,17 +3,20 @@
 import { setTimeout as sleep } from "node:timers/promises"
 import { withPage } from "./support/browser.mjs"
 
-// Gives the page a `peak()`, which is the loudest that it has been in the last quarter second.
+// Gives the page a `peaks()`, which is the loudest that each speaker has been in the last quarter
+// second. One analyser would average the two, which could hide one that's silent or too loud.
 function tapSpeakers() {
   const connect = AudioNode.prototype.connect
   AudioNode.prototype.connect = function (destination) {
-    const analyser = connect.call(this, new AnalyserNode(this.context, { fftSize: 8192 }))
-    const samples = new Float32Array(analyser.fftSize)
+    const samples = new Float32Array(8192)
+    const splitter = connect.call(this, new ChannelSplitterNode(this.context))
+    const analysers = [0, 1].map((channel) =>
+      connect.call(splitter, new AnalyserNode(this.context, { fftSize: samples.length }), channel))
     window.audio = this.context
-    window.peak = () => {
+    window.peaks = () => analysers.map((analyser) => {
       analyser.getFloatTimeDomainData(samples)
       return Math.max(...samples.map(Math.abs))
-    }
+    })
     return connect.call(this, destination)
   }
 }
@@ -29,7 +32,8 @@ await withPage(process.env.SITE, tapSpeakers, async (page) => {
 
   await eventually("the tape has marks", () => document.querySelector(".marks path") !== null)
   await page.press("f")
-  await eventually("echoes outlast the note", () => audio.currentTime > 2 && peak() > 0.02)
+  await eventually("echoes outlast the note", () =>
+    audio.currentTime > 2 && peaks().every((peak) => peak > 0.02))
 
   await page.press("x")
   await eventually("a cut shortens the lap", () =>
@@ -48,7 +52,7 @@ await withPage(process.env.SITE, tapSpeakers, async (page) => {
     document.querySelector("#limiter.reined") !== null)
   for (let count = 0; count < 10; count++) {
     await sleep(200)
-    const loudest = await page.run(() => peak())
+    const loudest = await page.run(() => Math.max(...peaks()))
     if (!(loudest <= 0.5)) throw new Error(`The speakers got a peak of ${loudest}.`)
   }
 
@@ -56,4 +60,8 @@ await withPage(process.env.SITE, tapSpeakers, async (page) => {
   await page.run(() => window.dispatchEvent(new Event("blur")))
   await eventually("leaving the window lifts it", () =>
     document.querySelector(".key.down") === null)
+
+  for (const key of "123") await page.press(key)
+  await eventually("muting the heads silences both speakers", () =>
+    peaks().every((peak) => peak === 0))
 })
