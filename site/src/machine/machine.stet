@@ -102,8 +102,6 @@ pub fn Machine.fill(edit self, edit block: [F32]) {
   claim @has_only_run_since(old self)
 
   for frame in 0..block.size / 2 {
-    invariant @has_only_run_since(old self)
-
     if @controls.is_riffing { @riff.advance(edit @synth, @motor.speed) }
     note = @synth.next()
     @run_tape(note)

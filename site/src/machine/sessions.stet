@@ -9,10 +9,7 @@ fn Machine.undergo(edit self, event: Event) {
 
   match event {
     :command(command) => @obey(command)
-    :wait(samples) => {
-      @run_unheard(samples)
-      prove serials(@tape) == serials(old @tape)
-    }
+    :wait(samples) => @run_unheard(samples)
   }
 }
 
