@@ -31,13 +31,22 @@ await withPage(process.env.SITE, tapSpeakers, async (page) => {
   }
 
   await eventually("the tape has marks", () => document.querySelector(".marks path") !== null)
+
+  // A script's click doesn't turn the sound on, so this cut is made before the audio thread starts.
+  const isCut = () => document.querySelector("#lap").innerText === "3.60 s"
+  await page.run(() => document.querySelector("button.cut").click())
+  await eventually("a cut in silence shortens the lap", isCut)
   await page.press("f")
   await eventually("echoes outlast the note", () =>
     audio.currentTime > 2 && peaks().every((peak) => peak > 0.02))
 
+  await eventually("that cut outlasts the sound coming on", isCut)
+  await page.press("v")
+  await eventually("its offcut is spliced back", () =>
+    document.querySelector("#lap").innerText === "4.80 s")
+
   await page.press("x")
-  await eventually("a cut shortens the lap", () =>
-    document.querySelector("#lap").innerText === "3.60 s")
+  await eventually("a cut shortens the lap", isCut)
   for (const key of "cv") await page.press(key)
   await eventually("flipped tape is spliced in", () =>
     document.querySelector("#deck .flipped").getAttribute("d"))
