@@ -22,28 +22,54 @@ needs https or a local address. Without it, the page says so and the tape runs i
 
 ## The rules that it keeps
 
-**Cutting and splicing lose no sample.** It's proved that every command but Throw away and Fresh
-tape leaves the same samples on the loop and the splicing block together. It's also proved that a
-cut takes just the stretch that it's given, that a splice keeps the order of both pieces, and that
-cutting and splicing straight back leaves every sample where it was. Turning the blades' places into
-a stretch is only tested. The record head goes on recording over the loop while Record is on.
+**Cutting and splicing lose no sample.** These are proved:
 
-**Flipping twice restores a stretch exactly.** That's proved, and so is that the running machine
-never touches the offcut, however long you wait between the flips.
+- Every command but Throw away and Fresh tape leaves the same samples on the loop and the splicing
+  block together. No session without those two loses or doubles a bit of tape.
+- A cut takes just the stretch that it's given, and a splice puts the offcut just where it's told
+  to. Both keep the order of the rest. Cutting and splicing straight back moves nothing.
+- Flip and Throw away leave the loop alone. Obeying a note, a switch, a fader or a turn of the reel
+  doesn't touch the tape.
+- While the machine runs, the loop keeps its order, and only a sample that comes under the record
+  head can change. Once Record is off and that head has faded out, none does.
+- The page asks for an edit only from a shortcut or a button's action, and a piano key is never a
+  shortcut. Only the splicing block asks to throw the offcut away, and only the masthead asks for
+  fresh tape. These proofs rest on Stet's experimental model of pages.
+- The blades are always on the loop and in order, and wherever they are, a fresh loop can be cut.
 
-**Each head plays only what's passing beneath it.** It's proved that what a head picks up depends on
-no tape but the two samples at its place, is no louder than they are, and is silence if the tape
-isn't passing. Working out that place and speed, and drawing the head there, are only tested.
+It's only tested that each key and button has the right action, that commands reach the machine once
+and in order, that a cut or a splice falls where the blades are drawn, and that the tape moves as
+far as the reel.
+
+**Flipping twice restores a stretch exactly.** That's proved for the whole machine, however long you
+wait between the flips, and whatever else you do that leaves the offcut on the block.
+
+**Each head plays only what's passing beneath it.** These are proved:
+
+- At every sample, each head is on the loop, and plays nothing louder than the two samples at its
+  own place. No other sound on the loop or the block makes any difference to it.
+- It's silent unless the tape is moving past it. From a quarter of normal speed up, forward or
+  backward, it plays those samples in full, unless it has lifted off for a splice.
+- Each speaker's mix is the keyboard and the three heads, each through its own mute, and then the
+  volume and a limiter. A muted head that has faded out adds nothing to either.
+
+It's only tested that a head slides to where you put it and is drawn there, how it blends its two
+samples, that it finds splices and lands again after them, that a fade ends, and that the machine
+hands its heads to the mixer and each mix to its own speaker. machine/playback.tests compares both
+speakers with a plain model of the loop, through random edits and in both directions.
 
 **Feedback can't exceed a safe level,** which is half of full scale. It's proved that no sample on
 the tape, and none that the machine hands to the browser, is louder than that. It's also proved that
 the limiter never boosts a signal, and that a limiter at rest leaves a safe signal alone. How loud
 that is in the room still depends on your own volume control.
 
+It isn't proved that the machine never panics, which would stop the sound. A few things are checked
+as it runs instead, such as that the tape is within a sample of its last whole step.
+
 The rest is only tested: the voices, the echoes' timing and darkening, the bend from the reel, the
-WAV file, and all that the page draws and does with a key or a pointer. Page tests can't run the
-audio thread, so test/sound.mjs measures the built page's real output in Chromium. The sound has
-been measured, but nobody has yet listened to it.
+WAV file, and all else that the page draws and does with a key or a pointer. Page tests can't run
+the audio thread, so test/sound.mjs measures each of the built page's speakers in Chromium. The
+sound has been measured, but nobody has yet listened to it.
 
     stet prove --thorough
     stet test --thorough --scripts
@@ -65,7 +91,7 @@ been measured, but nobody has yet listened to it.
 | In site/src | |
 |-|-|
 | rules/ | The tape, the pickup and the limiter, with their claims. |
-| machine/ | The whole instrument as one plain value, which runs on the audio thread. |
+| machine/ | The whole instrument as one plain value, which runs on the audio thread. sessions.stet has its claims about whole sessions. |
 | drawing/ | Where the tape, its marks, the blades and the keys lie. |
 | state/ | The page's vars. engine.stet runs the machine and sends it commands. |
 | views/ | The markup, with its styles and page tests. |
