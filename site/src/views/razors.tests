@@ -15,7 +15,7 @@ test "the blades move by dragging and by keys, and the mat shows what's between 
   expect tab.attribute(css(".mat"), "stroke-dasharray") == "0 76800 45120 153600"
 }
 
-test "Cut takes what's between the blades, and Splice at blade puts it at the blade, to the sample" {
+test "a cut takes what's between the blades, and it's spliced in at the blade, to the sample" {
   set_time_limit(2m)
   tab = open_stopped_deck()
 
