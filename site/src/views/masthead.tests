@@ -1,5 +1,5 @@
-import test_tabs
-import ../helpers { NoSoundCard, open_stopped_deck, saved_samples }
+import test_tabs { BrowserTab, css }
+import ../helpers { NoSoundCard, open_deck, open_stopped_deck, saved_samples }
 import ../state/speakers { SoundCard }
 
 with test_tabs, SoundCard = NoSoundCard {}
@@ -16,4 +16,19 @@ test "a saved loop shows that flipping reversed just the stretch, sample for sam
   expect before.size == 153_600 and after != before
   expect after == before[..115_200].list() + before[115_200..].reversed()
   expect tab.downloads().map(file => file.name) == ["tape-loop.wav", "tape-loop.wav"]
+}
+
+// How long the loop lasts in another player, which goes by the rate in the file's header.
+fn saved_seconds(tab: BrowserTab) -> F64 {
+  tab.click("Save loop")
+  file = tab.downloads().last() else panic("nothing was saved")
+  rate = file.body.le32(24) else panic("it has a header")
+  F64(file.body[44..].size / 2) / F64(rate)
+}
+
+test "a loop that's played at half speed is saved at half speed" {
+  tab = open_deck()
+  tab.type("Speed", "50")
+  expect tab.texts(css("#lap")) == ["9.60 s"]
+  expect saved_seconds(tab) == 9.6
 }
