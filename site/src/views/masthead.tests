@@ -32,3 +32,13 @@ test "a loop that's played at half speed is saved at half speed" {
   expect tab.texts(css("#lap")) == ["9.60 s"]
   expect saved_seconds(tab) == 9.6
 }
+
+test "a saved loop lasts as long as the Lap gauge says, at every speed, whether it's cut or not" {
+  set_time_limit(3m)
+  tab = open_deck()
+  for percent in 50..=200 by 5 {
+    tab.type("Speed", "{percent}")
+    tab.click(if percent % 10 == 0 { "Cut" } else { "Splice back" })
+    expect tab.texts(css("#lap")) == ["{saved_seconds(tab).to_fixed(2)} s"]
+  }
+}
