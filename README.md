@@ -18,7 +18,8 @@ needs https or a local address. Without it, the page says so and the tape runs i
 - **Cut** (X) takes out what's between the two blue blades. **Flip** (C) turns it round. **Splice
   back** (V) returns it to its own join, and **Splice at blade** (B) puts it somewhere else. Flipped
   tape is blue, and splices are white.
-- Turn **Record** off to keep the loop from fading. **Save loop** downloads one lap as a WAV file.
+- Turn **Record** off to keep the loop from fading. **Save loop** downloads one lap as a WAV file, at
+  the speed that's set.
 
 ## The rules that it keeps
 

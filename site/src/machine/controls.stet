@@ -1,5 +1,5 @@
 // How the player has set the machine.
-import ../rules/tape { full_length }
+import ../rules/tape { full_length, sample_rate }
 
 // `left` and `right` are how loud the head is in each speaker.
 pub table HeadName | number: Int | left: F64 | right: F64 {
@@ -42,5 +42,8 @@ pub data Controls {
 }
 
 pub fn Controls.head(self, name: HeadName) -> edit HeadSetting { @heads[Int(name)] }
+
+// How fast the tape goes by, at the speed that's set.
+pub fn Controls.samples_a_second(self) -> Int { sample_rate * @speed / 100 }
 
 pub fn ratio(percent: Int) -> F64 { F64(percent) / 100.0 }

@@ -1,10 +1,9 @@
 // Writes a sound as a WAV file, with one channel of 16-bit samples.
 import ../rules/level { Level }
-import ../rules/tape { sample_rate }
 
 const sample_bytes = 2
 
-pub fn wav_of(levels: [Level]) -> List<u8> {
+pub fn wav_of(levels: [Level], sample_rate: Int) -> List<u8> {
   var format = List<u8>(), samples = List<u8>()
   format.put_le16(1)  // The samples aren't compressed.
   format.put_le16(1)  // There's one channel.

@@ -10,7 +10,8 @@ import ./help { Help }
 action save_loop() {
   skip if running
 
-  bytes = wav_of(await engine.copy_loop())
+  levels = await engine.copy_loop()
+  bytes = wav_of(levels, engine.controls.samples_a_second())
   Files.download(File([Uint8Array(bytes)], "tape-loop.wav"))
 }
 

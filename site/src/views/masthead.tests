@@ -1,4 +1,4 @@
-import test_tabs { BrowserTab, css }
+import test_tabs { BrowserTab, css, wait }
 import ../helpers { NoSoundCard, open_deck, open_stopped_deck, saved_samples }
 import ../state/speakers { SoundCard }
 
@@ -37,6 +37,7 @@ test "a saved loop lasts as long as the Lap gauge says, at every speed, whether 
   set_time_limit(3m)
   tab = open_deck()
   for percent in 50..=200 by 5 {
+    wait(200ms)  // Only ten downloads can begin in 1.2 seconds.
     tab.type("Speed", "{percent}")
     tab.click(if percent % 10 == 0 { "Cut" } else { "Splice back" })
     expect tab.texts(css("#lap")) == ["{saved_seconds(tab).to_fixed(2)} s"]

@@ -1,5 +1,4 @@
 // Something that sits on the tape, and slides along it by the pointer or the arrow keys.
-import ../rules/tape { sample_rate }
 import ../state/dragging { Part }
 import ../state/engine
 import ../state/layout
@@ -9,7 +8,7 @@ const nudge = 1600
 
 // How long this much tape takes to go by, at the speed that's set.
 pub fn seconds(samples: Int) -> Text {
-  "{(F64(samples * 100) / F64(sample_rate * engine.controls.speed)).to_fixed(2)} s"
+  "{(F64(samples) / F64(engine.controls.samples_a_second())).to_fixed(2)} s"
 }
 
 // Puts the origin on the middle of the tape, with up pointing out of the loop.
