@@ -21,3 +21,8 @@ pub fn brightness(sound: [F64]) -> F64 {
   for i in 1..sound.size { movement += (sound[i] - sound[i - 1]).abs() }
   movement / sound.sum(F64.abs)
 }
+
+// The biggest step from one sample to the next. In a low note, a big one is a click.
+pub fn biggest_step(sound: [F64]) -> F64 {
+  peak(List.filled_by(sound.size - 1, i => sound[i + 1] - sound[i]))
+}

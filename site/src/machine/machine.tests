@@ -1,5 +1,5 @@
 import ./controls { HeadName }
-import ./listening { brightness, hertz, peak, samples_in }
+import ./listening { biggest_step, brightness, hertz, peak, samples_in }
 import ./synth { Voice }
 
 // The heads are 0.3, 0.75 and 1.2 seconds from the record head.
@@ -224,7 +224,19 @@ test "a splice in the middle of a note passes a head without a click" {
   machine.obey(:cut(Stretch { near: 3000, far: 3145 }))
   expect (machine.tape.beneath(2999).level - machine.tape.beneath(3000).level).abs() > 6000
   sound = listen(edit machine, 1500ms)
-  expect peak(List.filled_by(sound.size - 1, i => sound[i + 1] - sound[i])) < 0.01
+  expect biggest_step(sound) < 0.01
+}
+
+const low_note = Note { voice: :bass, pitch: 69 }
+
+test "a splice doesn't click at double speed either" {
+  var machine = Machine(solo(:three))
+  machine.obey(:press(low_note))
+  _ = listen(edit machine, 600ms)
+  machine.obey(:release(low_note))
+  machine.obey(:cut(Stretch { near: 3000, far: 3145 }))
+  machine.obey(:adjust(Controls { ..solo(:three), speed: 200, is_recording: false }))
+  expect biggest_step(listen(edit machine, 12s)) < 0.02
 }
 
 test "switching Record off in the middle of a note leaves no click on the tape" {
@@ -234,7 +246,7 @@ test "switching Record off in the middle of a note leaves no click on the tape" 
   machine.obey(:adjust(Controls { ..plain, is_recording: false }))
   _ = listen(edit machine, 500ms)
   levels = machine.tape.samples.map(sample => F64(sample.level))
-  expect peak(List.filled_by(levels.size - 1, i => levels[i + 1] - levels[i])) < 500.0
+  expect biggest_step(levels) < 500.0
 }
 
 type Move =
