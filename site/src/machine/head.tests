@@ -46,3 +46,30 @@ test "a head lifts off at a splice, and lands again on the flipped tape behind i
   expect levels[200].abs() < 150 and levels[201].abs() < 400
   expect levels[1000] == 8 * (4799 - 5000)
 }
+
+// In quarters of normal speed, up to the most that the reel or a head can reach.
+type Pace = Int where -24 <= it <= 24
+
+test "a head has lifted by the time a splice reaches it, however the two are moving" (
+  tape_pace: Pace,
+  head_pace: Pace,
+) {
+  (speed, slide) = (F64(tape_pace) / 4.0, F64(head_pace) / 4.0)
+  if speed == slide { return }
+
+  // The level is about 4000 on both sides of this splice.
+  var tape = ramp()
+  tape.cut(Stretch { near: 5500, far: 5501 })
+
+  // To the head, it's all the same if the tape stays put and the head makes up the difference.
+  side = if speed > slide { 1.0 } else { -1.0 }
+  var head = Head { distance: 5500.0 + 200.0 * side, slide }
+  head.play(tape, 0.0, speed)
+  expect head.level > 2000
+  while (head.distance - 5500.0) * side > 0.0 {
+    head.distance += slide - speed
+    head.play(tape, 0.0, speed)
+  }
+
+  expect head.level < 250
+}
