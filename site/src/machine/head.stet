@@ -76,14 +76,17 @@ pub fn Head.play(edit self, tape: Tape, phase: F64, speed: F64) {
 
   place = in_parts(@distance - phase)
   distance = place / parts
+  passing = (speed - @slide).abs()
+
+  // Fast tape brings a splice sooner, so the head has less time to lift.
   is_at_splice = tape.grain(distance - splice_reach, distance + splice_reach) is none
-  @contact = eased(@contact, if is_at_splice { 0.0 } else { 1.0 }, 0.001)
+  @contact = eased(@contact, if is_at_splice { 0.0 } else { 1.0 }, 0.001 / max(passing, 1.0))
 
   @ink = tape.beneath(distance).ink()
   @level = pick_up(tape, Gap {
     distance,
     between: place % parts,
-    passing: in_parts((speed - @slide).abs()),
+    passing: in_parts(passing),
     contact: in_parts(@contact),
   })
 
