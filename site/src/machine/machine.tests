@@ -239,6 +239,17 @@ test "a splice doesn't click at double speed either" {
   expect biggest_step(listen(edit machine, 12s)) < 0.02
 }
 
+test "an offcut doesn't click when it goes back into a note that was played over its join" {
+  var machine = Machine(solo(:three))
+  machine.obey(:cut(Stretch { near: 82_560, far: 120_960 }))
+  machine.obey(:press(low_note))
+  _ = listen(edit machine, 2s)
+  machine.obey(:release(low_note))
+  _ = listen(edit machine, 650ms)
+  machine.obey(:splice_back)
+  expect biggest_step(listen(edit machine, 6s)) < 0.01
+}
+
 test "switching Record off in the middle of a note leaves no click on the tape" {
   var machine = Machine(plain)
   machine.obey(:press(Note { voice: :bass, pitch: 69 }))
