@@ -65,3 +65,38 @@ test "the loop can be cut down to its least length, and no further" {
   tape.cut(Stretch { near: 1, far: 2 })
   expect tape.length() == least_length and tape.offcut.is_empty()
 }
+
+// These are small, so that the edits meet each other and the record head.
+type Few = Int where 1 <= it <= 40
+
+// A cut, some recording while the offcut is away, and a splice at `place` or back in its join.
+data Round { near: Few, size: Few, is_flipped: Bool, run: (Direction, Few), place: Few? }
+
+// Adds a sound that rises and falls by 1 with each sample, and so has no click in it.
+fn record_swell(edit tape: Tape, direction: Direction, height: Int) {
+  for i in 0..2 * height {
+    tape.step(direction)
+    tape.record(tape.beneath(0).level + min(i, 2 * height - i), Ink {})
+  }
+}
+
+test "wherever editing has left a jump in the sound, a splice is found" (rounds: [Round; 3]) {
+  var tape = Tape()
+  for i, round in rounds {
+    tape.cut(Stretch { near: round.near, far: round.near + round.size })
+    if round.is_flipped { tape.flip() }
+    record_swell(edit tape, round.run.0, round.run.1)
+    if round.place is some(place) { tape.splice_at(place) } else { tape.splice_back() }
+
+    var splices = 0
+    for at in -500..500 {
+      if tape.grain(at, at + 1) is none { splices += 1 }
+      if (tape.beneath(at).level - tape.beneath(at + 1).level).abs() > i + 1 {
+        // A head looks for it from further off.
+        expect tape.grain(at, at + 1) is none and tape.grain(at - 96, at + 96) is none
+      }
+    }
+
+    expect splices <= 3 * (i + 1)
+  }
+}
