@@ -80,7 +80,8 @@ sound has been measured, but nobody has yet listened to it.
 - A cut really shortens the loop, from 4.8 seconds down to 2.7 at the least. The splicing block
   holds one offcut, and a second cut is refused until that's spliced in or thrown away.
 - Samples are never faded into each other at a splice. A head lifts off for a few milliseconds
-  there instead, so that the join doesn't click.
+  there instead, so that the join doesn't click. An offcut that goes back unflipped leaves no
+  splices, unless its join has been recorded over meanwhile.
 - One head is fed back, even if it's muted. More feedback leaves less room for the last lap, and
   from 100% up it replaces that lap altogether.
 - The page opens with a riff playing in silence. The first touch turns the sound on, and the first

@@ -1,5 +1,5 @@
 // What the page needs to draw the machine, which is small enough to send back for every frame.
-import ../rules/tape { Direction, Ink, Sample, full_length, grain_between }
+import ../rules/tape { Direction, Ink, Sample, Tape, full_length }
 import ./controls { Controls }
 import ./machine { Machine }
 
@@ -37,8 +37,8 @@ pub fn Snapshot.of(machine: Machine) -> Snapshot {
       distance: head.distance.round().to_int_clamped(),
       peak: head.loudness.to_int_clamped(),
     }),
-    marks: marks_of(machine.tape.samples, is_loop: true),
-    offcut: marks_of(machine.tape.offcut),
+    marks: marks_of(machine.tape, machine.tape.samples, is_loop: true),
+    offcut: marks_of(machine.tape, machine.tape.offcut),
     offcut_length: machine.tape.offcut.size,
     is_flipped: machine.tape.is_flipped,
   }
@@ -55,7 +55,7 @@ pub fn Snapshot.distance_of(self, index: Int) -> Int {
   (@at - index * mark_length - mark_length / 2).floor_mod(@length)
 }
 
-fn marks_of(samples: [Sample], is_loop: Bool = false) -> List<Mark> {
+fn marks_of(tape: Tape, samples: [Sample], is_loop: Bool = false) -> List<Mark> {
   List.filled_by(samples.size.ceil_div(mark_length), index => {
     start = index * mark_length
     end = min(start + mark_length, samples.size)
@@ -64,7 +64,7 @@ fn marks_of(samples: [Sample], is_loop: Bool = false) -> List<Mark> {
     Mark {
       peak: loudest.level.abs(),
       ink: loudest.ink(),
-      grain: grain_between(samples[start], samples[next % samples.size], next - start),
+      grain: tape.grain_between(samples[start], samples[next % samples.size], next - start),
     }
   })
 }

@@ -1,5 +1,6 @@
 // A loop of tape, which moves past a record head, and can be cut and spliced.
 import ./level { Level }
+import ./splices { Splices }
 
 // At normal speed, this many samples pass a head each second.
 pub const sample_rate = 32_000
@@ -13,21 +14,27 @@ pub const least_length = 86_400
 // What a sample's mark looks like: which note is loudest in it, and how often it has been copied.
 pub data Ink { note: Int = 0, age: Int = 0 }
 
-// `serial` is the sample's place on the fresh loop, and stays with it wherever it's spliced.
+// A sample's place on the fresh loop, which stays with it wherever it's spliced.
+pub type Serial = Int where 0 <= it < full_length
+
 // It holds its ink as two numbers, since flat records are much quicker to send to the audio thread.
-pub data Sample { level: Level = 0, note: Int = 0, age: Int = 0, serial: Int }
+pub data Sample { level: Level = 0, note: Int = 0, age: Int = 0, serial: Serial }
 
 pub fn Sample.ink(self) -> Ink { Ink { note: @note, age: @age } }
 
 // `at` is the sample that's under the record head. It goes up as the tape runs forward.
 // `offcut` is the stretch that's on the splicing block, and is empty if there's none. It came from
 // between the last of the samples and the first.
+// `splices_before_cut` is kept until the offcut's join is recorded over, so that putting it back
+// just as it was leaves no trace.
 // `passed` is only for proofs. It has the `at` of each sample that has come under the record head.
 pub type Tape {
   pub readonly samples: List<Sample>,
   pub readonly at: Int = 0,
   pub readonly offcut: List<Sample> = [],
   pub readonly is_flipped: Bool = false,
+  splices: Splices = Splices(),
+  splices_before_cut: Splices? = none,
   pub readonly passed: ProofOnly<List<Int>> = proof_only([]),
 }
   claim 0 <= @at < @samples.size
@@ -56,15 +63,23 @@ pub type Direction = forward | backward
 
 // Which way round the tape lies between two samples that are `span` apart, or none if there's a
 // splice between them.
-pub fn grain_between(first: Sample, last: Sample, span: Int) -> Direction? {
+pub fn Tape.grain_between(self, first: Sample, last: Sample, span: Int) -> Direction? {
   rise = (last.serial - first.serial).floor_mod(full_length)
-  if rise == span { return :forward }
-  if rise == full_length - span { return :backward }
+  if rise == span and not @splices.has_within(first.serial, span) { return :forward }
+  if rise == full_length - span and not @splices.has_within(last.serial, span) { return :backward }
   none
 }
 
 pub fn Tape.grain(self, near: Int, far: Int) -> Direction? {
-  grain_between(@beneath(far), @beneath(near), far - near)
+  @grain_between(@beneath(far), @beneath(near), far - near)
+}
+
+// Notes a splice just before the sample at `distance`, unless there's one there already.
+fn Tape.note_splice(edit self, distance: Int) {
+  claim identical(self, Tape { ..old self, splices: @splices })
+
+  grain = @grain(distance - 1, distance) else return
+  @splices.add(@beneath(if grain is :forward { distance } else { distance - 1 }).serial)
 }
 
 // Moves the tape by one sample.
@@ -91,6 +106,8 @@ pub fn Tape.record(edit self, level: Level, ink: Ink) {
   claim @beneath(0)
     == Sample { level, note: ink.note, age: ink.age, serial: old @beneath(0).serial }
   claim every i in 0..@length() { i == @at or @samples[i] == (old @samples)[i] }
+
+  if @at == 0 or @at == @length() - 1 { @splices_before_cut = none }
 
   // Writing a field at a time leaves no garbage for the audio thread to collect.
   edit sample = @samples[@at]
@@ -166,6 +183,9 @@ pub fn Tape.cut(edit self, stretch: Stretch) {
   claim if is_allowed { @is_cut_from(old self, stretch) }
 
   if not @offcut.is_empty() or not can_spare(@length(), stretch) { return }
+  @splices_before_cut = @splices
+  @note_splice(stretch.near)
+  @note_splice(stretch.far)
   @open_at(stretch.near)
   @offcut = @samples.split_off(@length() - (stretch.far - stretch.near))
   @is_flipped = false
@@ -188,6 +208,8 @@ pub fn Tape.flip(edit self) {
 pub fn Tape.splice_back(edit self) {
   claim @samples == old @samples + old @offcut and @offcut.is_empty() and @at == old @at
 
+  if @offcut.is_empty() { return }
+  if not @is_flipped and @splices_before_cut.take() is some(earlier) { @splices = earlier }
   @samples.append(@offcut.take())
 }
 
@@ -211,8 +233,9 @@ pub fn Tape.splice_at(edit self, distance: Int) {
   claim @offcut.is_empty() and @at == distance - 1
   claim @is_spliced_from(old self, distance)
 
+  if not @offcut.is_empty() { @note_splice(distance) }
   @open_at(distance)
-  @splice_back()
+  @samples.append(@offcut.take())
 }
 
 pub fn Tape.throw_away(edit self) {
@@ -236,7 +259,7 @@ pub proof fn splicing_undoes_cutting(tape: Tape, stretch: Stretch, distance: Int
   claim cut_and_spliced(tape, stretch).beneath(distance) == tape.beneath(distance)
 }
 
-spec fn cut_and_spliced(tape: Tape, stretch: Stretch) -> Tape {
+fn cut_and_spliced(tape: Tape, stretch: Stretch) -> Tape {
   var changed = tape
   changed.cut(stretch)
   changed.splice_back()

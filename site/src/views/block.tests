@@ -42,6 +42,19 @@ test "splicing back leaves no join, and splicing elsewhere leaves three" {
   expect marks_drawn(tab, "splices") == joins
 }
 
+test "splicing back leaves two joins, if the loop has been recorded over meanwhile" {
+  (is_recording, joins) = each((true, 2), (false, 0))
+  tab = open_deck()
+  tab.click("Cut")
+  if not is_recording { tab.click("Record") }
+  wait(2s)
+  tab.click("Splice back")
+
+  // With no offcut, these add none and take none away.
+  for letter in ["b", "v"] { tab.press(letter) }
+  expect marks_drawn(tab, "splices") == joins
+}
+
 test "flipping twice draws the offcut just as it was" {
   tab = open_deck()
   stroke = css("#offcut .marks path:first-child")
