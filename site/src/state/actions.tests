@@ -30,6 +30,14 @@ test "the number keys work the switches" {
   expect tab.attribute(switch, "aria-pressed") == "false"
 }
 
+test "X cuts while Shift is down to hold <" {
+  tab = open_deck()
+  tab.key_down("shift")
+  tab.key_down(",")
+  tab.press("x")
+  expect tab.texts(css("#lap")) == ["3.60 s"]
+}
+
 test "Help lists the shortcuts, and leaves no note stuck" {
   tab = open_deck()
   tab.key_down("a")
