@@ -22,14 +22,7 @@ function tapSpeakers() {
 }
 
 await withPage(process.env.SITE, tapSpeakers, async (page) => {
-  async function eventually(what, condition) {
-    for (let tries = 0; tries < 600; tries++) {
-      if (await page.run(condition)) return console.log(`ok: ${what}`)
-      await sleep(50)
-    }
-    throw new Error(`It never happened that ${what}.`)
-  }
-
+  const { eventually } = page
   await eventually("the tape has marks", () => document.querySelector(".marks path") !== null)
 
   // A script's click doesn't turn the sound on, so this cut is made before the audio thread starts.

@@ -5,8 +5,12 @@ import { mkdtempSync, readFile, rmSync } from "node:fs"
 import { createServer } from "node:http"
 import { tmpdir } from "node:os"
 import { extname, join } from "node:path"
+import { setTimeout as sleep } from "node:timers/promises"
 
 const types = { ".html": "text/html", ".css": "text/css", ".js": "text/javascript" }
+
+// Where a letter or a digit is on a US keyboard.
+const codeOf = (key) => (/\d/.test(key) ? `Digit${key}` : `Key${key.toUpperCase()}`)
 
 function serve(site) {
   return createServer((request, response) => {
@@ -52,18 +56,27 @@ export async function withPage(site, prepare, steps) {
     const { targetId } = await call("Target.createTarget", { url: "about:blank" })
     const { sessionId } = await call("Target.attachToTarget", { targetId, flatten: true })
     const send = (method, params) => call(method, params, sessionId)
-    const sendKey = (type, key) =>
-      send("Input.dispatchKeyEvent", { type, key, code: `Key${key.toUpperCase()}` })
+    const sendKey = (type, key, overrides) =>
+      send("Input.dispatchKeyEvent", { type, key, code: codeOf(key), ...overrides })
     await send("Page.enable")
     await send("Page.addScriptToEvaluateOnNewDocument", { source: `(${prepare})()` })
     await send("Page.navigate", { url: `http://127.0.0.1:${server.address().port}/` })
+    const run = async (code) => {
+      const { result } = await send("Runtime.evaluate", { expression: `(${code})()` })
+      return result.value
+    }
     await steps({
-      run: async (code) => {
-        const { result } = await send("Runtime.evaluate", { expression: `(${code})()` })
-        return result.value
+      run,
+      async eventually(what, condition) {
+        for (let tries = 0; tries < 600; tries++) {
+          if (await run(condition)) return console.log(`ok: ${what}`)
+          await sleep(50)
+        }
+        throw new Error(`It never happened that ${what}.`)
       },
       hold: (key) => sendKey("keyDown", key),
-      press: (key) => sendKey("keyDown", key).then(() => sendKey("keyUp", key)),
+      press: (key, overrides) =>
+        sendKey("keyDown", key, overrides).then(() => sendKey("keyUp", key, overrides)),
     })
   } finally {
     chromium.kill()

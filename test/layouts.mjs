@@ -1,0 +1,50 @@
+#!/usr/bin/env node
+// Tries every shortcut on other keyboards than the US one, which is all that a page test has.
+import { withPage } from "./support/browser.mjs"
+
+// What each keyboard types at these places of a US one, without Shift and with it.
+const places = "xcvb123890"
+const layouts = {
+  US: ["xcvb123890", "XCVB!@#*()"],
+  Dvorak: ["qjkx123890", "QJKX!@#*()"],
+  French: ['xcvb&é"_çà', "XCVB123890"],
+  Russian: ["чсми123890", 'ЧСМИ!"№*()'],
+}
+
+const advises = (words) => `() => document.querySelector(".groove").innerText.includes("${words}")`
+const isSwitched = (label, isOn) => `() => [...document.querySelectorAll("[aria-pressed=${isOn}]")]
+  .some((button) => (button.ariaLabel ?? button.innerText) === "${label}")`
+
+const switches = {
+  1: "Listen to head 1",
+  2: "Listen to head 2",
+  3: "Listen to head 3",
+  8: "Motor",
+  9: "Record",
+  0: "Riff",
+}
+const steps = [
+  ["x", advises("just as it was cut")],
+  ["c", advises("flipped")],
+  ["v", advises("Cut takes out")],
+  ["x", advises("just as it was cut")],
+  ["b", advises("Cut takes out")],
+  ...Object.entries(switches).flatMap(([place, label]) =>
+    [false, true].map((isOn) => [place, isSwitched(label, isOn)])),
+]
+
+await withPage(process.env.SITE, () => {}, async (page) => {
+  await page.eventually("the page opens", advises("Cut takes out"))
+  for (const [layout, [plain, shifted]] of Object.entries(layouts)) {
+    for (const [typed, modifiers] of [[plain, 0], [shifted, 8]]) {
+      for (const [place, outcome] of steps) {
+        const key = typed[places.indexOf(place)]
+        await page.press(place, { key, modifiers })
+        await page.eventually(`the ${layout} keyboard's ${key} works as ${place}`, outcome)
+      }
+    }
+  }
+
+  await page.press("1", { code: "Numpad1" })
+  await page.eventually("the number pad works too", isSwitched(switches[1], false))
+})
