@@ -12,7 +12,8 @@ needs https or a local address. Without it, the page says so and the tape runs i
 
 ## Playing it
 
-- **Play** with the mouse, your fingers, or the letters from A to L and the row above them.
+- **Play** with the mouse, your fingers, or the letters from A to L and the row above them. All
+  letters and digits here name a key's place on a US keyboard, whatever yours types there.
 - **Slide a head** by dragging it, or with the arrow keys. 1, 2 and 3 mute the heads.
 - **Thumb the reel.** Hold it to stop the tape, or wind it either way. `<` and `>` slow and hurry it.
 - **Cut** (X) takes out what's between the two blue blades. **Flip** (C) turns it round. **Splice

@@ -16,6 +16,13 @@ table lean_for(code: Str) -> Hand? {
   else     => none
 }
 
+// Shortcuts go by a key's place, as notes do, so that no layout puts the two on one key. Shift
+// makes no difference, since it may be down for < or >.
+fn by_place(event: KeyEvent) -> KeyEvent {
+  cap = event.code.strip_prefix("Key") else event.code.strip_prefix("Digit") else return event
+  KeyEvent { ..event, key: cap.lower_ascii(), shift: false }
+}
+
 pub fn key_down(event: KeyEvent) {
   // A piano key or a key that's repeating is never a shortcut.
   claim if event.repeat or key_for(event.code) is not none { actions.run never called }
@@ -29,7 +36,8 @@ pub fn key_down(event: KeyEvent) {
     if not event.repeat { playing.press(:typing(key), key) }
   } else if lean_for(event.code) is some(lean) {
     reel.set_leaning(lean, true)
-  } else if not event.repeat and @listener.press(event, actions.commands) is some(chosen) {
+  } else if not event.repeat
+      and @listener.press(by_place(event), actions.commands) is some(chosen) {
     actions.run(chosen)
   }
 }
