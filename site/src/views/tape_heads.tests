@@ -15,6 +15,14 @@ test "a head follows a drag round to the far side, and stays where it's dropped"
   expect tab.texts(css(".delay")) == ["0.30 s", "2.40 s", "1.20 s"]
 }
 
+test "a head that's held by its right edge goes left when it's dragged left" {
+  tab = open_deck()
+  tab.point_at(css("#deck"), 619.0, 35.0)
+  tab.pointer_down()
+  tab.point_at(css("#deck"), 614.0, 35.0)
+  expect tab.texts(css(".delay")) == ["0.30 s", "0.74 s", "1.20 s"]
+}
+
 test "the arrow keys move a head, but not onto the record head" {
   tab = open_deck()
   tab.press_in("Head 3", "right")
