@@ -1,0 +1,37 @@
+import test_tabs { BrowserTab, css, wait }
+import ../helpers { NoSoundCard, open_deck, place_of }
+import ../state/speakers { SoundCard }
+
+with test_tabs, SoundCard = NoSoundCard {}
+
+const labels = ["Head 1", "Head 2", "Head 3", "First blade", "Second blade"]
+
+// Presses `share` of the way across a head or a blade, and returns where on the deck that is.
+fn take_hold(tab: BrowserTab, label: Str, share: F64) -> (F64, F64) {
+  deck = tab.bounding_box(css("#deck"))
+  body = tab.bounding_box(css("[aria-label='{label}'] :is(.tag, .grip)"))
+  scale = 1200.0 / deck.width
+  x = (body.x + body.width * share - deck.x) * scale
+  y = (body.y + body.height / 2.0 - deck.y) * scale
+  tab.point_at(css("#deck"), x, y)
+  tab.pointer_down()
+  (x, y)
+}
+
+test "a head or a blade moves just as far as the pointer, wherever it's held" {
+  set_time_limit(3m)
+  tab = open_deck()
+  tab.resize(each(390, 1280), 800)
+  for label in labels {
+    for (share, drag) in [(0.1, 25.0), (0.5, -10.0), (0.9, -15.0)] {
+      expected = place_of(tab, label).0 + drag
+      (x, y) = take_hold(tab, label, share)
+      tab.point_at(css("#deck"), x + drag, y)
+      tab.pointer_up()
+      wait(500ms)
+
+      // A blade stops at the nearest mark, and those are 5 apart.
+      expect place_of(tab, label).0.is_near(expected, 3.0)
+    }
+  }
+}
