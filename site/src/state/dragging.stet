@@ -2,6 +2,7 @@
 import ../drawing/blades { Blade }
 import ../drawing/track { Point }
 import ../machine/controls { HeadName }
+import ./engine
 import ./heads
 import ./layout
 import ./reel
@@ -9,8 +10,9 @@ import ./splicing
 
 pub type Part = reel | head(HeadName) | blade(Blade)
 
-// `last` is where the pointer was, once the deck has heard from it.
-type Grip { part: Part, last: Point? = none }
+// `last` is where the pointer was, once the deck has heard from it. A head or a blade stays `lead`
+// samples ahead of the pointer, as it was when it was taken hold of.
+type Grip { part: Part, last: Point? = none, lead: Int = 0 }
 
 var grips = Map<Int, Grip>()
 
@@ -24,12 +26,27 @@ pub fn grab(event: PointerEvent, part: Part) {
 
 pub fn move(pointer: Int, point: Point) {
   grip = @grips.get(pointer) else return
+  under = layout.path.distance_near(point)
+  last = grip.last else {
+    @grips[pointer] = Grip { ..grip, last: point, lead: drawn_at(grip.part) - under }
+    return
+  }
+
   @grips[pointer] = Grip { ..grip, last: point }
-  last = grip.last else return
+  distance = (under + grip.lead).floor_mod(engine.seen.length)
   match grip.part {
     :reel => reel.turn(last, point)
-    :head(name) => heads.move(name, layout.path.distance_near(point))
-    :blade(blade) => splicing.move_blade(blade, layout.path.distance_near(point))
+    :head(name) => heads.move(name, distance)
+    :blade(blade) => splicing.move_blade(blade, distance)
+  }
+}
+
+// How far a part is from the record head, which is on the reel.
+fn drawn_at(part: Part) -> Int {
+  match part {
+    :reel => 0
+    :head(name) => engine.seen.heads[Int(name)].distance
+    :blade(blade) => splicing.distance(blade)
   }
 }
 

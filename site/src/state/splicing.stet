@@ -9,6 +9,10 @@ pub live stretch = @blades.stretch(engine.seen.length)
 pub live has_offcut = not engine.seen.offcut.is_empty()
 pub live can_cut = not @has_offcut and can_spare(engine.seen.length, @stretch)
 
+pub fn distance(blade: Blade) -> Int {
+  if blade is :first { @stretch.near } else { @stretch.far }
+}
+
 pub fn move_blade(blade: Blade, to: Int) { @blades.move(blade, to, engine.seen.length) }
 
 pub fn cut() { engine.send(:cut(@stretch)) }

@@ -20,7 +20,7 @@ pub view CuttingMat() {
 }
 
 pub view Razor(blade: Blade) {
-  live distance = if blade is :first { splicing.stretch.near } else { splicing.stretch.far }
+  live distance = splicing.distance(blade)
 
   <Rider
     part={:blade(blade)}
