@@ -35,3 +35,11 @@ test "a head or a blade moves just as far as the pointer, wherever it's held" {
     }
   }
 }
+
+test "on a phone, the first blade can be held when the second is beside it" {
+  tab = open_deck()
+  tab.resize(390, 800)
+  for _ in 0..22 { tab.press_in("Second blade", "left") }
+  _ = take_hold(tab, "First blade", 0.5)
+  expect tab.attribute(css(".held"), "aria-label") == "First blade"
+}
