@@ -43,3 +43,36 @@ test "on a phone, the first blade can be held when the second is beside it" {
   _ = take_hold(tab, "First blade", 0.5)
   expect tab.attribute(css(".held"), "aria-label") == "First blade"
 }
+
+test "a press takes the head or blade that it's on, though they're all side by side" {
+  set_time_limit(3m)
+  tab = open_deck()
+  for (label, nudges) in [("Head 2", 6), ("Head 3", 12), ("Second blade", 22)] {
+    for _ in 0..nudges { tab.press_in(label, "left") }
+  }
+
+  wait(1s)
+  for width in [390, 1280] {
+    tab.resize(width, 800)
+    for label in labels {
+      for share in [0.1, 0.9] {
+        _ = take_hold(tab, label, share)
+        expect tab.attribute(css(".held"), "aria-label") == label
+        tab.pointer_up()
+      }
+    }
+  }
+}
+
+test "a press just beside a head or a blade takes it too, and gives it the arrow keys" {
+  tab = open_deck()
+  for (width, share) in [(390, 1.5), (1280, 1.3)] {
+    tab.resize(width, 800)
+    for label in labels {
+      _ = take_hold(tab, label, share)
+      expect tab.attribute(css(".held"), "aria-label") == label
+      tab.pointer_up()
+      expect tab.is_focused(label)
+    }
+  }
+}
