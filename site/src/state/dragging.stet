@@ -42,7 +42,7 @@ pub fn move(pointer: Int, point: Point) {
 }
 
 // How far a part is from the record head, which is on the reel.
-fn drawn_at(part: Part) -> Int {
+pub fn drawn_at(part: Part) -> Int {
   match part {
     :reel => 0
     :head(name) => engine.seen.heads[Int(name)].distance

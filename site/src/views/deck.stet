@@ -1,4 +1,5 @@
 // The top of the machine, where the tape runs.
+import ../drawing/blades { Blade }
 import ../drawing/strokes { draw, tape_width }
 import ../drawing/track { Point, height, width }
 import ../machine/controls { HeadName }
@@ -9,11 +10,12 @@ import ../state/splicing
 import ./faceplate { Faceplate }
 import ./gauges { Gauges }
 import ./marks { Marks }
-import ./razors { CuttingMat, Razor }
-import ./tape_heads { PlaybackHead, RecordHead }
+import ./razors { CuttingMat, Razor, RazorReach }
+import ./tape_heads { HeadReach, PlaybackHead, RecordHead }
 import ./wheels { Idler, Reel }
 
 live drawing = draw(engine.seen.marks, index => layout.path.spot(engine.seen.distance_of(index)))
+live blades = Blade.all.filter(blade => blade is :first or not splicing.has_offcut)
 
 pub view Deck() {
   <div class="plate">
@@ -36,8 +38,9 @@ pub view Deck() {
       <Marks drawing={@drawing}/>
       <Reel/>
       <RecordHead/>
-      <Razor blade={:first}/>
-      if not splicing.has_offcut { <Razor blade={:second}/> }
+      for blade in @blades { <RazorReach blade={blade}/> }
+      for name in HeadName.all { <HeadReach name={name}/> }
+      for blade in @blades { <Razor blade={blade}/> }
       for name in HeadName.all { <PlaybackHead name={name}/> }
     </svg>
     <Gauges/>

@@ -4,7 +4,7 @@ import ../drawing/strokes { tape_width }
 import ../state/engine
 import ../state/layout
 import ../state/splicing
-import ./rider { OnTape, Rider }
+import ./rider { OnTape, Reach, Rider }
 
 // This lies under the tape, and shows along both of its edges.
 pub view CuttingMat() {
@@ -19,6 +19,12 @@ pub view CuttingMat() {
   />
 }
 
+pub view RazorReach(blade: Blade) {
+  <Reach part={:blade(blade)}>
+    <rect class="reach" x="-32" y="-28" width="64" height="116" fill="transparent"/>
+  </Reach>
+}
+
 pub view Razor(blade: Blade) {
   live distance = splicing.distance(blade)
 
@@ -29,7 +35,6 @@ pub view Razor(blade: Blade) {
     aria-label={blade.label}
   >
     <OnTape distance={@distance}>
-      <rect class="reach" x="-32" y="-28" width="64" height="116" fill="transparent"/>
       <path class="line" d="M0 -35V30"/>
       <path class="steel" d="M0 27L13 46V86H-13V46Z" fill="url(#metal)"/>
       <path class="grip" d="M-13 60H13V86H-13Z"/>

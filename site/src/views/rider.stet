@@ -27,8 +27,30 @@ pub view Caption(distance: Int, out: F64, children: view(), ...text) {
   <g transform="translate({@point.x} {@point.y})"><text ...>children()</text></g>
 }
 
+fn id_of(part: Part) -> Text {
+  match part {
+    :reel => "reel"
+    :head(name) => name.name
+    :blade(blade) => blade.name
+  }
+}
+
+// An unseen margin that makes a rider easier to take hold of. It's drawn apart from its rider, so
+// that it can lie under all of them.
+pub view Reach(part: Part, children: view()) {
+  <g
+    style.cursor={if dragging.is_held(part) { "grabbing" } else { "grab" }}
+    on.pointerdown={dragging.grab(event, part)}
+    on.pointermove={}
+    on.mousedown.prevent={Window.focus("rider-{id_of(part)}")}
+  >
+    <OnTape distance={dragging.drawn_at(part)}>children()</OnTape>
+  </g>
+}
+
 pub view Rider(part: Part, distance: Int, on.nudge: Int, children: view(), ...g) {
   <g
+    id="rider-{id_of(part)}"
     role="slider"
     tabindex="0"
     aria-valuemin="0"

@@ -1,7 +1,7 @@
 .casing { stroke: #3a403b; stroke-width: 2; stroke-linejoin: round }
 .tag { fill: var(--lit) }
 .gap { stroke: var(--lit); stroke-width: 3 }
-.glow { fill: var(--lit); opacity: 0.45 }
+.glow { fill: var(--lit); opacity: 0.45; pointer-events: none }
 .name { fill: #17130a; font-size: 21px }
 
 .delay {

@@ -3,13 +3,19 @@ import ../drawing/strokes { strength }
 import ../machine/controls { HeadName }
 import ../state/engine
 import ../state/heads
-import ./rider { Caption, OnTape, Rider, seconds }
+import ./rider { Caption, OnTape, Reach, Rider, seconds }
 
 pub view RecordHead() {
   <g class="record" class.muted-head={not engine.controls.is_recording}>
     <OnTape distance={0}><Casing/></OnTape>
     <Caption distance={0} out={54.0} class="name">"REC"</Caption>
   </g>
+}
+
+pub view HeadReach(name: HeadName) {
+  <Reach part={:head(name)}>
+    <rect class="reach" x="-36" y="-84" width="72" height="112" fill="transparent"/>
+  </Reach>
 }
 
 // It's drawn where the machine has it, a little behind the pointer, so it's over what it plays.
@@ -29,7 +35,6 @@ pub view PlaybackHead(name: HeadName) {
     <g class="head-{name.name}" class.muted-head={not @is_on}>
       <OnTape distance={@distance}>
         <circle class="glow" cy="-50" r={if @glow > 0.0 { 24.0 + 30.0 * @glow } else { 0.0 }}/>
-        <rect class="reach" x="-36" y="-84" width="72" height="112" fill="transparent"/>
         <Casing/>
       </OnTape>
       <Caption distance={@distance} out={54.0} class="name">"{name.number}"</Caption>
