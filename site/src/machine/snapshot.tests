@@ -15,3 +15,11 @@ test "a note leaves a mark, and its echo leaves an older and smaller one behind 
   expect seen.marks.all(mark => mark.grain is some(:forward))
   expect seen.distance_of(1) == 15_520
 }
+
+test "a held note gets its color back after another key is tapped" {
+  var played = Machine(Controls { wobble: 0, feedback: 0 })
+  for pitch in [60, 65] { played.obey(:press(Note { voice: :melodica, pitch })) }
+  played.obey(:release(Note { voice: :melodica, pitch: 65 }))
+  played.run_unheard(96_000)
+  expect Snapshot.of(played).marks[290].ink.note == 60
+}
