@@ -133,7 +133,7 @@ fn Machine.run_tape(edit self, note: F64) {
   }
 
   source = @heads[Int(@controls.source)]
-  @recorder.note.feed(note, Ink { note: @synth.latest })
+  @recorder.note.feed(note, Ink { note: @synth.loudest })
   @recorder.echo.feed(F64(source.level), source.ink)
   @recorder.follow(@controls, @motor.speed)
 

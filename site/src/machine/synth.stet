@@ -70,8 +70,8 @@ const minor_chord = [1.0, 1.1892, 1.4983]
 
 fn bent(angle: F64, ratio: F64, depth: F64) -> F64 { (angle + depth * (angle * ratio).sin()).sin() }
 
-// `latest` is the pitch that was last pressed, which gives the marks their color.
-pub type Synth { tones: List<Tone> = [], pub readonly latest: Pitch = 60 }
+// `loudest` is the pitch of the strongest tone, which gives the marks their color.
+pub type Synth { tones: List<Tone> = [], pub readonly loudest: Pitch = 60 }
 
 pub fn Synth.new() -> Synth { Synth {} }
 
@@ -89,7 +89,6 @@ fn Synth.start(edit self, note: Note, length: F64, is_held: Bool = false) {
   }
 
   @tones.push(Tone { note, length, is_held, hertz: 440.0 * (F64(note.pitch - 69) / 12.0).exp2() })
-  @latest = note.pitch
 }
 
 pub fn Synth.release(edit self, note: Note) {
@@ -101,6 +100,7 @@ pub fn Synth.release(edit self, note: Note) {
 pub fn Synth.next(edit self) -> F64 {
   var sum = 0.0
   for edit tone in @tones { sum += tone.next() }
+  if @tones.find_max_by(tone => tone.level) is some(i) { @loudest = @tones[i].note.pitch }
   if @tones.any(Tone.is_over) { @tones.retain(tone => not tone.is_over()) }
   sum * loudness
 }
