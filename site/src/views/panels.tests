@@ -1,4 +1,4 @@
-import test_tabs { css, wait }
+import test_tabs { css, role, wait }
 import ../helpers { NoSoundCard, open_deck, shades, speed }
 import ../state/speakers { SoundCard }
 
@@ -57,4 +57,11 @@ test "heads are muted one by one, and just one is fed back" {
   tab.click("Feed back head 3")
   expect tab.texts(css("[aria-label=Echo] [aria-pressed=true]")) == ["1", "3", "3"]
   expect tab.texts(css(".muted-head .name")) == ["2"]
+}
+
+test "tabbing to Feedback shows its warning" {
+  tab = open_deck()
+  tab.press_in("Feed back head 3", "tab")
+  wait(500ms)
+  expect tab.is_focused("Feedback") and tab.has_text(role(:tooltip), "it can run away")
 }
