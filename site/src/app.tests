@@ -1,4 +1,4 @@
-import test_tabs { css, open_tab, wait }
+import test_tabs { css, open_tab, role, wait }
 import ./helpers { NoSoundCard, open_deck }
 
 with test_tabs, SoundCard = NoSoundCard {}
@@ -21,6 +21,19 @@ test "the tape and the keys are in view together, on a phone, a tablet and a lap
     keys = tab.bounding_box(css("#keys"))
     expect not tab.overflows_horizontally(css("html")) and keys.y + keys.height <= F64(height)
   }
+}
+
+test "every tip on the page is shown by tabbing through it" {
+  set_time_limit(2m)
+  tab = open_deck()
+  var tips = Set<Text>()
+  for _ in 0..tab.count(css("button, input, [tabindex]")) {
+    tab.press("tab")
+    wait(400ms)
+    for tip in tab.texts(role(:tooltip)) { tips.add(tip) }
+  }
+
+  expect tips.size == tab.count(css("[data-tip]")) - tab.count(css("[data-tip] [data-tip]"))
 }
 
 test "the page survives being used at random" {
