@@ -112,11 +112,13 @@ view Fader(
   tip: Str? = none,
   on.slide: Int,
 ) {
+  // The input has the tip too, since a label never gets the focus.
   <label class="fader" data-tip={tip}>
     {label}
     <input
       type="range"
       aria-label={label}
+      data-tip={tip}
       min={least}
       max={most}
       step="5"
