@@ -27,7 +27,8 @@ needs https or a local address. Without it, the page says so and the tape runs i
 **Cutting and splicing lose no sample.** These are proved:
 
 - Every command but Throw away and Fresh tape leaves the same samples on the loop and the splicing
-  block together. No session without those two loses or doubles a bit of tape.
+  block together. No session without those two loses or doubles a bit of tape, though Record
+  still replaces the sound that's on it.
 - A cut takes just the stretch that it's given, and a splice puts the offcut just where it's told
   to. Both keep the order of the rest. Cutting and splicing straight back moves nothing.
 - Flip and Throw away leave the loop alone. Obeying a note, a switch, a fader or a turn of the reel
@@ -39,9 +40,9 @@ needs https or a local address. Without it, the page says so and the tape runs i
   fresh tape. These proofs rest on Stet's experimental model of pages.
 - The blades are always on the loop and in order, and wherever they are, a fresh loop can be cut.
 
-It's only tested that each key and button has the right action, that commands reach the machine once
-and in order, that a cut or a splice falls where the blades are drawn, and that the tape moves as
-far as the reel.
+It's only tested that each key and button has the right action, that the machine gets just the
+commands that were asked for, once and in order, that a cut or a splice falls where the blades are
+drawn, and that the tape moves as far as the reel.
 
 **Flipping twice restores a stretch exactly.** That's proved for the whole machine, however long you
 wait between the flips, and whatever else you do that leaves the offcut on the block.
@@ -56,14 +57,15 @@ wait between the flips, and whatever else you do that leaves the offcut on the b
   volume and a limiter. A muted head that has faded out adds nothing to either.
 
 It's only tested that a head slides to where you put it and is drawn there, how it blends its two
-samples, that it finds splices and lands again after them, that a fade ends, and that the machine
-hands its heads to the mixer and each mix to its own speaker. machine/playback.tests compares both
-speakers with a plain model of the loop, through random edits and in both directions.
+samples, that it finds splices, lifts in time and lands again, that a fade ends, and that the
+machine hands its heads to the mixer and each mix to its own speaker. machine/playback.tests
+compares both speakers with a plain model of the loop, through random edits and in both directions.
 
 **Feedback can't exceed a safe level,** which is half of full scale. It's proved that no sample on
 the tape, and none that the machine hands to the browser, is louder than that. It's also proved that
-the limiter never boosts a signal, and that a limiter at rest leaves a safe signal alone. How loud
-that is in the room still depends on your own volume control.
+the limiter never boosts a signal, and that a limiter at rest leaves a safe signal alone. It's only
+tested that it turns a loud wave down smoothly, and lets go afterward. How loud half of full scale is
+in the room still depends on your own volume control.
 
 It isn't proved that the machine never panics, which would stop the sound. A few things are checked
 as it runs instead, such as that the tape is within a sample of its last whole step.
@@ -71,7 +73,8 @@ as it runs instead, such as that the tape is within a sample of its last whole s
 The rest is only tested: the voices, the echoes' timing and darkening, the bend from the reel, the
 WAV file, and all else that the page draws and does with a key or a pointer. Page tests can't run
 the audio thread, so test/sound.mjs measures each of the built page's speakers in Chromium. The
-sound has been measured, but nobody has yet listened to it.
+sound has been measured, but nobody has yet listened to it. test/layouts.mjs tries the shortcuts on
+other keyboards.
 
     stet prove --thorough
     stet test --thorough --scripts
@@ -93,7 +96,7 @@ sound has been measured, but nobody has yet listened to it.
 
 | In site/src | |
 |-|-|
-| rules/ | The tape, the pickup and the limiter, with their claims. |
+| rules/ | The tape and its splices, the pickup and the limiter, with their claims. |
 | machine/ | The whole instrument as one plain value, which runs on the audio thread. sessions.stet has its claims about whole sessions. |
 | drawing/ | Where the tape, its marks, the blades and the keys lie. |
 | state/ | The page's vars. engine.stet runs the machine and sends it commands. |

@@ -15,8 +15,8 @@ import ./views/panels { EchoPanel, MotorPanel }
 
 with SoundCard = BrowserSoundCard {}
 
-// Only these give the machine commands, and each claims which it gives. So nothing edits the tape
-// but a shortcut or a button, and nothing throws tape away but its two buttons.
+// Only these give the machine commands, and each claims which it gives. So nothing asks for an
+// edit but a shortcut or a button, and nothing asks to throw tape away but its two buttons.
 claim never uses engine.send except [
   actions.run,
   engine.adjust,
