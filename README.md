@@ -10,6 +10,23 @@ synthesizes all of its own sound.
 It's written in Stet, whose pages are experimental, and it has been tried only in Chromium. Sound
 needs https or a local address. Without it, the page says so and the tape runs in silence.
 
+## Questions for the owner
+
+The brief doesn't settle these, and each can cost a player something.
+
+- **Should a loop be harder to lose?** Fresh tape and Throw away act at once, and a reload keeps
+  nothing. Fresh tape is beside Save loop, and keeps the focus, so a later Space wipes the tape
+  again. The page could ask first, or offer Undo.
+- **Should Record spare tape that's being handled?** From where the blades start, a flipped stretch
+  meets the record head before any other, so at 100% feedback it's erased unheard. And each scratch
+  to and fro under that head takes two thirds off a sound. Record could pause for both.
+- **Should a saved loop be smoothed?** It holds the exact samples, so its splices can click. It
+  also leaves out an offcut that's on the block.
+- **Should an edit wait for the heads to lift?** A cut or a splice shifts the tape under any head
+  that's past it, which can click once. Waiting would take a few milliseconds.
+- **Should a drag stop at the record head?** The arrow keys do. A head that's dragged past it goes
+  the long way round instead, from 0.10 s to 4.70 s.
+
 ## Playing it
 
 - **Play** with the mouse, your fingers, or the letters from A to L and the row above them. All
