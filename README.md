@@ -29,15 +29,15 @@ The brief doesn't settle these, and each can cost a player something.
 
 ## Playing it
 
-- **Play** with the mouse, your fingers, or the letters from A to L and the row above them. All
-  letters and digits here name a key's place on a US keyboard, whatever yours types there.
+- **Play** with the mouse, your fingers, or the letters from A to L and the row above them.
+  All letters and digits here name a key's place on a US keyboard, whatever yours types there.
 - **Slide a head** by dragging it, or with the arrow keys. 1, 2 and 3 mute the heads.
 - **Thumb the reel.** Hold it to stop the tape, or wind it either way. `<` and `>` slow and hurry it.
 - **Cut** (X) takes out what's between the two blue blades. **Flip** (C) turns it round. **Splice
   back** (V) returns it to its own join, and **Splice at blade** (B) puts it somewhere else. Flipped
   tape is blue, and splices are white.
-- Turn **Record** off to keep the loop from fading. **Save loop** downloads one lap as a WAV file, at
-  the speed that's set.
+- Turn **Record** off to keep the loop from fading. **Save loop** downloads one lap as a WAV file,
+  at the speed that's set.
 
 ## The rules that it keeps
 
@@ -81,8 +81,8 @@ compares both speakers with a plain model of the loop, through random edits and 
 **Feedback can't exceed a safe level,** which is half of full scale. It's proved that no sample on
 the tape, and none that the machine hands to the browser, is louder than that. It's also proved that
 the limiter never boosts a signal, and that a limiter at rest leaves a safe signal alone. It's only
-tested that it turns a loud wave down smoothly, and lets go afterward. How loud half of full scale is
-in the room still depends on your own volume control.
+tested that it turns a loud wave down smoothly, and lets go afterward. How loud half of full scale
+is in the room still depends on your own volume control.
 
 It isn't proved that the machine never panics, which would stop the sound. A few things are checked
 as it runs instead, such as that the tape is within a sample of its last whole step.
