@@ -66,6 +66,7 @@ export async function withPage(site, prepare, steps) {
       return result.value
     }
     await steps({
+      profile,
       run,
       async eventually(what, condition) {
         for (let tries = 0; tries < 600; tries++) {
