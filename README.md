@@ -91,7 +91,7 @@ The rest is only tested: the voices, the echoes' timing and darkening, the bend 
 WAV file, and all else that the page draws and does with a key or a pointer. Page tests can't run
 the audio thread, so test/sound.mjs measures each of the built page's speakers in Chromium. The
 sound has been measured, but nobody has yet listened to it. test/layouts.mjs tries the shortcuts on
-other keyboards.
+other keyboards, and test/cleanup.mjs checks that the scripts' browser leaves nothing behind.
 
     stet prove --thorough
     stet test --thorough --scripts

@@ -47,8 +47,11 @@ export async function withPage(site, prepare, steps) {
   const chromium = spawn(
     process.env.CHROME_PATH ?? "chromium",
     ["--headless", "--no-sandbox", "--remote-debugging-pipe", `--user-data-dir=${profile}`],
-    { stdio: ["ignore", "ignore", "ignore", "pipe", "pipe"], timeout: 180_000 },
+    { stdio: ["ignore", "ignore", "pipe", "pipe", "pipe"], timeout: 180_000 },
   )
+  // Chromium's helpers outlive it, and still write to the profile. They share its stderr, so with
+  // that on a pipe, "close" waits for the last of them.
+  chromium.stderr.resume()
   const closed = once(chromium, "close")
 
   try {
@@ -80,9 +83,10 @@ export async function withPage(site, prepare, steps) {
         sendKey("keyDown", key, overrides).then(() => sendKey("keyUp", key, overrides)),
     })
   } finally {
-    chromium.kill()
+    // On SIGTERM, Chromium would leave a temporary folder of its own behind.
+    chromium.kill("SIGINT")
     await closed
     server.close()
-    rmSync(profile, { recursive: true, force: true, maxRetries: 10 })
+    rmSync(profile, { recursive: true, force: true })
   }
 }
