@@ -10,23 +10,6 @@ synthesizes all of its own sound.
 It's written in Stet, whose pages are experimental, and it has been tried only in Chromium. Sound
 needs https or a local address. Without it, the page says so and the tape runs in silence.
 
-## Questions for the owner
-
-The brief doesn't settle these, and each can cost a player something.
-
-- **Should a loop be harder to lose?** Fresh tape and Throw away act at once, and a reload keeps
-  nothing. Fresh tape is beside Save loop, and keeps the focus, so a later Space wipes the tape
-  again. The page could ask first, or offer Undo.
-- **Should Record spare tape that's being handled?** From where the blades start, a flipped stretch
-  meets the record head before any other, so at 100% feedback it's erased unheard. And each scratch
-  to and fro under that head takes two thirds off a sound. Record could pause for both.
-- **Should a saved loop be smoothed?** It holds the exact samples, so its splices can click. It
-  also leaves out an offcut that's on the block.
-- **Should an edit wait for the heads to lift?** A cut or a splice shifts the tape under any head
-  that's past it, which can click once. Waiting would take a few milliseconds.
-- **Should a drag stop at the record head?** The arrow keys do. A head that's dragged past it goes
-  the long way round instead, from 0.10 s to 4.70 s.
-
 ## Playing it
 
 - **Play** with the mouse, your fingers, or the letters from A to L and the row above them.
@@ -38,6 +21,24 @@ The brief doesn't settle these, and each can cost a player something.
   tape is blue, and splices are white.
 - Turn **Record** off to keep the loop from fading. **Save loop** downloads one lap as a WAV file,
   at the speed that's set.
+
+## Handling the tape doesn't cost you your sound
+
+- **Fresh tape and Throw away can be undone** for 30 seconds, or until the next cut, Fresh tape or
+  Throw away. Undoing Fresh tape restores the loop, its marks, its splices and any offcut, in place
+  of anything recorded since. Undoing Throw away returns the offcut the same way round, and leaves
+  the loop alone. A double click counts once. After a click or a touch, Space and Enter press none
+  of the three, though they do after Tab. A reload keeps nothing.
+- **An offcut that's spliced in flipped is spared** on its first pass under the record head. It's
+  neither faded nor darkened, though notes and feedback are added to it.
+- **Recording pauses** while a pointer holds the reel or the tape runs backward. The record head
+  shows that, and the Record switch stays as it's set. Notes are still heard.
+- **No cut or splice clicks.** An edit may wait up to 10 ms for the heads to lift, and none is
+  dropped or reordered.
+- **A saved loop dips** for 160 samples on each side of a splice, and of the record head if that was
+  recording. Its length and its other samples are the tape's own. An offcut is left out.
+- **A dragged head or blade stops at the record head,** from either side, and follows again when
+  the pointer comes back.
 
 ## The rules that it keeps
 
