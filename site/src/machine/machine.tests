@@ -1,6 +1,6 @@
 import ./controls { HeadName }
 import ./listening { biggest_step, brightness, hertz, peak, samples_in }
-import ./synth { Voice }
+import ./playing { Speaker, after_a_tap, listen, low_note }
 
 // The heads are 0.3, 0.75 and 1.2 seconds from the record head.
 const plain = Controls { wobble: 0, feedback: 0, volume: 100 }
@@ -9,21 +9,6 @@ fn solo(name: HeadName) -> Controls {
   var controls = plain
   for other in HeadName.all { controls.head(other).is_on = other == name }
   controls
-}
-
-type Speaker = left | right
-
-fn listen(edit machine: Machine, time: Duration, speaker: Speaker = :left) -> List<F64> {
-  var block = List.filled(samples_in(time) * 2, F32(0.0))
-  machine.fill(edit block)
-  List.filled_by(samples_in(time), frame => F64(block[frame * 2 + Int(speaker)]))
-}
-
-fn after_a_tap(controls: Controls, voice: Voice = :skank) -> Machine {
-  var machine = Machine(controls)
-  machine.obey(:press(Note { voice, pitch: 69 }))
-  machine.obey(:release(Note { voice, pitch: 69 }))
-  machine
 }
 
 // When each sound begins, in milliseconds, to within 50.
@@ -226,8 +211,6 @@ test "a splice in the middle of a note passes a head without a click" {
   sound = listen(edit machine, 1500ms)
   expect biggest_step(sound) < 0.01
 }
-
-const low_note = Note { voice: :bass, pitch: 69 }
 
 test "a splice doesn't click at double speed either" {
   var machine = Machine(solo(:three))

@@ -1,0 +1,51 @@
+// Ways for a test to play the machine.
+import ./controls { Controls }
+import ./listening { samples_in }
+import ./machine { Machine }
+import ./synth { Note, Voice }
+
+pub type Speaker = left | right
+
+pub fn listen(edit machine: Machine, time: Duration, speaker: Speaker = :left) -> List<F64> {
+  var block = List.filled(samples_in(time) * 2, F32(0.0))
+  machine.fill(edit block)
+  List.filled_by(samples_in(time), frame => F64(block[frame * 2 + Int(speaker)]))
+}
+
+pub fn after_a_tap(controls: Controls, voice: Voice = :skank) -> Machine {
+  var machine = Machine(controls)
+  machine.obey(:press(Note { voice, pitch: 69 }))
+  machine.obey(:release(Note { voice, pitch: 69 }))
+  machine
+}
+
+pub fn adjust(edit machine: Machine, change: fn(edit Controls)) {
+  var controls = machine.controls
+  change(edit controls)
+  machine.obey(:adjust(controls))
+}
+
+// As the page opens, but with no wobble or feedback, and only head 1 to be heard.
+pub fn one_head() -> Controls {
+  var controls = Controls { wobble: 0, feedback: 0 }
+  controls.head(:two).is_on = false
+  controls.head(:three).is_on = false
+  controls
+}
+
+pub const low_note = Note { voice: :bass, pitch: 69 }
+
+// A bass note has been held for one lap and has died away, and Record is off.
+pub fn drone() -> Machine {
+  var machine = Machine(one_head())
+  machine.obey(:press(low_note))
+  machine.run_unheard(samples_in(4800ms))
+  adjust(edit machine, (edit it) => it.is_recording = false)
+  machine.obey(:release(low_note))
+  machine.run_unheard(samples_in(500ms))
+  machine
+}
+
+pub fn levels_on(machine: Machine) -> List<F64> {
+  machine.tape.samples.map(sample => F64(sample.level))
+}
