@@ -1,5 +1,7 @@
-import ./listening { peak }
-import ./playing { adjust, after_a_tap, levels_on, listen, low_note }
+import ./controls { Hand }
+import ./listening { biggest_step, peak }
+import ./machine { Machine }
+import ./playing { adjust, after_a_tap, drone, levels_on, listen, low_note, one_head }
 
 test "scratching a note under the record head leaves it whole, and a key is heard meanwhile" {
   var machine = after_a_tap(Controls { wobble: 0 })
@@ -27,4 +29,58 @@ test "scratching a note under the record head leaves it whole, and a key is hear
   machine.obey(:press(low_note))
   _ = listen(edit machine, 100ms)
   expect peak(levels_on(machine)[start..]) > 9000.0
+}
+
+test "no winding of a held reel changes a sample" (turns: [i16; 6], feedback: u8) {
+  set_time_limit(5m)
+  var machine = Machine(Controls { feedback: Int(feedback) % 131, is_riffing: true })
+  machine.obey(:press(low_note))
+  _ = listen(edit machine, 200ms)
+  adjust(edit machine, (edit it) => it.hand = :holding)
+  _ = listen(edit machine, 5ms)
+  before = machine.tape.samples
+  for turn in turns {
+    machine.obey(:turn_reel(F64(turn)))
+    _ = listen(edit machine, 100ms)
+  }
+
+  expect machine.tape.samples == before
+}
+
+test "tape that runs backward is never recorded on, whatever drives it" {
+  var machine = Machine(Controls { is_running: false, hand: each(:braking, :holding) })
+  machine.obey(:press(low_note))
+  machine.obey(:turn_reel(-200_000.0))
+  _ = listen(edit machine, 500ms)
+  before = machine.tape.samples
+  adjust(edit machine, (edit it) => it.hand = :off)
+  _ = listen(edit machine, 500ms)
+  expect machine.motor.speed < 0.0 and machine.tape.samples == before
+}
+
+test "pausing and resuming leave no click on the tape, at any point of a wave" {
+  set_time_limit(5m)
+  (hand, feedback) = each((Hand.holding, 0), (:holding, 130), (:braking, 0))
+  var running = drone()
+  running.obey(:adjust(Controls { ..one_head(), feedback, sustain: 0, darkening: 100 }))
+  if feedback > 0 { running.obey(:press(low_note)) }
+  _ = listen(edit running, 1500ms)
+  expect running.recorder.is_reined_in() == (feedback > 0)
+
+  // This leaves out the record head's own place, where the last lap meets this one.
+  var levels = levels_on(running)
+  levels.rotate_left(running.tape.at + 1)
+  steady = biggest_step(levels)
+
+  for _ in 0..10 {
+    running.run_unheard(29)
+    var machine = copy running
+    machine.obey(:adjust(Controls { ..running.controls, hand, is_running: hand is :holding }))
+    _ = listen(edit machine, if hand is :holding { 30ms } else { 2s })
+    machine.obey(:adjust(running.controls))
+    _ = listen(edit machine, 200ms)
+    adjust(edit machine, (edit it) => it.is_recording = false)
+    _ = listen(edit machine, 100ms)
+    expect biggest_step(levels_on(machine)) < 1.5 * steady
+  }
 }
