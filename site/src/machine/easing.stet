@@ -9,3 +9,8 @@ pub fn eased(value: F64, target: F64, seconds: F64) -> F64 {
   gap = target - value
   if gap.abs() < 1e-6 { target } else { value + gap * tick / seconds }
 }
+
+// The value moves toward its target by at most `stride`, so it arrives at a known time.
+pub fn ramped(value: F64, target: F64, stride: F64) -> F64 {
+  min(max(target, value - stride), value + stride)
+}

@@ -1,6 +1,6 @@
 // A playback head, which slides along the tape.
 import ../rules/level { Level }
-import ../rules/pickup { Gap, parts, pick_up }
+import ../rules/pickup { Gap, in_parts, parts, pick_up }
 import ../rules/tape { Ink, Tape, full_length }
 import ./controls { HeadSetting, clearance, fit }
 import ./easing { eased, tick }
@@ -111,13 +111,4 @@ fn level_played(head: Head, tape: Tape, phase: F64, speed: F64) -> Level {
   var playing = head
   playing.play(tape, phase, speed)
   playing.level
-}
-
-fn in_parts(samples: F64) -> Int {
-  claim if 0.0 <= samples <= 1e6 { F64(result) <= samples * F64(parts) < F64(result) + 1.0 }
-  claim if samples == 0.0 { result == 0 }
-  claim if samples >= 0.25 { result >= parts / 4 }
-  claim if samples == 1.0 { result == parts }
-
-  (samples * F64(parts)).to_int_clamped()
 }

@@ -1,6 +1,6 @@
 // The whole instrument. It's a plain value, so it runs the same on the audio thread as in a test.
 import ../rules/level { for_speaker }
-import ../rules/tape { Direction, Ink, Stretch, Tape, can_spare }
+import ../rules/tape { Ink, Stretch, Tape, can_spare }
 import ./controls { Controls }
 import ./head { Head }
 import ./motor { Motor }
@@ -84,12 +84,19 @@ pub fn Machine.obey(edit self, command: Command) {
   }
 }
 
-spec fn Machine.is_only_playing(self) -> Bool {
-  not @controls.is_recording and @recorder.is_faded_out()
+fn Machine.is_handled(self) -> Bool { @controls.hand is :holding or @motor.speed < 0.0 }
+
+// Record is on, but has given way to the player's hand.
+pub fn Machine.is_paused(self) -> Bool {
+  @controls.is_recording and @is_handled() and @recorder.is_faded_out()
 }
 
-// Running changes only the samples that pass the record head. Once Record is off and that head has
-// faded out, it changes none.
+spec fn Machine.is_only_playing(self) -> Bool {
+  (not @controls.is_recording or @controls.hand is :holding) and @recorder.is_faded_out()
+}
+
+// Running changes only the samples that pass the record head. Once that head has faded out, it
+// changes none for as long as Record is off or the reel is held.
 spec fn Machine.has_only_run_since(self, before: Machine) -> Bool {
   @tape.has_only_run_since(before.tape)
     and if before.is_only_playing() { @is_only_playing() and @tape.samples == before.tape.samples }
@@ -135,7 +142,7 @@ fn Machine.run_tape(edit self, note: F64) {
   source = @heads[Int(@controls.source)]
   @recorder.note.feed(note, Ink { note: @synth.loudest })
   @recorder.echo.feed(F64(source.level), source.ink)
-  @recorder.follow(@controls, @motor.speed)
+  @recorder.follow(@controls, @motor.speed, must_pause: @is_handled())
 
   @travel += @motor.speed
   @phase += @motor.speed
@@ -143,21 +150,21 @@ fn Machine.run_tape(edit self, note: F64) {
     invariant @has_only_run_since(old self)
 
     @phase -= 1.0
-    @step(:forward, @phase / @motor.speed)
+    @step_forward(@phase / @motor.speed)
   }
 
   while @phase < 0.0 {
     invariant @has_only_run_since(old self)
 
-    @step(:backward, @phase / @motor.speed)
+    @tape.step(:backward)
     @phase += 1.0
   }
 }
 
 // The next sample reached the record head `ago` of a tick before now.
-fn Machine.step(edit self, direction: Direction, ago: F64) {
+fn Machine.step_forward(edit self, ago: F64) {
   claim @has_only_run_since(old self)
 
-  @tape.step(direction)
+  @tape.step(:forward)
   @recorder.record(edit @tape, ago, @controls)
 }

@@ -152,10 +152,9 @@ test "the tape moves as far as the reel, and just what passed the record head is
   expect (machine.travel - start).is_near(F64(moved), 0.001)
   expect machine.tape.beneath(moved).serial == 0
 
-  // Copying a sample adds one to its age, even if it's silent.
-  passed = if moved >= 0 { (1, moved + 1) } else { (153_600 + moved, 153_600) }
+  // Copying a sample adds one to its age, even if it's silent. None is copied going backward.
   for i, sample in machine.tape.samples {
-    expect sample.serial == i and sample.age == if passed.0 <= i < passed.1 { 1 } else { 0 }
+    expect sample.serial == i and sample.age == if 1 <= i <= moved { 1 } else { 0 }
   }
 }
 

@@ -1,15 +1,19 @@
 // The record head. It mixes new notes with the feedback and with what's already on the tape.
 import math { tau }
 import ../rules/level { Limiter, to_signal }
+import ../rules/pickup { blend, in_parts }
 import ../rules/tape { Ink, Tape }
 import ./controls { Controls, ratio }
-import ./easing { eased, tick }
+import ./easing { eased, ramped, tick }
 
 // Feedback would pile up a rumble below this frequency, so that's filtered out.
 const rumble_hertz = 12.0
 
 // The limiter's lamp stays on for this long, so that it doesn't flicker between repeats.
 const lamp_seconds = 0.8
+
+// Recording takes this many samples to pause, which is 4 ms.
+const pause_samples = 128.0
 
 // The last two samples of a sound, and the ink that it leaves where it's the loudest.
 pub type Input { level: F64 = 0.0, previous: F64 = 0.0, ink: Ink = Ink {} }
@@ -40,29 +44,36 @@ pub fn Recorder.new() -> Recorder { Recorder {} }
 
 pub fn Recorder.is_reined_in(self) -> Bool { @lamp > 0.0 }
 
-pub spec fn Recorder.is_faded_out(self) -> Bool { @depth == 0.0 }
+pub fn Recorder.is_faded_out(self) -> Bool { @depth == 0.0 }
 
-// The head fades out when it's switched off, and as the tape stops or turns back. A sudden end
-// would leave a step on the tape, which would click on every lap.
-pub fn Recorder.follow(edit self, controls: Controls, speed: F64) {
-  wanted = if controls.is_recording { min(speed.abs() * 4.0, 1.0) } else { 0.0 }
-  @depth = eased(@depth, wanted, 0.003)
+// The head fades out when it's switched off or paused, and as the tape stops. A sudden end would
+// leave a step on the tape, which would click on every lap.
+pub fn Recorder.follow(edit self, controls: Controls, speed: F64, must_pause: Bool) {
+  wanted = if controls.is_recording { min(speed * 4.0, 1.0) } else { 0.0 }
+  @depth = if must_pause {
+    ramped(@depth, 0.0, 1.0 / pause_samples)
+  } else {
+    eased(@depth, wanted, 0.003)
+  }
+
   @lamp -= tick
 }
 
 pub fn Recorder.record(edit self, edit tape: Tape, ago: F64, controls: Controls) {
   if @depth == 0.0 { return }
-  before = F64(tape.beneath(0).level)
+  before = tape.beneath(0).level
   played = @note.level_at(ago)
-  kept = before * share_kept(controls)
+  kept = F64(before) * share_kept(controls)
   fed_back = @echo.level_at(ago) * ratio(controls.feedback)
   copied = @darken(kept + fed_back, controls.darkening)
 
   original = if fed_back.abs() > kept.abs() { @echo.ink } else { tape.beneath(0).ink() }
   is_fresh = played.abs() > copied.abs()
   ink = if is_fresh { @note.ink } else { Ink { ..original, age: original.age + 1 } }
-  after = before + (copied + played - before) * @depth
-  tape.record(@limiter.rein(to_signal(after)), ink)
+
+  // The limiter comes before the fade, so that a fade ends at just the level that was there.
+  after = @limiter.rein(to_signal(copied + played))
+  tape.record(blend(before, after, in_parts(@depth)), ink)
   if @limiter.is_working() { @lamp = lamp_seconds }
 }
 

@@ -43,3 +43,16 @@ pub fn keeps_every_bit(edit machine: Machine, events: [Event]) {
 
   for event in events { machine.undergo(event) }
 }
+
+fn works_held_reel(event: Event) -> Bool {
+  event is :wait(_) | :command(:turn_reel(_) | :press(_) | :release(_))
+}
+
+// Once recording has paused, no winding of the reel changes any sample, whatever is played.
+pub fn winding_changes_nothing(edit machine: Machine, events: [Event]) {
+  require machine.is_paused() and machine.controls.hand is :holding
+  require events.all(works_held_reel)
+  claim machine.tape.samples == old machine.tape.samples
+
+  for event in events { machine.undergo(event) }
+}

@@ -19,6 +19,7 @@ pub data Snapshot {
   travel: F64 = 0.0,
   speed: F64 = 0.0,
   is_reined_in: Bool = false,
+  is_paused: Bool = false,
   heads: List<Reading>,
   marks: List<Mark>,
   offcut: List<Mark> = [],
@@ -33,6 +34,7 @@ pub fn Snapshot.of(machine: Machine) -> Snapshot {
     travel: machine.travel,
     speed: machine.motor.speed,
     is_reined_in: machine.recorder.is_reined_in(),
+    is_paused: machine.is_paused(),
     heads: machine.heads.map(head => Reading {
       distance: head.distance.round().to_int_clamped(),
       peak: head.loudness.to_int_clamped(),

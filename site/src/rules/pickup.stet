@@ -8,6 +8,15 @@ pub const parts = 4096
 
 pub type Fraction = Int where 0 <= it <= parts
 
+pub fn in_parts(samples: F64) -> Int {
+  claim if 0.0 <= samples <= 1e6 { F64(result) <= samples * F64(parts) < F64(result) + 1.0 }
+  claim if samples == 0.0 { result == 0 }
+  claim if samples >= 0.25 { result >= parts / 4 }
+  claim if samples == 1.0 { result == parts }
+
+  (samples * F64(parts)).to_int_clamped()
+}
+
 // A head's gap is `between` parts of the way from the sample at `distance` to the one after it.
 // `passing` is how many parts go by it in one sample's time, and `contact` is how well it touches.
 pub data Gap { distance: Size, between: Fraction, passing: Size, contact: Fraction }
@@ -26,10 +35,17 @@ pub fn pick_up(tape: Tape, gap: Gap) -> Level {
     min(one, other) <= result <= max(one, other) and (gap.between > 0 or result == one)
   }
 
-  near: Int = tape.beneath(gap.distance).level
-  far: Int = tape.beneath(gap.distance + 1).level
-  level = near + scaled(far - near, gap.between)
+  level = blend(tape.beneath(gap.distance).level, tape.beneath(gap.distance + 1).level, gap.between)
   scaled(scaled(level, min(gap.passing * 4, parts)), gap.contact)
+}
+
+// The level that's `share` of the way from one to the other.
+pub fn blend(one: Level, other: Level, share: Fraction) -> Level {
+  claim never panics
+  claim min(one, other) <= result <= max(one, other)
+  claim (share > 0 or result == one) and (share < parts or result == other)
+
+  one + scaled(other - one, share)
 }
 
 fn scaled(value: Int, fraction: Fraction) -> Int {

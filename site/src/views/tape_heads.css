@@ -4,18 +4,17 @@
 .glow { fill: var(--lit); opacity: 0.45; pointer-events: none }
 .name { fill: #17130a; font-size: 21px }
 
-.delay {
-  font-size: 15px;
-  stroke: #eadfc2;
-  stroke-width: 5;
-  stroke-linejoin: round;
-  paint-order: stroke;
-  pointer-events: none;
-}
+.delay, .notice { stroke-linejoin: round; paint-order: stroke; pointer-events: none }
+.delay { font-size: 15px; stroke: #eadfc2; stroke-width: 5 }
 
 .record { --lit: #2b2622 }
 .record .gap { stroke: var(--cream) }
 .record .name { fill: #ff8f7a; font-size: 14px }
+
+.paused { --lit: var(--gold) }
+.paused .name { fill: #17130a }
+.paused .gap { display: none }
+.notice { fill: var(--gold); font-size: 19px; stroke: var(--tape); stroke-width: 9 }
 
 .muted-head { --lit: #98958a }
 .muted-head .name { fill: #4b483f }

@@ -1,5 +1,5 @@
 import test_tabs { BrowserTab, css, wait }
-import ../helpers { NoSoundCard, open_deck, speed }
+import ../helpers { NoSoundCard, open_deck, shades, speed }
 import ../state/speakers { SoundCard }
 
 with test_tabs, SoundCard = NoSoundCard {}
@@ -54,4 +54,39 @@ test "< brakes and > pushes, and the later of the two wins" {
   tab.key_up(",")
   wait(2s)
   expect speed(tab) == 100
+}
+
+test "holding the reel pauses recording, which the deck shows, and leaves the switch on" {
+  tab = open_deck()
+  tab.point_at(css("#deck"), 275.0, 175.0)
+  tab.pointer_down()
+  wait(100ms)
+  tab.press("f")
+  tab.point_at(css("#deck"), 275.0, 275.0)
+  wait(1s)
+  expect tab.is_visible("PAUSED") and shades(tab, 285) == 0
+  expect tab.attribute("Record", "aria-pressed") == "true"
+
+  tab.pointer_up()
+  wait(1s)
+  tab.press("f")
+  wait(200ms)
+  expect not tab.is_visible("PAUSED") and shades(tab, 285) == 1
+}
+
+test "< and > record unless the tape runs backward, and only Record that's on can be paused" {
+  (key, switches, is_paused, marks) = each(
+    (",", "", false, 1),
+    (".", "", false, 1),
+    (".", "8", false, 1),
+    (",", "8", true, 0),
+    (",", "89", false, 0),
+  )
+  tab = open_deck()
+  for switch in switches.chars { tab.press("{switch}") }
+  tab.key_down(key)
+  wait(1s)
+  tab.press("f")
+  wait(100ms)
+  expect tab.is_visible("PAUSED") == is_paused and shades(tab, 285) == marks
 }
