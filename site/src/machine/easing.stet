@@ -12,5 +12,7 @@ pub fn eased(value: F64, target: F64, seconds: F64) -> F64 {
 
 // The value moves toward its target by at most `stride`, so it arrives at a known time.
 pub fn ramped(value: F64, target: F64, stride: F64) -> F64 {
-  min(max(target, value - stride), value + stride)
+  claim if value == target { result == target }
+
+  if target > value { min(value + stride, target) } else if target < value { max(value - stride, target) } else { target }
 }

@@ -116,3 +116,12 @@ test "every edit is made within 10 ms, and in order, however soon it comes" (
   _ = listen(edit machine, 10ms)
   expect lies_alike(machine.tape, tape)
 }
+
+test "an edit that's behind every head, or that's refused, makes no difference to the sound" {
+  var machine = drone(), untouched = copy machine
+  behind = Stretch { near: 81_920, far: 120_320 }
+  for command in [Command.splice_at(5), :cut(behind), :cut(under_head), :flip, :splice_back] {
+    machine.obey(command)
+    expect listen(edit machine, 20ms) == listen(edit untouched, 20ms)
+  }
+}

@@ -3,12 +3,15 @@ import ../rules/level { Level }
 import ../rules/pickup { Gap, in_parts, parts, pick_up }
 import ../rules/tape { Ink, Tape, full_length }
 import ./controls { HeadSetting, clearance, fit }
-import ./easing { eased, tick }
+import ./easing { eased, ramped, tick }
 import ./motor { top_speed }
 
 // A head lifts off this many samples before a splice, and lands as many after. Otherwise each join
 // would click, since the samples on the tape are never faded into each other.
 const splice_reach = 96
+
+// It takes this many samples to lift or to land, so it's right off before the splice arrives.
+const lift_samples = 80.0
 
 // A head follows its setting this many seconds behind, so moving it bends the pitch.
 const slide_lag = 0.09
@@ -25,6 +28,7 @@ pub type Head {
 }
   claim F64(clearance) <= @distance <= F64(full_length)
   claim @slide.abs() <= top_speed + 1.0
+  claim if @contact == 0.0 { @level == 0 }
 
 pub fn Head.new(setting: HeadSetting) -> Head { Head { distance: F64(setting.distance) } }
 
@@ -64,15 +68,19 @@ pub spec fn Head.is_playing(self, tape: Tape, phase: F64, speed: F64) -> Bool {
     and if passing >= 0.25 and @contact == 1.0 { lower <= @level <= higher }
 }
 
+pub fn Head.is_lifted(self) -> Bool { @contact == 0.0 }
+
 // The tape is moving at `speed`, and is `phase` of a sample past its last whole step.
-pub fn Head.play(edit self, tape: Tape, phase: F64, speed: F64) {
+pub fn Head.play(edit self, tape: Tape, phase: F64, speed: F64, is_editing: Bool = false) {
   require 0.0 <= phase <= 1.0
   claim @is_playing(tape, phase, speed)
   claim identical(@distance, old @distance) and identical(@slide, old @slide)
 
-  // Only a splice lifts it off the tape.
+  // Only a splice or an edit lifts it off the tape.
   spec near = (old self).sample_beneath(phase)
-  claim if old @contact == 1.0 and tape.grain(near - 96, near + 96) is not none { @contact == 1.0 }
+  claim if old @contact == 1.0 and not is_editing and tape.grain(near - 96, near + 96) is not none {
+    @contact == 1.0
+  }
 
   place = in_parts(@distance - phase)
   distance = place / parts
@@ -80,7 +88,8 @@ pub fn Head.play(edit self, tape: Tape, phase: F64, speed: F64) {
 
   // Fast tape brings a splice sooner, so the head has less time to lift.
   is_at_splice = tape.grain(distance - splice_reach, distance + splice_reach) is none
-  @contact = eased(@contact, if is_at_splice { 0.0 } else { 1.0 }, 0.001 / max(passing, 1.0))
+  wanted = if is_at_splice or is_editing { 0.0 } else { 1.0 }
+  @contact = ramped(@contact, wanted, max(passing, 1.0) / lift_samples)
 
   @ink = tape.beneath(distance).ink()
   @level = pick_up(tape, Gap {

@@ -1,7 +1,7 @@
 // The whole instrument. It's a plain value, so it runs the same on the audio thread as in a test.
 import ../rules/level { for_speaker }
 import ../rules/tape { Ink, Stretch, Tape, can_spare }
-import ./controls { Controls }
+import ./controls { Controls, clearance }
 import ./head { Head }
 import ./motor { Motor }
 import ./recorder { Recorder }
@@ -13,6 +13,7 @@ part sessions
 
 // `phase` is how far the tape is past its last whole step, from 0 up to 1.
 // `travel` is how many samples the reel has turned in all.
+// `waiting` has the edits that will be made, in order, as soon as the heads have lifted.
 pub type Machine {
   pub readonly controls: Controls,
   pub readonly tape: Tape = Tape(),
@@ -23,6 +24,7 @@ pub type Machine {
   pub readonly mixer: Mixer = Mixer(),
   pub readonly travel: F64 = 0.0,
   phase: F64 = 0.0,
+  waiting: List<Command> = [],
   riff: Riff = Riff(),
 }
 
@@ -42,14 +44,59 @@ pub type Command =
   | throw_away
   | fresh_tape
 
-pub fn Machine.obey(edit self, command: Command) {
-  // Whatever the player does, and in whatever order, only these two commands lose any tape.
-  claim command is :throw_away | :fresh_tape
-    or is_permutation(@tape.samples + @tape.offcut, old @tape.samples + old @tape.offcut)
+fn is_edit(command: Command) -> Bool {
+  command is not :adjust(_) | :press(_) | :release(_) | :turn_reel(_)
+}
 
-  // Each edit does just its own job, and no other command touches the tape at all.
-  spec before = old @tape
-  claim match command {
+// An edit waits if it would click, or if another is waiting. All else is done at once.
+pub fn Machine.obey(edit self, command: Command) {
+  // No command is dropped, and no edit overtakes another.
+  claim if identical(@waiting, old @waiting) {
+    @has_carried_out(command, old @tape) and not (is_edit(command) and @is_editing())
+  } else {
+    is_edit(command)
+      and identical(@waiting[..], old @waiting + [command])
+      and identical(@tape, old @tape)
+  }
+
+  if is_edit(command) and (@is_editing() or @would_click(command)) {
+    @waiting.push(command)
+  } else {
+    @carry_out(command)
+  }
+}
+
+pub fn Machine.is_editing(self) -> Bool { not @waiting.is_empty() }
+
+// An edit shifts all the tape that's past it, and a cut may push back a head that's just short of
+// it.
+fn Machine.would_click(self, command: Command) -> Bool {
+  has_offcut = not @tape.offcut.is_empty()
+  start = match command {
+    :cut(stretch) if not has_offcut and can_spare(@tape.length(), stretch) => stretch.near
+    :splice_back if has_offcut => @tape.at + 1
+    :splice_at(distance) if has_offcut => distance
+    :fresh_tape => 0
+    else => return false
+  }
+
+  @heads.any(head => F64(start) < head.distance + F64(clearance))
+}
+
+fn Machine.make_waiting_edits(edit self) {
+  claim @has_kept_every_bit_since(old self)
+  claim if not old @is_editing() { identical(self, old self) }
+
+  // The tape never shifts under a head that can be heard.
+  claim identical(@tape, old @tape) or every head in old @heads { head.level == 0 }
+
+  if not @is_editing() or not @heads.all(Head.is_lifted) { return }
+  for command in @waiting.take() { @carry_out(command) }
+}
+
+// Each edit does just its own job, and no other command touches the tape at all.
+spec fn Machine.has_carried_out(self, command: Command, before: Tape) -> Bool {
+  match command {
     :cut(stretch) if before.offcut.is_empty() and can_spare(before.length(), stretch) =>
       @tape.is_cut_from(before, stretch)
     :flip => @tape.has_loop_of(before) and @tape.offcut == before.offcut.reversed()
@@ -61,6 +108,13 @@ pub fn Machine.obey(edit self, command: Command) {
     :fresh_tape => @tape.is_fresh()
     else => identical(@tape, before)
   }
+}
+
+fn Machine.carry_out(edit self, command: Command) {
+  // Whatever the player does, and in whatever order, only throwing tape away loses any.
+  claim throws_tape_away(command)
+    or is_permutation(@tape.samples + @tape.offcut, old @tape.samples + old @tape.offcut)
+  claim @has_carried_out(command, old @tape) and identical(@waiting, old @waiting)
 
   match command {
     :adjust(controls) => {
@@ -99,14 +153,15 @@ spec fn Machine.is_only_playing(self) -> Bool {
 // changes none for as long as Record is off or the reel is held.
 spec fn Machine.has_only_run_since(self, before: Machine) -> Bool {
   @tape.has_only_run_since(before.tape)
+    and identical(@waiting, before.waiting)
     and if before.is_only_playing() { @is_only_playing() and @tape.samples == before.tape.samples }
 }
 
 // Fills a block with left and right samples in turn. This is all that the speakers ever get.
 pub fn Machine.fill(edit self, edit block: [F32]) {
   claim every i in 0..block.size / 2 * 2 { block[i].abs() <= 0.5 }
-  claim @tape.offcut == old @tape.offcut and @tape.length() == old @tape.length()
-  claim @has_only_run_since(old self)
+  claim if not old @is_editing() { @has_only_run_since(old self) }
+  claim @has_kept_every_bit_since(old self)
 
   for frame in 0..block.size / 2 {
     if @controls.is_riffing { @riff.advance(edit @synth, @motor.speed) }
@@ -115,12 +170,18 @@ pub fn Machine.fill(edit self, edit block: [F32]) {
     (left, right) = @mixer.mix(note, @heads, @controls)
     block[frame * 2] = for_speaker(left)
     block[frame * 2 + 1] = for_speaker(right)
+    @make_waiting_edits()
   }
 }
 
 pub fn Machine.run_unheard(edit self, samples: Size) {
   var block = List.filled(samples * 2, F32(0.0))
   @fill(edit block)
+}
+
+// Runs on for the few milliseconds that the waiting edits need.
+pub fn Machine.finish_edits(edit self) {
+  while @is_editing() { @run_unheard(1) }
 }
 
 fn Machine.run_tape(edit self, note: F64) {
@@ -136,7 +197,7 @@ fn Machine.run_tape(edit self, note: F64) {
   @motor.advance(@controls)
   for i in 0..@heads.size {
     @heads[i].slide_toward(@controls.heads[i].distance, @tape.length())
-    @heads[i].play(@tape, @phase, @motor.speed)
+    @heads[i].play(@tape, @phase, @motor.speed, is_editing: @is_editing())
   }
 
   source = @heads[Int(@controls.source)]

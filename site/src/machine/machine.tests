@@ -120,6 +120,7 @@ test "a sliding head that a cut has stopped is silent on stopped tape" {
   expect peak(listen(edit machine, 500ms)) > 0.01
 
   machine.obey(:cut(Stretch { near: 10_000, far: 50_000 }))
+  machine.finish_edits()
   sound = listen(edit machine, 100ms)
   expect machine.heads[2].distance == 110_400.0 and machine.tape.beneath(110_400).level != 0
   expect peak(sound) == 0.0
@@ -146,6 +147,7 @@ test "the tape moves as far as the reel, and just what passed the record head is
   var machine = Machine(controls)
   _ = listen(edit machine, 3s)
   machine.obey(:fresh_tape)
+  machine.finish_edits()
   start = machine.travel
   _ = listen(edit machine, 500ms)
   moved = (speed * 16_000.0).to_int_clamped()
@@ -205,8 +207,9 @@ test "a splice in the middle of a note passes a head without a click" {
   machine.obey(:release(Note { voice: :bass, pitch: 69 }))
 
   // This is half a wave, so the two ends don't meet.
-  machine.obey(:cut(Stretch { near: 3000, far: 3145 }))
-  expect (machine.tape.beneath(2999).level - machine.tape.beneath(3000).level).abs() > 6000
+  machine.obey(:cut(Stretch { near: 3080, far: 3225 }))
+  machine.finish_edits()
+  expect (machine.tape.beneath(3079).level - machine.tape.beneath(3080).level).abs() > 6000
   sound = listen(edit machine, 1500ms)
   expect biggest_step(sound) < 0.01
 }
@@ -216,7 +219,7 @@ test "a splice doesn't click at double speed either" {
   machine.obey(:press(low_note))
   _ = listen(edit machine, 600ms)
   machine.obey(:release(low_note))
-  machine.obey(:cut(Stretch { near: 3000, far: 3145 }))
+  machine.obey(:cut(Stretch { near: 3080, far: 3225 }))
   machine.obey(:adjust(Controls { ..solo(:three), speed: 200, is_recording: false }))
   expect biggest_step(listen(edit machine, 12s)) < 0.02
 }
@@ -273,6 +276,7 @@ test "after any session of cutting and scratching, every bit of tape is there" (
   }
 
   machine.obey(:splice_back)
+  machine.finish_edits()
   var found = List.filled(153_600, 0)
   for sample in machine.tape.samples { found[sample.serial] += 1 }
   expect found.all(count => count == 1)

@@ -1,7 +1,7 @@
 // Compares both speakers, sample for sample, with a plain list that's cut and spliced alongside.
 import ../rules/tape { Stretch }
 import ./controls { Controls, HeadSetting }
-import ./machine { Machine }
+import ./machine { Command, Machine }
 import ./synth { Note }
 
 // `number` counts along the loop as it was before any cut, which shows where the joins are.
@@ -15,11 +15,20 @@ type Place = Int where 1 <= it <= 63
 
 type Edit = cut(near: Place, size: Place) | flip | splice_at(Place) | throw_away
 
+// The tape runs on while an edit waits for the heads to lift.
+fn give(command: Command, edit machine: Machine, edit model: Model) {
+  start = machine.travel
+  machine.obey(command)
+  machine.finish_edits()
+  moved = (machine.travel - start).round().to_int_clamped()
+  model.deck.rotate_left((-moved).floor_mod(model.deck.size))
+}
+
 fn make_edit(step: Edit, edit machine: Machine, edit model: Model) {
   match step {
     :cut(place, size) => {
       (near, far) = (2400 * place, 2400 * place + 1100 * size)
-      machine.obey(:cut(Stretch { near, far }))
+      give(:cut(Stretch { near, far }), edit machine, edit model)
       if model.offcut.is_empty()
           and far <= model.deck.size
           and model.deck.size - (far - near) >= 86_400 {
@@ -28,16 +37,16 @@ fn make_edit(step: Edit, edit machine: Machine, edit model: Model) {
       }
     }
     :flip => {
-      machine.obey(:flip)
+      give(:flip, edit machine, edit model)
       model.offcut.reverse()
     }
     :splice_at(place) => {
-      machine.obey(:splice_at(2400 * place))
+      give(:splice_at(2400 * place), edit machine, edit model)
       rest = model.deck.split_off(min(2400 * place, model.deck.size))
       model.deck += model.offcut.take() + rest
     }
     :throw_away => {
-      machine.obey(:throw_away)
+      give(:throw_away, edit machine, edit model)
       model.offcut.clear()
     }
   }

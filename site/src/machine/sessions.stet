@@ -5,7 +5,7 @@ part of machine
 pub type Event = command(Command) | wait(samples: Size)
 
 fn Machine.undergo(edit self, event: Event) {
-  claim throws_tape_away(event) or is_permutation(serials(@tape), serials(old @tape))
+  claim asks_to_throw_away(event) or @has_kept_every_bit_since(old self)
 
   match event {
     :command(command) => @obey(command)
@@ -20,25 +20,39 @@ fn handles_offcut(event: Event) -> Bool {
 // Flipping twice restores the offcut, whatever the player does in between that leaves it on the
 // block. That includes asking for another cut.
 pub fn flips_restore_offcut(take machine: Machine, between: [Event]) -> Bool {
-  require not machine.tape.offcut.is_empty()
+  require not machine.tape.offcut.is_empty() and not machine.is_editing()
   require not between.any(handles_offcut)
   claim result
 
   offcut = copy machine.tape.offcut
   machine.obey(:flip)
-  for event in between { machine.undergo(event) }
+  for event in between {
+    invariant machine.tape.offcut == offcut.reversed() and not machine.is_editing()
+
+    machine.undergo(event)
+  }
+
   machine.obey(:flip)
   machine.tape.offcut == offcut
 }
 
-fn throws_tape_away(event: Event) -> Bool { event is :command(:throw_away | :fresh_tape) }
+fn throws_tape_away(command: Command) -> Bool { command is :throw_away | :fresh_tape }
+
+fn asks_to_throw_away(event: Event) -> Bool {
+  event is :command(command) and throws_tape_away(command)
+}
 
 spec fn serials(tape: Tape) -> [Int] { (tape.samples + tape.offcut).map(sample => sample.serial) }
+
+spec fn Machine.has_kept_every_bit_since(self, before: Machine) -> Bool {
+  before.waiting.any(throws_tape_away)
+    or (not @waiting.any(throws_tape_away) and is_permutation(serials(@tape), serials(before.tape)))
+}
 
 // Until the player throws some away, no bit of tape is lost or doubled, though the machine runs and
 // records between the edits.
 pub fn keeps_every_bit(edit machine: Machine, events: [Event]) {
-  require not events.any(throws_tape_away)
+  require not events.any(asks_to_throw_away) and not machine.waiting.any(throws_tape_away)
   claim is_permutation(serials(machine.tape), serials(old machine.tape))
 
   for event in events { machine.undergo(event) }
@@ -50,9 +64,13 @@ fn works_held_reel(event: Event) -> Bool {
 
 // Once recording has paused, no winding of the reel changes any sample, whatever is played.
 pub fn winding_changes_nothing(edit machine: Machine, events: [Event]) {
-  require machine.is_paused() and machine.controls.hand is :holding
+  require machine.is_paused() and machine.controls.hand is :holding and not machine.is_editing()
   require events.all(works_held_reel)
   claim machine.tape.samples == old machine.tape.samples
 
-  for event in events { machine.undergo(event) }
+  for event in events {
+    invariant machine.is_only_playing() and not machine.is_editing()
+
+    machine.undergo(event)
+  }
 }

@@ -78,7 +78,7 @@ fn play_aloud(machine: Machine, context: AudioContext) {
   node.connect(context.destination)
   loop {
     next = await next_errand()
-    receive(await kept.run((edit it) => run_errand(edit it, next)))
+    receive(await kept.run((edit it) => run_errand(edit it, next, is_heard: true)))
   }
 }
 
@@ -88,12 +88,23 @@ fn next_errand() -> Errand {
   replace(edit @errand, Errand {})
 }
 
-fn run_errand(edit machine: Machine, next: Errand) -> Reply {
+fn run_errand(edit machine: Machine, next: Errand, is_heard: Bool = false) -> Reply {
   for command in next.commands { machine.obey(command) }
+
+  // In silence, the machine wouldn't otherwise run until the next frame.
+  if not is_heard { machine.finish_edits() }
   Reply {
     seen: Snapshot.of(machine),
-    levels: if next.wants_loop { machine.tape.samples.map(sample => sample.level) } else { none },
+    levels: if next.wants_loop { lap_to_save(machine) } else { none },
   }
+}
+
+// It has every edit that was asked for before it. Only a copy can be hurried without a click.
+fn lap_to_save(machine: Machine) -> List<Level> {
+  if not machine.is_editing() { return machine.tape.samples.map(sample => sample.level) }
+  var ahead = copy machine
+  ahead.finish_edits()
+  lap_to_save(ahead)
 }
 
 fn receive(reply: Reply) {
