@@ -12,10 +12,14 @@ pub fn listen(edit machine: Machine, time: Duration, speaker: Speaker = :left) -
   List.filled_by(samples_in(time), frame => F64(block[frame * 2 + Int(speaker)]))
 }
 
-pub fn after_a_tap(controls: Controls, voice: Voice = :skank) -> Machine {
-  var machine = Machine(controls)
+pub fn tap(edit machine: Machine, voice: Voice = :skank) {
   machine.obey(:press(Note { voice, pitch: 69 }))
   machine.obey(:release(Note { voice, pitch: 69 }))
+}
+
+pub fn after_a_tap(controls: Controls, voice: Voice = :skank) -> Machine {
+  var machine = Machine(controls)
+  tap(edit machine, voice)
   machine
 }
 

@@ -1,7 +1,8 @@
+import ../rules/tape { Stretch }
 import ./controls { Hand }
 import ./listening { biggest_step, peak }
-import ./machine { Machine }
-import ./playing { adjust, after_a_tap, drone, levels_on, listen, low_note, one_head }
+import ./machine { Command, Machine }
+import ./playing { adjust, after_a_tap, drone, levels_on, listen, low_note, one_head, tap }
 
 test "scratching a note under the record head leaves it whole, and a key is heard meanwhile" {
   var machine = after_a_tap(Controls { wobble: 0 })
@@ -82,5 +83,30 @@ test "pausing and resuming leave no click on the tape, at any point of a wave" {
     adjust(edit machine, (edit it) => it.is_recording = false)
     _ = listen(edit machine, 100ms)
     expect biggest_step(levels_on(machine)) < 1.5 * steady
+  }
+}
+
+// This is where the blades are when the page opens.
+const between_blades = Stretch { near: 81_920, far: 120_320 }
+
+test "a flipped note is heard once in full, though the record head erases all else" {
+  (flips, feedback) = each((1, 0), (2, 0), (1, 100))
+  var machine = Machine(Controls { ..one_head(), sustain: 0 })
+  _ = listen(edit machine, 100ms)
+  tap(edit machine)
+  _ = listen(edit machine, 290ms)
+  first_echo = peak(listen(edit machine, 3010ms))
+  expect first_echo.is_near(0.15, 0.01)
+
+  machine.obey(:cut(between_blades))
+  for _ in 0..flips { machine.obey(:flip) }
+  machine.obey(:splice_back)
+  adjust(edit machine, (edit it) => it.feedback = feedback)
+  heard = peak(listen(edit machine, 4800ms)) / first_echo
+  if feedback == 100 {
+    expect heard > 0.95
+  } else {
+    expect if flips == 1 { heard.is_near(1.0, 0.05) } else { heard == 0.0 }
+    expect peak(listen(edit machine, 4800ms)) == 0.0
   }
 }
