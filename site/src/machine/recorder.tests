@@ -3,6 +3,7 @@ import ./controls { Hand }
 import ./listening { biggest_step, peak }
 import ./machine { Command, Machine }
 import ./playing { adjust, after_a_tap, drone, levels_on, listen, low_note, one_head, tap }
+import ./synth { Note }
 
 test "scratching a note under the record head leaves it whole, and a key is heard meanwhile" {
   var machine = after_a_tap(Controls { wobble: 0 })
@@ -109,4 +110,105 @@ test "a flipped note is heard once in full, though the record head erases all el
     expect if flips == 1 { heard.is_near(1.0, 0.05) } else { heard == 0.0 }
     expect peak(listen(edit machine, 4800ms)) == 0.0
   }
+}
+
+// A tapped note is cut out of blank tape, and flipped. Head 3 is fed back, and is too far from the
+// record head to repeat any of the offcut while that's passing.
+fn with_flipped_offcut() -> Machine {
+  var machine = after_a_tap(Controls { ..one_head(), source: :three })
+  _ = listen(edit machine, 1500ms)
+  machine.obey(:cut(Stretch { near: 30_000, far: 50_000 }))
+  machine.obey(:flip)
+  _ = listen(edit machine, 10ms)
+  machine
+}
+
+// An offcut that's spliced in is the last of the tape's samples.
+fn run_past_offcut(edit machine: Machine) {
+  while machine.tape.at < 150_000 { machine.run_unheard(100) }
+  while machine.tape.at >= 150_000 { machine.run_unheard(100) }
+}
+
+test "a flipped offcut passes the record head untouched just once, however the faders are set" (
+  faders: [u8; 4],
+  place: u16?,
+) {
+  set_time_limit(5m)
+  var machine = with_flipped_offcut()
+  offcut = machine.tape.offcut
+  machine.obey(
+    if place is some(distance) { :splice_at(45_000 + Int(distance)) } else { :splice_back }
+  )
+  machine.obey(:adjust(Controls {
+    ..machine.controls,
+    feedback: Int(faders[0]) % 131,
+    sustain: Int(faders[1]) % 101,
+    darkening: Int(faders[2]) % 101,
+    speed: 200 - Int(faders[3]) % 151,
+  }))
+
+  run_past_offcut(edit machine)
+  expect machine.tape.samples[133_600..] == offcut
+  run_past_offcut(edit machine)
+  expect peak(levels_on(machine)[133_600..]) < peak(offcut.map(sample => F64(sample.level)))
+}
+
+test "notes and feedback are added to a flipped offcut, as they are to blank tape" {
+  var flipped = with_flipped_offcut(), erased = copy flipped
+  erased.obey(:flip)
+  offcut = flipped.tape.offcut
+  [with_offcut, without] = [flipped, erased].map(start => {
+    var machine = copy start
+    machine.obey(:splice_back)
+    machine.obey(:adjust(Controls { ..one_head(), feedback: 20, sustain: 0 }))
+    machine.obey(:press(Note { voice: :skank, pitch: 60 }))
+    run_past_offcut(edit machine)
+    levels_on(machine)[133_600..].list()
+  }) else panic("two machines")
+
+  // Head 1 begins to feed back the offcut's own note only after this.
+  expect peak(without) > 1000.0
+  for i in 0..18_000 {
+    expect with_offcut[i].is_near(without[i] + F64(offcut[i].level), 1.5)
+  }
+}
+
+test "a lap with Record off is a flipped offcut's first pass, but a scratch isn't" {
+  var machine = with_flipped_offcut()
+  offcut = machine.tape.offcut
+  machine.obey(:splice_back)
+  erasing = Controls { ..machine.controls, sustain: 0 }
+  is_scratched = each(true, false)
+  if is_scratched {
+    machine.obey(:adjust(Controls { ..erasing, hand: :holding }))
+    for samples in [130_000.0, -130_000.0] {
+      _ = listen(edit machine, 2s)
+      machine.obey(:turn_reel(samples))
+    }
+
+    _ = listen(edit machine, 2s)
+  } else {
+    machine.obey(:adjust(Controls { ..erasing, is_recording: false }))
+    run_past_offcut(edit machine)
+  }
+
+  machine.obey(:adjust(erasing))
+  run_past_offcut(edit machine)
+  expect if is_scratched {
+    machine.tape.samples[133_600..] == offcut
+  } else {
+    peak(levels_on(machine)) == 0.0
+  }
+}
+
+test "a flipped offcut doesn't click, though it's wound back halfway through its first pass" {
+  var machine = drone()
+  for command in [Command.cut(between_blades), :flip, :splice_back] { machine.obey(command) }
+  erasing = Controls { ..one_head(), sustain: 0 }
+  machine.obey(:adjust(erasing))
+  var sound = listen(edit machine, 1500ms + each(0ms, 2ms))
+  machine.obey(:adjust(Controls { ..erasing, hand: :braking, is_running: false }))
+  sound += listen(edit machine, 1s)
+  machine.obey(:adjust(erasing))
+  expect biggest_step(sound + listen(edit machine, 2s)) <= 0.01
 }
