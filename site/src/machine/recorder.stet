@@ -12,8 +12,8 @@ const rumble_hertz = 12.0
 // The limiter's lamp stays on for this long, so that it doesn't flicker between repeats.
 const lamp_seconds = 0.8
 
-// Recording takes this many samples to pause, which is 4 ms.
-const pause_samples = 128.0
+// A fade that moves by this much with each sample is over in 4 ms.
+const fade_stride = 1.0 / 128.0
 
 // The last two samples of a sound, and the ink that it leaves where it's the loudest.
 pub type Input { level: F64 = 0.0, previous: F64 = 0.0, ink: Ink = Ink {} }
@@ -30,11 +30,13 @@ fn Input.level_at(self, ago: F64) -> F64 { @level + (@previous - @level) * ago }
 
 // `depth` is how much of the old sample is replaced, from 0 to 1. `dark` and `rumble` are the
 // states of two low-pass filters. `lamp` is how long the limiter's lamp has left to shine.
+// `spared` is how much of the last sample was neither faded nor darkened, if that was recorded on.
 pub type Recorder {
   pub note: Input = Input {},
   pub echo: Input = Input {},
   limiter: Limiter = Limiter(),
   depth: F64 = 0.0,
+  spared: F64? = none,
   lamp: F64 = 0.0,
   dark: F64 = 0.0,
   rumble: F64 = 0.0,
@@ -50,31 +52,55 @@ pub fn Recorder.is_faded_out(self) -> Bool { @depth == 0.0 }
 // leave a step on the tape, which would click on every lap.
 pub fn Recorder.follow(edit self, controls: Controls, speed: F64, must_pause: Bool) {
   wanted = if controls.is_recording { min(speed * 4.0, 1.0) } else { 0.0 }
-  @depth = if must_pause {
-    ramped(@depth, 0.0, 1.0 / pause_samples)
-  } else {
-    eased(@depth, wanted, 0.003)
-  }
+  @depth = if must_pause { ramped(@depth, 0.0, fade_stride) } else { eased(@depth, wanted, 0.003) }
 
   @lamp -= tick
 }
 
 pub fn Recorder.record(edit self, edit tape: Tape, ago: F64, controls: Controls) {
-  if @depth == 0.0 { return }
+  // Scratching doesn't count as a flipped offcut's first pass.
+  is_scratch = @is_faded_out() and controls.hand is :holding
+  is_spared = not is_scratch and tape.take_spared()
+  if @is_faded_out() {
+    @spared = none
+    return
+  }
+
   before = tape.beneath(0).level
   played = @note.level_at(ago)
-  kept = F64(before) * share_kept(controls)
+  untouched = F64(before) * @share_spared(tape, is_spared)
+  kept = (F64(before) - untouched) * share_kept(controls)
   fed_back = @echo.level_at(ago) * ratio(controls.feedback)
-  copied = @darken(kept + fed_back, controls.darkening)
+  copied = untouched + @darken(kept + fed_back, controls.darkening)
 
-  original = if fed_back.abs() > kept.abs() { @echo.ink } else { tape.beneath(0).ink() }
-  is_fresh = played.abs() > copied.abs()
-  ink = if is_fresh { @note.ink } else { Ink { ..original, age: original.age + 1 } }
+  ink = if played.abs() > copied.abs() {
+    @note.ink
+  } else if fed_back.abs() > (untouched + kept).abs() {
+    aged(@echo.ink)
+  } else if is_spared {
+    tape.beneath(0).ink()
+  } else {
+    aged(tape.beneath(0).ink())
+  }
 
   // The limiter comes before the fade, so that a fade ends at just the level that was there.
   after = @limiter.rein(to_signal(copied + played))
   tape.record(blend(before, after, in_parts(@depth)), ink)
   if @limiter.is_working() { @lamp = lamp_seconds }
+}
+
+fn aged(ink: Ink) -> Ink { Ink { ..ink, age: ink.age + 1 } }
+
+// Sparing begins and ends at a splice, unless the tape was wound back during its pass. Then it has
+// to fade in, since no head would lift for the step.
+fn Recorder.share_spared(edit self, tape: Tape, is_spared: Bool) -> F64 {
+  var share = if is_spared { 1.0 } else { 0.0 }
+  if @spared is some(last) and last != share and tape.grain(0, 1) is not none {
+    share = ramped(last, share, fade_stride)
+  }
+
+  @spared = share
+  share
 }
 
 // The last lap gets only the room that the feedback leaves, so the two together can't make an echo

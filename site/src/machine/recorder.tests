@@ -139,6 +139,9 @@ test "a flipped offcut passes the record head untouched just once, however the f
   machine.obey(
     if place is some(distance) { :splice_at(45_000 + Int(distance)) } else { :splice_back }
   )
+
+  // It gets past head 3 before any of it can be fed back.
+  _ = listen(edit machine, 300ms)
   machine.obey(:adjust(Controls {
     ..machine.controls,
     feedback: Int(faders[0]) % 131,
@@ -149,6 +152,7 @@ test "a flipped offcut passes the record head untouched just once, however the f
 
   run_past_offcut(edit machine)
   expect machine.tape.samples[133_600..] == offcut
+  adjust(edit machine, (edit it) => it.feedback = 0)
   run_past_offcut(edit machine)
   expect peak(levels_on(machine)[133_600..]) < peak(offcut.map(sample => F64(sample.level)))
 }
@@ -159,7 +163,9 @@ test "notes and feedback are added to a flipped offcut, as they are to blank tap
   offcut = flipped.tape.offcut
   [with_offcut, without] = [flipped, erased].map(start => {
     var machine = copy start
-    machine.obey(:splice_back)
+
+    // Here both have splices, for which the head that's fed back will lift.
+    machine.obey(:splice_at(60_000))
     machine.obey(:adjust(Controls { ..one_head(), feedback: 20, sustain: 0 }))
     machine.obey(:press(Note { voice: :skank, pitch: 60 }))
     run_past_offcut(edit machine)

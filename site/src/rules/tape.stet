@@ -27,6 +27,8 @@ pub fn Sample.ink(self) -> Ink { Ink { note: @note, age: @age } }
 // between the last of the samples and the first.
 // `splices_before_cut` is kept until the offcut's join is recorded over, so that putting it back
 // just as it was leaves no trace.
+// `spared` says, for each serial, whether it has been spliced in flipped since it last passed the
+// record head.
 // `passed` is only for proofs. It has the `at` of each sample that has come under the record head.
 pub type Tape {
   pub readonly samples: List<Sample>,
@@ -35,10 +37,12 @@ pub type Tape {
   pub readonly is_flipped: Bool = false,
   splices: Splices = Splices(),
   splices_before_cut: Splices? = none,
+  spared: List<Bool> = List.filled(full_length, false),
   pub readonly passed: ProofOnly<List<Int>> = proof_only([]),
 }
   claim 0 <= @at < @samples.size
   claim least_length <= @samples.size and @samples.size + @offcut.size <= full_length
+  claim @spared.size == full_length
 
 pub spec fn Tape.is_fresh(self) -> Bool {
   @length() == full_length
@@ -98,6 +102,13 @@ pub fn Tape.step(edit self, direction: Direction) {
   }
 
   @passed = proof_only(@passed + [@at])
+}
+
+// Whether the sample under the record head is to be spared, which it is only once.
+pub fn Tape.take_spared(edit self) -> Bool {
+  claim identical(self, Tape { ..old self, spared: @spared })
+
+  replace(edit @spared[@samples[@at].serial], false)
 }
 
 // Records over the sample that's under the record head, and no other.
@@ -210,6 +221,14 @@ pub fn Tape.splice_back(edit self) {
 
   if @offcut.is_empty() { return }
   if not @is_flipped and @splices_before_cut.take() is some(earlier) { @splices = earlier }
+  @append_offcut()
+}
+
+fn Tape.append_offcut(edit self) {
+  if @is_flipped {
+    for sample in @offcut { @spared[sample.serial] = true }
+  }
+
   @samples.append(@offcut.take())
 }
 
@@ -235,7 +254,7 @@ pub fn Tape.splice_at(edit self, distance: Int) {
 
   if not @offcut.is_empty() { @note_splice(distance) }
   @open_at(distance)
-  @samples.append(@offcut.take())
+  @append_offcut()
 }
 
 pub fn Tape.throw_away(edit self) {
