@@ -38,3 +38,39 @@ test "a saved drone doesn't click where it was flipped, and is otherwise the tap
   expect biggest_jump(file) <= 1000.0
   expect file[160..115_040] == own[160..115_040] and file[115_360..153_440] == own[115_360..153_440]
 }
+
+// These are small, so that the dips meet each other, the record head and the ends of the file.
+type Few = Int where 1 <= it <= 700
+
+data Round { near: Few, size: Few, is_flipped: Bool, place: Few?, run: Few }
+
+test "a saved loop never clicks, and differs from the tape only near a join" (
+  rounds: [Round; 3],
+  is_recording: Bool,
+) {
+  set_time_limit(5m)
+  var played = Machine(one_head())
+  played.obey(:press(low_note))
+  played.run_unheard(4000)
+  played.obey(:adjust(Controls { ..one_head(), is_recording }))
+  played.run_unheard(1400)
+  for round in rounds {
+    // Either way, this is within the note.
+    near = round.near + if is_recording { 0 } else { 4000 }
+    played.obey(:cut(Stretch { near, far: near + round.size }))
+    if round.is_flipped { played.obey(:flip) }
+    if round.place is some(place) { played.obey(:splice_at(place)) }
+    played.finish_edits()
+    played.run_unheard(round.run - 1)
+  }
+
+  tape = copy played.tape
+  file = save(edit played)
+  expect played.tape.samples == tape.samples and played.tape.offcut == tape.offcut
+  expect file.size == tape.length() and biggest_jump(file) <= 1000.0
+  for i, level in file {
+    if level == tape.samples[i].level { continue }
+    distance = (tape.at - i + 160).floor_mod(file.size) - 160
+    expect tape.grain(distance - 160, distance + 160) is none or (is_recording and distance < 160)
+  }
+}
