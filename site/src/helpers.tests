@@ -43,6 +43,9 @@ pub fn saved_samples(tab: BrowserTab) -> List<u16> {
   file.body[44..].chunks(2).list().filter_map(pair => pair.le16(0))
 }
 
+// A saved loop dips for 160 samples on each side of a splice. This is the rest of a stretch.
+pub fn undipped(stretch: [u16]) -> [u16] { stretch[160..stretch.size - 160] }
+
 // Where on the deck the blade or head with this label is drawn.
 pub fn place_of(tab: BrowserTab, label: Str) -> (F64, F64) {
   part = css("[aria-label='{label}'] g[transform*=rotate]")

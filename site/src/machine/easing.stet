@@ -14,5 +14,11 @@ pub fn eased(value: F64, target: F64, seconds: F64) -> F64 {
 pub fn ramped(value: F64, target: F64, stride: F64) -> F64 {
   claim if value == target { result == target }
 
-  if target > value { min(value + stride, target) } else if target < value { max(value - stride, target) } else { target }
+  if target > value {
+    min(value + stride, target)
+  } else if target < value {
+    max(value - stride, target)
+  } else {
+    target
+  }
 }

@@ -4,6 +4,7 @@ import sound
 import ../machine/controls { Controls }
 import ../machine/machine { Command, Machine }
 import ../machine/snapshot { Snapshot }
+import ../rules/lap { Lap }
 import ../rules/level { Level }
 import ../rules/tape { sample_rate }
 import ./speakers
@@ -19,7 +20,7 @@ pub var seen = Snapshot.blank(opening_controls)
 // What has built up for the machine since its last reply. `elapsed` is time, in samples.
 data Errand { commands: List<Command> = [], elapsed: Int = 0, wants_loop: Bool = false }
 
-data Reply { seen: Snapshot, levels: List<Level>? }
+data Reply { seen: Snapshot, lap: Lap? }
 
 var errand = Errand {}
 var copied_loop: List<Level>? = none
@@ -95,13 +96,16 @@ fn run_errand(edit machine: Machine, next: Errand, is_heard: Bool = false) -> Re
   if not is_heard { machine.finish_edits() }
   Reply {
     seen: Snapshot.of(machine),
-    levels: if next.wants_loop { lap_to_save(machine) } else { none },
+    lap: if next.wants_loop { lap_to_save(machine) } else { none },
   }
 }
 
 // It has every edit that was asked for before it. Only a copy can be hurried without a click.
-fn lap_to_save(machine: Machine) -> List<Level> {
-  if not machine.is_editing() { return machine.tape.samples.map(sample => sample.level) }
+fn lap_to_save(machine: Machine) -> Lap {
+  if not machine.is_editing() {
+    return Lap.of(machine.tape, is_recording: not machine.recorder.is_faded_out())
+  }
+
   var ahead = copy machine
   ahead.finish_edits()
   lap_to_save(ahead)
@@ -109,5 +113,5 @@ fn lap_to_save(machine: Machine) -> List<Level> {
 
 fn receive(reply: Reply) {
   @seen = reply.seen
-  if reply.levels is some(levels) { @copied_loop = levels }
+  if reply.lap is some(lap) { @copied_loop = lap.dipped() }
 }

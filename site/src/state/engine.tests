@@ -15,11 +15,12 @@ test "a save has the edits that came before it, though they're still waiting for
   var played = Machine(Controls {})
   next = Errand { commands: [:cut(Stretch { near: 2, far: 5 })], wants_loop: true }
   reply = run_errand(edit played, next, is_heard: true)
-  expect reply.seen.length == 153_600 and reply.levels?.size == 153_597
+  expect reply.seen.length == 153_600 and reply.lap?.levels.size == 153_597
 }
 
 fn save(edit machine: Machine, commands: List<Command> = []) -> List<Level> {
-  run_errand(edit machine, Errand { commands, wants_loop: true }).levels else panic("it was wanted")
+  reply = run_errand(edit machine, Errand { commands, wants_loop: true })
+  reply.lap?.dipped() else panic("it was wanted")
 }
 
 // The file is played as a loop, so its last sample comes before its first.

@@ -36,7 +36,10 @@ pub view Masthead() {
       >
         "Fresh tape"
       </button>
-      <button data-tip="Download one lap of the tape as a WAV file." on.click={save_loop()}>
+      <button
+        data-tip="Download one lap of the tape as a WAV file. An offcut on the block is left out."
+        on.click={save_loop()}
+      >
         "Save loop"
       </button>
       <Help/>

@@ -1,5 +1,5 @@
-import test_tabs { BrowserTab, css, wait }
-import ../helpers { NoSoundCard, open_deck, open_stopped_deck, saved_samples }
+import test_tabs { BrowserTab, css, role, wait }
+import ../helpers { NoSoundCard, open_deck, open_stopped_deck, saved_samples, undipped }
 import ../state/speakers { SoundCard }
 
 with test_tabs, SoundCard = NoSoundCard {}
@@ -14,7 +14,8 @@ test "a saved loop shows that flipping reversed just the stretch, sample for sam
 
   // A saved loop ends with the stretch that was last cut, which is a quarter of it.
   expect before.size == 153_600 and after != before
-  expect after == before[..115_200].list() + before[115_200..].reversed()
+  expect undipped(after[..115_200]) == undipped(before[..115_200])
+  expect undipped(after[115_200..]) == undipped(before[115_200..]).reversed()
   expect tab.downloads().map(file => file.name) == ["tape-loop.wav", "tape-loop.wav"]
 }
 
@@ -42,4 +43,13 @@ test "a saved loop lasts as long as the Lap gauge says, at every speed, whether 
     tab.click(if percent % 10 == 0 { "Cut" } else { "Splice back" })
     expect tab.texts(css("#lap")) == ["{saved_seconds(tab).to_fixed(2)} s"]
   }
+}
+
+test "a saved loop leaves out the offcut, as its tip says" {
+  tab = open_deck()
+  tab.click("Cut")
+  tab.hover("Save loop")
+  wait(1s)
+  expect tab.has_text(role(:tooltip), "An offcut on the block is left out.")
+  expect saved_samples(tab).size == 115_200
 }

@@ -1,5 +1,7 @@
 import test_tabs { BrowserTab, css, wait }
-import ../helpers { NoSoundCard, numbers_in, open_deck, open_stopped_deck, place_of, saved_samples }
+import ../helpers {
+  NoSoundCard, numbers_in, open_deck, open_stopped_deck, place_of, saved_samples, undipped,
+}
 import ../state/speakers { SoundCard }
 
 with test_tabs, SoundCard = NoSoundCard {}
@@ -35,10 +37,10 @@ test "a cut takes what's between the blades, and it's spliced in at the blade, t
 
   var spliced = saved_samples(tab).reversed()
   spliced.rotate_right(51_840)
-  expect spliced[..51_840] == deck[..51_840]
-  expect spliced[51_840..95_040] == deck[78_720..121_920]
-  expect spliced[95_040..121_920] == deck[51_840..78_720]
-  expect spliced[121_920..] == deck[121_920..] and spliced != deck
+  expect undipped(spliced[..51_840]) == undipped(deck[..51_840])
+  expect undipped(spliced[51_840..95_040]) == undipped(deck[78_720..121_920])
+  expect undipped(spliced[95_040..121_920]) == undipped(deck[51_840..78_720])
+  expect undipped(spliced[121_920..]) == undipped(deck[121_920..]) and spliced != deck
 }
 
 // How far a blade is from the nearest splice that's drawn. Marks are 5 apart.

@@ -6,10 +6,16 @@ import ../state/heads
 import ./rider { Caption, OnTape, Reach, Rider, seconds }
 
 pub view RecordHead() {
-  <g class="record" class.muted-head={not engine.controls.is_recording} class.paused={engine.seen.is_paused}>
+  <g
+    class="record"
+    class.muted-head={not engine.controls.is_recording}
+    class.paused={engine.seen.is_paused}
+  >
     <OnTape distance={0}><Casing/></OnTape>
     <Caption distance={0} out={54.0} class="name">"REC"</Caption>
-    if engine.seen.is_paused { <Caption distance={0} out={0.0} class="notice">"PAUSED"</Caption> }
+    if engine.seen.is_paused {
+      <Caption distance={0} out={0.0} class="notice">"PAUSED"</Caption>
+    }
   </g>
 }
 
