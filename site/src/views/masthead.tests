@@ -1,5 +1,5 @@
 import test_tabs { BrowserTab, css, role, wait }
-import ../helpers { NoSoundCard, open_deck, open_stopped_deck, saved_samples, undipped }
+import ../helpers { NoSoundCard, open_deck, open_stopped_deck, saved_samples, shades, undipped }
 import ../state/speakers { SoundCard }
 
 with test_tabs, SoundCard = NoSoundCard {}
@@ -52,4 +52,13 @@ test "a saved loop leaves out the offcut, as its tip says" {
   wait(1s)
   expect tab.has_text(role(:tooltip), "An offcut on the block is left out.")
   expect saved_samples(tab).size == 115_200
+}
+
+test "Space doesn't wipe a note that's played after a click on Fresh tape" {
+  tab = open_deck()
+  tab.click("Fresh tape")
+  tab.press("f")
+  wait(1s)
+  tab.press("space")
+  expect shades(tab, 285) > 0
 }
