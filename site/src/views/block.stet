@@ -5,6 +5,7 @@ import ../drawing/track { Point, Spot }
 import ../state/engine
 import ../state/splicing
 import ./action_button { ActionButton }
+import ./discarding { DiscardButton }
 import ./marks { Marks }
 import ./rider { seconds }
 
@@ -42,7 +43,9 @@ pub view SplicingBlock() {
       <ActionButton does={:splice_back} disabled={@is_empty} class.primary={engine.seen.is_flipped}>
         <Icon name={icons.bandage}/>"Splice back"
       </ActionButton>
-      <button disabled={@is_empty} on.click={splicing.throw_away()}>"Throw away"</button>
+      <DiscardButton disabled={@is_empty} on.press={splicing.throw_away()}>
+        "Throw away"
+      </DiscardButton>
       <ActionButton does={:splice_at_blade} disabled={@is_empty}>"Splice at blade"</ActionButton>
     </div>
   </section>

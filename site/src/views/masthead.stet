@@ -5,6 +5,7 @@ import ../machine/wav { wav_of }
 import ../state/engine
 import ../state/speakers
 import ../state/splicing
+import ./discarding { DiscardButton }
 import ./help { Help }
 
 action save_loop() {
@@ -30,12 +31,12 @@ pub view Masthead() {
       }
     </div>
     <div class="tools">
-      <button
+      <DiscardButton
         data-tip="Throw away the loop and any offcut, and start on blank tape."
-        on.click={splicing.start_afresh()}
+        on.press={splicing.start_afresh()}
       >
         "Fresh tape"
-      </button>
+      </DiscardButton>
       <button
         data-tip="Download one lap of the tape as a WAV file. An offcut on the block is left out."
         on.click={save_loop()}
