@@ -3,10 +3,14 @@ import ../rules/tape { Stretch, Tape }
 import ./controls { Controls }
 import ./listening { biggest_step }
 import ./machine { Command, Machine }
-import ./playing { adjust, drone, listen }
+import ./playing { adjust, drone, levels_on, listen, low_note, one_head }
+import ./snapshot { Snapshot }
 
 // From 0.10 to 0.41 seconds, which has head 1 in it.
 const under_head = Stretch { near: 3200, far: 13_120 }
+
+// This is where the blades are when the page opens, behind all three heads.
+const behind = Stretch { near: 81_920, far: 120_320 }
 
 test "cutting and splicing under a head doesn't click" {
   var machine = drone(), sound = listen(edit machine, 100ms)
@@ -56,14 +60,21 @@ type Edit =
   | splice_at(Place)
   | throw_away
   | fresh_tape
+  | undo
 
-// Gives an edit to the machine, and makes it at once on a plain tape.
-fn make_edit(step: Edit, edit machine: Machine, edit tape: Tape) {
+// `earlier` is the whole tape as it was before the last discard, for as long as that can be undone.
+type Model { tape: Tape, earlier: Tape? = none }
+
+// Gives an edit to the machine, and makes it at once in the model.
+fn make_edit(step: Edit, edit machine: Machine, edit model: Model) {
+  edit tape = model.tape
   match step {
     :cut(near, size) => {
       stretch = Stretch { near: distance_of(near), far: distance_of(near) + distance_of(size) }
       machine.obey(:cut(stretch))
+      length = tape.length()
       tape.cut(stretch)
+      if tape.length() < length { model.earlier = none }
     }
     :flip => {
       machine.obey(:flip)
@@ -79,20 +90,25 @@ fn make_edit(step: Edit, edit machine: Machine, edit tape: Tape) {
     }
     :throw_away => {
       machine.obey(:throw_away)
-      tape.throw_away()
+      if not tape.offcut.is_empty() { model.earlier = tape }
+      _ = tape.throw_away()
     }
     :fresh_tape => {
       machine.obey(:fresh_tape)
-      tape = Tape()
+      model.earlier = replace(edit tape, Tape())
+    }
+    :undo => {
+      machine.obey(:undo)
+      if model.earlier.take() is some(earlier) { tape = earlier }
     }
   }
 }
 
 test "no edit clicks, wherever it falls and however soon it comes" (edits: [(Edit, u8); 8]) {
   set_time_limit(5m)
-  var machine = drone(), tape = Tape(), sound = listen(edit machine, 10ms)
+  var machine = drone(), model = Model { tape: Tape() }, sound = listen(edit machine, 10ms)
   for (step, pause) in edits {
-    make_edit(step, edit machine, edit tape)
+    make_edit(step, edit machine, edit model)
     sound += listen(edit machine, Duration.from_ms(pause / 8))
   }
 
@@ -107,21 +123,64 @@ test "every edit is made within 10 ms, and in order, however soon it comes" (
   // The tape is stopped, so that it makes no difference just when an edit is made.
   var machine = Machine(Controls { is_running: false, is_recording: false })
   machine.run_unheard(80_000)
-  var tape = copy machine.tape
+  var model = Model { tape: machine.tape }
   for (step, pause) in edits {
     machine.run_unheard(pause)
-    make_edit(step, edit machine, edit tape)
+    make_edit(step, edit machine, edit model)
   }
 
   _ = listen(edit machine, 10ms)
-  expect lies_alike(machine.tape, tape)
+  expect lies_alike(machine.tape, model.tape)
 }
 
 test "an edit that's behind every head, or that's refused, makes no difference to the sound" {
   var machine = drone(), untouched = copy machine
-  behind = Stretch { near: 81_920, far: 120_320 }
   for command in [Command.splice_at(5), :cut(behind), :cut(under_head), :flip, :splice_back] {
     machine.obey(command)
     expect listen(edit machine, 20ms) == listen(edit untouched, 20ms)
   }
+}
+
+fn give(edit machine: Machine, commands: [Command]) {
+  for command in commands { machine.obey(command) }
+  machine.finish_edits()
+}
+
+test "undoing Fresh tape and Throw away gives back the whole drone" {
+  var machine = drone()
+  whole = machine.tape.samples
+  give(edit machine, [:cut(behind), :flip])
+  (before, drawn) = (machine.tape, Snapshot.of(machine))
+  give(edit machine, [:fresh_tape, :adjust(one_head()), :press(low_note)])
+  _ = listen(edit machine, 2s)
+  give(edit machine, [:adjust(Controls { ..one_head(), is_recording: false }), :undo, :undo])
+  _ = listen(edit machine, 100ms)
+  expect machine.tape.samples == before.samples and machine.tape.offcut == before.offcut
+  expect machine.tape.is_flipped and Snapshot.of(machine).marks == drawn.marks
+
+  // With nothing on the block, the keys for the offcut mustn't turn it or lose its join.
+  give(edit machine, [:throw_away, :throw_away, :flip, :splice_at(500), :splice_back, :undo])
+  expect machine.tape.is_flipped and machine.tape.samples == before.samples
+  give(edit machine, [:flip, :splice_back])
+  var restored = copy machine.tape.samples
+  restored.rotate_right(restored[0].serial)
+  expect restored == whole and machine.tape.grain(0, 153_599) is not none
+}
+
+test "a tape that's changed in the middle of a note comes back with no click in it" {
+  var machine = Machine(one_head())
+  machine.obey(:press(low_note))
+  _ = listen(edit machine, 502ms)
+
+  // After a cut, the heads have all but lifted when Fresh tape is asked for.
+  if each(true, false) { machine.obey(:cut(under_head)) }
+  machine.run_unheard(each(1, 79))
+  give(edit machine, [:fresh_tape, :undo, :splice_back])
+  expect 500.0 > biggest_step(levels_on(machine)) > 100.0
+}
+
+test "a cut that's refused doesn't end the chance to undo" {
+  var machine = Machine(Controls {})
+  give(edit machine, [:cut(behind), :throw_away, :cut(Stretch { near: 1, far: 60_000 }), :undo])
+  expect machine.tape.offcut.size == 38_400
 }

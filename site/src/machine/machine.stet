@@ -1,6 +1,6 @@
 // The whole instrument. It's a plain value, so it runs the same on the audio thread as in a test.
 import ../rules/level { for_speaker }
-import ../rules/tape { Ink, Stretch, Tape, can_spare }
+import ../rules/tape { Ink, Sample, Stretch, Tape, can_spare, full_length }
 import ./controls { Controls, clearance }
 import ./head { Head }
 import ./motor { Motor }
@@ -11,12 +11,16 @@ import ./synth { Note, Synth }
 
 part sessions
 
+// What Undo would bring back.
+pub type Discarded = nothing | tape(Tape) | offcut(List<Sample>)
+
 // `phase` is how far the tape is past its last whole step, from 0 up to 1.
 // `travel` is how many samples the reel has turned in all.
 // `waiting` has the edits that will be made, in order, as soon as the heads have lifted.
 pub type Machine {
   pub readonly controls: Controls,
   pub readonly tape: Tape = Tape(),
+  pub readonly discarded: Discarded = :nothing,
   pub readonly synth: Synth = Synth(),
   pub readonly motor: Motor = Motor(),
   pub readonly recorder: Recorder = Recorder(),
@@ -27,6 +31,9 @@ pub type Machine {
   waiting: List<Command> = [],
   riff: Riff = Riff(),
 }
+  claim if @discarded is :offcut(offcut) {
+    @tape.offcut.is_empty() and @tape.length() + offcut.size <= full_length
+  }
 
 pub fn Machine.new(controls: Controls) -> Machine {
   Machine { controls, heads: controls.heads.map(Head.new) }
@@ -43,6 +50,7 @@ pub type Command =
   | splice_at(distance: Int)
   | throw_away
   | fresh_tape
+  | undo
 
 fn is_edit(command: Command) -> Bool {
   command is not :adjust(_) | :press(_) | :release(_) | :turn_reel(_)
@@ -52,7 +60,7 @@ fn is_edit(command: Command) -> Bool {
 pub fn Machine.obey(edit self, command: Command) {
   // No command is dropped, and no edit overtakes another.
   claim if identical(@waiting, old @waiting) {
-    @has_carried_out(command, old @tape) and not (is_edit(command) and @is_editing())
+    @has_carried_out(command, old self) and not (is_edit(command) and @is_editing())
   } else {
     is_edit(command)
       and identical(@waiting[..], old @waiting + [command])
@@ -73,15 +81,19 @@ pub fn Machine.is_editing(self) -> Bool { not @waiting.is_empty() }
 fn Machine.would_click(self, command: Command) -> Bool {
   has_offcut = not @tape.offcut.is_empty()
   start = match command {
-    :cut(stretch) if not has_offcut and can_spare(@tape.length(), stretch) => stretch.near
+    :cut(stretch) if @tape.can_cut(stretch) => stretch.near
     :splice_back if has_offcut => @tape.at + 1
     :splice_at(distance) if has_offcut => distance
     :fresh_tape => 0
+    :undo if @discarded is :tape(_) => 0
     else => return false
   }
 
   @heads.any(head => F64(start) < head.distance + F64(clearance))
 }
+
+// The record head fades out for this, or a tape that Undo brought back would have a step in it.
+fn Machine.is_changing_tape(self) -> Bool { @waiting.any(command => command is :fresh_tape) }
 
 fn Machine.make_waiting_edits(edit self) {
   claim @has_kept_every_bit_since(old self)
@@ -91,11 +103,13 @@ fn Machine.make_waiting_edits(edit self) {
   claim identical(@tape, old @tape) or every head in old @heads { head.level == 0 }
 
   if not @is_editing() or not @heads.all(Head.is_lifted) { return }
+  if @is_changing_tape() and not @recorder.is_faded_out() { return }
   for command in @waiting.take() { @carry_out(command) }
 }
 
 // Each edit does just its own job, and no other command touches the tape at all.
-spec fn Machine.has_carried_out(self, command: Command, before: Tape) -> Bool {
+spec fn Machine.has_carried_out(self, command: Command, earlier: Machine) -> Bool {
+  before = earlier.tape
   match command {
     :cut(stretch) if before.offcut.is_empty() and can_spare(before.length(), stretch) =>
       @tape.is_cut_from(before, stretch)
@@ -106,15 +120,23 @@ spec fn Machine.has_carried_out(self, command: Command, before: Tape) -> Bool {
     :splice_at(distance) => @tape.is_spliced_from(before, min(distance, before.length()))
     :throw_away => @tape.has_loop_of(before) and @tape.offcut.is_empty()
     :fresh_tape => @tape.is_fresh()
+    :undo => match earlier.discarded {
+      :tape(kept) => identical(@tape, kept)
+      :offcut(offcut) => @tape.has_loop_of(before) and @tape.offcut == offcut
+      :nothing => identical(@tape, before)
+    }
     else => identical(@tape, before)
   }
 }
 
 fn Machine.carry_out(edit self, command: Command) {
-  // Whatever the player does, and in whatever order, only throwing tape away loses any.
-  claim throws_tape_away(command)
+  // Whatever the player does, and in whatever order, no other command loses or adds any tape.
+  claim discards_or_undoes(command)
     or is_permutation(@tape.samples + @tape.offcut, old @tape.samples + old @tape.offcut)
-  claim @has_carried_out(command, old @tape) and identical(@waiting, old @waiting)
+  claim @has_carried_out(command, old self) and identical(@waiting, old @waiting)
+
+  // Undo never brings anything back twice.
+  claim if command is :undo { @discarded is :nothing }
 
   match command {
     :adjust(controls) => {
@@ -124,16 +146,27 @@ fn Machine.carry_out(edit self, command: Command) {
     :press(note) => @synth.press(note)
     :release(note) => @synth.release(note)
     :turn_reel(samples) => @motor.turn_by_hand(samples)
-    :cut(stretch) => @tape.cut(stretch)
+    :cut(stretch) => {
+      if @tape.can_cut(stretch) { @discarded = :nothing }
+      @tape.cut(stretch)
+    }
     :flip => @tape.flip()
     :splice_back => @tape.splice_back()
 
     // The page may not have heard yet that a cut has shortened the loop.
     :splice_at(distance) => @tape.splice_at(min(distance, @tape.length()))
-    :throw_away => @tape.throw_away()
+    :throw_away => if not @tape.offcut.is_empty() { @discarded = :offcut(@tape.throw_away()) }
     :fresh_tape => {
-      @tape = Tape()
+      @discarded = :tape(replace(edit @tape, Tape()))
       @recorder = Recorder()
+    }
+    :undo => match take replace(edit @discarded, :nothing) {
+      :tape(kept) => {
+        @tape = kept
+        @recorder = Recorder()
+      }
+      :offcut(offcut) => @tape.take_back(offcut)
+      :nothing => {}
     }
   }
 }
@@ -154,6 +187,7 @@ spec fn Machine.is_only_playing(self) -> Bool {
 spec fn Machine.has_only_run_since(self, before: Machine) -> Bool {
   @tape.has_only_run_since(before.tape)
     and identical(@waiting, before.waiting)
+    and identical(@discarded, before.discarded)
     and if before.is_only_playing() { @is_only_playing() and @tape.samples == before.tape.samples }
 }
 
@@ -203,7 +237,7 @@ fn Machine.run_tape(edit self, note: F64) {
   source = @heads[Int(@controls.source)]
   @recorder.note.feed(note, Ink { note: @synth.loudest })
   @recorder.echo.feed(F64(source.level), source.ink)
-  @recorder.follow(@controls, @motor.speed, must_pause: @is_handled())
+  @recorder.follow(@controls, @motor.speed, must_pause: @is_handled() or @is_changing_tape())
 
   @travel += @motor.speed
   @phase += @motor.speed

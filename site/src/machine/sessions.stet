@@ -5,7 +5,7 @@ part of machine
 pub type Event = command(Command) | wait(samples: Size)
 
 fn Machine.undergo(edit self, event: Event) {
-  claim asks_to_throw_away(event) or @has_kept_every_bit_since(old self)
+  claim asks_to_discard_or_undo(event) or @has_kept_every_bit_since(old self)
 
   match event {
     :command(command) => @obey(command)
@@ -14,7 +14,7 @@ fn Machine.undergo(edit self, event: Event) {
 }
 
 fn handles_offcut(event: Event) -> Bool {
-  event is :command(:flip | :splice_back | :splice_at(_) | :throw_away | :fresh_tape)
+  event is :command(:flip | :splice_back | :splice_at(_) | :throw_away | :fresh_tape | :undo)
 }
 
 // Flipping twice restores the offcut, whatever the player does in between that leaves it on the
@@ -36,23 +36,24 @@ pub fn flips_restore_offcut(take machine: Machine, between: [Event]) -> Bool {
   machine.tape.offcut == offcut
 }
 
-fn throws_tape_away(command: Command) -> Bool { command is :throw_away | :fresh_tape }
+fn discards_or_undoes(command: Command) -> Bool { command is :throw_away | :fresh_tape | :undo }
 
-fn asks_to_throw_away(event: Event) -> Bool {
-  event is :command(command) and throws_tape_away(command)
+fn asks_to_discard_or_undo(event: Event) -> Bool {
+  event is :command(command) and discards_or_undoes(command)
 }
 
 spec fn serials(tape: Tape) -> [Int] { (tape.samples + tape.offcut).map(sample => sample.serial) }
 
 spec fn Machine.has_kept_every_bit_since(self, before: Machine) -> Bool {
-  before.waiting.any(throws_tape_away)
-    or (not @waiting.any(throws_tape_away) and is_permutation(serials(@tape), serials(before.tape)))
+  before.waiting.any(discards_or_undoes)
+    or (not @waiting.any(discards_or_undoes)
+      and is_permutation(serials(@tape), serials(before.tape)))
 }
 
 // Until the player throws some away, no bit of tape is lost or doubled, though the machine runs and
 // records between the edits.
 pub fn keeps_every_bit(edit machine: Machine, events: [Event]) {
-  require not events.any(asks_to_throw_away) and not machine.waiting.any(throws_tape_away)
+  require not events.any(asks_to_discard_or_undo) and not machine.waiting.any(discards_or_undoes)
   claim is_permutation(serials(machine.tape), serials(old machine.tape))
 
   for event in events { machine.undergo(event) }
@@ -72,5 +73,39 @@ pub fn winding_changes_nothing(edit machine: Machine, events: [Event]) {
     invariant machine.is_only_playing() and not machine.is_editing()
 
     machine.undergo(event)
+  }
+}
+
+fn ends_undo(event: Event) -> Bool { event is :command(:cut(_) | :fresh_tape | :undo) }
+
+// Undoing Fresh tape brings back the very same tape, whatever is played or pressed in between.
+pub fn undo_restores_tape(edit machine: Machine, between: [Event]) {
+  require not between.any(ends_undo) and not machine.is_editing()
+  claim identical(machine.tape, old machine.tape)
+
+  machine.carry_out(:fresh_tape)
+  machine.await_undo(between)
+  machine.carry_out(:undo)
+}
+
+// Undoing Throw away brings back the offcut, the same way round, to a loop that has only run on.
+pub fn undo_restores_offcut(edit machine: Machine, between: [Event]) {
+  require not between.any(ends_undo) and not machine.is_editing()
+  require not machine.tape.offcut.is_empty()
+  claim machine.tape.has_only_run_since(old machine.tape)
+
+  machine.carry_out(:throw_away)
+  machine.await_undo(between)
+  machine.carry_out(:undo)
+}
+
+fn Machine.await_undo(edit self, events: [Event]) {
+  proved require not events.any(ends_undo) and not @is_editing() and @tape.offcut.is_empty()
+  claim identical(@discarded, old @discarded) and @tape.has_only_run_since(old @tape)
+
+  for event in events {
+    invariant not @is_editing()
+
+    @undergo(event)
   }
 }

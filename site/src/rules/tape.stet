@@ -166,6 +166,10 @@ pub fn can_spare(length: Size, stretch: Stretch) -> Bool {
   0 < stretch.near < stretch.far <= length and length - (stretch.far - stretch.near) >= least_length
 }
 
+pub fn Tape.can_cut(self, stretch: Stretch) -> Bool {
+  @offcut.is_empty() and can_spare(@length(), stretch)
+}
+
 // As it looks on the deck: the offcut is what lay in the stretch, in playing order. The tape before
 // the stretch hasn't moved, and the tape after it has closed the gap.
 pub spec fn Tape.is_cut_from(self, before: Tape, stretch: Stretch) -> Bool {
@@ -193,7 +197,7 @@ pub fn Tape.cut(edit self, stretch: Stretch) {
 
   claim if is_allowed { @is_cut_from(old self, stretch) }
 
-  if not @offcut.is_empty() or not can_spare(@length(), stretch) { return }
+  if not @can_cut(stretch) { return }
   @splices_before_cut = @splices
   @note_splice(stretch.near)
   @note_splice(stretch.far)
@@ -211,6 +215,7 @@ pub fn Tape.flip(edit self) {
   claim @offcut == (old @offcut).reversed()
   claim @samples == old @samples and @at == old @at
 
+  if @offcut.is_empty() { return }
   @offcut.reverse()
   @is_flipped = not @is_flipped
 }
@@ -248,19 +253,32 @@ pub spec fn Tape.is_spliced_from(self, before: Tape, distance: Int) -> Bool {
 pub fn Tape.splice_at(edit self, distance: Int) {
   require 1 <= distance <= @length()
   claim is_permutation(@samples, old @samples + old @offcut)
-  claim @samples == (old self).opened_at(distance) + old @offcut
-  claim @offcut.is_empty() and @at == distance - 1
   claim @is_spliced_from(old self, distance)
+  claim if old @offcut.is_empty() {
+    identical(self, old self)
+  } else {
+    @samples == (old self).opened_at(distance) + old @offcut and @at == distance - 1
+  }
 
-  if not @offcut.is_empty() { @note_splice(distance) }
+  // Opening the loop would lose the join of an offcut that may yet be taken back.
+  if @offcut.is_empty() { return }
+  @note_splice(distance)
   @open_at(distance)
   @append_offcut()
 }
 
-pub fn Tape.throw_away(edit self) {
-  claim @offcut.is_empty() and @samples == old @samples and @at == old @at
+pub fn Tape.throw_away(edit self) -> List<Sample> {
+  claim result == old @offcut and identical(self, Tape { ..old self, offcut: [] })
 
-  @offcut.clear()
+  @offcut.take()
+}
+
+// Returns to the block what was last thrown away.
+pub fn Tape.take_back(edit self, take offcut: List<Sample>) {
+  proved require @offcut.is_empty() and @length() + offcut.size <= full_length
+  claim identical(self, Tape { ..old self, offcut })
+
+  @offcut = offcut
 }
 
 pub proof fn flipping_twice_restores(tape: Tape) { claim identical(flipped_twice(tape), tape) }

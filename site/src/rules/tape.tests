@@ -61,7 +61,7 @@ test "a second cut doesn't replace the offcut" {
 test "the loop can be cut down to its least length, and no further" {
   var tape = Tape()
   tape.cut(Stretch { near: 1, far: 1 + full_length - least_length })
-  tape.throw_away()
+  _ = tape.throw_away()
   tape.cut(Stretch { near: 1, far: 2 })
   expect tape.length() == least_length and tape.offcut.is_empty()
 }
