@@ -9,6 +9,7 @@ import ./state/typing
 import ./views/action_button { ActionButton }
 import ./views/block { SplicingBlock }
 import ./views/deck { Deck }
+import ./views/discarding { UndoOffer }
 import ./views/keyboard { Keyboard }
 import ./views/masthead { Masthead }
 import ./views/panels { EchoPanel, MotorPanel }
@@ -25,11 +26,13 @@ claim never uses engine.send except [
   reel.turn,
   splicing.throw_away,
   splicing.start_afresh,
+  splicing.undo,
 ]
 
 claim never uses actions.run except [typing.key_down, ActionButton]
 claim never uses splicing.throw_away except [SplicingBlock]
 claim never uses splicing.start_afresh except [Masthead]
+claim never uses splicing.undo except [UndoOffer]
 
 view Page() {
   <main

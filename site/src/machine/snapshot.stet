@@ -25,6 +25,7 @@ pub data Snapshot {
   offcut: List<Mark> = [],
   offcut_length: Int = 0,
   is_flipped: Bool = false,
+  can_undo: Bool = false,
 }
 
 pub fn Snapshot.of(machine: Machine) -> Snapshot {
@@ -43,6 +44,7 @@ pub fn Snapshot.of(machine: Machine) -> Snapshot {
     offcut: marks_of(machine.tape, machine.tape.offcut),
     offcut_length: machine.tape.offcut.size,
     is_flipped: machine.tape.is_flipped,
+    can_undo: machine.discarded is not :nothing,
   }
 }
 

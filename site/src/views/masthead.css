@@ -9,10 +9,18 @@ p { margin: 0; color: var(--dim); font-size: 0.85rem; line-height: 1.15 }
 .invitation { display: flex; align-items: center; height: 32px }
 .tools { display: flex; gap: 4px }
 
+/* Undo is offered in the invitation's place, where it covers no control. */
+header:has(:global(.toast)) .invitation { visibility: hidden }
+header :global(.toasts) { --toasts-inset: 7px 0 auto; width: max-content; margin: 0 auto }
+header :global(.toast) { margin: 0; padding: 2px 2px 2px 12px; border-color: var(--gold) }
+header :global(.toast button) { margin: 0; padding: 0 18px }
+header :global(.toast-dismiss) { display: none }
+
 @media (max-width: 700px) {
   header { grid-template-columns: 1fr auto; column-gap: 4px }
   h1 { font-size: 1.15rem }
   .invitation { grid-area: 2 / 1 / 3 / 3; justify-content: center }
+  header :global(.toasts) { --toasts-inset: 51px 0 auto }
   .invitation button { flex: 1 }
   .tools > :global(button) { padding: 0 6px; font-size: 0.78rem }
 }

@@ -5,7 +5,7 @@ import ../machine/wav { wav_of }
 import ../state/engine
 import ../state/speakers
 import ../state/splicing
-import ./discarding { DiscardButton }
+import ./discarding { DiscardButton, UndoOffer }
 import ./help { Help }
 
 action save_loop() {
@@ -30,6 +30,7 @@ pub view Masthead() {
         </p>
       }
     </div>
+    <UndoOffer/>
     <div class="tools">
       <DiscardButton
         data-tip="Throw away the loop and any offcut, and start on blank tape."
