@@ -77,3 +77,22 @@ test "each head is drawn at its own distance, with or without an offcut" {
   wait(2s)
   expect head_places(tab) == [(374.0, 85.0), (597.0, 85.0), (522.0, 85.0)]
 }
+
+test "a head stops at the record head, and follows again when the pointer comes back" {
+  tab = open_deck()
+  tab.point_at(css("#deck"), 374.0, 35.0)
+  tab.pointer_down()
+  for (x, y, delay) in [
+    (200.0, 35.0, "0.10 s"),
+    (35.0, 225.0, "0.10 s"),
+    (374.0, 35.0, "0.30 s"),
+    (1165.0, 225.0, "1.96 s"),
+    (975.0, 415.0, "2.40 s"),
+    (35.0, 225.0, "4.36 s"),
+    (374.0, 35.0, "4.70 s"),
+    (35.0, 225.0, "4.36 s"),
+  ] {
+    tab.point_at(css("#deck"), x, y)
+    expect tab.texts(css(".delay"))[0] == delay
+  }
+}
