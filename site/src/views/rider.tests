@@ -76,3 +76,32 @@ test "a press just beside a head or a blade takes it too, and gives it the arrow
     }
   }
 }
+
+// These go clockwise round the loop, from just after the record head.
+const circuit = [
+  (300.0, 30.0), (900.0, 30.0), (1170.0, 225.0), (950.0, 420.0), (250.0, 420.0), (30.0, 225.0),
+  (190.0, 30.0),
+]
+
+test "no head or blade ever moves against the pointer, however far round that goes" {
+  set_time_limit(5m)
+  label = labels[each(0..labels.size)]
+  tab = open_deck()
+  _ = take_hold(tab, label, 0.5)
+  var corner = 2
+  tab.point_at(css("#deck"), circuit[corner].0, circuit[corner].1)
+  for way in [1, -1] {
+    for _ in 0..2 * circuit.size {
+      before = distance_of(tab, label)
+      corner = (corner + way).floor_mod(circuit.size)
+      tab.point_at(css("#deck"), circuit[corner].0, circuit[corner].1)
+      expect (distance_of(tab, label) - before) * way >= 0
+    }
+
+    expect (distance_of(tab, label) - 76_800) * way > 70_000
+  }
+}
+
+fn distance_of(tab: BrowserTab, label: Str) -> Int {
+  tab.attribute(label, "aria-valuenow")?.to_int() else panic("it's a slider")
+}
