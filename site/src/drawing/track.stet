@@ -69,6 +69,24 @@ pub fn Track.distance_near(self, point: Point) -> Int {
   ((straights + turn * radius) / @scale).round().to_int_clamped()
 }
 
+// A pointer is a lap ahead once it has passed the record head going forward, and a lap behind if it
+// was going backward. It comes back by passing that again, or by crossing the middle of the loop.
+pub fn Track.laps_after(self, laps: Int, from: Point, to: Point) -> Int {
+  (x, y) = (reel_center.x - from.x, reel_center.y - from.y)
+  (across, down) = (to.x - from.x, to.y - from.y)
+  passes_head = (x > 0.0) != (x > across) and down * x / across < y
+  crosses_middle = (y > 0.0) != (y > down) and x < across * y / down < x + @straight
+  if crosses_middle {
+    return if passes_head and across < 0.0 { -1 } else { 0 }
+  }
+
+  if passes_head {
+    (laps + if across > 0.0 { 1 } else { -1 }).clamp(-1, 1)
+  } else {
+    laps
+  }
+}
+
 // The angle of a point round a center, clockwise from straight up, from 0 to a full turn.
 pub fn turn_toward(point: Point, center: Point) -> F64 {
   (point.x - center.x).atan2(center.y - point.y).floor_mod(2.0 * pi)

@@ -18,3 +18,24 @@ test "a point beside the tape leads back to its distance" {
     }
   }
 }
+
+// The laps that a pointer has gained by going through these points.
+fn laps_along(points: [(F64, F64)]) -> Int {
+  path = points.map(((x, y)) => Point { x, y })
+  var laps = 0
+  for i in 1..path.size {
+    laps = Track(full_length).laps_after(laps, path[i - 1], path[i])
+  }
+
+  laps
+}
+
+test "a pointer gains or loses a lap only at the record head, and can come back across the middle" {
+  expect laps_along([(374.0, 35.0), (225.0, 35.0)]) == 0
+  expect laps_along([(374.0, 35.0), (225.0, 35.0), (224.0, 35.0)]) == -1
+  expect laps_along([(224.0, 35.0), (225.0, 35.0)]) == 1
+  expect laps_along([(374.0, 35.0), (374.0, 415.0), (35.0, 225.0)]) == 0
+  expect laps_along([(374.0, 35.0), (35.0, 225.0), (374.0, 415.0)]) == -1
+  expect laps_along([(374.0, 35.0), (35.0, 225.0), (374.0, 415.0), (374.0, 35.0)]) == 0
+  expect laps_along([(100.0, 100.0), (600.0, 400.0)]) == 0
+}

@@ -11,8 +11,9 @@ import ./splicing
 pub type Part = reel | head(HeadName) | blade(Blade)
 
 // `last` is where the pointer was, once the deck has heard from it. A head or a blade stays `lead`
-// samples ahead of the pointer, as it was when it was taken hold of.
-type Grip { part: Part, last: Point? = none, lead: Int = 0 }
+// samples ahead of the pointer, as it was when it was taken hold of. `laps` is 0 unless the pointer
+// has gone past the record head, where the part has to stop.
+type Grip { part: Part, last: Point? = none, lead: Int = 0, laps: Int = 0 }
 
 var grips = Map<Int, Grip>()
 
@@ -27,13 +28,18 @@ pub fn grab(event: PointerEvent, part: Part) {
 pub fn move(pointer: Int, point: Point) {
   grip = @grips.get(pointer) else return
   under = layout.path.distance_near(point)
+  length = engine.seen.length
   last = grip.last else {
-    @grips[pointer] = Grip { ..grip, last: point, lead: drawn_at(grip.part) - under }
+    // A part that's close to the record head can be held from the other side of that.
+    ahead = drawn_at(grip.part) - under
+    laps = (ahead + length / 2).floor_div(length)
+    @grips[pointer] = Grip { ..grip, last: point, lead: ahead - laps * length, laps }
     return
   }
 
-  @grips[pointer] = Grip { ..grip, last: point }
-  distance = (under + grip.lead).floor_mod(engine.seen.length)
+  laps = layout.path.laps_after(grip.laps, last, point)
+  @grips[pointer] = Grip { ..grip, last: point, laps }
+  distance = under + laps * length + grip.lead
   match grip.part {
     :reel => reel.turn(last, point)
     :head(name) => heads.move(name, distance)
