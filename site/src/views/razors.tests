@@ -61,3 +61,14 @@ test "the splices of a flipped stretch are drawn under the blades that cut it" {
   wait(500ms)
   expect gap_to_splice(tab, "First blade") < 5.0 and gap_to_splice(tab, "Second blade") < 5.0
 }
+
+fn hold_second_blade(tab: BrowserTab) { tab.finger_down(css("#deck"), 301.0, 292.0) }
+
+test "a cut releases the second blade, which then can't push the first" {
+  tab = open_deck()
+  hold_second_blade(tab)
+  expect tab.attribute(css(".held"), "aria-label") == "Second blade"
+  tab.press("x")
+  tab.finger_move(css("#deck"), 900.0, 200.0)
+  expect tab.attribute("First blade", "aria-valuenow") == "61440"
+}
