@@ -72,3 +72,25 @@ test "a cut releases the second blade, which then can't push the first" {
   tab.finger_move(css("#deck"), 900.0, 200.0)
   expect tab.attribute("First blade", "aria-valuenow") == "61440"
 }
+
+test "however the second blade leaves the deck, the finger that held it moves nothing more" {
+  set_time_limit(3m)
+  (first, then) = each(("x", "v"), ("x", "b"), ("x", "c"), ("Throw away", "v"), ("Fresh tape", "c"))
+  tab = open_deck()
+  if first == "x" {
+    hold_second_blade(tab)
+    tab.press("x")
+  } else {
+    for step in ["Cut", first] { tab.click(step) }
+    wait(1s)
+    (x, y) = place_of(tab, "Second blade")
+    tab.finger_down(css("#deck"), x, y)
+    expect tab.attribute(css(".held"), "aria-label") == "Second blade"
+    tab.press_in("Undo", "enter")
+  }
+
+  tab.press(then)
+  before = tab.attribute("First blade", "aria-valuenow")
+  tab.finger_move(css("#deck"), 1150.0, 200.0)
+  expect tab.attribute("First blade", "aria-valuenow") == before and tab.count(css(".held")) == 0
+}
