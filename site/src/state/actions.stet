@@ -1,6 +1,7 @@
 // The keyboard shortcuts, which keep clear of the letters that play notes.
 import widgets/shortcuts { Command }
 import ../machine/controls { HeadName }
+import ./dragging
 import ./engine
 import ./heads
 import ./playing
@@ -44,7 +45,11 @@ pub fn run(chosen: Action) {
   }
 
   match chosen {
-    :cut => splicing.cut()
+    :cut => {
+      // A quick splice may follow before the page has seen the offcut.
+      if splicing.can_cut { dragging.let_go_of_second_blade() }
+      splicing.cut()
+    }
     :flip => engine.send(:flip)
     :splice_back => engine.send(:splice_back)
     :splice_at_blade => splicing.splice_at_blade()

@@ -61,6 +61,15 @@ pub fn let_go(pointer: Int) {
   if grip.part is :reel { reel.set_gripped(false) }
 }
 
+pub fn let_go_of_second_blade() { @grips.retain((_, grip) => grip.part is not :blade(:second)) }
+
+// That blade leaves the deck whenever there's an offcut, as there may be after Undo.
+task follow_block {
+  run while splicing.has_offcut
+
+  let_go_of_second_blade()
+}
+
 pub fn let_go_of_all() {
   for pointer in @grips.keys() { let_go(pointer) }
 }
