@@ -113,3 +113,18 @@ test "a cut moves the idler and any head that's in the way, and a splice moves t
   expect idler_x(tab) == "975"
   expect tab.texts(css(".delay")) == ["0.30 s", "0.75 s", "4.00 s"]
 }
+
+fn widen_blades(tab: BrowserTab) {
+  for _ in 0..18 { tab.press_in("Second blade", "right") }
+}
+
+test "the block says to move the blades closer only if that would help" {
+  tab = open_deck()
+  is_shortest = each(true, false)
+  if is_shortest { widen_blades(tab) }
+  for step in ["Cut", "Throw away"] { tab.click(step) }
+  widen_blades(tab)
+  expect lap(tab) == if is_shortest { "2.74 s" } else { "3.60 s" }
+  expect tab.has_text(css(".groove"), "Move the blades closer") != is_shortest
+  expect tab.has_text(css(".groove"), "The loop is too short to cut.") == is_shortest
+}
