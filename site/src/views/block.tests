@@ -128,3 +128,20 @@ test "the block says to move the blades closer only if that would help" {
   expect tab.has_text(css(".groove"), "Move the blades closer") != is_shortest
   expect tab.has_text(css(".groove"), "The loop is too short to cut.") == is_shortest
 }
+
+test "on every loop near the shortest, the block's advice says whether the blades can find a cut" {
+  set_time_limit(5m)
+  tab = open_deck()
+  for _ in 0..each(14..19) { tab.press_in("Second blade", "right") }
+  for step in ["Cut", "Throw away"] { tab.click(step) }
+  is_advised = tab.has_text(css(".groove"), "Move the blades closer")
+
+  // This closes the blades up, and then pushes them along the loop together.
+  var can_cut = false
+  for _ in 0..40 {
+    tab.press_in("Second blade", "left")
+    can_cut = can_cut or tab.is_enabled("Cut")
+  }
+
+  expect is_advised == can_cut
+}
