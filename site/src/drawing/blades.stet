@@ -45,10 +45,16 @@ pub fn Blades.stretch(self, length: Int) -> Stretch {
   claim (result.near - @first * length / whole).abs() <= mark_length / 2
   claim (result.far - @second * length / whole).abs() <= mark_length / 2
 
-  // Wherever they are, a fresh loop can be cut.
+  // Wherever they are, a fresh loop can be cut, and one that's called too short can't.
   claim if length == full_length { can_spare(length, result) }
+  claim if is_too_short(length) { not can_spare(length, result) }
 
   Stretch { near: distance_of(@first, length), far: distance_of(@second, length) }
+}
+
+// Whether the loop can't spare even the fewest marks that ever lie between the blades.
+pub fn is_too_short(length: Int) -> Bool {
+  length - narrowest * length / whole / mark_length * mark_length < least_length
 }
 
 // Cutting a whole number of marks leaves the rest evenly spaced.

@@ -17,3 +17,10 @@ test "wherever the blades are put, a fresh loop can be cut" (moves: List<(Blade,
     expect can_spare(full_length, blades.stretch(full_length))
   }
 }
+
+test "a loop of any length that isn't called too short can be cut from some placing" {
+  for length in least_length..=full_length by mark_length {
+    placings = List.filled_by(100, i => Blades { first: narrowest + i, second: 2 * narrowest + i })
+    expect placings.any(blades => can_spare(length, blades.stretch(length))) != is_too_short(length)
+  }
+}

@@ -1,5 +1,6 @@
 // The splicing block, where an offcut waits to be flipped, spliced in or thrown away.
 import icons { Icon }
+import ../drawing/blades { is_too_short }
 import ../drawing/strokes { draw, tape_width }
 import ../drawing/track { Point, Spot }
 import ../state/engine
@@ -21,6 +22,8 @@ live advice = if splicing.has_offcut {
 } else if splicing.can_cut {
   length = seconds(splicing.stretch.far - splicing.stretch.near)
   "Cut takes out the {length} between the blue blades."
+} else if is_too_short(engine.seen.length) {
+  "The loop is too short to cut. Start on fresh tape to cut again."
 } else {
   "The loop can't spare that much. Move the blades closer, or start on fresh tape."
 }

@@ -96,7 +96,7 @@ test "a short loop refuses a long cut, and fresh tape starts over" {
   }
 
   expect lap(tab) == "2.70 s" and tab.is_disabled("Cut")
-  expect tab.has_text(role(:status), "The loop can't spare that much.")
+  expect tab.has_text(role(:status), "The loop is too short to cut.")
   tab.click("Fresh tape")
   expect lap(tab) == "4.80 s" and tab.is_enabled("Cut") and tab.count(css(".marks path")) == 0
 }
