@@ -65,7 +65,8 @@ export async function withPage(site, prepare, steps) {
     await send("Page.addScriptToEvaluateOnNewDocument", { source: `(${prepare})()` })
     await send("Page.navigate", { url: `http://127.0.0.1:${server.address().port}/` })
     const run = async (code) => {
-      const { result } = await send("Runtime.evaluate", { expression: `(${code})()` })
+      const expression = `(${code})()`
+      const { result } = await send("Runtime.evaluate", { expression, returnByValue: true })
       return result.value
     }
     await steps({
@@ -77,6 +78,11 @@ export async function withPage(site, prepare, steps) {
           await sleep(50)
         }
         throw new Error(`It never happened that ${what}.`)
+      },
+      async click(x, y) {
+        for (const type of ["mousePressed", "mouseReleased"]) {
+          await send("Input.dispatchMouseEvent", { type, x, y, button: "left", clickCount: 1 })
+        }
       },
       hold: (key) => sendKey("keyDown", key),
       press: (key, overrides) =>
