@@ -20,5 +20,19 @@ async function pressRider(page, index, share) {
 await withPage(process.env.SITE, findRings, async (page) => {
   await page.eventually("the page opens", () => riders().length === 5)
   await pressRider(page, 0, 1.3)
-  await page.eventually("a press beside head 1 leaves no ring", isFocused(0, false))
+  await page.eventually("a press beside a blade leaves no ring", isFocused(0, false))
+
+  const pressTab = (modifiers) =>
+    page.press("Tab", { code: "Tab", windowsVirtualKeyCode: 9, modifiers })
+  for (let index = 0; index < 5; index++) {
+    for (const share of [0.5, 1.3]) {
+      await pressRider(page, index, share)
+      await page.press("a")
+      await page.eventually("a note after a press brings no ring", isFocused(index, false))
+      for (const modifiers of [0, 8]) await pressTab(modifiers)
+      await page.eventually("Tab brings one", isFocused(index, true))
+      await pressRider(page, index, share)
+      await page.eventually("a press takes it away", isFocused(index, false))
+    }
+  }
 })
