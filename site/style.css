@@ -71,8 +71,8 @@ main button:is([aria-pressed="true"], .primary:enabled) {
 
 svg text { font-weight: 700; text-anchor: middle; dominant-baseline: central }
 svg [tabindex] { cursor: grab }
-svg [tabindex]:focus:not(:focus-visible) { outline: none }
-svg [tabindex]:focus-visible { outline: 2px dashed var(--print) }
+svg [tabindex]:focus { outline: none }
+svg [tabindex]:focus-visible:not(.pressed) { outline: 2px dashed var(--print) }
 svg .held { cursor: grabbing }
 
 /* Unless it's on a touch screen, a button shows its shortcut in a corner. */

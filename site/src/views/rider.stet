@@ -6,6 +6,14 @@ import ../state/layout
 // An arrow key moves it by this many samples, which is a twentieth of a second.
 const nudge = 1600
 
+// The part that a pointer has given the focus. It gets no ring, whatever keys are played next.
+var pressed: Part? = none
+
+fn grab(event: PointerEvent, part: Part) {
+  @pressed = part
+  dragging.grab(event, part)
+}
+
 // How long this much tape takes to go by, at the speed that's set.
 pub fn seconds(samples: Int) -> Text {
   "{(F64(samples) / F64(engine.controls.samples_a_second())).to_fixed(2)} s"
@@ -40,7 +48,7 @@ fn id_of(part: Part) -> Text {
 pub view Reach(part: Part, children: view()) {
   <g
     style.cursor={if dragging.is_held(part) { "grabbing" } else { "grab" }}
-    on.pointerdown={dragging.grab(event, part)}
+    on.pointerdown={grab(event, part)}
     on.pointermove={}
     on.mousedown.prevent={Window.focus("rider-{id_of(part)}")}
   >
@@ -58,7 +66,9 @@ pub view Rider(part: Part, distance: Int, on.nudge: Int, children: view(), ...g)
     aria-valuenow={distance}
     aria-valuetext="{seconds(distance)} after the record head"
     class.held={dragging.is_held(part)}
-    on.pointerdown={dragging.grab(event, part)}
+    class.pressed={@pressed == part}
+    on.blur={if @pressed == part { @pressed = none }}
+    on.pointerdown={grab(event, part)}
     on.pointermove={}
     on.keydown={
       match event.key {
