@@ -37,6 +37,18 @@ pub fn open_stopped_deck() -> BrowserTab {
   tab
 }
 
+// The lap is 2.74 s, and the cut has pushed heads 2 and 3 back to its end.
+pub fn open_shortest_loop() -> BrowserTab {
+  tab = open_deck()
+  for (part, nudges) in [("Head 2", 46), ("Head 3", 38), ("Second blade", 18)] {
+    for _ in 0..nudges { tab.press_in(part, "right") }
+  }
+
+  tab.click("Cut")
+  wait(2s)
+  tab
+}
+
 pub fn saved_samples(tab: BrowserTab) -> List<u16> {
   tab.click("Save loop")
   file = tab.downloads().last() else panic("nothing was saved")

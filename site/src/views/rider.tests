@@ -1,5 +1,5 @@
 import test_tabs { BrowserTab, css, wait }
-import ../helpers { NoSoundCard, open_deck, place_of }
+import ../helpers { NoSoundCard, open_deck, open_shortest_loop, place_of }
 import ../state/speakers { SoundCard }
 
 with test_tabs, SoundCard = NoSoundCard {}
@@ -104,4 +104,15 @@ test "no head or blade ever moves against the pointer, however far round that go
 
 fn distance_of(tab: BrowserTab, label: Str) -> Int {
   tab.attribute(label, "aria-valuenow")?.to_int() else panic("it's a slider")
+}
+
+test "either of two heads that a cut has pushed together can be dragged away first" {
+  set_time_limit(5m)
+  tab = open_shortest_loop()
+  tab.resize(each(390, 1280), 800)
+  expect tab.texts(css(".delay")) == ["0.30 s", "2.64 s", "2.64 s"]
+  (dragged, left) = each(("Head 2", "Head 3"), ("Head 3", "Head 2"))
+  _ = take_hold(tab, dragged, 0.5)
+  tab.point_at(css("#deck"), 30.0, 300.0)
+  expect distance_of(tab, dragged) < 80_000 and distance_of(tab, left) == 84_480
 }
