@@ -116,3 +116,31 @@ test "either of two heads that a cut has pushed together can be dragged away fir
   tab.point_at(css("#deck"), 30.0, 300.0)
   expect distance_of(tab, dragged) < 80_000 and distance_of(tab, left) == 84_480
 }
+
+test "wherever all three heads meet, each can be read and grabbed, and keeps its delay" {
+  set_time_limit(5m)
+  tab = open_deck()
+  tab.resize(each(390, 1280), 800)
+  for (x, y) in circuit {
+    for label in labels[..3] {
+      _ = take_hold(tab, label, 0.5)
+      tab.point_at(css("#deck"), x, y)
+      tab.pointer_up()
+    }
+
+    delays = tab.texts(css(".delay"))
+    wait(1s)
+    for label in labels[..3] {
+      // If a press at each end of its tag reaches it, nothing lies over its number.
+      for share in [0.25, 0.75] {
+        _ = take_hold(tab, label, share)
+        expect tab.attribute(css(".held"), "aria-label") == label
+        tab.pointer_up()
+      }
+    }
+
+    expect tab.texts(css(".delay")) == delays
+    tab.reload()
+    tab.set_frame_rate(10)
+  }
+}
