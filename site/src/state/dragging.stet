@@ -48,7 +48,7 @@ pub fn move(pointer: Int, point: Point) {
 }
 
 // How far a part is from the record head, which is on the reel.
-pub fn drawn_at(part: Part) -> Int {
+fn drawn_at(part: Part) -> Int {
   match part {
     :reel => 0
     :head(name) => engine.seen.heads[Int(name)].distance

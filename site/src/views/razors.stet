@@ -20,7 +20,7 @@ pub view CuttingMat() {
 }
 
 pub view RazorReach(blade: Blade) {
-  <Reach part={:blade(blade)}>
+  <Reach part={:blade(blade)} distance={splicing.distance(blade)}>
     <rect class="reach" x="-32" y="-28" width="64" height="116" fill="transparent"/>
   </Reach>
 }

@@ -45,14 +45,14 @@ fn id_of(part: Part) -> Text {
 
 // An unseen margin that makes a rider easier to take hold of. It's drawn apart from its rider, so
 // that it can lie under all of them.
-pub view Reach(part: Part, children: view()) {
+pub view Reach(part: Part, distance: Int, children: view()) {
   <g
     style.cursor={if dragging.is_held(part) { "grabbing" } else { "grab" }}
     on.pointerdown={grab(event, part)}
     on.pointermove={}
     on.mousedown.prevent={Window.focus("rider-{id_of(part)}")}
   >
-    <OnTape distance={dragging.drawn_at(part)}>children()</OnTape>
+    <OnTape distance={distance}>children()</OnTape>
   </g>
 }
 

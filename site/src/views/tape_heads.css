@@ -1,6 +1,6 @@
 .casing { stroke: #3a403b; stroke-width: 2; stroke-linejoin: round }
 .tag { fill: var(--lit) }
-.gap { stroke: var(--lit); stroke-width: 3 }
+.gap { fill: none; stroke: var(--lit); stroke-width: 3 }
 .glow { fill: var(--lit); opacity: 0.45; pointer-events: none }
 .name { fill: #17130a; font-size: 21px }
 
@@ -26,4 +26,5 @@
   .name { font-size: 36px }
   .record .name { font-size: 24px }
   .delay { font-size: 30px }
+  .notice { font-size: 22px }
 }
