@@ -1,5 +1,6 @@
-import test_tabs { BoundingBox, BrowserTab, css }
-import ../helpers { NoSoundCard, open_shortest_loop }
+import test_tabs { BoundingBox, BrowserTab, css, wait }
+import ../drawing/track { Track }
+import ../helpers { NoSoundCard, open_deck, open_shortest_loop }
 import ../state/speakers { SoundCard }
 
 with test_tabs, SoundCard = NoSoundCard {}
@@ -44,5 +45,35 @@ test "no words are half covered on the shortest loop" {
   for pixels in [1280, 390] {
     tab.resize(pixels, 800)
     expect covered_words(tab) == []
+  }
+}
+
+test "no words are half covered as the heads go round together, on a loop of any length" {
+  set_time_limit(5m)
+  tab = open_deck()
+  expect tab.texts(css(".hints text, .model")).size == 5
+  for i, x in [374.0, 597.0, 820.0] { tab.finger_down(css("#deck"), x, 31.0, finger: i + 1) }
+  for length in [153_600, 115_200, 86_400] {
+    for distance in 3000..length by 12_000 {
+      point = Track(length).spot(distance).point
+      for finger in 1..=3 {
+        tab.finger_move(css("#deck"), point.x, point.y, finger: finger)
+      }
+
+      wait(500ms)
+      for pixels in [390, 1280] {
+        tab.resize(pixels, 800)
+        expect covered_words(tab) == []
+      }
+    }
+
+    // This takes the heads back across the middle of the loop.
+    for finger in 1..=3 {
+      for y in [365.0, 85.0] { tab.finger_move(css("#deck"), 300.0, y, finger: finger) }
+    }
+
+    if tab.is_disabled("Cut") { continue }
+    for step in ["Cut", "Throw away"] { tab.press_in(step, "enter") }
+    wait(1s)
   }
 }

@@ -5,5 +5,5 @@
 .ruler { stroke: #a3967a; stroke-width: 9; stroke-dasharray: 2 18 }
 
 @media (max-width: 600px) {
-  .hints, .model { display: none }
+  .hints text, .model { display: none }
 }
