@@ -18,7 +18,7 @@ body { min-height: 100dvh; background: radial-gradient(ellipse at top, #29322a, 
 
 /* The deck narrows in a low window, so that the keyboard stays in view below it. */
 main {
-  --width-that-fits: calc((100dvh - 372px) * 2.67);
+  --width-that-fits: calc((100dvh - 392px) * 2.67);
 
   display: grid;
   grid-template-columns: minmax(0, 1fr);

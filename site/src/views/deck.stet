@@ -11,7 +11,7 @@ import ./faceplate { Faceplate }
 import ./gauges { Gauges }
 import ./marks { Marks }
 import ./razors { CuttingMat, Razor, RazorReach }
-import ./tape_heads { HeadReach, PlaybackHead, RecordHead }
+import ./tape_heads { HeadGlow, HeadReach, PlaybackHead, RecordHead }
 import ./wheels { Idler, Reel }
 
 live drawing = draw(engine.seen.marks, index => layout.path.spot(engine.seen.distance_of(index)))
@@ -37,6 +37,7 @@ pub view Deck() {
       <path class="tape" d={layout.path.outline()} stroke-width={tape_width}/>
       <Marks drawing={@drawing}/>
       <Reel/>
+      for name in HeadName.all { <HeadGlow name={name}/> }
       <RecordHead/>
       for blade in @blades { <RazorReach blade={blade}/> }
       for name in HeadName.all { <HeadReach name={name}/> }

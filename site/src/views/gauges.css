@@ -1,9 +1,10 @@
-/* They sit in the margin below the tape, where a head can slide over them. */
+/* They sit below the heads' path, and over any glow. */
 dl {
+  position: relative;
   display: flex;
   justify-content: center;
   gap: 28px;
-  margin: calc(-0.034 * var(--deck-width)) 0 0;
+  margin: 0;
   padding-bottom: 11px;
 }
 
@@ -43,7 +44,7 @@ dd {
 #limiter.reined { background: var(--red); color: #17130a }
 
 @media (max-width: 860px) {
-  dl { gap: 6px; margin-top: 0; padding-bottom: 8px }
+  dl { gap: 6px; padding-bottom: 8px }
   dl > div { flex-direction: column-reverse; gap: 2px }
   dd { gap: 1px; font-size: 0.8rem }
   .bar { width: 3px }

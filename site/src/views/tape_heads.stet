@@ -27,13 +27,25 @@ pub view HeadReach(name: HeadName) {
   </Reach>
 }
 
+// It's drawn apart from its head, so that it never lies over another's number.
+pub view HeadGlow(name: HeadName) {
+  live is_on = engine.controls.head(name).is_on
+  live glow = if @is_on { strength(engine.seen.heads[Int(name)].peak) } else { 0.0 }
+
+  <OnTape distance={layout.casings[Int(name)]}>
+    <circle
+      class="glow head-{name.name}"
+      cy="-50"
+      r={if @glow > 0.0 { 24.0 + 30.0 * @glow } else { 0.0 }}
+    />
+  </OnTape>
+}
+
 // It's drawn where the machine has it, a little behind the pointer, so it's over what it plays.
 pub view PlaybackHead(name: HeadName) {
-  live reading = engine.seen.heads[Int(name)]
   live casing = layout.casings[Int(name)]
   live setting = heads.distance(name)
   live is_on = engine.controls.head(name).is_on
-  live glow = if @is_on { strength(@reading.peak) } else { 0.0 }
 
   <Rider
     part={:head(name)}
@@ -42,11 +54,8 @@ pub view PlaybackHead(name: HeadName) {
     aria-label="Head {name.number}"
   >
     <g class="head-{name.name}" class.muted-head={not @is_on}>
-      <Gap distance={@reading.distance} casing={@casing}/>
-      <OnTape distance={@casing}>
-        <circle class="glow" cy="-50" r={if @glow > 0.0 { 24.0 + 30.0 * @glow } else { 0.0 }}/>
-        <Casing/>
-      </OnTape>
+      <Gap distance={engine.seen.heads[Int(name)].distance} casing={@casing}/>
+      <OnTape distance={@casing}><Casing/></OnTape>
       <Caption distance={@casing} out={54.0} class="name">"{name.number}"</Caption>
       <Caption distance={layout.delays[Int(name)]} out={-52.0} class="delay">
         {seconds(@setting)}

@@ -44,7 +44,7 @@ test "two fingers move two heads, until they're interrupted" {
 
 test "a head lights up only when a mark reaches it" {
   tab = open_deck()
-  lit = css("g:has(> g > .glow:not([r='0'])) .name")
+  lit = css(".glow:not([r='0'])")
   tab.click("Riff")
   tab.type("Feedback", "0")
   wait(2s)
@@ -57,11 +57,11 @@ test "a head lights up only when a mark reaches it" {
   wait(200ms)
   expect tab.count(lit) == 0
   wait(200ms)
-  expect tab.texts(lit) == ["1"]
+  expect tab.attribute(lit, "class") == "glow head-one"
   wait(500ms)
-  expect tab.texts(lit) == ["2"]
+  expect tab.attribute(lit, "class") == "glow head-two"
   wait(400ms)
-  expect tab.texts(lit) == ["3"]
+  expect tab.attribute(lit, "class") == "glow head-three"
 }
 
 fn head_places(tab: BrowserTab) -> List<(F64, F64)> {
