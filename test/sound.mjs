@@ -44,6 +44,17 @@ await withPage(process.env.SITE, tapSpeakers, async (page) => {
   await eventually("flipped tape is spliced in", () =>
     document.querySelector("#deck .flipped").getAttribute("d"))
 
+  // These wait for the heads to lift, which the audio thread has to do by itself.
+  const click = (name) => page.run(`() =>
+    [...document.querySelectorAll("button")].find((it) => it.innerText === "${name}").click()`)
+  await page.press("x")
+  await eventually("it's cut again", isCut)
+  await click("Fresh tape")
+  await eventually("fresh tape comes with Undo", () =>
+    document.querySelector("#lap").innerText === "4.80 s" && !!document.querySelector(".toast"))
+  await click("Undo")
+  await eventually("Undo brings the cut loop back", isCut)
+
   await page.hold("a")
   await page.run(() => {
     const fader = document.querySelector("[aria-label=Feedback]")
