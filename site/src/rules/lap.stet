@@ -5,24 +5,27 @@ import ./tape { Tape }
 // A dip takes in this many samples on each side of its join.
 const dip_reach = 160
 
-// Whether the sound may jump between this sample and the one before it.
-fn has_join_before(tape: Tape, index: Int, is_recording: Bool) -> Bool {
-  require 0 <= index < tape.length()
+// The audio thread looks for splices this many samples at a time, since most tape has none.
+const search_span = 320
 
-  previous = if index == 0 { tape.length() - 1 } else { index - 1 }
-  (is_recording and previous == tape.at)
-    or tape.grain_between(tape.samples[previous], tape.samples[index], 1) is none
+fn has_splice(tape: Tape, first: Int, last: Int) -> Bool {
+  tape.grain(tape.at - last, tape.at - first) is none
 }
 
-// Each of the `joins` is the index of the sample that follows it.
+// Each of the `joins` is how many samples come before it.
 pub data Lap { levels: List<Level>, joins: List<Size> }
 
 pub fn Lap.of(tape: Tape, is_recording: Bool) -> Lap {
   claim result.levels == tape.samples.map(sample => sample.level)
 
   var joins = List<Size>()
-  for index in 0..tape.length() {
-    if has_join_before(tape, index, is_recording) { joins.push(index) }
+  if is_recording { joins.push(tape.at + 1) }
+  for start in 0..tape.length() by search_span {
+    end = min(start + search_span, tape.length())
+    if not has_splice(tape, start, end) { continue }
+    for index in start..end {
+      if has_splice(tape, index, index + 1) { joins.push(index + 1) }
+    }
   }
 
   Lap { levels: tape.samples.map(sample => sample.level), joins }
