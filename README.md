@@ -28,49 +28,63 @@ needs https or a local address. Without it, the page says so and the tape runs i
   Throw away. Undoing Fresh tape restores the loop, its marks, its splices and any offcut, in place
   of anything recorded since. Undoing Throw away returns the offcut the same way round, and leaves
   the loop alone. A double click counts once. After a click or a touch, Space and Enter press none
-  of the three, though they do after Tab. A reload keeps nothing.
+  of the three, though they do after Tab. A cut that's refused doesn't end the offer. A reload
+  keeps nothing.
 - **An offcut that's spliced in flipped is spared** on its first pass under the record head. It's
-  neither faded nor darkened, though notes and feedback are added to it.
+  neither faded nor darkened, though notes and feedback are added to it. A pass with Record off
+  counts as its first, but winding it past by hand doesn't.
 - **Recording pauses** while a pointer holds the reel or the tape runs backward. The record head
   shows that, and the Record switch stays as it's set. Notes are still heard.
 - **No cut or splice clicks.** An edit may wait up to 10 ms for the heads to lift, and none is
-  dropped or reordered.
+  dropped or reordered. They don't lift for an edit that's behind all three.
 - **A saved loop dips** for 160 samples on each side of a splice, and of the record head if that was
   recording. Its length and its other samples are the tape's own. An offcut is left out.
 - **A dragged head or blade stops at the record head,** from either side, and follows again when
-  the pointer comes back.
+  the pointer comes back, whether past that head or across the middle of the loop.
+- **Nothing on the deck is half hidden.** Heads that meet are drawn side by side, each with a line
+  to the place that it plays. The machine's name and the hints are left out while the idler or a
+  head is in their way.
 
 ## The rules that it keeps
 
 **Cutting and splicing lose no sample.** These are proved:
 
-- Every command but Throw away and Fresh tape leaves the same samples on the loop and the splicing
-  block together. No session without those two loses or doubles a bit of tape, though Record
-  still replaces the sound that's on it.
+- Every command but Throw away, Fresh tape and Undo leaves the same samples on the loop and the
+  splicing block together. No session without those three loses or doubles a bit of tape, though
+  Record still replaces the sound that's on it.
+- If no cut or Fresh tape is asked for in between, Undo brings back the very tape that Fresh tape
+  took off, or else the offcut, the same way round, to a loop that has only run on. It never brings
+  either back twice.
 - A cut takes just the stretch that it's given, and a splice puts the offcut just where it's told
   to. Both keep the order of the rest. Cutting and splicing straight back moves nothing.
 - Flip and Throw away leave the loop alone. Obeying a note, a switch, a fader or a turn of the reel
   doesn't touch the tape.
-- While the machine runs, the loop keeps its order, and only a sample that comes under the record
-  head can change. Once Record is off and that head has faded out, none does.
+- While the machine runs between edits, the loop keeps its order, and only a sample that comes under
+  the record head can change. Once Record is off and that head has faded out, none does. Nor does
+  any once a held reel has paused recording, however it's wound.
+- An edit is either made at once or put behind those that are waiting.
 - The page asks for an edit only from a shortcut or a button's action, and a piano key is never a
-  shortcut. Only the splicing block asks to throw the offcut away, and only the masthead asks for
-  fresh tape. These proofs rest on Stet's experimental model of pages.
+  shortcut. Only the splicing block asks to throw the offcut away, only the masthead asks for fresh
+  tape, and only its offer asks to undo. These proofs rest on Stet's experimental model of pages.
 - The blades are always on the loop and in order, and wherever they are, a fresh loop can be cut.
 
 It's only tested that each key and button has the right action, that the machine gets just the
 commands that were asked for, once and in order, that a cut or a splice falls where the blades are
-drawn, and that the tape moves as far as the reel.
+drawn, and that the tape moves as far as the reel. It's also only tested which edits wait, that
+those are made in order and within 10 ms, that recording pauses when it should and spares backward
+tape, and how long Undo is offered.
 
 **Flipping twice restores a stretch exactly.** That's proved for the whole machine, however long you
-wait between the flips, and whatever else you do that leaves the offcut on the block.
+wait between the flips, and whatever else you do that leaves the offcut on the block. Flips that
+come while another edit is waiting are only tested.
 
 **Each head plays only what's passing beneath it.** These are proved:
 
 - At every sample, each head is on the loop, and plays nothing louder than the two samples at its
   own place. No other sound on the loop or the block makes any difference to it.
 - It's silent unless the tape is moving past it. From a quarter of normal speed up, forward or
-  backward, it plays those samples in full, unless it has lifted off for a splice.
+  backward, it plays those samples in full, unless it has lifted off for a splice or an edit.
+- An edit that has waited is made only when all three heads are silent.
 - Each speaker's mix is the keyboard and the three heads, each through its own mute, and then the
   volume and a limiter. A muted head that has faded out adds nothing to either.
 
@@ -88,11 +102,21 @@ is in the room still depends on your own volume control.
 It isn't proved that the machine never panics, which would stop the sound. A few things are checked
 as it runs instead, such as that the tape is within a sample of its last whole step.
 
-The rest is only tested: the voices, the echoes' timing and darkening, the bend from the reel, the
-WAV file, and all else that the page draws and does with a key or a pointer. Page tests can't run
-the audio thread, so test/sound.mjs measures each of the built page's speakers in Chromium. The
-sound has been measured, but nobody has yet listened to it. test/layouts.mjs tries the shortcuts on
-other keyboards, and test/cleanup.mjs checks that the scripts' browser leaves nothing behind.
+Three smaller things are proved:
+
+- Saving changes no sample that's over 160 from a join that was found, and keeps the loop's length.
+  Finding the joins, and the dips themselves, are only tested.
+- A loop that's called too short can't be cut from any placing of the blades. That any other loop
+  can be is only tested.
+- The places that are worked out for the heads' casings keep their set gap from each other and from
+  the record head. That this gap is enough on the screen is only tested.
+
+The rest is only tested: the voices, the echoes' timing and darkening, sparing a flipped offcut, the
+bend from the reel, the WAV file, and all else that the page draws and does with a key or a pointer.
+Page tests can't run the audio thread, so test/sound.mjs measures each of the built page's speakers
+in Chromium. The sound has been measured, but no programmer has listened to it. test/layouts.mjs
+tries the shortcuts on other keyboards, test/focus.mjs looks for focus rings, and test/cleanup.mjs
+checks that the scripts' browser leaves nothing behind.
 
     stet prove --thorough
     stet test --thorough --scripts
@@ -108,22 +132,20 @@ other keyboards, and test/cleanup.mjs checks that the scripts' browser leaves no
   from 100% up it replaces that lap altogether.
 - The page opens with a riff playing in silence. The first touch turns the sound on, and the first
   note stops the riff.
-- Nothing is kept after a reload.
 
 ## The code
 
 | In site/src | |
 |-|-|
-| rules/ | The tape and its splices, the pickup and the limiter, with their claims. |
+| rules/ | The tape and its splices, the pickup, the limiter and the saved lap, with their claims. |
 | machine/ | The whole instrument as one plain value, which runs on the audio thread. sessions.stet has its claims about whole sessions. |
-| drawing/ | Where the tape, its marks, the blades and the keys lie. |
+| drawing/ | Where the tape, its marks, the heads, the blades and the keys lie. |
 | state/ | The page's vars. engine.stet runs the machine and sends it commands. |
 | views/ | The markup, with its styles and page tests. |
 
-It uses Stet's look, icons, dialog, tooltips and shortcuts. These parts were left out:
+It uses Stet's look, icons, dialog, toasts, tooltips and shortcuts. These parts were left out:
 
 - widgets/range_slider is straight, and the blades ride round a loop.
 - extra/gestures merges fingers into one pan or zoom, and here each finger holds its own part.
 - extra/undo keeps versions of a document, and the tape changes 32,000 times a second.
-- widgets/toasts go away, and the splicing block's advice has to stay.
 - The piano keys, `<` and `>` don't use widgets/shortcuts, since they have to hear a key's release.

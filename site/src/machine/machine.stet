@@ -76,8 +76,7 @@ pub fn Machine.obey(edit self, command: Command) {
 
 pub fn Machine.is_editing(self) -> Bool { not @waiting.is_empty() }
 
-// An edit shifts all the tape that's past it, and a cut may push back a head that's just short of
-// it.
+// An edit shifts all the tape past it, and a cut may push back a head that's just short of it.
 fn Machine.would_click(self, command: Command) -> Bool {
   has_offcut = not @tape.offcut.is_empty()
   start = match command {
