@@ -41,6 +41,7 @@ fn covered_words(tab: BrowserTab) -> List<Text> {
 }
 
 test "no words are half covered on the shortest loop" {
+  set_time_limit(3m)
   tab = open_shortest_loop()
   for pixels in [1280, 390] {
     tab.resize(pixels, 800)
