@@ -18,7 +18,8 @@ needs https or a local address. Without it, the page says so and the tape runs i
 - **Thumb the reel.** Hold it to stop the tape, or wind it either way. `<` and `>` slow and hurry it.
 - **Cut** (X) takes out what's between the two blue blades. **Flip** (C) turns it round. **Splice
   back** (V) returns it to its own join, and **Splice at blade** (B) puts it somewhere else. Flipped
-  tape is blue, and splices are white.
+  tape is blue, and splices are white. X and B may use the blades as they were last drawn, so one
+  that comes within about a frame of another edit falls where the blades were on the earlier loop.
 - Turn **Record** off to keep the loop from fading. **Save loop** downloads one lap as a WAV file,
   at the speed that's set.
 
@@ -44,6 +45,31 @@ needs https or a local address. Without it, the page says so and the tape runs i
 - **Nothing on the deck is half hidden.** Heads that meet are drawn side by side, each with a line
   to the place that it plays. The machine's name and the hints are left out while the idler or a
   head is in their way.
+
+## Keeping a performance
+
+- **Take** (7) starts a take and ends it. A take is what both speakers got, Volume included. Nothing
+  done to the tape interrupts it, and nor does hiding the tab. It waits while the browser has the
+  sound asleep. Take turns the sound on, and is disabled where there can be none.
+- **It starts 10 seconds early,** but never before the sound last came on or listening last stopped.
+  Opening silence, in which both speakers are under a thousandth of full scale, is cut to 0.25 s.
+  The first 160 samples fade in.
+- **It rings out** for 2 seconds after the second press, fading in a straight line while the
+  speakers play on. Presses do nothing meanwhile. At 4:58 it begins that fade by itself. A take
+  that's all silence isn't kept.
+- **The shelf holds three,** and Take refuses while it's full. Numbers count the takes that were
+  kept, and are never reused.
+- **Save take** downloads one as take-1.wav and so on, in stereo, with 16 bits and 32,000 samples a
+  second. It stays on the shelf. A save that has begun is finished, even if its take is discarded.
+- **Listen** plays a take in place of the instrument, at the Volume that's set, while the tape and
+  the riff wait. It ends at the take's end, on Stop, or when that take is discarded. A piano key,
+  Take, or any control of the instrument but Volume ends it too, and then acts as usual. Those
+  include the voices, the blades, Fresh tape and the tape's Undo, but not Save loop, Help, or letting
+  go of something. Each change fades, within 10 ms. Listen is disabled while a take is running.
+- **Discard** is guarded as Throw away is. Its own Undo is offered in the take's place on the shelf
+  for 30 seconds, or until the next Discard or the start of a take.
+- **Leaving or reloading asks first** if a take is running, or one on the shelf is unsaved. A reload
+  keeps nothing.
 
 ## The rules that it keeps
 
