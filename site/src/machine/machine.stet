@@ -1,5 +1,5 @@
 // The whole instrument. It's a plain value, so it runs the same on the audio thread as in a test.
-import ../rules/level { for_speaker }
+import ../rules/level { Level, for_speaker }
 import ../rules/tape { Ink, Sample, Stretch, Tape, can_spare, full_length }
 import ./controls { Controls, clearance }
 import ./head { Head }
@@ -190,20 +190,29 @@ spec fn Machine.has_only_run_since(self, before: Machine) -> Bool {
     and if before.is_only_playing() { @is_only_playing() and @tape.samples == before.tape.samples }
 }
 
-// Fills a block with left and right samples in turn. This is all that the speakers ever get.
+// Runs for one sample, and gives the left speaker's level and the right's.
+pub fn Machine.next(edit self) -> (Level, Level) {
+  claim if not old @is_editing() { @has_only_run_since(old self) }
+  claim @has_kept_every_bit_since(old self)
+
+  if @controls.is_riffing { @riff.advance(edit @synth, @motor.speed) }
+  note = @synth.next()
+  @run_tape(note)
+  levels = @mixer.mix(note, @heads, @controls)
+  @make_waiting_edits()
+  levels
+}
+
+// Fills a block with left and right samples in turn.
 pub fn Machine.fill(edit self, edit block: [F32]) {
   claim every i in 0..block.size / 2 * 2 { block[i].abs() <= 0.5 }
   claim if not old @is_editing() { @has_only_run_since(old self) }
   claim @has_kept_every_bit_since(old self)
 
   for frame in 0..block.size / 2 {
-    if @controls.is_riffing { @riff.advance(edit @synth, @motor.speed) }
-    note = @synth.next()
-    @run_tape(note)
-    (left, right) = @mixer.mix(note, @heads, @controls)
+    (left, right) = @next()
     block[frame * 2] = for_speaker(left)
     block[frame * 2 + 1] = for_speaker(right)
-    @make_waiting_edits()
   }
 }
 
