@@ -18,16 +18,23 @@ body { min-height: 100dvh; background: radial-gradient(ellipse at top, #29322a, 
 
 /* The deck narrows in a low window, so that the keyboard stays in view below it. */
 main {
-  --width-that-fits: calc((100dvh - 392px) * 2.67);
+  --width-that-fits: calc((100dvh - 394px) * 2.67);
 
   display: grid;
   grid-template-columns: minmax(0, 1fr);
   gap: 10px;
-  max-width: clamp(1000px, var(--width-that-fits) + 24px, 1500px);
+  max-width: calc(clamp(1000px, var(--width-that-fits) + 24px, 1500px) + var(--beside, 0px));
   margin: 0 auto;
   padding: 10px 12px;
   background: none;
   color: var(--cream);
+}
+
+/* A wide window has the takes beside the instrument, and any other has them below it. */
+@media (min-width: 1180px) {
+  main { --beside: 210px; grid-template: auto auto auto 1fr / minmax(0, 1fr) 200px }
+  main > header { grid-column: 1 / 3 }
+  .takes { grid-area: 2 / 2 / 5 / 3 }
 }
 
 .console { display: grid; grid-template-columns: 1fr 1.9fr 1fr; gap: 10px }

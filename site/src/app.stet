@@ -13,6 +13,7 @@ import ./views/discarding { UndoOffer }
 import ./views/keyboard { Keyboard }
 import ./views/masthead { Masthead }
 import ./views/panels { EchoPanel, MotorPanel }
+import ./views/shelf { Takes }
 
 with SoundCard = BrowserSoundCard {}
 
@@ -53,6 +54,7 @@ view Page() {
       <Keyboard/>
       <MotorPanel/>
     </div>
+    <Takes/>
     <tooltips.Tooltips/>
   </main>
 }

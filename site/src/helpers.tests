@@ -1,12 +1,19 @@
 // Steps and questions that the page tests share.
 import test_tabs { BrowserTab, css, open_tab, wait }
-import ./state/speakers { SoundCard }
+import ./state/speakers { Card, SoundCard }
 
 // With this, the machine runs on the page, by the test's clock.
 pub data NoSoundCard {}
 
 pub NoSoundCard is SoundCard {
-  fn is_present(self) -> Bool { false }
+  fn kind(self) -> Card { :absent }
+}
+
+// With this it does too, but the page believes that it's heard.
+pub data SimulatedSoundCard {}
+
+pub SimulatedSoundCard is SoundCard {
+  fn kind(self) -> Card { :simulated }
 }
 
 pub fn open_deck() -> BrowserTab {

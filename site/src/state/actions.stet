@@ -6,6 +6,7 @@ import ./engine
 import ./heads
 import ./playing
 import ./splicing
+import ./takes
 
 pub type Action =
   | cut
@@ -13,6 +14,7 @@ pub type Action =
   | splice_back
   | splice_at_blade
   | mute(HeadName)
+  | press_take
   | motor
   | record
   | riff
@@ -25,6 +27,7 @@ pub const commands: List<Command<Action>> = [
   Command { id: :mute(:one), label: "Mute or unmute head 1", keys: "1" },
   Command { id: :mute(:two), label: "Mute or unmute head 2", keys: "2" },
   Command { id: :mute(:three), label: "Mute or unmute head 3", keys: "3" },
+  Command { id: :press_take, label: "Start or end a take", keys: "7" },
   Command { id: :motor, label: "Stop or start the motor", keys: "8" },
   Command { id: :record, label: "Stop or start recording", keys: "9" },
   Command { id: :riff, label: "Stop or start the riff", keys: "0" },
@@ -32,8 +35,8 @@ pub const commands: List<Command<Action>> = [
 
 // The tape itself refuses a step that doesn't apply, so quick keys needn't wait for a snapshot.
 pub fn run(chosen: Action) {
-  // Each action sends its own kind of command, once.
-  claim engine.send.calls.size == 1
+  // Each action sends its own kind of command, once. Take sends the machine none.
+  claim engine.send.calls.size == if chosen is :press_take { 0 } else { 1 }
   claim before engine.send(command) {
     match chosen {
       :cut => command is :cut(_)
@@ -54,6 +57,7 @@ pub fn run(chosen: Action) {
     :splice_back => engine.send(:splice_back)
     :splice_at_blade => splicing.splice_at_blade()
     :mute(name) => heads.toggle(name)
+    :press_take => takes.press()
     :motor => engine.adjust((edit it) => it.is_running = not it.is_running)
     :record => engine.adjust((edit it) => it.is_recording = not it.is_recording)
     :riff => playing.toggle_riff()

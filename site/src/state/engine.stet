@@ -1,4 +1,4 @@
-// Runs the machine, passes it the player's commands, and keeps a snapshot of it for the views.
+// Runs the studio, passes it the player's requests, and keeps a snapshot of it for the views.
 import browser
 import sound
 import ../machine/controls { Controls }
@@ -7,6 +7,8 @@ import ../machine/snapshot { Snapshot }
 import ../rules/lap { Lap }
 import ../rules/level { Level }
 import ../rules/tape { sample_rate }
+import ../takes/overview { Overview }
+import ../takes/studio { Request, Studio }
 import ./speakers
 
 // The riff has been playing for this many samples when the page opens, so the tape isn't bare.
@@ -16,16 +18,24 @@ const opening_controls = Controls { is_riffing: true }
 
 pub var controls = opening_controls
 pub var seen = Snapshot.blank(opening_controls)
+pub var overview = Overview {}
 
-// What has built up for the machine since its last reply. `elapsed` is time, in samples.
-data Errand { commands: List<Command> = [], elapsed: Int = 0, wants_loop: Bool = false }
+// What has built up for the studio since its last reply. `elapsed` is time, in samples.
+data Errand { requests: List<Request> = [], elapsed: Int = 0, wants_loop: Bool = false }
 
-data Reply { seen: Snapshot, lap: Lap? }
+data Reply { seen: Snapshot, overview: Overview, lap: Lap? }
 
 var errand = Errand {}
 var copied_loop: List<Level>? = none
 
-pub fn send(command: Command) { @errand.commands.push(command) }
+pub fn send(command: Command) { @errand.requests.push(:play(command)) }
+
+// The machine's commands can't get round `send` this way.
+pub fn ask(request: Request) {
+  proved require request is not :play(_)
+
+  @errand.requests.push(request)
+}
 
 pub fn adjust(change: fn(edit Controls)) {
   claim before send(command) { command is :adjust(_) }
@@ -60,22 +70,23 @@ fn samples_at(milliseconds: F64) -> Int {
 
 // The tape turns in silence until there can be sound, and goes on so if there can't.
 task run_machine {
-  var machine = Machine(@controls)
-  machine.run_unheard(head_start)
+  var studio = Studio(Machine(@controls))
+  studio.run_unheard(head_start)
   loop {
     next = await next_errand()
-    machine.run_unheard(next.elapsed)
-    receive(run_errand(edit machine, next))
+    is_heard = speakers.card is :simulated and speakers.status is :awake
+    if is_heard { studio.run(next.elapsed) } else { studio.run_unheard(next.elapsed) }
+    receive(run_errand(edit studio, next, is_heard: is_heard))
     if speakers.status is :awake and speakers.context is some(context) {
-      await play_aloud(machine, context)
+      await play_aloud(studio, context)
       speakers.give_up()
     }
   }
 }
 
-// Carries on with a copy of the machine on the audio thread. It returns only if that can't start.
-fn play_aloud(machine: Machine, context: AudioContext) {
-  var (node, kept) = await sound.keep(context, () => machine, Machine.fill, channels: 2) else return
+// Carries on with a copy of the studio on the audio thread. It returns only if that can't start.
+fn play_aloud(studio: Studio, context: AudioContext) {
+  var (node, kept) = await sound.keep(context, () => studio, Studio.fill, channels: 2) else return
   node.connect(context.destination)
   loop {
     next = await next_errand()
@@ -89,14 +100,15 @@ fn next_errand() -> Errand {
   replace(edit @errand, Errand {})
 }
 
-fn run_errand(edit machine: Machine, next: Errand, is_heard: Bool = false) -> Reply {
-  for command in next.commands { machine.obey(command) }
+fn run_errand(edit studio: Studio, next: Errand, is_heard: Bool = false) -> Reply {
+  for request in next.requests { studio.obey(request) }
 
   // In silence, the machine wouldn't otherwise run until the next frame.
-  if not is_heard { machine.finish_edits() }
+  if not is_heard { studio.finish_edits() }
   Reply {
-    seen: Snapshot.of(machine),
-    lap: if next.wants_loop { lap_to_save(machine) } else { none },
+    seen: Snapshot.of(studio.machine),
+    overview: Overview.of(studio),
+    lap: if next.wants_loop { lap_to_save(studio.machine) } else { none },
   }
 }
 
@@ -113,5 +125,6 @@ fn lap_to_save(machine: Machine) -> Lap {
 
 fn receive(reply: Reply) {
   @seen = reply.seen
+  @overview = reply.overview
   if reply.lap is some(lap) { @copied_loop = lap.dipped() }
 }

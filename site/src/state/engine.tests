@@ -2,24 +2,31 @@ import ../machine/listening { biggest_step }
 import ../machine/playing { drone, low_note, one_head }
 import ../rules/tape { Stretch }
 
+fn errand_of(commands: [Command], wants_loop: Bool = false) -> Errand {
+  Errand { requests: commands.map(command => Request.play(command)), wants_loop }
+}
+
 test "commands that arrive together are all obeyed, in order" {
-  var played = Machine(Controls {})
+  var studio = Studio(Machine(Controls {}))
   commands: List<Command> = [:cut(Stretch { near: 2, far: 5 }), :flip, :splice_back]
-  reply = run_errand(edit played, Errand { commands })
+  reply = run_errand(edit studio, errand_of(commands))
   expect reply.seen.length == 153_600
+  played = studio.machine
   newest = played.tape.beneath(0).serial
   expect [1, 2, 3, 4, 5].map(place => newest - played.tape.beneath(place).serial) == [1, 4, 3, 2, 5]
 }
 
 test "a save has the edits that came before it, though they're still waiting for the heads" {
-  var played = Machine(Controls {})
-  next = Errand { commands: [:cut(Stretch { near: 2, far: 5 })], wants_loop: true }
+  var played = Studio(Machine(Controls {}))
+  next = errand_of([:cut(Stretch { near: 2, far: 5 })], wants_loop: true)
   reply = run_errand(edit played, next, is_heard: true)
   expect reply.seen.length == 153_600 and reply.lap?.levels.size == 153_597
 }
 
 fn save(edit machine: Machine, commands: List<Command> = []) -> List<Level> {
-  reply = run_errand(edit machine, Errand { commands, wants_loop: true })
+  var studio = Studio(machine)
+  reply = run_errand(edit studio, errand_of(commands, wants_loop: true))
+  machine = studio.machine
   reply.lap?.dipped() else panic("it was wanted")
 }
 

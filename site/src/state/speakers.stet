@@ -2,26 +2,39 @@
 import browser
 import ../rules/tape { sample_rate }
 
-// The audio thread doesn't follow a test's clock, so most tests say that there's no sound.
+// The audio thread doesn't follow a test's clock. So a test has no sound, or else a simulated card,
+// for which the sound is made on the page and goes nowhere.
+pub type Card = absent | real | simulated
+
 pub port SoundCard {
-  is_present() -> Bool
+  kind() -> Card
 }
 
 pub data BrowserSoundCard {}
 
 pub BrowserSoundCard is SoundCard {
-  fn is_present(self) -> Bool { window.supports("AudioContext") }
+  fn kind(self) -> Card {
+    if window.supports("AudioWorkletNode") { :real } else { :absent }
+  }
 }
 
 pub type Status = asleep | awake | missing
 
+pub var card = SoundCard.kind()
 pub var status = Status.asleep
 pub var context: AudioContext? = none
+
+pub live can_sound = @card is not :absent and @status is not :missing
 
 pub action wake() {
   overlap if running
 
   if @status is not :asleep { return }
+  if @card is :simulated {
+    @status = :awake
+    return
+  }
+
   if @context is none { open() }
   audio = @context else return give_up()
   await audio.resume() catch _ { return give_up() }
@@ -31,7 +44,7 @@ pub action wake() {
 pub fn give_up() { @status = :missing }
 
 fn open() {
-  if not SoundCard.is_present() { return }
+  if @card is :absent { return }
   @context = AudioContext(sample_rate: F64(sample_rate)) catch _ { return }
 }
 

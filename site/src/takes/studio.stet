@@ -56,6 +56,15 @@ pub fn Studio.fill(edit self, edit block: [F32]) {
   }
 }
 
+pub fn Studio.run(edit self, samples: Size) {
+  for _ in 0..samples { _ = @next() }
+}
+
+// With no sound, the tape turns and a take waits.
+pub fn Studio.run_unheard(edit self, samples: Size) { @machine.run_unheard(samples) }
+
+pub fn Studio.finish_edits(edit self) { @machine.finish_edits() }
+
 fn Studio.next(edit self) -> Frame {
   (left, right) = @machine.next()
   frame = Frame { left, right }

@@ -1,0 +1,27 @@
+// What the page needs to draw the takes, which is small enough to send back for every frame.
+import ./studio { Notice, Studio }
+
+pub data Label { key number: Int, length: Int, outline: List<Int> }
+
+pub data Progress { length: Int, is_ringing_out: Bool }
+
+pub data Overview {
+  running: Progress? = none,
+  labels: List<Label> = [],
+  notice: Notice? = none,
+}
+
+pub fn Overview.of(studio: Studio) -> Overview {
+  Overview {
+    running: studio.catcher.running.map(it => Progress {
+      length: it.audio.length(),
+      is_ringing_out: it.fade_left is not none,
+    }),
+    labels: studio.shelf.takes.map(it => Label {
+      number: it.number,
+      length: it.length(),
+      outline: it.outline,
+    }),
+    notice: studio.notice,
+  }
+}

@@ -1,0 +1,85 @@
+// The Take button, and the shelf that the takes are kept on.
+import icons { Icon }
+import ../drawing/strokes { strength }
+import ../rules/tape { sample_rate }
+import ../state/engine
+import ../state/speakers
+import ../state/takes
+import ../takes/overview { Label }
+import ../takes/performance { bars }
+import ../takes/shelf { places }
+import ./action_button { ActionButton }
+
+live advice = if not speakers.can_sound {
+  "Takes need sound, and this browser won't make any."
+} else if engine.overview.notice is some(notice) {
+  notice.text
+} else if takes.running is some(running) {
+  if speakers.status is :asleep {
+    "The take is waiting for the sound to come on."
+  } else if running.is_ringing_out {
+    "The take is ringing out."
+  } else {
+    "A take is running. Press again to end it."
+  }
+} else {
+  "Keeps all that you hear, from 10 seconds before you press."
+}
+
+// Minutes and seconds, to the nearest tenth.
+fn clock(samples: Int) -> Text {
+  tenths = (samples * 10 + sample_rate / 2) / sample_rate
+  "{tenths / 600}:{(tenths / 10 % 60).zero_pad(2)}.{tenths % 10}"
+}
+
+pub view Takes() {
+  <section class="panel takes" aria-label="Takes">
+    <div class="starter">
+      <ActionButton
+        does={:press_take}
+        aria-label="Take"
+        aria-describedby="take-length take-advice"
+        aria-pressed={takes.running is not none}
+        disabled={not speakers.can_sound}
+      >
+        <Icon name={icons.clapperboard}/>"Take"
+        if takes.running is some(running) {
+          <span id="take-length" role="timer">{clock(running.length)}</span>
+        }
+      </ActionButton>
+      <p id="take-advice" aria-live="polite" class.notice={engine.overview.notice is not none}>
+        {@advice}
+      </p>
+    </div>
+    <ol aria-label="Shelf" tabindex="-1">
+      for label in engine.overview.labels { <KeptTake label={label}/> }
+      for _ in engine.overview.labels.size..places { <li class="vacant">"Room for a take"</li> }
+    </ol>
+  </section>
+}
+
+view KeptTake(label: Label) {
+  <li class="kept">
+    <h2>"Take {label.number}"</h2>
+    <span class="length">{clock(label.length)}</span>
+    <svg
+      viewBox="0 -1 {bars} 2"
+      preserveAspectRatio="none"
+      role="img"
+      aria-label="The loudness of take {label.number}"
+    >
+      <path d={picture_of(label.outline)}/>
+    </svg>
+  </li>
+}
+
+// Silence is a thin line.
+fn picture_of(outline: [Int]) -> Text {
+  var path = ""
+  for bar, peak in outline {
+    reach = max(strength(peak), 0.03).to_fixed(2)
+    path.add("M{bar}.5 -{reach}V{reach}")
+  }
+
+  path
+}

@@ -1,0 +1,67 @@
+import test_tabs { BrowserTab, css, open_tab, role, wait }
+import ../helpers { NoSoundCard, SimulatedSoundCard, open_deck }
+import ../state/speakers { SoundCard }
+
+with test_tabs, SoundCard = SimulatedSoundCard {}
+
+fn make_take(tab: BrowserTab) {
+  for _ in 0..2 { tab.press("7") }
+  wait(2100ms)
+}
+
+fn shelved(tab: BrowserTab) -> List<Text> { tab.texts(css(".kept h2")) }
+
+fn advice_on(tab: BrowserTab) -> Text { tab.texts(css("#take-advice"))[0] }
+
+test "lengths are in minutes and seconds" {
+  expect [0, 8000, 223_840, 1_919_000, 9_536_000].map(clock)
+    == ["0:00.0", "0:00.3", "0:07.0", "1:00.0", "4:58.0"]
+}
+
+test "on a page that has just opened, 7 turns the sound on and starts a take of the riff" {
+  set_time_limit(2m)
+  tab = open_tab("/")
+  tab.set_frame_rate(10)
+  wait(1s)
+  expect tab.is_visible("Turn the sound on") and tab.count(css(".takes .vacant")) == 3
+  if each(true, false) { tab.press("7") } else { tab.click("Take") }
+  wait(3s)
+  expect not tab.is_visible("Turn the sound on") and tab.attribute("Take", "aria-pressed") == "true"
+  expect tab.texts(role(:timer)) == ["0:03.0"]
+
+  tab.click("Take")
+  wait(1s)
+  expect advice_on(tab) == "The take is ringing out." and shelved(tab) == []
+  wait(1s)
+  expect shelved(tab) == ["Take 1"] and tab.texts(css(".kept .length")) == ["0:05.0"]
+  expect tab.count(role(:timer)) == 0 and tab.count(css(".takes .vacant")) == 2
+  expect tab.attribute("Take", "aria-pressed") == "false"
+  expect tab.attribute("Record", "aria-pressed") == "true"
+}
+
+test "a take's picture has a bar for each peak, and a thin line for silence" {
+  expect picture_of([16_384, 4096, 0]) == "M0.5 -1.00V1.00M1.5 -0.50V0.50M2.5 -0.03V0.03"
+}
+
+test "the page says when nothing was heard, and when the shelf is full" {
+  set_time_limit(3m)
+  tab = open_deck()
+  tab.type("Volume", "0")
+  wait(12s)
+  make_take(tab)
+  expect advice_on(tab) == "Nothing was heard, so that take wasn't kept." and shelved(tab) == []
+
+  tab.type("Volume", "80")
+  for _ in 0..3 { make_take(tab) }
+  tab.press("7")
+  expect advice_on(tab) == "The shelf is full. Discard a take to make another."
+  expect shelved(tab) == ["Take 1", "Take 2", "Take 3"] and tab.count(role(:timer)) == 0
+}
+
+test "Take is disabled where there can be no sound, and says why" with SoundCard = NoSoundCard {} {
+  tab = open_tab("/")
+  expect tab.is_disabled("Take")
+  tab.press("7")
+  expect advice_on(tab) == "Takes need sound, and this browser won't make any."
+  expect tab.is_disabled("Take") and tab.count(role(:timer)) == 0
+}
