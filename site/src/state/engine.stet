@@ -8,7 +8,9 @@ import ../rules/lap { Lap }
 import ../rules/level { Level }
 import ../rules/tape { sample_rate }
 import ../takes/overview { Overview }
+import ../takes/saving { Part }
 import ../takes/studio { Request, Studio }
+import ./downloads
 import ./speakers
 
 // The riff has been playing for this many samples when the page opens, so the tape isn't bare.
@@ -21,9 +23,9 @@ pub var seen = Snapshot.blank(opening_controls)
 pub var overview = Overview {}
 
 // What has built up for the studio since its last reply. `elapsed` is time, in samples.
-data Errand { requests: List<Request> = [], elapsed: Int = 0, wants_loop: Bool = false }
+data Errand { requests: List<Request> = [], elapsed: Int = 0, wants_loop: Bool = false, wants_part: Bool = false }
 
-data Reply { seen: Snapshot, overview: Overview, lap: Lap? }
+data Reply { seen: Snapshot, overview: Overview, lap: Lap?, part: Part? }
 
 var errand = Errand {}
 var copied_loop: List<Level>? = none
@@ -105,10 +107,12 @@ fn run_errand(edit studio: Studio, next: Errand, is_heard: Bool = false) -> Repl
 
   // In silence, the machine wouldn't otherwise run until the next frame.
   if not is_heard { studio.finish_edits() }
+  part = studio.next_part()
   Reply {
     seen: Snapshot.of(studio.machine),
     overview: Overview.of(studio),
     lap: if next.wants_loop { lap_to_save(studio.machine) } else { none },
+    part,
   }
 }
 
@@ -127,4 +131,8 @@ fn receive(reply: Reply) {
   @seen = reply.seen
   @overview = reply.overview
   if reply.lap is some(lap) { @copied_loop = lap.dipped() }
+  if reply.part is some(part) { downloads.receive(part) }
+
+  // A save doesn't wait for frames, of which a hidden tab gets none.
+  if not @overview.saving.is_empty() { @errand.wants_part = true }
 }

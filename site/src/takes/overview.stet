@@ -8,6 +8,7 @@ pub data Progress { length: Int, is_ringing_out: Bool }
 pub data Overview {
   running: Progress? = none,
   labels: List<Label> = [],
+  saving: List<Int> = [],
   notice: Notice? = none,
 }
 
@@ -22,6 +23,7 @@ pub fn Overview.of(studio: Studio) -> Overview {
       length: it.length(),
       outline: it.outline,
     }),
+    saving: studio.saves.map(it => it.kept.number),
     notice: studio.notice,
   }
 }

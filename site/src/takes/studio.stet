@@ -3,6 +3,7 @@ import ../machine/machine { Command, Machine }
 import ../rules/level { for_speaker }
 import ./audio { Frame }
 import ./catcher { Catcher }
+import ./saving { Part, Save }
 import ./shelf { Shelf }
 
 pub table Notice | text: Str {
@@ -11,21 +12,30 @@ pub table Notice | text: Str {
   time_limit     | "Five minutes is the limit, so the take fades out by itself."
 }
 
+// `saves` has the files that are being written, of which the first is written first.
 pub type Studio {
   pub readonly machine: Machine,
   pub readonly catcher: Catcher = Catcher(),
   pub readonly shelf: Shelf = Shelf(),
+  pub readonly saves: List<Save> = [],
   pub readonly notice: Notice? = none,
 }
 
 pub fn Studio.new(take machine: Machine) -> Studio { Studio { machine } }
 
-pub type Request = play(Command) | press_take | discard(number: Int) | undo_discard | fall_asleep
+pub type Request =
+  | play(Command)
+  | press_take
+  | save(number: Int)
+  | discard(number: Int)
+  | undo_discard
+  | fall_asleep
 
 pub fn Studio.obey(edit self, request: Request) {
   match request {
     :play(command) => @machine.obey(command)
     :press_take => @press_take()
+    :save(number) => @save(number)
     :discard(number) => {
       @shelf.discard(number)
       if @notice is some(:shelf_full) { @notice = none }
@@ -45,6 +55,18 @@ fn Studio.press_take(edit self) {
     @shelf.end_undo()
     @catcher.start()
   }
+}
+
+fn Studio.save(edit self, number: Int) {
+  if @saves.any(it => it.kept.number == number) { return }
+  if @shelf.find(number) is some(kept) { @saves.push(Save(kept)) }
+}
+
+pub fn Studio.next_part(edit self) -> Part? {
+  if @saves.is_empty() { return none }
+  part = @saves[0].next_part()
+  if part.is_last { @saves.remove(0) }
+  part
 }
 
 // Fills a block with left and right samples in turn. This is all that the speakers ever get.

@@ -129,3 +129,26 @@ test "sleep doesn't interrupt a take, but none starts before the sound came back
   _ = make_take(edit studio, 1s)
   expect studio.shelf.takes.map(it => it.length()) == [249_600, 192_000]
 }
+
+fn frames_in(file: [u8]) -> List<Frame> {
+  levels = file[44..].chunks(2).list().filter_map(pair => pair.le16(0)).map(it => Int(i16.wrap(it)))
+  List.filled_by(levels.size / 2, i => Frame { left: levels[i * 2], right: levels[i * 2 + 1] })
+}
+
+test "saves that overlap each other, a discard and a running take give whole files, unheard" {
+  var plain = droning()
+  for time in [200ms, 333ms] { _ = make_take(edit plain, time) }
+  var studio = copy plain
+  requests: List<Request> = [:save(2), :save(1), :save(2), :save(7), :discard(1), :press_take]
+  for request in requests { studio.obey(request) }
+
+  var files = Map<Int, List<u8>>(), finished = List<Int>()
+  while studio.next_part() is some(part) {
+    files.get_or_insert(part.number, []).extend(part.bytes)
+    if part.is_last { finished.push(part.number) }
+    expect hear(edit studio, 4ms) == hear(edit plain, 4ms)
+  }
+
+  expect finished == [2, 1] and numbers_on(studio) == [2]
+  for kept in plain.shelf.takes { expect frames_in(files[kept.number]) == frames_of(kept) }
+}

@@ -2,6 +2,7 @@
 import icons { Icon }
 import ../drawing/strokes { strength }
 import ../rules/tape { sample_rate }
+import ../state/downloads
 import ../state/engine
 import ../state/speakers
 import ../state/takes
@@ -59,6 +60,8 @@ pub view Takes() {
 }
 
 view KeptTake(label: Label) {
+  live is_saved = downloads.saved.has(label.number)
+
   <li class="kept">
     <h2>"Take {label.number}"</h2>
     <span class="length">{clock(label.length)}</span>
@@ -70,6 +73,18 @@ view KeptTake(label: Label) {
     >
       <path d={picture_of(label.outline)}/>
     </svg>
+    <span class="state" class.notice={not @is_saved}>
+      if engine.overview.saving.has(label.number) {
+        "Saving…"
+      } else if @is_saved {
+        "Saved"
+      } else {
+        "Not saved"
+      }
+    </span>
+    <button aria-label="Save take {label.number}" on.click={takes.save(label.number)}>
+      "Save take"
+    </button>
   </li>
 }
 

@@ -65,3 +65,34 @@ test "Take is disabled where there can be no sound, and says why" with SoundCard
   expect advice_on(tab) == "Takes need sound, and this browser won't make any."
   expect tab.is_disabled("Take") and tab.count(role(:timer)) == 0
 }
+
+test "a take is saved in stereo at 32,000 samples a second, whatever Speed was, and stays" {
+  set_time_limit(2m)
+  tab = open_deck()
+  tab.type("Speed", "150")
+  for _ in 0..2 { make_take(tab) }
+  tab.click("Save take 2")
+  wait(100ms)
+  expect tab.texts(css(".kept .state")) == ["Not saved", "Saved"]
+  expect tab.texts(css(".kept .length")) == ["0:02.0", "0:04.1"]
+
+  [file] = tab.downloads() else panic("one file was saved")
+  expect file.name == "take-2.wav" and file.body.size == 44 + 131_200 * 4
+  expect file.body.le16(22) == 2 and file.body.le32(24) == 32_000 and file.body.le16(34) == 16
+  expect file.body.le32(40) == 131_200 * 4 and file.body[44..].any(byte => byte != 0)
+}
+
+type Stage = empty | running | unsaved | saved
+
+test "leaving asks first while a take is running or unsaved, and a reload keeps nothing" {
+  set_time_limit(2m)
+  stage = each(Stage.all)
+  tab = open_deck()
+  if stage is :running { tab.press("7") }
+  if stage is :unsaved | :saved { make_take(tab) }
+  if stage is :saved { tab.click("Save take 1") }
+  wait(100ms)
+  tab.reload()
+  expect tab.browser_messages().has("Leave site?") == (stage is :running | :unsaved)
+  expect shelved(tab) == [] and tab.count(role(:timer)) == 0
+}
