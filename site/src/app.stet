@@ -5,6 +5,7 @@ import ./state/playing
 import ./state/reel
 import ./state/speakers { BrowserSoundCard, SoundCard }
 import ./state/splicing
+import ./state/takes
 import ./state/typing
 import ./views/action_button { ActionButton }
 import ./views/block { SplicingBlock }
@@ -34,6 +35,7 @@ claim never uses actions.run except [typing.key_down, ActionButton]
 claim never uses splicing.throw_away except [SplicingBlock]
 claim never uses splicing.start_afresh except [Masthead]
 claim never uses splicing.undo except [UndoOffer]
+claim never uses takes.discard except [Takes]
 
 view Page() {
   <main

@@ -3,7 +3,7 @@ import ../drawing/blades { Blade, Blades }
 import ../rules/tape { can_spare }
 import ./engine
 
-const undo_time = 30s
+pub const undo_time = 30s
 
 pub table Discard | notice: Str {
   tape            | "Tape discarded"

@@ -3,6 +3,12 @@ import router
 import ./downloads
 import ./engine
 import ./speakers
+import ./splicing { undo_time }
+
+// The take that was last discarded, until the time to undo that is up.
+var discarded: Int? = none
+
+pub live undoable = if @discarded == engine.overview.discarded { @discarded } else { none }
 
 // A take that was started in hope of sound is over once there can be none.
 pub live running = if speakers.can_sound { engine.overview.running } else { none }
@@ -14,6 +20,17 @@ pub fn press() {
 }
 
 pub fn save(number: Int) { engine.ask(:save(number)) }
+
+pub action discard(number: Int) {
+  restart if running
+
+  engine.ask(:discard(number))
+  @discarded = number
+  await sleep(undo_time)
+  @discarded = none
+}
+
+pub fn undo() { engine.ask(:undo_discard) }
 
 task guard_leaving {
   run while @running is not none

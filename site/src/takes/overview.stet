@@ -8,6 +8,7 @@ pub data Progress { length: Int, is_ringing_out: Bool }
 pub data Overview {
   running: Progress? = none,
   labels: List<Label> = [],
+  discarded: Int? = none,
   saving: List<Int> = [],
   notice: Notice? = none,
 }
@@ -23,6 +24,7 @@ pub fn Overview.of(studio: Studio) -> Overview {
       length: it.length(),
       outline: it.outline,
     }),
+    discarded: studio.shelf.discarded?.number,
     saving: studio.saves.map(it => it.kept.number),
     notice: studio.notice,
   }

@@ -1,4 +1,4 @@
-// The buttons that can cost the player some tape, and so mustn't be pressed by accident.
+// The buttons that can cost the player some tape or a take, and so mustn't be pressed by accident.
 import browser
 import widgets/toasts
 import ../state/splicing

@@ -25,8 +25,12 @@ ol {
 li { display: grid; gap: 4px; margin: 0; padding: 6px; border-radius: 7px; font-size: 0.8rem }
 .vacant { place-content: center; border: 1px dashed #fff3; color: var(--dim); font-style: italic }
 
+.discarded { place-content: start center; border: 1px dashed var(--lit) }
+.discarded p { color: var(--cream) }
+
 .kept { grid-template: auto minmax(0, 1fr) / 1fr 1fr; align-items: baseline; background: #171a17 }
 h2 { margin: 0; font: italic 700 1rem/1.1 Georgia, "Times New Roman", serif; white-space: nowrap }
+.kept :global(button) { padding: 0 2px; font-size: 0.8rem }
 .length { text-align: end }
 
 svg { grid-column: 1 / 3; align-self: stretch; width: 100%; height: 0; min-height: 100% }

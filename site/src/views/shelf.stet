@@ -10,6 +10,14 @@ import ../takes/overview { Label }
 import ../takes/performance { bars }
 import ../takes/shelf { places }
 import ./action_button { ActionButton }
+import ./discarding { DiscardButton }
+
+// A discarded take keeps its place for as long as Undo is offered.
+live numbers = {
+  var placed = engine.overview.labels.map(label => label.number)
+  if takes.undoable is some(number) { placed.push(number) }
+  placed.sorted()
+}
 
 live advice = if not speakers.can_sound {
   "Takes need sound, and this browser won't make any."
@@ -53,8 +61,14 @@ pub view Takes() {
       </p>
     </div>
     <ol aria-label="Shelf" tabindex="-1">
-      for label in engine.overview.labels { <KeptTake label={label}/> }
-      for _ in engine.overview.labels.size..places { <li class="vacant">"Room for a take"</li> }
+      for number in @numbers {
+        if engine.overview.labels.first_where(label => label.number == number) is some(label) {
+          <KeptTake label={label}/>
+        } else {
+          <DiscardedTake number={number}/>
+        }
+      }
+      for _ in @numbers.size..places { <li class="vacant">"Room for a take"</li> }
     </ol>
   </section>
 }
@@ -85,6 +99,17 @@ view KeptTake(label: Label) {
     <button aria-label="Save take {label.number}" on.click={takes.save(label.number)}>
       "Save take"
     </button>
+    <DiscardButton aria-label="Discard take {label.number}" on.press={takes.discard(label.number)}>
+      "Discard"
+    </DiscardButton>
+  </li>
+}
+
+// Its button is well away from where Discard was, so a double click presses only one of the two.
+view DiscardedTake(number: Int) {
+  <li class="discarded">
+    <p role="status">"Take {number} discarded"</p>
+    <button aria-label="Undo discarding take {number}" on.click={takes.undo()}>"Undo"</button>
   </li>
 }
 

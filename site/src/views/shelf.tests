@@ -1,5 +1,5 @@
 import test_tabs { BrowserTab, css, open_tab, role, wait }
-import ../helpers { NoSoundCard, SimulatedSoundCard, open_deck }
+import ../helpers { NoSoundCard, SimulatedSoundCard, open_deck, saved_samples }
 import ../state/speakers { SoundCard }
 
 with test_tabs, SoundCard = SimulatedSoundCard {}
@@ -95,4 +95,80 @@ test "leaving asks first while a take is running or unsaved, and a reload keeps 
   tab.reload()
   expect tab.browser_messages().has("Leave site?") == (stage is :running | :unsaved)
   expect shelved(tab) == [] and tab.count(role(:timer)) == 0
+}
+
+fn open_full_shelf() -> BrowserTab {
+  tab = open_deck()
+  for _ in 0..3 { make_take(tab) }
+  tab
+}
+
+fn saved_take(tab: BrowserTab, number: Int) -> List<u8> {
+  tab.click("Save take {number}")
+  wait(100ms)
+  tab.downloads().last()?.body else panic("nothing was saved")
+}
+
+test "a double click discards one take, and its Undo and the tape's work in either order" {
+  set_time_limit(5m)
+  tab = open_full_shelf()
+  for switch in ["Record", "Motor"] { tab.click(switch) }
+  wait(3s)
+  (tape, second) = (saved_samples(tab), saved_take(tab, 2))
+  tab.click("Fresh tape")
+  wait(100ms)
+  tab.double_click("Discard take 2")
+  for key in ["space", "enter"] { tab.press(key) }
+  expect shelved(tab) == ["Take 1", "Take 3"]
+  expect tab.is_visible("Tape discarded") and tab.is_visible("Take 2 discarded")
+
+  undos = ["Undo", "Undo discarding take 2"].list()
+  for undo in each(undos, undos.reversed()) { tab.click(undo) }
+  wait(100ms)
+  expect shelved(tab) == ["Take 1", "Take 2", "Take 3"]
+  expect tab.texts(css(".kept .state")) == ["Not saved", "Saved", "Not saved"]
+  expect saved_samples(tab) == tape and saved_take(tab, 2) == second
+
+  tab.click("Discard take 2")
+  tab.click("Fresh tape")
+  wait(100ms)
+  expect tab.is_visible("Take 2 discarded")
+  make_take(tab)
+  expect not tab.is_visible("Take 2 discarded") and tab.is_visible("Tape discarded")
+  expect shelved(tab) == ["Take 1", "Take 3", "Take 4"]
+}
+
+test "a take's Undo is offered for 30 seconds from the last Discard, and undoes only that" {
+  set_time_limit(5m)
+  tab = open_full_shelf()
+  tab.set_frame_rate(1)
+  tab.click("Discard take 3")
+  wait(5s)
+  tab.click("Discard take 1")
+  wait(29_900ms)
+  expect tab.texts(css(".discarded p")) == ["Take 1 discarded"]
+  is_late = each(true, false)
+  if is_late { wait(100ms) } else { tab.click("Undo discarding take 1") }
+  expect tab.count(css(".discarded")) == 0
+  expect shelved(tab).join(", ") == if is_late { "Take 2" } else { "Take 1, Take 2" }
+}
+
+test "a double tap or a held Enter discards one take, though another moves into its place" {
+  set_time_limit(5m)
+  tab = open_full_shelf()
+  tab.click("Discard take 1")
+  if each(true, false) {
+    place = tab.bounding_box("Discard take 2")
+    tab.tap("Discard take 2")
+    expect tab.bounding_box("Discard take 3") == place
+    tab.tap("Discard take 3")
+  } else {
+    tab.press_in("Save take 2", "tab")
+    tab.key_down("enter")
+    tab.key_repeat("enter")
+    tab.key_up("enter")
+    tab.press("space")
+  }
+
+  expect shelved(tab) == ["Take 3"] and tab.is_visible("Take 2 discarded")
 }
