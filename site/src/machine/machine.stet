@@ -203,6 +203,9 @@ pub fn Machine.next(edit self) -> (Level, Level) {
   levels
 }
 
+// Waits where it is. Volume doesn't, or the sound would come back at the level that it left at.
+pub fn Machine.stand_by(edit self) { @mixer.settle_volume(@controls) }
+
 // Fills a block with left and right samples in turn.
 pub fn Machine.fill(edit self, edit block: [F32]) {
   claim every i in 0..block.size / 2 * 2 { block[i].abs() <= 0.5 }

@@ -15,6 +15,8 @@ pub type Mixer {
 
 pub fn Mixer.new() -> Mixer { Mixer {} }
 
+pub fn Mixer.settle_volume(edit self, controls: Controls) { @volume = ratio(controls.volume) }
+
 spec fn Mixer.echo(self, name: HeadName, heads: [Head]) -> F64 {
   require heads.size >= 3
 

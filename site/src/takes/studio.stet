@@ -1,8 +1,10 @@
 // The instrument and its takes. It's a plain value, which runs on the audio thread.
+import ../machine/controls { Controls }
 import ../machine/machine { Command, Machine }
 import ../rules/level { for_speaker }
 import ./audio { Frame }
 import ./catcher { Catcher }
+import ./monitor { Monitor }
 import ./saving { Part, Save }
 import ./shelf { Shelf }
 
@@ -16,6 +18,7 @@ pub table Notice | text: Str {
 pub type Studio {
   pub readonly machine: Machine,
   pub readonly catcher: Catcher = Catcher(),
+  pub readonly monitor: Monitor = Monitor(),
   pub readonly shelf: Shelf = Shelf(),
   pub readonly saves: List<Save> = [],
   pub readonly notice: Notice? = none,
@@ -26,6 +29,8 @@ pub fn Studio.new(take machine: Machine) -> Studio { Studio { machine } }
 pub type Request =
   | play(Command)
   | press_take
+  | listen(number: Int)
+  | stop_listening
   | save(number: Int)
   | discard(number: Int)
   | undo_discard
@@ -33,15 +38,36 @@ pub type Request =
 
 pub fn Studio.obey(edit self, request: Request) {
   match request {
-    :play(command) => @machine.obey(command)
-    :press_take => @press_take()
+    :play(command) => {
+      if ends_listening(command, @machine.controls) { @monitor.stop() }
+      @machine.obey(command)
+    }
+    :press_take => {
+      @monitor.stop()
+      @press_take()
+    }
+    :listen(number) => @listen(number)
+    :stop_listening => @monitor.stop()
     :save(number) => @save(number)
     :discard(number) => {
+      if @monitor.chosen()?.kept.number == number { @monitor.stop() }
       @shelf.discard(number)
       if @notice is some(:shelf_full) { @notice = none }
     }
     :undo_discard => @shelf.undo()
     :fall_asleep => @catcher.forget()
+  }
+}
+
+// Volume doesn't end it, and nor does letting go of a key or the reel.
+fn ends_listening(command: Command, before: Controls) -> Bool {
+  match command {
+    :release(_) => false
+    :adjust(after) => {
+      hand = if after.hand is :off { after.hand } else { before.hand }
+      after != Controls { ..before, volume: after.volume, hand }
+    }
+    else => true
   }
 }
 
@@ -55,6 +81,13 @@ fn Studio.press_take(edit self) {
     @shelf.end_undo()
     @catcher.start()
   }
+}
+
+fn Studio.listen(edit self, number: Int) {
+  if @catcher.running is not none { return }
+  kept = @shelf.find(number) else return
+  @monitor.listen(kept)
+  @catcher.forget()
 }
 
 fn Studio.save(edit self, number: Int) {
@@ -88,9 +121,16 @@ pub fn Studio.run_unheard(edit self, samples: Size) { @machine.run_unheard(sampl
 pub fn Studio.finish_edits(edit self) { @machine.finish_edits() }
 
 fn Studio.next(edit self) -> Frame {
+  volume = @machine.controls.volume
+  @monitor.switch_if_faded(volume, is_editing: @machine.is_editing())
+  if @monitor.replay(volume) is some(frame) {
+    @machine.stand_by()
+    return frame
+  }
+
   (left, right) = @machine.next()
-  frame = Frame { left, right }
-  @catch_frame(frame)
+  frame = @monitor.pass(Frame { left, right })
+  if @monitor.is_live() { @catch_frame(frame) }
   frame
 }
 
