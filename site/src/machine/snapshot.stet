@@ -48,6 +48,12 @@ pub fn Snapshot.of(machine: Machine) -> Snapshot {
   }
 }
 
+// While the machine waits, its reel is still and its heads play nothing.
+pub fn Snapshot.stand_by(edit self) {
+  @speed = 0.0
+  for edit head in @heads { head.peak = 0 }
+}
+
 pub fn Snapshot.blank(controls: Controls) -> Snapshot {
   marks = List.filled(full_length / mark_length, Mark { peak: 0, ink: Ink {}, grain: :forward })
   heads = controls.heads.map(head => Reading { distance: head.distance })

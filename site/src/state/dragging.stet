@@ -7,6 +7,7 @@ import ./heads
 import ./layout
 import ./reel
 import ./splicing
+import ./takes
 
 pub type Part = reel | head(HeadName) | blade(Blade)
 
@@ -21,6 +22,7 @@ pub fn is_held(part: Part) -> Bool { @grips.any((_, grip) => grip.part == part) 
 
 pub fn grab(event: PointerEvent, part: Part) {
   if event.button != 0 or is_held(part) { return }
+  takes.stop_listening()
   @grips[event.id] = Grip { part }
   if part is :reel { reel.set_gripped(true) }
 }

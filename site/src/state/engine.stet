@@ -107,9 +107,11 @@ fn run_errand(edit studio: Studio, next: Errand, is_heard: Bool = false) -> Repl
 
   // In silence, the machine wouldn't otherwise run until the next frame.
   if not is_heard { studio.finish_edits() }
+  var snapshot = Snapshot.of(studio.machine)
+  if studio.monitor.source is :replay(_) { snapshot.stand_by() }
   part = studio.next_part()
   Reply {
-    seen: Snapshot.of(studio.machine),
+    seen: snapshot,
     overview: Overview.of(studio),
     lap: if next.wants_loop { lap_to_save(studio.machine) } else { none },
     part,

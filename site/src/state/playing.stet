@@ -2,6 +2,7 @@
 import ../drawing/keys { Key }
 import ../machine/synth { Note, Voice }
 import ./engine
+import ./takes
 
 pub type Finger = typing(Key) | pointer(id: Int)
 
@@ -13,7 +14,10 @@ var held = Map<Finger, Note>()
 // The riff that the page opens with gives way to the player's first note.
 var is_demo = true
 
-pub fn choose_voice(chosen: Voice) { @voice = chosen }
+pub fn choose_voice(chosen: Voice) {
+  takes.stop_listening()
+  @voice = chosen
+}
 
 pub fn toggle_riff() {
   @is_demo = false

@@ -2,6 +2,7 @@
 import ../drawing/blades { Blade, Blades }
 import ../rules/tape { can_spare }
 import ./engine
+import ./takes
 
 pub const undo_time = 30s
 
@@ -24,7 +25,10 @@ pub fn distance(blade: Blade) -> Int {
   if blade is :first { @stretch.near } else { @stretch.far }
 }
 
-pub fn move_blade(blade: Blade, to: Int) { @blades.move(blade, to, engine.seen.length) }
+pub fn move_blade(blade: Blade, to: Int) {
+  takes.stop_listening()
+  @blades.move(blade, to, engine.seen.length)
+}
 
 pub fn cut() { engine.send(:cut(@stretch)) }
 

@@ -13,11 +13,22 @@ pub live undoable = if @discarded == engine.overview.discarded { @discarded } el
 // A take that was started in hope of sound is over once there can be none.
 pub live running = if speakers.can_sound { engine.overview.running } else { none }
 
+pub live can_listen = speakers.can_sound and @running is none
+
 pub fn press() {
   if not speakers.can_sound { return }
   speakers.wake()
   engine.ask(:press_take)
 }
+
+pub fn listen(number: Int) {
+  speakers.wake()
+  engine.ask(:listen(number))
+}
+
+// The studio stops by itself when the machine is changed. A control that may change nothing there
+// calls this.
+pub fn stop_listening() { engine.ask(:stop_listening) }
 
 pub fn save(number: Int) { engine.ask(:save(number)) }
 

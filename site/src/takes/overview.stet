@@ -5,8 +5,12 @@ pub data Label { key number: Int, length: Int, outline: List<Int> }
 
 pub data Progress { length: Int, is_ringing_out: Bool }
 
+// Which take is playing, and how many of its frames have been played.
+pub data Place { number: Int, at: Int }
+
 pub data Overview {
   running: Progress? = none,
+  listening: Place? = none,
   labels: List<Label> = [],
   discarded: Int? = none,
   saving: List<Int> = [],
@@ -19,6 +23,7 @@ pub fn Overview.of(studio: Studio) -> Overview {
       length: it.audio.length(),
       is_ringing_out: it.fade_left is not none,
     }),
+    listening: studio.monitor.chosen().map(it => Place { number: it.kept.number, at: it.at }),
     labels: studio.shelf.takes.map(it => Label {
       number: it.number,
       length: it.length(),

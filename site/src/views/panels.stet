@@ -27,7 +27,7 @@ pub view EchoPanel() {
             class="head-{name.name}"
             aria-label="Feed back head {name.number}"
             aria-pressed={engine.controls.source == name}
-            on.click={adjust((edit it) => it.source = name)}
+            on.click={heads.feed_back(name)}
           >
             "{name.number}"
           </button>

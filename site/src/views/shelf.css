@@ -28,13 +28,15 @@ li { display: grid; gap: 4px; margin: 0; padding: 6px; border-radius: 7px; font-
 .discarded { place-content: start center; border: 1px dashed var(--lit) }
 .discarded p { color: var(--cream) }
 
-.kept { grid-template: auto minmax(0, 1fr) / 1fr 1fr; align-items: baseline; background: #171a17 }
+.kept { grid-template: auto minmax(0, 1fr) / 1fr 1fr; align-items: center; background: #171a17 }
 h2 { margin: 0; font: italic 700 1rem/1.1 Georgia, "Times New Roman", serif; white-space: nowrap }
 .kept :global(button) { padding: 0 2px; font-size: 0.8rem }
-.length { text-align: end }
+.title { display: flex; grid-column: 1 / 3; align-items: baseline; justify-content: space-between }
+.state { text-align: center }
 
 svg { grid-column: 1 / 3; align-self: stretch; width: 100%; height: 0; min-height: 100% }
 path { stroke: var(--lit); stroke-width: 0.7 }
+rect { fill: #fff4 }
 
 @media (max-width: 760px), (min-width: 1180px) {
   .takes { grid-template: auto 1fr / minmax(0, 1fr) }

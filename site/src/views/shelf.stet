@@ -21,6 +21,8 @@ live numbers = {
 
 live advice = if not speakers.can_sound {
   "Takes need sound, and this browser won't make any."
+} else if engine.overview.listening is some(place) {
+  "You're hearing take {place.number}, while the tape waits."
 } else if engine.overview.notice is some(notice) {
   notice.text
 } else if takes.running is some(running) {
@@ -56,7 +58,7 @@ pub view Takes() {
           <span id="take-length" role="timer">{clock(running.length)}</span>
         }
       </ActionButton>
-      <p id="take-advice" aria-live="polite" class.notice={engine.overview.notice is not none}>
+      <p id="take-advice" aria-live="polite" class.notice={@advice == engine.overview.notice?.text}>
         {@advice}
       </p>
     </div>
@@ -75,10 +77,20 @@ pub view Takes() {
 
 view KeptTake(label: Label) {
   live is_saved = downloads.saved.has(label.number)
+  live played = if engine.overview.listening is some(place) and place.number == label.number {
+    some(place.at)
+  } else {
+    none
+  }
 
   <li class="kept">
-    <h2>"Take {label.number}"</h2>
-    <span class="length">{clock(label.length)}</span>
+    <div class="title">
+      <h2>"Take {label.number}"</h2>
+      <span class="length">
+        if @played is some(at) { "{clock(at)} / " }
+        {clock(label.length)}
+      </span>
+    </div>
     <svg
       viewBox="0 -1 {bars} 2"
       preserveAspectRatio="none"
@@ -86,7 +98,20 @@ view KeptTake(label: Label) {
       aria-label="The loudness of take {label.number}"
     >
       <path d={picture_of(label.outline)}/>
+      if @played is some(at) {
+        <rect y="-1" width={F64(bars * at) / F64(label.length)} height="2"/>
+      }
     </svg>
+    <button
+      aria-label={
+        if @played is none { "Listen to take {label.number}" } else { "Stop take {label.number}" }
+      }
+      class.primary={@played is not none}
+      disabled={not takes.can_listen}
+      on.click={if @played is none { takes.listen(label.number) } else { takes.stop_listening() }}
+    >
+      if @played is none { "Listen" } else { "Stop" }
+    </button>
     <span class="state" class.notice={not @is_saved}>
       if engine.overview.saving.has(label.number) {
         "Saving…"

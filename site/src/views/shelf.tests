@@ -1,5 +1,5 @@
 import test_tabs { BrowserTab, css, open_tab, role, wait }
-import ../helpers { NoSoundCard, SimulatedSoundCard, open_deck, saved_samples }
+import ../helpers { NoSoundCard, SimulatedSoundCard, open_deck, saved_samples, speed }
 import ../state/speakers { SoundCard }
 
 with test_tabs, SoundCard = SimulatedSoundCard {}
@@ -171,4 +171,67 @@ test "a double tap or a held Enter discards one take, though another moves into 
   }
 
   expect shelved(tab) == ["Take 3"] and tab.is_visible("Take 2 discarded")
+}
+
+fn is_playing(tab: BrowserTab) -> Bool { tab.is_visible("Stop take 1") }
+
+test "Listen shows how far it has got, with the tape still, and ends by itself or on Stop" {
+  set_time_limit(3m)
+  tab = open_deck()
+  for _ in 0..2 { make_take(tab) }
+  tab.click("Listen to take 2")
+  wait(1s)
+  expect tab.texts(css(".kept .length")) == ["0:02.0", "0:01.0 / 0:04.1"]
+  expect advice_on(tab) == "You're hearing take 2, while the tape waits." and speed(tab) == 0
+  expect tab.attribute(css(".kept rect"), "width")?.starts_with("13.") == true
+  tape = saved_samples(tab)
+
+  tab.click("Listen to take 1")
+  wait(1900ms)
+  expect tab.texts(css(".kept .length")) == ["0:01.9 / 0:02.0", "0:04.1"]
+  expect saved_samples(tab) == tape and tab.attribute("Riff", "aria-pressed") == "true"
+  if each(true, false) { tab.click("Stop take 1") } else { wait(200ms) }
+  expect not is_playing(tab) and tab.count(css(".kept rect")) == 0
+  wait(100ms)
+  expect speed(tab) > 90 and saved_samples(tab) != tape
+}
+
+test "every control of the instrument but Volume ends listening, and then acts as usual" {
+  set_time_limit(5m)
+  tab = open_deck()
+  make_take(tab)
+  buttons = [
+    "Bell", "Bell", "Feed back head 1", "Listen to head 2", "Motor", "Record", "Riff", "Cut",
+    "Flip", "Throw away", "Undo", "Splice back", "Fresh tape",
+  ]
+  for i, step in buttons.list() + ["Wobble", "Head 1", "First blade", "a", ",", "7"] {
+    tab.press_in("Listen to take 1", "enter")
+    tab.type("Volume", "{5 * i}")
+    wait(100ms)
+    expect is_playing(tab)
+    match step {
+      "Wobble" => tab.type(step, "50")
+      "Head 1" | "First blade" => tab.press_in(step, "right")
+      "a" | "," | "7" => tab.press(step)
+      else => tab.press_in(step, "enter")
+    }
+
+    expect not is_playing(tab)
+    wait(100ms)
+    if step == "Cut" { expect tab.texts(css("#lap")) == ["3.60 s"] }
+  }
+
+  expect tab.count(role(:timer)) == 1 and tab.is_disabled("Listen to take 1")
+}
+
+test "Help and saving don't end listening, and Discard does" {
+  set_time_limit(2m)
+  tab = open_deck()
+  make_take(tab)
+  for step in ["Listen to take 1", "Help", "Back to the tape", "Save take 1"] { tab.click(step) }
+  wait(200ms)
+  expect is_playing(tab) and speed(tab) == 0
+  tab.click("Discard take 1")
+  wait(200ms)
+  expect speed(tab) > 90
 }
