@@ -3,6 +3,7 @@ import ../machine/listening { biggest_step }
 import ../machine/machine { Command }
 import ../machine/playing { low_note }
 import ../rules/tape { Stretch }
+import ./audio { Audio }
 import ./performing { droning, frames_of, hear, make_take, run_for, set, tap_skank, unfaded }
 import ./studio { Request, Studio }
 
@@ -146,28 +147,53 @@ test "an edit that comes just before Listen isn't left waiting" {
   expect not studio.machine.is_editing() and studio.monitor.source is :replay(_)
 }
 
-type Percent = Int where 0 <= it <= 100
-type Gap = Int where 0 <= it <= 400
-type Change = listen(Bool) | stop | volume(Percent) | play_out
-
-test "no change clicks, however soon it follows another" (changes: [(Change, Gap); 8]) {
-  set_time_limit(5m)
+test "starting, replacing, turning down, stopping and running out leave no click in the drone" {
   var studio = with_short_takes()
-  var heard = run_for(edit studio, 1)
-  for (change, gap) in changes {
-    match change {
-      :listen(is_first) => studio.obey(:listen(if is_first { 1 } else { 2 }))
-      :stop => studio.obey(:stop_listening)
-      :volume(percent) => set(edit studio, (edit it) => it.volume = percent)
-      :play_out => heard.extend(hear(edit studio, 2010ms))
-    }
-
-    heard.extend(run_for(edit studio, gap))
+  set(edit studio, (edit it) => it.volume = 100)
+  var heard = run_for(edit studio, each(1, 60, 130, 200))
+  quiet = Request.play(:adjust(Controls { ..studio.machine.controls, volume: 0 }))
+  loud = Request.play(:adjust(studio.machine.controls))
+  for request in [Request.listen(1), :listen(2), quiet, loud, :stop_listening, :listen(1)] {
+    studio.obey(request)
+    heard.extend(run_for(edit studio, 1000))
   }
 
-  heard.extend(hear(edit studio, 20ms))
+  heard.extend(hear(edit studio, 2100ms))
 
   // The drone itself steps by up to 360, and peaks at 8551. So a fade of 128 samples adds at most
   // 67 to a step, and a take's own fade in adds 54.
-  expect biggest_step(heard.map(it => F64(it.left))) <= 481.0
+  expect biggest_step(heard.map(it => F64(it.left))) <= 481.0 and not is_listening(studio)
+}
+
+type Percent = Int where 0 <= it <= 100
+type Gap = Int where 0 <= it <= 400
+type Change = listen | stop | volume(Percent) | edit_for(Gap) | play_out
+
+// The instrument and the take are steady and opposite, so every step is the monitor's own doing.
+test "no change clicks, however soon it follows another" (changes: [(Change, Gap); 8]) {
+  set_time_limit(5m)
+  var steady = Audio()
+  for _ in 0..66_000 { steady.push(Frame { left: -12_800, right: 0 }) }
+  kept = Take(1, steady)
+
+  var monitor = Monitor(), volume = 100, editing = 0, last = 12_800
+  for (change, gap) in changes {
+    match change {
+      :listen => monitor.listen(kept)
+      :stop => monitor.stop()
+      :volume(percent) => volume = percent
+      :edit_for(samples) => editing = samples
+      :play_out => {}
+    }
+
+    for _ in 0..gap + if change is :play_out { 65_900 } else { 0 } {
+      editing -= 1
+      monitor.switch_if_faded(volume, is_editing: editing > 0)
+      frame = monitor.replay(volume) else monitor.pass(Frame { left: 12_800, right: 0 })
+
+      // The monitor's fade moves by 100 a sample, and the take's own by 80.
+      expect (frame.left - last).abs() <= 180
+      last = frame.left
+    }
+  }
 }
