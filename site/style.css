@@ -20,8 +20,8 @@ body { min-height: 100dvh; background: radial-gradient(ellipse at top, #29322a, 
 main {
   --width-that-fits: calc((100dvh - 394px) * 2.67);
 
-  display: grid;
-  grid-template-columns: minmax(0, 1fr);
+  display: flex;
+  flex-direction: column;
   gap: 10px;
   max-width: calc(clamp(1000px, var(--width-that-fits) + 24px, 1500px) + var(--beside, 0px));
   margin: 0 auto;
@@ -32,7 +32,7 @@ main {
 
 /* A wide window has the takes beside the instrument, and any other has them below it. */
 @media (min-width: 1180px) {
-  main { --beside: 210px; grid-template: auto auto auto 1fr / minmax(0, 1fr) 200px }
+  main { --beside: 210px; display: grid; grid-template: auto auto auto 1fr / minmax(0, 1fr) 200px }
   main > header { grid-column: 1 / 3 }
   .takes { grid-area: 2 / 2 / 5 / 3 }
 }

@@ -16,6 +16,18 @@ header :global(.toast) { margin: 0; padding: 2px 2px 2px 12px; border-color: var
 header :global(.toast button) { margin: 0; padding: 0 18px }
 header :global(.toast-dismiss) { display: none }
 
+/* That place stays with the offer when the page is scrolled down to the shelf. */
+@media (max-width: 1179px) {
+  header:has(:global(.toast)) {
+    position: sticky;
+    top: 0;
+    z-index: 2;
+    margin: -10px -12px;
+    padding: 10px 12px;
+    background: #212821;
+  }
+}
+
 @media (max-width: 700px) {
   header { grid-template-columns: 1fr auto; column-gap: 4px }
   h1 { font-size: 1.15rem }

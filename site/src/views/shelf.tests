@@ -1,4 +1,4 @@
-import test_tabs { BrowserTab, css, open_tab, role, wait }
+import test_tabs { BoundingBox, BrowserTab, css, open_tab, role, wait }
 import ../helpers { NoSoundCard, SimulatedSoundCard, open_deck, saved_samples, speed }
 import ../state/speakers { SoundCard }
 
@@ -234,4 +234,43 @@ test "Help and saving don't end listening, and Discard does" {
   tab.click("Discard take 1")
   wait(200ms)
   expect speed(tab) > 90
+}
+
+// What the shelf's parts overlap, or stick out of.
+fn clashes(tab: BrowserTab) -> Int {
+  panel = tab.bounding_box(css(".takes"))
+  parts = tab.bounding_boxes(css(".takes :is(button, p, h2, .length, .state, svg[role=img])"))
+  others = tab.bounding_boxes(css(".plate, .block, .console"))
+  parts.count(part => {
+    is_inside = panel.x <= part.x
+      and part.x + part.width <= panel.x + panel.width
+      and panel.y <= part.y
+      and part.y + part.height <= panel.y + panel.height
+    not is_inside or (parts + others).count(other => other.overlaps(part)) > 1
+  })
+}
+
+test "nothing moves or overlaps as takes come and go, and a laptop needn't scroll" {
+  set_time_limit(5m)
+  width = each(1280, 800, 390)
+  tab = open_deck()
+  tab.resize(width, 800)
+  fixed = css("main, #deck, #keys, .takes li")
+  before = tab.bounding_boxes(fixed)
+  for step in [
+    "7", "7", "7", "7", "7", "7", "7", "Fresh tape", "Discard take 2", "Listen to take 3",
+  ] {
+    if step == "7" { tab.press(step) } else { tab.press_in(step, "enter") }
+    wait(if advice_on(tab) == "The take is ringing out." { 2100ms } else { 200ms })
+
+    // The page may have been scrolled to a button.
+    now = tab.bounding_boxes(fixed)
+    expect now.map(box => BoundingBox { ..box, y: box.y - now[0].y }) == before
+    expect clashes(tab) == 0 and not tab.overflows_horizontally(css("html"))
+    if width == 1280 { expect now[0].y == 0.0 and now[0].height <= 800.0 }
+  }
+
+  expect tab.is_visible("Take 2 discarded") and tab.is_visible("Stop take 3")
+  (masthead, offer) = (tab.bounding_box(css("header")), tab.bounding_box(css(".toast")))
+  expect masthead.y < offer.y + offer.height / 2.0 < masthead.y + masthead.height
 }
