@@ -2,6 +2,8 @@
 
 .halves { display: flex; flex-wrap: wrap; gap: 12px 36px; margin-bottom: 16px; outline: none }
 section { flex: 1 1 16rem }
+.about-takes { flex-basis: 100% }
+p { max-width: none; margin: 0 }
 
 h2 { margin: 0 0 10px; font: italic 700 1.3rem Georgia, "Times New Roman", serif }
 ol { display: grid; gap: 8px; margin: 0; padding-left: 1.2rem }

@@ -54,6 +54,19 @@ pub view Help() {
           <h2>"Keys"</h2>
           <shortcuts.Sheet commands={commands}/>
         </section>
+        <section class="about-takes">
+          <h2>"Takes"</h2>
+          <p>
+            <b>"Take"</b>
+            " keeps all that you hear, where Record only writes on the tape. It starts 10 seconds"
+            " before you press it, rings out for 2 seconds after you press it again, and lasts five"
+            " minutes at most. The shelf holds three. "
+            <b>"Listen"</b>
+            " plays one while the tape waits, until you touch the instrument. "
+            <b>"Save take"</b>
+            " downloads it, and a reload keeps nothing."
+          </p>
+        </section>
       </div>
       <button class="primary" on.click={@is_open = false}>"Back to the tape"</button>
     </dialog.Dialog>

@@ -274,3 +274,10 @@ test "nothing moves or overlaps as takes come and go, and a laptop needn't scrol
   (masthead, offer) = (tab.bounding_box(css("header")), tab.bounding_box(css(".toast")))
   expect masthead.y < offer.y + offer.height / 2.0 < masthead.y + masthead.height
 }
+
+test "Help explains takes, and lists their key" {
+  tab = open_deck()
+  tab.click("Help")
+  expect tab.has_text(role(:dialog), "It starts 10 seconds before you press it")
+  expect tab.has_text(role(:dialog), "Start or end a take")
+}
