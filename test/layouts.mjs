@@ -3,12 +3,12 @@
 import { withPage } from "./support/browser.mjs"
 
 // What each keyboard types at these places of a US one, without Shift and with it.
-const places = "xcvb123890"
+const places = "xcvb1238907"
 const layouts = {
-  US: ["xcvb123890", "XCVB!@#*()"],
-  Dvorak: ["qjkx123890", "QJKX!@#*()"],
-  French: ['xcvb&é"_çà', "XCVB123890"],
-  Russian: ["чсми123890", 'ЧСМИ!"№*()'],
+  US: ["xcvb1238907", "XCVB!@#*()&"],
+  Dvorak: ["qjkx1238907", "QJKX!@#*()&"],
+  French: ['xcvb&é"_çàè', "XCVB1238907"],
+  Russian: ["чсми1238907", 'ЧСМИ!"№*()?'],
 }
 
 const advises = (words) => `() => document.querySelector(".groove").innerText.includes("${words}")`
@@ -31,6 +31,8 @@ const steps = [
   ["b", advises("Cut takes out")],
   ...Object.entries(switches).flatMap(([place, label]) =>
     [false, true].map((isOn) => [place, isSwitched(label, isOn)])),
+  ["7", isSwitched("Take", true)],
+  ["7", isSwitched("Take", false)],
 ]
 
 await withPage(process.env.SITE, () => {}, async (page) => {
@@ -42,6 +44,8 @@ await withPage(process.env.SITE, () => {}, async (page) => {
         await page.press(place, { key, modifiers })
         await page.eventually(`the ${layout} keyboard's ${key} works as ${place}`, outcome)
       }
+
+      await page.run(() => document.querySelector("[aria-label^=Discard]")?.click())
     }
   }
 

@@ -15,7 +15,8 @@ const codeOf = (key) => (/\d/.test(key) ? `Digit${key}` : `Key${key.toUpperCase(
 function serve(site) {
   return createServer((request, response) => {
     const { pathname } = new URL(request.url, "http://127.0.0.1")
-    const file = join(site, pathname === "/" ? "index.html" : pathname)
+    const folder = pathname === "/tap.js" ? import.meta.dirname : site
+    const file = join(folder, pathname === "/" ? "index.html" : pathname)
     readFile(file, (error, body) => {
       response.writeHead(error ? 404 : 200, { "content-type": types[extname(file)] ?? "" })
       response.end(body)
@@ -41,13 +42,13 @@ function connect(chromium) {
 }
 
 // Runs `prepare` in the page before the site's own code, and then calls `steps` with the page.
-export async function withPage(site, prepare, steps) {
+export async function withPage(site, prepare, steps, timeout = 180_000) {
   const server = serve(site)
   const profile = mkdtempSync(join(tmpdir(), "tape-"))
   const chromium = spawn(
     process.env.CHROME_PATH ?? "chromium",
     ["--headless", "--no-sandbox", "--remote-debugging-pipe", `--user-data-dir=${profile}`],
-    { stdio: ["ignore", "ignore", "pipe", "pipe", "pipe"], timeout: 180_000 },
+    { stdio: ["ignore", "ignore", "pipe", "pipe", "pipe"], timeout },
   )
   // Chromium's helpers outlive it, and still write to the profile. They share its stderr, so with
   // that on a pipe, "close" waits for the last of them.
@@ -61,12 +62,14 @@ export async function withPage(site, prepare, steps) {
     const send = (method, params) => call(method, params, sessionId)
     const sendKey = (type, key, overrides) =>
       send("Input.dispatchKeyEvent", { type, key, code: codeOf(key), ...overrides })
+    await call("Browser.setDownloadBehavior", { behavior: "allow", downloadPath: profile })
     await send("Page.enable")
     await send("Page.addScriptToEvaluateOnNewDocument", { source: `(${prepare})()` })
     await send("Page.navigate", { url: `http://127.0.0.1:${server.address().port}/` })
     const run = async (code) => {
       const expression = `(${code})()`
-      const { result } = await send("Runtime.evaluate", { expression, returnByValue: true })
+      const options = { expression, returnByValue: true, awaitPromise: true }
+      const { result } = await send("Runtime.evaluate", options)
       return result.value
     }
     await steps({
@@ -83,6 +86,11 @@ export async function withPage(site, prepare, steps) {
         for (const type of ["mousePressed", "mouseReleased"]) {
           await send("Input.dispatchMouseEvent", { type, x, y, button: "left", clickCount: 1 })
         }
+      },
+      async setHidden(isHidden) {
+        const { windowId } = await call("Browser.getWindowForTarget", { targetId })
+        const bounds = { windowState: isHidden ? "minimized" : "normal" }
+        await call("Browser.setWindowBounds", { windowId, bounds })
       },
       hold: (key) => sendKey("keyDown", key),
       press: (key, overrides) =>
