@@ -23,7 +23,12 @@ pub var seen = Snapshot.blank(opening_controls)
 pub var overview = Overview {}
 
 // What has built up for the studio since its last reply. `elapsed` is time, in samples.
-data Errand { requests: List<Request> = [], elapsed: Int = 0, wants_loop: Bool = false, wants_part: Bool = false }
+data Errand {
+  requests: List<Request> = [],
+  elapsed: Int = 0,
+  wants_loop: Bool = false,
+  wants_part: Bool = false,
+}
 
 data Reply { seen: Snapshot, overview: Overview, lap: Lap?, part: Part? }
 

@@ -11,7 +11,17 @@ const longest_take = 300 * sample_rate
 pub data Running { audio: Audio, is_silent: Bool, fade_left: Int? = none }
 
 // `recent` is as much as a take that began now could start with.
-pub type Catcher { recent: Audio = Audio(), pub readonly running: Running? = none }
+pub type Catcher { pub readonly recent: Audio = Audio(), pub readonly running: Running? = none }
+  claim @recent.length() <= look_back
+
+  // No take can outlast five minutes.
+  claim if @running is some(running) {
+    if running.fade_left is some(left) {
+      0 < left <= fade_out and running.audio.length() + left <= 9_600_000
+    } else {
+      running.audio.length() < 9_536_000
+    }
+  }
 
 pub fn Catcher.new() -> Catcher { Catcher {} }
 
@@ -20,6 +30,12 @@ pub fn Catcher.forget(edit self) { @recent = Audio() }
 
 pub fn Catcher.start(edit self) {
   require @running is none
+  claim identical(@recent, old @recent)
+  claim @running is some(running) and running.audio.is_trimmed_from(@recent)
+
+  // It leaves out nothing but silence.
+  claim @running is some(running)
+    and every i in 0..@recent.length() - running.audio.length() { @recent.at(i).is_silent() }
 
   var audio = @recent
   silence = audio.opening_silence()
@@ -35,7 +51,27 @@ pub fn Catcher.ring_out(edit self) {
 // What has become of a take.
 pub type News = reached_limit | heard_nothing | ended(Audio)
 
+// Once a take has had any sound, it loses nothing.
+spec fn has_grown(audio: Audio, before: Running, frame: Frame) -> Bool {
+  audio.goes_on_from(before.audio, frame)
+    and (audio.length() == before.audio.length() + 1 or (before.is_silent and frame.is_silent()))
+}
+
 pub fn Catcher.hear(edit self, frame: Frame) -> News? {
+  claim @recent.goes_on_from(old @recent, frame)
+  claim @recent.length() == min(old @recent.length() + 1, 320_000)
+  claim if old @running is some(before) {
+    if result is some(:ended(audio)) {
+      @running is none and has_grown(audio, before, frame) and audio.length() <= 9_600_000
+    } else if @running is some(running) {
+      has_grown(running.audio, before, frame) and (before.is_silent or not running.is_silent)
+    } else {
+      before.is_silent and frame.is_silent()
+    }
+  } else {
+    @running is none and result is none
+  }
+
   @recent.push(frame)
   @recent.keep_last(look_back)
 

@@ -35,6 +35,9 @@ pub fn Monitor.chosen(self) -> read Replay? {
 
 pub fn Monitor.is_live(self) -> Bool { @source is :instrument and @coming is none }
 
+// It's live, and has finished fading in.
+pub spec fn Monitor.is_open(self) -> Bool { @is_live() and @gain == full_gain }
+
 pub fn Monitor.listen(edit self, take kept: Take) { @coming = :replay(Replay { kept }) }
 
 pub fn Monitor.stop(edit self) {
@@ -77,4 +80,10 @@ fn Monitor.faded(edit self, frame: Frame, percent: Int) -> Frame {
   Frame { left: scaled(frame.left, @gain), right: scaled(frame.right, @gain) }
 }
 
-fn scaled(level: Level, gain: Gain) -> Level { level * gain / full_gain }
+fn scaled(level: Level, gain: Gain) -> Level {
+  // So the result is proved to be a Level, and isn't merely checked.
+  claim never panics
+  claim if gain == full_gain { result == level }
+
+  level * gain / full_gain
+}

@@ -18,6 +18,7 @@ pub type Take {
 
 pub fn Take.new(number: Int, take heard: Audio) -> Take {
   require heard.length() > 0
+  claim result.number == number and identical(result.heard.value, heard)
 
   outline = outline_of(heard)
   Take { number, heard: Frozen.of(heard), outline }
@@ -27,6 +28,8 @@ pub fn Take.length(self) -> Int { @heard.length() }
 
 pub fn Take.at(self, index: Int) -> Frame {
   require 0 <= index < @length()
+  claim if 160 <= index < @length() - 64_000 { result == @heard.at(index) }
+  claim if index == 0 or index == @length() - 1 { result.peak() == 0 }
 
   frame = @heard.at(index)
   to_come = @length() - 1 - index
@@ -35,6 +38,10 @@ pub fn Take.at(self, index: Int) -> Frame {
 
 // `gone` samples come before this one, and `to_come` after it.
 fn faded(level: Level, gone: Size, to_come: Size) -> Level {
+  // So the result is proved to be a Level, and isn't merely checked.
+  claim never panics
+  claim result.abs() <= level.abs()
+
   risen = if gone < fade_in { level * gone / fade_in } else { level }
   if to_come < fade_out { risen * to_come / fade_out } else { risen }
 }
