@@ -7,6 +7,7 @@ import { click, frameBytes, heard, save, shows, slide, tapSpeakers, unfaded }
   from "./support/takes.mjs"
 
 const length = () => document.querySelector("[role=timer]")?.innerText
+const asksFirst = () => !window.dispatchEvent(new Event("beforeunload", { cancelable: true }))
 
 await withPage(process.env.SITE, tapSpeakers, async (page) => {
   const { eventually } = page
@@ -17,6 +18,7 @@ await withPage(process.env.SITE, tapSpeakers, async (page) => {
   await page.press("7")
   await eventually("7 turns the sound on and starts a take", `() => (${length})() > "0:01"`)
 
+  await eventually("leaving asks first", asksFirst)
   await slide(page, "Speed", 200)
   for (const key of "288xcv") await page.press(key).then(() => playFor(0.2))
   await click(page, "Fresh tape")
@@ -38,6 +40,7 @@ await withPage(process.env.SITE, tapSpeakers, async (page) => {
   await page.press("7")
   await eventually("a second take is kept", shows("Take 2"))
   const second = await save(page, 2)
+  await eventually("leaving no longer asks", `() => !(${asksFirst})()`)
 
   const speakers = await heard(page)
   assert(first.length > 7 * 32_000 * frameBytes && first.some((byte) => byte > 0))
@@ -51,3 +54,9 @@ await withPage(process.env.SITE, tapSpeakers, async (page) => {
   await playFor(0.2)
   assert((await heard(page)).includes(second, speakers.length), "Listen didn't play take 2.")
 })
+
+for (const missing of ["AudioContext", "AudioWorkletNode"]) {
+  await withPage(process.env.SITE, `() => delete window.${missing}`, (page) =>
+    page.eventually(`Take is disabled with no ${missing}`, () =>
+      document.querySelector("[aria-label=Take]")?.disabled))
+}

@@ -224,6 +224,20 @@ test "every control of the instrument but Volume ends listening, and then acts a
   expect tab.count(role(:timer)) == 1 and tab.is_disabled("Listen to take 1")
 }
 
+test "taking hold of a head, a blade or the reel ends listening, even before it's moved" {
+  set_time_limit(3m)
+  tab = open_deck()
+  make_take(tab)
+  for (x, y) in [(374.0, 35.0), (301.0, 292.0), (275.0, 175.0)] {
+    tab.click("Listen to take 1")
+    tab.point_at(css("#deck"), x, y)
+    expect is_playing(tab)
+    tab.pointer_down()
+    expect not is_playing(tab)
+    tab.pointer_up()
+  }
+}
+
 test "Help and saving don't end listening, and Discard does" {
   set_time_limit(2m)
   tab = open_deck()
