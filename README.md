@@ -70,6 +70,8 @@ needs https or a local address. Without it, the page says so and the tape runs i
   for 30 seconds, or until the next Discard or the start of a take.
 - **Leaving or reloading asks first** if a take is running, or one on the shelf is unsaved. A reload
   keeps nothing.
+- **The shelf** is beside the instrument in a window that's 1180 pixels wide or more, and otherwise
+  below it. There the masthead stays in view for as long as it offers Undo.
 
 ## The rules that it keeps
 
@@ -120,10 +122,35 @@ machine hands its heads to the mixer and each mix to its own speaker. machine/pl
 compares both speakers with a plain model of the loop, through random edits and in both directions.
 
 **Feedback can't exceed a safe level,** which is half of full scale. It's proved that no sample on
-the tape, and none that the machine hands to the browser, is louder than that. It's also proved that
-the limiter never boosts a signal, and that a limiter at rest leaves a safe signal alone. It's only
-tested that it turns a loud wave down smoothly, and lets go afterward. How loud half of full scale
-is in the room still depends on your own volume control.
+the tape, in a take or handed to the speakers is louder than that. It's also proved that the limiter
+never boosts a signal, and that a limiter at rest leaves a safe signal alone. It's only tested that
+it turns a loud wave down smoothly, and lets go afterward. How loud half of full scale is in the
+room still depends on your own volume control.
+
+**A take is exactly what the speakers got.** These are proved:
+
+- A take that's put on the shelf is an unbroken run of the very samples that the speakers last got,
+  none of them from Listen. Reading it changes only the first 160 and the last 64,000.
+- Each part of its file has the next of those samples, in order, left and then right.
+- Nothing that's done to the tape ends a running take, or changes what it has caught.
+- No take outlasts five minutes. The shelf never has more than three, in order and with different
+  numbers, and a new take's number is higher than any before. Undo straight after Discard leaves the
+  same takes in the same places.
+
+It's only tested just where a take begins and ends, the shape of its fades, the file's header, and
+that the page joins the parts into one file.
+
+**Takes don't disturb the instrument.** These are proved:
+
+- Starting, ending, saving or discarding a take changes nothing in the machine. Unless a take is
+  being listened to or the instrument is fading back in, the speakers get the machine's own samples.
+- While a take plays, the tape doesn't move and none of its samples changes. Any command that could
+  change the tape ends listening. The tape does run on for the few milliseconds in which the
+  instrument fades out first.
+
+It's only tested what Listen plays, which other controls end it, and that it doesn't click. That
+saving leaves the audio thread enough time is only measured: a five-minute take took under 3 seconds
+to save, and that thread's longest pause was 18 ms, against 16 ms with no take.
 
 It isn't proved that the machine never panics, which would stop the sound. A few things are checked
 as it runs instead, such as that the tape is within a sample of its last whole step.
@@ -140,12 +167,14 @@ Three smaller things are proved:
 The rest is only tested: the voices, the echoes' timing and darkening, sparing a flipped offcut, the
 bend from the reel, the WAV file, and all else that the page draws and does with a key or a pointer.
 Page tests can't run the audio thread, so test/sound.mjs measures each of the built page's speakers
-in Chromium. The sound has been measured, but no programmer has listened to it. test/layouts.mjs
-tries the shortcuts on other keyboards, test/focus.mjs looks for focus rings, and test/cleanup.mjs
-checks that the scripts' browser leaves nothing behind.
+in Chromium, and test/takes.mjs compares saved takes with them. The sound has been measured, but no
+programmer has listened to it. test/layouts.mjs tries the shortcuts on other keyboards,
+test/focus.mjs looks for focus rings, and test/cleanup.mjs checks that the scripts' browser leaves
+nothing behind. slow/longest_take.mjs makes a five-minute take in real time.
 
     stet prove --thorough
     stet test --thorough --scripts
+    stet build && SITE=site/tmp/site slow/longest_take.mjs
 
 ## Where the brief was silent
 
@@ -164,9 +193,10 @@ checks that the scripts' browser leaves nothing behind.
 | In site/src | |
 |-|-|
 | rules/ | The tape and its splices, the pickup, the limiter and the saved lap, with their claims. |
-| machine/ | The whole instrument as one plain value, which runs on the audio thread. sessions.stet has its claims about whole sessions. |
+| machine/ | The whole instrument as one plain value. sessions.stet has its claims about whole sessions. |
+| takes/ | The studio, which runs on the audio thread. It holds the machine, catches takes, and shelves, plays and saves them. |
 | drawing/ | Where the tape, its marks, the heads, the blades and the keys lie. |
-| state/ | The page's vars. engine.stet runs the machine and sends it commands. |
+| state/ | The page's vars. engine.stet runs the studio and sends it requests. |
 | views/ | The markup, with its styles and page tests. |
 
 It uses Stet's look, icons, dialog, toasts, tooltips and shortcuts. These parts were left out:
@@ -174,4 +204,6 @@ It uses Stet's look, icons, dialog, toasts, tooltips and shortcuts. These parts 
 - widgets/range_slider is straight, and the blades ride round a loop.
 - extra/gestures merges fingers into one pan or zoom, and here each finger holds its own part.
 - extra/undo keeps versions of a document, and the tape changes 32,000 times a second.
+- A take's Undo isn't a toast. A page has one list of those, and a phone's masthead has room for
+  only the tape's.
 - The piano keys, `<` and `>` don't use widgets/shortcuts, since they have to hear a key's release.
