@@ -13,6 +13,8 @@ async function openAndClose() {
   await withPage(process.env.SITE, () => {}, async (page) => {
     profile = page.profile
     await page.eventually("the page opens", () => document.querySelector("#deck") !== null)
+    await page.press("7")
+    await page.eventually("it has a take to lose", () => !!document.querySelector("[role=timer]"))
     assert(isInUse(profile), "pgrep can't find the open browser.")
   })
   assert(!isInUse(profile), "A part of Chromium is still running.")

@@ -55,9 +55,12 @@ export async function withPage(site, prepare, steps, timeout = 180_000) {
   chromium.stderr.resume()
   const closed = once(chromium, "close")
 
+  const call = connect(chromium)
+  let closeTab = async () => {}
+
   try {
-    const call = connect(chromium)
     const { targetId } = await call("Target.createTarget", { url: "about:blank" })
+    closeTab = () => call("Target.closeTarget", { targetId })
     const { sessionId } = await call("Target.attachToTarget", { targetId, flatten: true })
     const send = (method, params) => call(method, params, sessionId)
     const sendKey = (type, key, overrides) =>
@@ -97,6 +100,9 @@ export async function withPage(site, prepare, steps, timeout = 180_000) {
         sendKey("keyDown", key, overrides).then(() => sendKey("keyUp", key, overrides)),
     })
   } finally {
+    // A page with an unsaved take would ask before it's left, and Chromium would wait for an answer.
+    await Promise.race([closeTab().catch(() => {}), closed])
+
     // On SIGTERM, Chromium would leave a temporary folder of its own behind.
     chromium.kill("SIGINT")
     await closed
