@@ -64,8 +64,8 @@ needs https or a local address. Without it, the page says so and the tape runs i
 - **Listen** plays a take in place of the instrument, at the Volume that's set, while the tape and
   the riff wait. It ends at the take's end, on Stop, or when that take is discarded. A piano key,
   Take, or any control of the instrument but Volume ends it too, and then acts as usual. Those
-  include the voices, the blades, Fresh tape and the tape's Undo, but not Save loop, Help, or letting
-  go of something. Each change fades, within 10 ms. Listen is disabled while a take is running.
+  include the voices, the blades, Fresh tape and the tape's Undo, but not Save loop, Help, or
+  letting go of something. Each change fades, within 10 ms. Listen is disabled while a take runs.
 - **Discard** is guarded as Throw away is. Its own Undo is offered in the take's place on the shelf
   for 30 seconds, or until the next Discard or the start of a take.
 - **Leaving or reloading asks first** if a take is running, or one on the shelf is unsaved. A reload
@@ -142,15 +142,16 @@ that the page joins the parts into one file.
 
 **Takes don't disturb the instrument.** These are proved:
 
-- Starting, ending, saving or discarding a take changes nothing in the machine. Unless a take is
+- A press of Take, Save take or Discard changes nothing in the machine. Unless a take is
   being listened to or the instrument is fading back in, the speakers get the machine's own samples.
 - While a take plays, the tape doesn't move and none of its samples changes. Any command that could
   change the tape ends listening. The tape does run on for the few milliseconds in which the
   instrument fades out first.
 
 It's only tested what Listen plays, which other controls end it, and that it doesn't click. That
-saving leaves the audio thread enough time is only measured: a five-minute take took under 3 seconds
-to save, and that thread's longest pause was 18 ms, against 16 ms with no take.
+the audio thread has enough time is only measured. In two runs, a five-minute take took under 3
+seconds to save. The longest wait between blocks was 26 ms while it was made and 19 ms while it was
+saved, against 16 ms in a quarter minute with no take.
 
 It isn't proved that the machine never panics, which would stop the sound. A few things are checked
 as it runs instead, such as that the tape is within a sample of its last whole step.

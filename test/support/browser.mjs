@@ -100,7 +100,7 @@ export async function withPage(site, prepare, steps, timeout = 180_000) {
         sendKey("keyDown", key, overrides).then(() => sendKey("keyUp", key, overrides)),
     })
   } finally {
-    // A page with an unsaved take would ask before it's left, and Chromium would wait for an answer.
+    // A page with an unsaved take asks before it's left, and Chromium would wait for an answer.
     await Promise.race([closeTab().catch(() => {}), closed])
 
     // On SIGTERM, Chromium would leave a temporary folder of its own behind.

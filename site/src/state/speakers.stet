@@ -14,7 +14,11 @@ pub data BrowserSoundCard {}
 
 pub BrowserSoundCard is SoundCard {
   fn kind(self) -> Card {
-    if window.supports("AudioContext") and window.supports("AudioWorkletNode") { :real } else { :absent }
+    if window.supports("AudioContext") and window.supports("AudioWorkletNode") {
+      :real
+    } else {
+      :absent
+    }
   }
 }
 

@@ -46,16 +46,24 @@ pub fn Shelf.add(edit self, take heard: Audio) {
 }
 
 pub fn Shelf.discard(edit self, number: Int) {
+  claim @kept == old @kept
+
   place = @takes.find_where(it => it.number == number) else return
   @discarded = @takes.remove(place)
 }
 
 pub fn Shelf.undo(edit self) {
+  claim @kept == old @kept
+
   back = @discarded.take() else return
   @takes.insert(@takes.find_where(it => it.number > back.number) else @takes.size, back)
 }
 
-pub fn Shelf.end_undo(edit self) { @discarded = none }
+pub fn Shelf.end_undo(edit self) {
+  claim @kept == old @kept
+
+  @discarded = none
+}
 
 // Undo puts the very same take back in its place. This is only proved, and never runs.
 pub fn undo_restores_take(edit shelf: Shelf, number: Int) {
