@@ -18,8 +18,10 @@ needs https or a local address. Without it, the page says so and the tape runs i
 - **Thumb the reel.** Hold it to stop the tape, or wind it either way. `<` and `>` slow and hurry it.
 - **Cut** (X) takes out what's between the two blue blades. **Flip** (C) turns it round. **Splice
   back** (V) returns it to its own join, and **Splice at blade** (B) puts it somewhere else. Flipped
-  tape is blue, and splices are white. X and B may use the blades as they were last drawn, so one
+  tape is blue, and splices are white. X, B and Z may use the blades as they were last drawn, so one
   that comes within about a frame of another edit falls where the blades were on the earlier loop.
+- **Flip in place** (Z) turns the tape between the blades end for end, right where it lies. That's
+  the quick way to a backward swell.
 - Turn **Record** off to keep the loop from fading. **Save loop** downloads one lap as a WAV file,
   at the speed that's set.
 
@@ -45,6 +47,21 @@ needs https or a local address. Without it, the page says so and the tape runs i
 - **Nothing on the deck is half hidden.** Heads that meet are drawn side by side, each with a line
   to the place that it plays. The machine's name and the hints are left out while the idler or a
   head is in their way.
+
+## Flipping in place
+
+- **It never changes the lap,** and every note outside the blades keeps its time. So it works on a
+  loop that's too short to cut. The tape may be moving or still, and the blades stay where they are.
+- **It leaves what X, C and V would** on still tape: a blue stretch with a white splice at each end,
+  which is spared on its first pass and dips at its splices in a saved loop. Flipping the same
+  stretch again restores its samples, and leaves the splices.
+- **It's an edit like the others.** It never clicks, may wait up to 10 ms, and keeps its turn. The
+  heads lift only if one is in the stretch or close to it. It ends listening, and doesn't interrupt
+  a take. Holding Z down counts as one press.
+- **It's refused while an offcut is on the block,** since the second blade is then off the deck. As
+  a cut is, it's also refused if the blades were last drawn beyond the end of the loop.
+- **It doesn't end the offer of Undo.** An offcut that Undo brings back still has its own join,
+  which has moved with the tape if it was between the blades.
 
 ## Keeping a performance
 
