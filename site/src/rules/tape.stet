@@ -25,10 +25,10 @@ pub fn Sample.ink(self) -> Ink { Ink { note: @note, age: @age } }
 // `at` is the sample that's under the record head. It goes up as the tape runs forward.
 // `offcut` is the stretch that's on the splicing block, and is empty if there's none. It came from
 // between the last of the samples and the first.
-// `splices_before_cut` is kept until the offcut's join is recorded over, so that putting it back
-// just as it was leaves no trace.
-// `spared` says, for each serial, whether it has been spliced in flipped since it last passed the
-// record head.
+// `splices_before_cut` has every splice but the cut's own. It's kept until the offcut's join is
+// recorded over or flipped, so that putting it back just as it was leaves no trace.
+// `spared` says, for each serial, whether it has been spliced in flipped, or flipped in place,
+// since it last passed the record head.
 // `passed` is only for proofs. It has the `at` of each sample that has come under the record head.
 pub type Tape {
   pub readonly samples: List<Sample>,
@@ -80,10 +80,16 @@ pub fn Tape.grain(self, near: Int, far: Int) -> Direction? {
 
 // Notes a splice just before the sample at `distance`, unless there's one there already.
 fn Tape.note_splice(edit self, distance: Int) {
-  claim identical(self, Tape { ..old self, splices: @splices })
+  claim identical(self, Tape {
+    ..old self,
+    splices: @splices,
+    splices_before_cut: @splices_before_cut,
+  })
 
   grain = @grain(distance - 1, distance) else return
-  @splices.add(@beneath(if grain is :forward { distance } else { distance - 1 }).serial)
+  serial = @beneath(if grain is :forward { distance } else { distance - 1 }).serial
+  @splices.add(serial)
+  if edit @splices_before_cut is some(earlier) { earlier.add(serial) }
 }
 
 // Moves the tape by one sample.
@@ -198,9 +204,10 @@ pub fn Tape.cut(edit self, stretch: Stretch) {
   claim if is_allowed { @is_cut_from(old self, stretch) }
 
   if not @can_cut(stretch) { return }
-  @splices_before_cut = @splices
+  earlier = copy @splices
   @note_splice(stretch.near)
   @note_splice(stretch.far)
+  @splices_before_cut = earlier
   @open_at(stretch.near)
   @offcut = @samples.split_off(@length() - (stretch.far - stretch.near))
   @is_flipped = false
@@ -265,6 +272,46 @@ pub fn Tape.splice_at(edit self, distance: Int) {
   @note_splice(distance)
   @open_at(distance)
   @append_offcut()
+}
+
+// There's only one blade on the deck while the block is in use.
+pub fn Tape.can_flip_in_place(self, stretch: Stretch) -> Bool {
+  @offcut.is_empty() and 0 < stretch.near < stretch.far <= @length()
+}
+
+// As it looks on the deck: the stretch lies end for end, and no other tape has moved.
+pub spec fn Tape.is_flipped_from(self, before: Tape, stretch: Stretch) -> Bool {
+  @length() == before.length()
+    and every place in 0..stretch.near { @beneath(place) == before.beneath(place) }
+    and every place in stretch.near..stretch.far {
+      @beneath(place) == before.beneath(stretch.near + stretch.far - 1 - place)
+    }
+    and every place in stretch.far..@length() { @beneath(place) == before.beneath(place) }
+}
+
+// Turns a stretch end for end where it lies. Like a cut, that opens the loop at the stretch, unless
+// it `keeps_join` for an offcut that may yet be taken back.
+pub fn Tape.flip_in_place(edit self, stretch: Stretch, keeps_join: Bool = false) {
+  spec is_allowed = old @offcut.is_empty() and 0 < stretch.near < stretch.far <= old @length()
+  claim never panics
+  claim is_permutation(@samples, old @samples)
+  claim @offcut == old @offcut and @is_flipped == old @is_flipped
+  claim if is_allowed { @is_flipped_from(old self, stretch) } else { identical(self, old self) }
+
+  if not @can_flip_in_place(stretch) { return }
+  Stretch { near, far } = stretch
+  join = @at + 1
+  if near <= join <= far { @splices_before_cut = none }
+  @note_splice(near)
+  @note_splice(far)
+  @open_at(near)
+
+  start = @length() - (far - near)
+  @samples[start..].reverse()
+  for sample in @samples[start..] { @spared[sample.serial] = true }
+  if keeps_join {
+    @open_at(if near < join < far { near + far - join } else { join })
+  }
 }
 
 pub fn Tape.throw_away(edit self) -> List<Sample> {

@@ -66,6 +66,45 @@ test "the loop can be cut down to its least length, and no further" {
   expect tape.length() == least_length and tape.offcut.is_empty()
 }
 
+test "flipping in place turns just what's between the blades, even on the shortest loop" {
+  var tape = wound_tape()
+  tape.cut(Stretch { near: 100, far: 100 + full_length - least_length })
+  _ = tape.throw_away()
+  tape.flip_in_place(Stretch { near: 2, far: 5 }, keeps_join: each(true, false))
+  expect nearest_serials(tape) == [10, 9, 6, 7, 8, 5, 4, 3] and tape.length() == least_length
+  expect tape.grain(2, 4) is some(:backward) and tape.grain(5, 99) is some(:forward)
+  expect tape.grain(1, 2) is none and tape.grain(4, 5) is none
+}
+
+test "flipping in place is refused beyond the loop's end, and while the block is in use" {
+  var tape = wound_tape()
+  tape.flip_in_place(Stretch { near: 2, far: full_length + 1 })
+  tape.cut(Stretch { near: 100, far: 200 })
+  tape.flip_in_place(Stretch { near: 2, far: 5 })
+  expect nearest_serials(tape) == [10, 9, 8, 7, 6, 5, 4, 3] and tape.offcut.size == 100
+}
+
+fn splice_places(tape: Tape) -> List<Int> {
+  List.filled_by(20, place => place).filter(place => tape.grain(place - 1, place) is none)
+}
+
+test "an offcut that's taken back finds its own join, wherever a flip in place has left that" {
+  // The offcut is 7 and 6, and leaves 10, 9, 8, 5, 4, 3, 2 and 1 on the deck.
+  (near, far, serials, splices) = each(
+    (4, 7, [10, 9, 8, 7, 6, 5, 2, 3], [6, 9].list()),
+    (2, 7, [10, 9, 2, 3, 4, 5, 7, 6], [2, 6, 8, 9].list()),
+    (3, 5, [10, 9, 8, 7, 6, 4, 5, 3], [3, 5, 7].list()),
+    (1, 3, [10, 8, 9, 7, 6, 5, 4, 3], [1, 3, 5].list()),
+  )
+  var tape = wound_tape()
+  tape.cut(Stretch { near: 3, far: 5 })
+  offcut = tape.throw_away()
+  tape.flip_in_place(Stretch { near, far }, keeps_join: true)
+  tape.take_back(offcut)
+  tape.splice_back()
+  expect nearest_serials(tape) == serials and splice_places(tape) == splices
+}
+
 // These are small, so that the edits meet each other and the record head.
 type Few = Int where 1 <= it <= 40
 
@@ -98,5 +137,53 @@ test "wherever editing has left a jump in the sound, a splice is found" (rounds:
     }
 
     expect splices <= 3 * (i + 1)
+  }
+}
+
+test "flipping in place leaves just what a cut, a flip and a splice would" (
+  flips: [(Few, Few); 3],
+) {
+  var tape = Tape()
+  record_swell(edit tape, :forward, 50)
+  var by_steps = copy tape
+  for (near, size) in flips {
+    stretch = Stretch { near, far: near + size }
+    tape.flip_in_place(stretch)
+    by_steps.cut(stretch)
+    by_steps.flip()
+    by_steps.splice_back()
+  }
+
+  expect tape.samples == by_steps.samples and tape.at == by_steps.at
+  expect tape.splices == by_steps.splices and tape.spared == by_steps.spared
+}
+
+test "flips in place lose no splice, though an offcut comes back after them" (
+  cut: (Few, Few),
+  flips: [(Few, Few); 2],
+  runs: [(Direction, Few); 2],
+) {
+  var tape = Tape()
+  tape.cut(Stretch { near: cut.0, far: cut.0 + cut.1 })
+  offcut = tape.throw_away()
+
+  // The second flip rejoins ends that were neighbors, one of which may have been recorded over.
+  for i, (near, size) in flips {
+    (direction, height) = runs[i]
+    tape.flip_in_place(Stretch { near, far: near + size }, keeps_join: true)
+    record_swell(edit tape, direction, height)
+    for _ in 0..2 * height {
+      tape.step(if direction is :forward { :backward } else { :forward })
+    }
+
+    tape.flip_in_place(Stretch { near, far: near + size }, keeps_join: true)
+  }
+
+  tape.take_back(offcut)
+  tape.splice_back()
+  for at in -200..200 {
+    if (tape.beneath(at).level - tape.beneath(at + 1).level).abs() > flips.size {
+      expect tape.grain(at, at + 1) is none and tape.grain(at - 96, at + 96) is none
+    }
   }
 }
