@@ -56,6 +56,7 @@ fn distance_of(place: Place) -> Int {
 type Edit =
   | cut(near: Place, size: Place)
   | flip
+  | flip_in_place(near: Place, size: Place)
   | splice_back
   | splice_at(Place)
   | throw_away
@@ -79,6 +80,11 @@ fn make_edit(step: Edit, edit machine: Machine, edit model: Model) {
     :flip => {
       machine.obey(:flip)
       tape.flip()
+    }
+    :flip_in_place(near, size) => {
+      stretch = Stretch { near: distance_of(near), far: distance_of(near) + distance_of(size) }
+      machine.obey(:flip_in_place(stretch))
+      tape.flip_in_place(stretch)
     }
     :splice_back => {
       machine.obey(:splice_back)

@@ -1,7 +1,7 @@
 // A playback head, which slides along the tape.
 import ../rules/level { Level }
 import ../rules/pickup { Gap, in_parts, parts, pick_up }
-import ../rules/tape { Ink, Tape, full_length }
+import ../rules/tape { Ink, Stretch, Tape, full_length }
 import ./controls { HeadSetting, clearance, fit }
 import ./easing { eased, ramped, tick }
 import ./motor { top_speed }
@@ -66,6 +66,11 @@ pub spec fn Head.is_playing(self, tape: Tape, phase: F64, speed: F64) -> Bool {
     and @ink == tape.beneath(near).ink()
     and if passing == 0.0 { @level == 0 }
     and if passing >= 0.25 and @contact == 1.0 { lower <= @level <= higher }
+}
+
+// It's in the stretch, or so close that it might have no time to lift for a splice at either end.
+pub fn Head.is_close_to(self, stretch: Stretch) -> Bool {
+  F64(stretch.near - clearance) < @distance < F64(stretch.far + clearance)
 }
 
 pub fn Head.is_lifted(self) -> Bool { @contact == 0.0 }

@@ -46,6 +46,7 @@ pub type Command =
   | turn_reel(samples: F64)
   | cut(Stretch)
   | flip
+  | flip_in_place(Stretch)
   | splice_back
   | splice_at(distance: Int)
   | throw_away
@@ -76,11 +77,13 @@ pub fn Machine.obey(edit self, command: Command) {
 
 pub fn Machine.is_editing(self) -> Bool { not @waiting.is_empty() }
 
-// An edit shifts all the tape past it, and a cut may push back a head that's just short of it.
+// Most edits shift all the tape past them, and a cut may push back a head that's just short of it.
 fn Machine.would_click(self, command: Command) -> Bool {
   has_offcut = not @tape.offcut.is_empty()
   start = match command {
     :cut(stretch) if @tape.can_cut(stretch) => stretch.near
+    :flip_in_place(stretch) if @tape.can_flip_in_place(stretch) =>
+      return @heads.any(head => head.is_close_to(stretch))
     :splice_back if has_offcut => @tape.at + 1
     :splice_at(distance) if has_offcut => distance
     :fresh_tape => 0
@@ -113,6 +116,9 @@ spec fn Machine.has_carried_out(self, command: Command, earlier: Machine) -> Boo
     :cut(stretch) if before.offcut.is_empty() and can_spare(before.length(), stretch) =>
       @tape.is_cut_from(before, stretch)
     :flip => @tape.has_loop_of(before) and @tape.offcut == before.offcut.reversed()
+    :flip_in_place(stretch)
+      if before.offcut.is_empty() and 0 < stretch.near < stretch.far <= before.length() =>
+        @tape.is_flipped_from(before, stretch) and @tape.offcut.is_empty()
     :splice_back => @tape.samples == before.samples + before.offcut
       and @tape.at == before.at
       and @tape.offcut.is_empty()
@@ -150,6 +156,7 @@ fn Machine.carry_out(edit self, command: Command) {
       @tape.cut(stretch)
     }
     :flip => @tape.flip()
+    :flip_in_place(stretch) => @tape.flip_in_place(stretch, keeps_join: @discarded is :offcut(_))
     :splice_back => @tape.splice_back()
 
     // The page may not have heard yet that a cut has shortened the loop.

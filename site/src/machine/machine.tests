@@ -248,6 +248,7 @@ test "switching Record off in the middle of a note leaves no click on the tape" 
 type Move =
   | cut(near: u8, far: u8)
   | flip
+  | flip_in_place(near: u8, far: u8)
   | splice_back
   | splice_at(u8)
   | slide(HeadName, u8)
@@ -257,6 +258,8 @@ fn command_for(move: Move, take controls: Controls) -> Command {
   match move {
     :cut(near, far) => :cut(Stretch { near: 600 * Int(near), far: 600 * Int(far) })
     :flip => :flip
+    :flip_in_place(near, far) =>
+      :flip_in_place(Stretch { near: 600 * Int(near), far: 600 * Int(far) })
     :splice_back => :splice_back
     :splice_at(place) => :splice_at(1 + 600 * Int(place))
     :scratch(samples) => :turn_reel(F64(samples))

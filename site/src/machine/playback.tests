@@ -13,7 +13,12 @@ type Model { deck: List<Bit>, offcut: List<Bit> = [] }
 // These are in steps of 2400 samples, so that edits often meet each other.
 type Place = Int where 1 <= it <= 63
 
-type Edit = cut(near: Place, size: Place) | flip | splice_at(Place) | throw_away
+type Edit =
+  | cut(near: Place, size: Place)
+  | flip
+  | flip_in_place(near: Place, size: Place)
+  | splice_at(Place)
+  | throw_away
 
 // The tape runs on while an edit waits for the heads to lift.
 fn give(command: Command, edit machine: Machine, edit model: Model) {
@@ -39,6 +44,11 @@ fn make_edit(step: Edit, edit machine: Machine, edit model: Model) {
     :flip => {
       give(:flip, edit machine, edit model)
       model.offcut.reverse()
+    }
+    :flip_in_place(place, size) => {
+      (near, far) = (2400 * place, 2400 * place + 1100 * size)
+      give(:flip_in_place(Stretch { near, far }), edit machine, edit model)
+      if model.offcut.is_empty() and far <= model.deck.size { model.deck[near..far].reverse() }
     }
     :splice_at(place) => {
       give(:splice_at(2400 * place), edit machine, edit model)
@@ -136,7 +146,9 @@ fn play_through(edits: [Edit], heads: List<HeadSetting>, is_backward: Bool) -> I
 
 test "the heads play what's beneath them after each kind of edit, forward and backward" {
   // None of these leaves a join under a head.
-  edits: List<Edit> = [:cut(1, 20), :flip, :splice_at(6), :cut(12, 3), :throw_away]
+  edits: List<Edit> = [
+    :cut(1, 20), :flip, :splice_at(6), :cut(12, 3), :throw_away, :flip_in_place(2, 22),
+  ]
   expect play_through(edits, Controls {}.heads, each(false, true)) == edits.size
 }
 

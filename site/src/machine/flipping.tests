@@ -1,0 +1,128 @@
+// Listens to a stretch that's flipped in place.
+import ../rules/tape { Stretch }
+import ./controls { Controls }
+import ./listening { biggest_step, peak, samples_in }
+import ./machine { Command, Machine }
+import ./playing { Speaker, adjust, drone, listen, one_head, tap }
+
+// This is where the blades are when the page opens, from 2.56 to 3.76 seconds.
+const between_blades = Stretch { near: 81_920, far: 120_320 }
+
+// What's heard from a tap of the skank on, with a flip after `delay`.
+fn tap_and_flip(sustain: Int, delay: Duration) -> List<F64> {
+  // The page opens with some wobble, which leaves the heads between samples.
+  var machine = Machine(Controls {})
+  machine.run_unheard(136_000)
+  machine.obey(:adjust(Controls { ..one_head(), sustain }))
+  _ = listen(edit machine, 1s)
+  tap(edit machine)
+  sound = listen(edit machine, delay)
+  machine.obey(:flip_in_place(between_blades))
+  sound + listen(edit machine, 11s - delay)
+}
+
+fn peak_between(sound: [F64], from: Duration, to: Duration) -> F64 {
+  peak(sound[samples_in(from)..samples_in(to)])
+}
+
+test "a note between the blades swells up backward on the next lap, and is then gone" {
+  sound = tap_and_flip(0, 3300ms)
+  first = peak_between(sound, 300ms, 400ms)
+  expect first.is_near(0.146, 0.002) and peak_between(sound, 1s, 5100ms) < 0.001
+
+  swell = [5200ms, 5260ms, 5320ms].map(from => peak_between(sound, from, from + 60ms))
+  expect 0.001 < swell[0] < swell[1] < swell[2] and swell[2].is_near(first, 0.001)
+  expect peak_between(sound, 5370ms, 5380ms) > 0.1 and peak_between(sound, 5381ms, 11s) == 0.0
+}
+
+test "a note that's short of the blades, or past them, keeps its time" {
+  sound = tap_and_flip(90, each(1500ms, 4300ms))
+  for time in [300ms, 5100ms] {
+    expect peak_between(sound, time - 20ms, time) < 0.001
+    expect peak_between(sound, time, time + 20ms) > 0.08
+  }
+
+  expect peak_between(sound, 1s, 5100ms) < 0.001 and peak_between(sound, 5500ms, 9900ms) < 0.001
+}
+
+fn drone_on_all_heads() -> Machine {
+  var machine = drone()
+  machine.obey(:adjust(Controls { ..machine.controls, heads: Controls {}.heads }))
+  _ = listen(edit machine, 100ms)
+  machine
+}
+
+test "flipping under two heads never clicks or shortens the loop, and nor do the splices click" {
+  set_time_limit(2m)
+  speaker = each(Speaker.left, :right)
+  var machine = drone_on_all_heads(), sound = listen(edit machine, 4800ms, speaker)
+  steady = biggest_step(sound)
+  for _ in 0..10 {
+    machine.obey(:flip_in_place(Stretch { near: 3200, far: 28_800 }))
+    for _ in 0..700 {
+      sound += listen(edit machine, 1ms, speaker)
+      expect machine.tape.length() == 153_600
+    }
+  }
+
+  expect machine.tape.grain(0, 153_599) is none
+  expect biggest_step(sound + listen(edit machine, 4800ms, speaker)) <= 1.5 * steady
+}
+
+test "a flip that ends close to a head doesn't click, on either side and at any speed" {
+  set_time_limit(2m)
+  var running = drone()
+  speed = each(100, 200, -200)
+  adjust(edit running, (edit it) => it.speed = speed)
+  _ = listen(edit running, 1s)
+  for gap in [-3201, -3200, -200, -97, -40, -1, 0, 1, 40, 97, 200, 3199, 3200] {
+    // Head 1 is at 9600.
+    for stretch in [
+      Stretch { near: 1000, far: 9600 + gap },
+      Stretch { near: 9600 + gap, far: 19_000 },
+    ] {
+      var machine = copy running
+      sound = listen(edit machine, 1ms)
+      machine.obey(:flip_in_place(stretch))
+      expect biggest_step(sound + listen(edit machine, 150ms)) <= 0.01 * F64(speed.abs() / 100)
+    }
+  }
+}
+
+test "no flip leaves a click in what's recorded and fed back" (flips: [(u8, u8, u8); 4]) {
+  set_time_limit(5m)
+  var machine = drone()
+  machine.obey(:adjust(Controls { ..one_head(), feedback: 35, wobble: 20 }))
+  var sound = listen(edit machine, 10ms)
+  for (one, other, pause) in flips {
+    // These reach from just past the record head to just short of it.
+    (near, far) = (600 * Int(min(one, other)) + 1, 600 * Int(max(one, other)) + 600)
+    machine.obey(:flip_in_place(Stretch { near, far }))
+    sound += listen(edit machine, Duration.from_ms(pause))
+  }
+
+  expect biggest_step(sound + listen(edit machine, 5200ms)) <= 0.01
+}
+
+test "the heads don't lift for a flip that's clear of them all, or that's refused" {
+  var machine = drone_on_all_heads(), untouched = copy machine
+  for (near, far) in [(81_920, 120_320), (14_000, 20_000), (2000, 6000), (9000, 153_601)] {
+    machine.obey(:flip_in_place(Stretch { near, far }))
+    expect listen(edit machine, 20ms) == listen(edit untouched, 20ms)
+  }
+}
+
+test "an offcut that was thrown away before a flip comes back to its own join" {
+  var machine = drone()
+  commands: List<Command> = [
+    :cut(between_blades),
+    :throw_away,
+    :flip_in_place(Stretch { near: 3200, far: 13_120 }),
+    :undo,
+    :splice_back,
+  ]
+  for command in commands { machine.obey(command) }
+  machine.finish_edits()
+  expect machine.tape.length() == 153_600 and machine.tape.grain(3200, 13_119) is some(:backward)
+  expect machine.tape.grain(13_120, 153_599) is some(:forward)
+}
