@@ -9,6 +9,7 @@ import ./splicing
 import ./takes
 
 pub type Action =
+  | flip_in_place
   | cut
   | flip
   | splice_back
@@ -20,6 +21,7 @@ pub type Action =
   | riff
 
 pub const commands: List<Command<Action>> = [
+  Command { id: :flip_in_place, label: "Flip in place, between the blades", keys: "z" },
   Command { id: :cut, label: "Cut between the blades", keys: "x" },
   Command { id: :flip, label: "Flip the offcut", keys: "c" },
   Command { id: :splice_back, label: "Splice it back where it was", keys: "v" },
@@ -39,6 +41,7 @@ pub fn run(chosen: Action) {
   claim engine.send.calls.size == if chosen is :press_take { 0 } else { 1 }
   claim before engine.send(command) {
     match chosen {
+      :flip_in_place => command is :flip_in_place(_)
       :cut => command is :cut(_)
       :flip => command is :flip
       :splice_back => command is :splice_back
@@ -48,6 +51,7 @@ pub fn run(chosen: Action) {
   }
 
   match chosen {
+    :flip_in_place => splicing.flip_in_place()
     :cut => {
       // A quick splice may follow before the page has seen the offcut.
       if splicing.can_cut { dragging.let_go_of_second_blade() }

@@ -1,5 +1,5 @@
 import test_tabs { css, role }
-import ../helpers { NoSoundCard, open_deck }
+import ../helpers { NoSoundCard, open_deck, open_stopped_deck }
 import ./speakers { SoundCard }
 
 with test_tabs, SoundCard = NoSoundCard {}
@@ -13,6 +13,18 @@ test "X, C and V cut, flip and splice, and a held key flips only once" {
   expect tab.has_text(role(:status), "1.20 s of tape, flipped.")
   tab.press("v")
   expect tab.texts(css("#lap")) == ["4.80 s"]
+}
+
+test "a held Z flips once, and plays no note" {
+  tab = open_stopped_deck()
+  tab.key_down("z")
+  once = tab.attribute(css("#deck .flipped"), "d")
+  for _ in 0..3 {
+    tab.key_repeat("z")
+    expect tab.attribute(css("#deck .flipped"), "d") == once and tab.count(css(".key.down")) == 0
+  }
+
+  expect once != ""
 }
 
 test "keys that come out of order, or twice, lose no tape" {
@@ -44,6 +56,8 @@ test "Help lists the shortcuts, and leaves no note stuck" {
   tab.click("Help")
   tab.key_up("a")
   expect tab.has_text(role(:dialog), "Flip the offcut")
+  expect tab.has_text(css("dl.shortcuts"), "Flip in place")
+  expect tab.has_text(role(:dialog), "Z is the quick way to a swell.")
   tab.click("Back to the tape")
   expect tab.count(role(:dialog)) == 0 and tab.count(css(".key.down")) == 0
 }

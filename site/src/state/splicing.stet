@@ -32,6 +32,8 @@ pub fn move_blade(blade: Blade, to: Int) {
 
 pub fn cut() { engine.send(:cut(@stretch)) }
 
+pub fn flip_in_place() { engine.send(:flip_in_place(@stretch)) }
+
 // Only the first blade is on the deck while there's an offcut.
 pub fn splice_at_blade() { engine.send(:splice_at(@stretch.near)) }
 

@@ -1,6 +1,9 @@
 .block { --lit: #7fc0ee; grid-template-columns: auto 1fr auto; gap: 10px }
 
-.cut { min-width: 108px; font-size: 1.05rem }
+.buttons { display: grid; grid-template-columns: 1fr 1fr; gap: 4px }
+.buttons :global(button) { padding: 0 14px }
+
+.cut { font-size: 1.05rem }
 
 .groove {
   display: grid;
@@ -20,9 +23,6 @@ p { margin: 0; font-size: 0.8rem; line-height: 1.25 }
 
 #offcut { width: 100%; height: 42px; fill: var(--tape) }
 
-.choices { display: grid; grid-template-columns: 1fr 1fr; gap: 4px }
-.choices :global(button) { padding: 0 14px }
-
 @media (prefers-reduced-motion: no-preference) {
   #offcut { animation: turn-over 160ms ease-out }
 }
@@ -31,8 +31,13 @@ p { margin: 0; font-size: 0.8rem; line-height: 1.25 }
   from { scale: 0 1 }
 }
 
+@media (max-width: 960px) {
+  .at-blades { grid-template-columns: 1fr }
+}
+
 @media (max-width: 700px) {
-  .block { grid-template-columns: 1fr auto; gap: 6px }
-  .cut { min-width: 0 }
+  .block { grid-template-columns: 1fr 2.3fr; gap: 6px }
+  .buttons :global(button) { padding: 0 2px }
+  .buttons :global(button:not(.cut)) { font-size: 0.78rem }
   .groove { grid-area: 1 / 1 / 2 / 3; min-height: 86px }
 }

@@ -23,7 +23,7 @@ live advice = if splicing.has_offcut {
   length = seconds(splicing.stretch.far - splicing.stretch.near)
   "Cut takes out the {length} between the blue blades."
 } else if is_too_short(engine.seen.length) {
-  "The loop is too short to cut. Start on fresh tape to cut again."
+  "The loop is too short to cut. Flip in place still works, or start on fresh tape to cut again."
 } else {
   "The loop can't spare that much. Move the blades closer, or start on fresh tape."
 }
@@ -32,14 +32,19 @@ pub view SplicingBlock() {
   live is_empty = not splicing.has_offcut
 
   <section class="panel block" aria-label="Splicing block">
-    <ActionButton does={:cut} class="primary cut" disabled={not splicing.can_cut}>
-      <Icon name={icons.scissors}/>"Cut"
-    </ActionButton>
+    <div class="buttons at-blades">
+      <ActionButton does={:cut} class="primary cut" disabled={not splicing.can_cut}>
+        <Icon name={icons.scissors}/>"Cut"
+      </ActionButton>
+      <ActionButton does={:flip_in_place} class="primary" disabled={splicing.has_offcut}>
+        "Flip in place"
+      </ActionButton>
+    </div>
     <div class="groove" class.vacant={@is_empty}>
       if not @is_empty { <Offcut/> }
       <p role="status">{@advice}</p>
     </div>
-    <div class="choices">
+    <div class="buttons">
       <ActionButton does={:flip} disabled={@is_empty} class.primary={not engine.seen.is_flipped}>
         <Icon name={icons.arrow_left_right}/>"Flip"
       </ActionButton>

@@ -1,5 +1,5 @@
 import test_tabs { BrowserTab, css, role, wait }
-import ../helpers { NoSoundCard, open_deck, open_stopped_deck, saved_samples }
+import ../helpers { NoSoundCard, open_deck, open_stopped_deck, saved_samples, undipped }
 import ../state/speakers { SoundCard }
 
 with test_tabs, SoundCard = NoSoundCard {}
@@ -99,6 +99,103 @@ test "a short loop refuses a long cut, and fresh tape starts over" {
   expect tab.has_text(role(:status), "The loop is too short to cut.")
   tab.click("Fresh tape")
   expect lap(tab) == "4.80 s" and tab.is_enabled("Cut") and tab.count(css(".marks path")) == 0
+}
+
+test "Z turns just what's between the blades, and saves the lap that X, C and V would" {
+  set_time_limit(3m)
+  tab = open_stopped_deck()
+  for letter in ["x", "v"] { tab.press(letter) }
+  before = saved_samples(tab)
+  always(
+    () => lap(tab) == "4.80 s",
+    () => {
+      tab.press("z")
+      wait(500ms)
+    },
+  )
+
+  after = saved_samples(tab)
+  expect after != before and undipped(after[..115_200]) == undipped(before[..115_200])
+  expect undipped(after[115_200..]) == undipped(before[115_200..]).reversed()
+  expect marks_drawn(tab, "flipped") == 119 and marks_drawn(tab, "splices") == 2
+  expect blade_places(tab) == ["81920", "120320"]
+
+  tab.press("z")
+  expect undipped(saved_samples(tab)[115_200..]) == undipped(before[115_200..])
+  expect marks_drawn(tab, "flipped") == 0
+
+  other = open_stopped_deck()
+  for letter in ["x", "c", "v"] { other.press(letter) }
+  expect saved_samples(other) == after
+}
+
+fn blade_places(tab: BrowserTab) -> List<Text> {
+  ["First blade", "Second blade"].list().filter_map(blade => tab.attribute(blade, "aria-valuenow"))
+}
+
+// Whether the two laps differ just in that one stretch of this size is in the opposite order,
+// leaving out the dips at its ends. The stretch may run round the end of the file.
+fn has_flipped(before: [u16], after: [u16], size: Int) -> Bool {
+  (earlier, later) = (before.list() + before, after.list() + after)
+  for start in 0..before.size {
+    (end, next) = (start + size, start + before.size)
+    if later[start + 160] == earlier[end - 161]
+        and undipped(later[end..next]) == undipped(earlier[end..next])
+        and undipped(later[start..end]) == undipped(earlier[start..end]).reversed() {
+      return before != after
+    }
+  }
+
+  false
+}
+
+test "a loop that's too short to cut can be flipped in place, as the block says" {
+  set_time_limit(5m)
+  tab = open_deck()
+  for step in ["Cut", "Throw away", "Cut", "Throw away"] { tab.click(step) }
+  wait(1m)
+  for switch in ["Record", "Motor"] { tab.click(switch) }
+  wait(3s)
+  expect blade_places(tab) == ["46080", "67520"] and tab.is_disabled("Cut")
+  expect tab.has_text(css(".groove"), "too short to cut. Flip in place still works")
+
+  before = saved_samples(tab)
+  tab.click("Flip in place")
+  after = saved_samples(tab)
+  expect lap(tab) == "2.70 s" and after.size == 86_400
+  expect has_flipped(before, after, 21_440)
+}
+
+test "Flip in place waits for the block to be empty, and doesn't end the offer of Undo" {
+  tab = open_deck()
+  tab.click("Cut")
+  tab.press("z")
+  expect tab.is_disabled("Flip in place") and marks_drawn(tab, "flipped") == 0
+  for step in ["Throw away", "Flip in place", "Undo"] { tab.click(step) }
+  expect tab.has_text(role(:status), "1.20 s of tape, just as it was cut.")
+  tab.click("Splice back")
+  expect lap(tab) == "4.80 s" and marks_drawn(tab, "flipped") == 88
+}
+
+test "the block's buttons are whole and apart at any width, whatever it advises" {
+  set_time_limit(3m)
+  tab = open_deck()
+  for step in ["Cut", "Flip", "Throw away", "Cut", "Throw away"] {
+    tab.click(step)
+    for width in [360, 390, 701, 961, 1280] {
+      tab.resize(width, 800)
+      panel = tab.bounding_box(css(".block"))
+      parts = tab.bounding_boxes(css(".block :is(button, .groove)"))
+      for part in parts {
+        expect panel.x < part.x and part.x + part.width < panel.x + panel.width
+        expect parts.count(other => other.overlaps(part)) == 1
+      }
+
+      expect not tab.overflows_horizontally("Flip in place")
+    }
+
+    expect tab.bounding_box(css("main")).height <= 800.0
+  }
 }
 
 test "a cut moves the idler and any head that's in the way, and a splice moves them back" {

@@ -21,6 +21,10 @@ const ideas = [
     outcome: "Catch a note and its repeats between the blades, and they'll swell up backward.",
   },
   Idea {
+    step: "Flip in place.",
+    outcome: "Z is the quick way to a swell. It takes one press, and the rest keeps its time.",
+  },
+  Idea {
     step: "Turn Record off.",
     outcome: "The loop stops fading, so you can cut it at leisure.",
   },

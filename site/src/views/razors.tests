@@ -57,7 +57,10 @@ fn gap_to_splice(tab: BrowserTab, blade: Str) -> F64 {
 
 test "the splices of a flipped stretch are drawn under the blades that cut it" {
   tab = open_stopped_deck()
-  for step in ["Cut", "Flip", "Splice back"] { tab.click(step) }
+  for step in each(["Cut", "Flip", "Splice back"].list(), ["Flip in place"].list()) {
+    tab.click(step)
+  }
+
   wait(500ms)
   expect gap_to_splice(tab, "First blade") < 5.0 and gap_to_splice(tab, "Second blade") < 5.0
 }
