@@ -23,7 +23,7 @@ await withPage(process.env.SITE, tapSpeakers, async (page) => {
   await page.eventually("the page opens", shows("Turn the sound on"))
   await slide(page, "Feedback", 130)
   await slide(page, "Volume", 100)
-  await page.press("z")
+  await page.press("q")
   await sleep(2000)
   await timed(page, "no take", () => sleep(15_000))
   await timed(page, "the take", async () => {

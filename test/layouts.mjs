@@ -1,19 +1,23 @@
 #!/usr/bin/env node
 // Tries every shortcut on other keyboards than the US one, which is all that a page test has.
 import { withPage } from "./support/browser.mjs"
+import { click } from "./support/takes.mjs"
 
 // What each keyboard types at these places of a US one, without Shift and with it.
-const places = "xcvb1238907"
+const places = "zxcvb1238907"
 const layouts = {
-  US: ["xcvb1238907", "XCVB!@#*()&"],
-  Dvorak: ["qjkx1238907", "QJKX!@#*()&"],
-  French: ['xcvb&é"_çàè', "XCVB1238907"],
-  Russian: ["чсми1238907", 'ЧСМИ!"№*()?'],
+  US: ["zxcvb1238907", "ZXCVB!@#*()&"],
+  Dvorak: [";qjkx1238907", ":QJKX!@#*()&"],
+  French: ['wxcvb&é"_çàè', "WXCVB1238907"],
+  Russian: ["ячсми1238907", 'ЯЧСМИ!"№*()?'],
 }
 
 const advises = (words) => `() => document.querySelector(".groove").innerText.includes("${words}")`
 const isSwitched = (label, isOn) => `() => [...document.querySelectorAll("[aria-pressed=${isOn}]")]
   .some((button) => (button.ariaLabel ?? button.innerText) === "${label}")`
+
+const hasFlippedTape = (isSo) =>
+  `() => !!document.querySelector("#deck .flipped").getAttribute("d") === ${isSo}`
 
 const switches = {
   1: "Listen to head 1",
@@ -24,6 +28,7 @@ const switches = {
   0: "Riff",
 }
 const steps = [
+  ["z", hasFlippedTape(true)],
   ["x", advises("just as it was cut")],
   ["c", advises("flipped")],
   ["v", advises("Cut takes out")],
@@ -39,6 +44,8 @@ await withPage(process.env.SITE, () => {}, async (page) => {
   await page.eventually("the page opens", advises("Cut takes out"))
   for (const [layout, [plain, shifted]] of Object.entries(layouts)) {
     for (const [typed, modifiers] of [[plain, 0], [shifted, 8]]) {
+      await click(page, "Fresh tape")
+      await page.eventually("no tape is flipped", hasFlippedTape(false))
       for (const [place, outcome] of steps) {
         const key = typed[places.indexOf(place)]
         await page.press(place, { key, modifiers })

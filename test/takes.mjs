@@ -20,7 +20,7 @@ await withPage(process.env.SITE, tapSpeakers, async (page) => {
 
   await eventually("leaving asks first", asksFirst)
   await slide(page, "Speed", 200)
-  for (const key of "288xcv") await page.press(key).then(() => playFor(0.2))
+  for (const key of "288xcvz") await page.press(key).then(() => playFor(0.2))
   await click(page, "Fresh tape")
   await eventually("Undo is offered", shows("Tape discarded"))
   for (const name of ["Undo", "Save loop"]) await click(page, name)

@@ -81,6 +81,32 @@ test "nothing done to the tape interrupts a take, and a take changes neither sou
   expect studio.machine.tape.samples == plain.machine.tape.samples
 }
 
+test "a take runs on through a flip in place, and another ends listening to it" {
+  set_time_limit(2m)
+  stretch = each(Stretch { near: 81_920, far: 120_320 }, Stretch { near: 3200, far: 28_800 })
+  var studio = droning()
+  studio.obey(:fall_asleep)
+  studio.obey(:press_take)
+  var heard = hear(edit studio, 1s)
+  studio.obey(:play(:flip_in_place(stretch)))
+  heard.extend(hear(edit studio, 2s))
+  studio.obey(:press_take)
+  heard.extend(hear(edit studio, 2s))
+  expect unfaded(frames_of(studio.shelf.takes[0])) == unfaded(heard)
+
+  studio.obey(:listen(1))
+  _ = hear(edit studio, 500ms)
+  before = copy studio.machine.tape
+  studio.obey(:play(:flip_in_place(stretch)))
+  expect studio.monitor.chosen() is none
+  _ = hear(edit studio, 10ms)
+
+  // The tape has run on by now, so this looks at the middle of the stretch.
+  middle = (stretch.near + stretch.far) / 2
+  expect before.grain(middle, middle + 320) is some(:forward)
+  expect studio.machine.tape.grain(middle, middle + 320) is some(:backward)
+}
+
 test "a full shelf refuses a take, and a discarded one comes back in its place" {
   var studio = droning()
   for _ in 0..3 { _ = make_take(edit studio, 100ms) }

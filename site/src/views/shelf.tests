@@ -201,8 +201,8 @@ test "every control of the instrument but Volume ends listening, and then acts a
   tab = open_deck()
   make_take(tab)
   buttons = [
-    "Bell", "Bell", "Feed back head 1", "Listen to head 2", "Motor", "Record", "Riff", "Cut",
-    "Flip", "Throw away", "Undo", "Splice back", "Fresh tape",
+    "Bell", "Bell", "Feed back head 1", "Listen to head 2", "Motor", "Record", "Riff",
+    "Flip in place", "Cut", "Flip", "Throw away", "Undo", "Splice back", "Fresh tape",
   ]
   for i, step in buttons.list() + ["Wobble", "Head 1", "First blade", "a", ",", "7"] {
     tab.press_in("Listen to take 1", "enter")
@@ -222,6 +222,23 @@ test "every control of the instrument but Volume ends listening, and then acts a
   }
 
   expect tab.count(role(:timer)) == 1 and tab.is_disabled("Listen to take 1")
+}
+
+test "Z leaves a take running, and ends listening before it flips" {
+  set_time_limit(2m)
+  tab = open_deck()
+  flipped = css("#deck .flipped")
+  for key in ["7", "z"] { tab.press(key) }
+  wait(200ms)
+  expect tab.count(role(:timer)) == 1 and tab.attribute(flipped, "d") != ""
+  tab.press("7")
+  wait(2100ms)
+
+  for step in ["Fresh tape", "Listen to take 1"] { tab.click(step) }
+  wait(200ms)
+  expect is_playing(tab) and tab.attribute(flipped, "d") == ""
+  tab.press("z")
+  expect not is_playing(tab) and tab.attribute(flipped, "d") != ""
 }
 
 test "taking hold of a head, a blade or the reel ends listening, even before it's moved" {
