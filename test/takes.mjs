@@ -44,7 +44,9 @@ await withPage(process.env.SITE, tapSpeakers, async (page) => {
 
   const speakers = await heard(page)
   assert(first.length > 7 * 32_000 * frameBytes && first.some((byte) => byte > 0))
-  assert.equal(speakers.indexOf(unfaded(first)), 160 * frameBytes, "Take 1 isn't what was heard.")
+  const start = speakers.indexOf(unfaded(first)) - 160 * frameBytes
+  assert(start >= 0, "Take 1 isn't what was heard.")
+  assert(speakers.subarray(0, start).every((byte) => byte === 0), "Take 1 began late.")
   assert(speakers.includes(unfaded(second)), "Take 2 isn't what was heard.")
 
   await slide(page, "Volume", 100)

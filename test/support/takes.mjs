@@ -16,6 +16,9 @@ export function tapSpeakers() {
     return addModule.apply(this, rest)
   }
   AudioNode.prototype.connect = function (destination) {
+    // A busy page is slow to connect its sound, and a take mustn't begin meanwhile.
+    for (const until = Date.now() + 100; Date.now() < until; );
+
     const tap = new AudioWorkletNode(this.context, "tap", { numberOfOutputs: 0 })
     tap.port.onmessage = ({ data }) => blocks.push(data)
     window.audio = this.context

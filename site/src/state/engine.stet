@@ -91,13 +91,22 @@ task run_machine {
   }
 }
 
+// The browser may run a node before it's connected, when a take would catch what nobody heard.
+data Output { studio: Studio, is_connected: Bool = false }
+
+fn Output.fill(edit self, edit block: [F32]) {
+  if @is_connected { @studio.fill(edit block) }
+}
+
 // Carries on with a copy of the studio on the audio thread. It returns only if that can't start.
 fn play_aloud(studio: Studio, context: AudioContext) {
-  var (node, kept) = await sound.keep(context, () => studio, Studio.fill, channels: 2) else return
+  var (node, kept) =
+    await sound.keep(context, () => Output { studio }, Output.fill, channels: 2) else return
   node.connect(context.destination)
+  await kept.run((edit it) => it.is_connected = true)
   loop {
     next = await next_errand()
-    receive(await kept.run((edit it) => run_errand(edit it, next, is_heard: true)))
+    receive(await kept.run((edit it) => run_errand(edit it.studio, next, is_heard: true)))
   }
 }
 
