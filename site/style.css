@@ -95,4 +95,7 @@ svg .held { cursor: grabbing }
     text-transform: uppercase;
     opacity: 0.75;
   }
+
+  /* A toast that was brought up by a key shows its own, which screen readers announce. */
+  .toast:has(kbd) button::after { content: none }
 }
