@@ -68,8 +68,15 @@ pub spec fn Head.is_playing(self, tape: Tape, phase: F64, speed: F64) -> Bool {
     and if passing >= 0.25 and @contact == 1.0 { lower <= @level <= higher }
 }
 
+pub spec fn Head.is_within(self, samples: Int, place: Int) -> Bool {
+  F64(place - samples) <= @distance <= F64(place + samples)
+}
+
 // It's in the stretch, or so close that it might have no time to lift for a splice at either end.
 pub fn Head.is_close_to(self, stretch: Stretch) -> Bool {
+  require stretch.far <= full_length
+  claim result or every place in stretch.near..stretch.far { not @is_within(3000, place) }
+
   F64(stretch.near - clearance) < @distance < F64(stretch.far + clearance)
 }
 

@@ -68,6 +68,15 @@ pub fn Machine.obey(edit self, command: Command) {
       and identical(@tape, old @tape)
   }
 
+  // A flip in place that doesn't wait changes nothing that a head is playing, or is about to.
+  claim if command is :flip_in_place(_) {
+    every head in @heads {
+      every place in 0..@tape.length() {
+        not head.is_within(3000, place) or @tape.beneath(place) == (old @tape).beneath(place)
+      }
+    }
+  }
+
   if is_edit(command) and (@is_editing() or @would_click(command)) {
     @waiting.push(command)
   } else {
@@ -98,7 +107,7 @@ fn Machine.would_click(self, command: Command) -> Bool {
 fn Machine.is_changing_tape(self) -> Bool { @waiting.any(command => command is :fresh_tape) }
 
 fn Machine.make_waiting_edits(edit self) {
-  claim @has_kept_every_bit_since(old self)
+  claim @has_kept_every_bit_since(old self) and @has_kept_lap_and_undo_since(old self)
   claim if not old @is_editing() { identical(self, old self) }
 
   // The tape never shifts under a head that can be heard.
@@ -200,7 +209,7 @@ spec fn Machine.has_only_run_since(self, before: Machine) -> Bool {
 // Runs for one sample, and gives the left speaker's level and the right's.
 pub fn Machine.next(edit self) -> (Level, Level) {
   claim if not old @is_editing() { @has_only_run_since(old self) }
-  claim @has_kept_every_bit_since(old self)
+  claim @has_kept_every_bit_since(old self) and @has_kept_lap_and_undo_since(old self)
 
   if @controls.is_riffing { @riff.advance(edit @synth, @motor.speed) }
   note = @synth.next()
@@ -217,7 +226,7 @@ pub fn Machine.stand_by(edit self) { @mixer.settle_volume(@controls) }
 pub fn Machine.fill(edit self, edit block: [F32]) {
   claim every i in 0..block.size / 2 * 2 { block[i].abs() <= 0.5 }
   claim if not old @is_editing() { @has_only_run_since(old self) }
-  claim @has_kept_every_bit_since(old self)
+  claim @has_kept_every_bit_since(old self) and @has_kept_lap_and_undo_since(old self)
 
   for frame in 0..block.size / 2 {
     (left, right) = @next()

@@ -159,6 +159,7 @@ fn Tape.open_at(edit self, distance: Int) {
   claim @samples == (old self).opened_at(distance)
   claim is_permutation(@samples, old @samples)
   claim identical(self, Tape { ..old self, samples: @samples, at: distance - 1 })
+  claim every place in 0..@length() { @beneath(place) == (old self).beneath(place) }
 
   @samples.rotate_left((@at - distance + 1).floor_mod(@length()))
   @at = distance - 1
@@ -279,14 +280,15 @@ pub fn Tape.can_flip_in_place(self, stretch: Stretch) -> Bool {
   @offcut.is_empty() and 0 < stretch.near < stretch.far <= @length()
 }
 
+// Where the tape at a place goes when the stretch is turned end for end.
+spec fn Stretch.opposite(self, place: Int) -> Int {
+  if @near <= place < @far { @near + @far - 1 - place } else { place }
+}
+
 // As it looks on the deck: the stretch lies end for end, and no other tape has moved.
 pub spec fn Tape.is_flipped_from(self, before: Tape, stretch: Stretch) -> Bool {
   @length() == before.length()
-    and every place in 0..stretch.near { @beneath(place) == before.beneath(place) }
-    and every place in stretch.near..stretch.far {
-      @beneath(place) == before.beneath(stretch.near + stretch.far - 1 - place)
-    }
-    and every place in stretch.far..@length() { @beneath(place) == before.beneath(place) }
+    and every place in 0..@length() { @beneath(place) == before.beneath(stretch.opposite(place)) }
 }
 
 // Turns a stretch end for end where it lies. Like a cut, that opens the loop at the stretch, unless
@@ -298,20 +300,42 @@ pub fn Tape.flip_in_place(edit self, stretch: Stretch, keeps_join: Bool = false)
   claim @offcut == old @offcut and @is_flipped == old @is_flipped
   claim if is_allowed { @is_flipped_from(old self, stretch) } else { identical(self, old self) }
 
+  // The same two samples still meet at the join, unless a blade fell right on it.
+  spec ends = (old @samples.first(), old @samples.last())
+  claim if keeps_join and old @at + 1 != stretch.near and old @at + 1 != stretch.far {
+    ends == (@samples.first(), @samples.last()) or ends == (@samples.last(), @samples.first())
+  }
+
   if not @can_flip_in_place(stretch) { return }
   Stretch { near, far } = stretch
   join = @at + 1
   if near <= join <= far { @splices_before_cut = none }
   @note_splice(near)
   @note_splice(far)
-  @open_at(near)
-
-  start = @length() - (far - near)
-  @samples[start..].reverse()
-  for sample in @samples[start..] { @spared[sample.serial] = true }
+  @turn(stretch)
   if keeps_join {
     @open_at(if near < join < far { near + far - join } else { join })
   }
+}
+
+fn Tape.turn(edit self, stretch: Stretch) {
+  proved require 0 < stretch.near < stretch.far <= @length()
+  claim is_permutation(@samples, old @samples) and @is_flipped_from(old self, stretch)
+  claim identical(self, Tape { ..old self, samples: @samples, at: @at, spared: @spared })
+
+  @open_at(stretch.near)
+  spec opened = self
+  start = @length() - (stretch.far - stretch.near)
+  @samples[start..].reverse()
+  prove @is_flipped_from(opened, stretch)
+  @spare_from(start)
+}
+
+fn Tape.spare_from(edit self, start: Size) {
+  proved require start <= @length()
+  claim identical(self, Tape { ..old self, spared: @spared })
+
+  for sample in @samples[start..] { @spared[sample.serial] = true }
 }
 
 pub fn Tape.throw_away(edit self) -> List<Sample> {
@@ -335,6 +359,27 @@ spec fn flipped_twice(tape: Tape) -> Tape {
   changed.flip()
   changed.flip()
   changed
+}
+
+// Flipping a stretch in place twice leaves every sample where it was on the deck.
+pub fn flip_in_place_twice(edit tape: Tape, stretch: Stretch, keeps_join: Bool) {
+  claim tape.length() == old tape.length()
+  claim every place in 0..tape.length() { tape.beneath(place) == (old tape).beneath(place) }
+
+  tape.flip_in_place(stretch, keeps_join: keeps_join)
+  spec once = tape
+  tape.flip_in_place(stretch, keeps_join: keeps_join)
+  if tape.can_flip_in_place(stretch) {
+    prove every place in 0..tape.length() { tape.beneath(place) == (old tape).beneath(place) } by {
+      went_opposite(tape, once, stretch, place)
+      went_opposite(once, old tape, stretch, stretch.opposite(place))
+    }
+  }
+}
+
+proof fn went_opposite(after: Tape, before: Tape, stretch: Stretch, place: Int) {
+  require after.is_flipped_from(before, stretch) and 0 <= place < after.length()
+  claim after.beneath(place) == before.beneath(stretch.opposite(place))
 }
 
 // Cutting a stretch and splicing it straight back leaves every sample where it was on the deck.
