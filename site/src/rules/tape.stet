@@ -371,7 +371,6 @@ pub fn flip_in_place_twice(edit tape: Tape, stretch: Stretch, keeps_join: Bool) 
   tape.flip_in_place(stretch, keeps_join: keeps_join)
   if tape.can_flip_in_place(stretch) {
     prove every place in 0..tape.length() { tape.beneath(place) == (old tape).beneath(place) } by {
-      went_opposite(tape, once, stretch, place)
       went_opposite(once, old tape, stretch, stretch.opposite(place))
     }
   }
