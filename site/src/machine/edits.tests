@@ -64,7 +64,8 @@ type Edit =
   | undo
 
 // `earlier` is the whole tape as it was before the last discard, for as long as that can be undone.
-type Model { tape: Tape, earlier: Tape? = none }
+// `is_same_loop` says that only its offcut was discarded.
+type Model { tape: Tape, earlier: Tape? = none, is_same_loop: Bool = false }
 
 // Gives an edit to the machine, and makes it at once in the model.
 fn make_edit(step: Edit, edit machine: Machine, edit model: Model) {
@@ -85,6 +86,13 @@ fn make_edit(step: Edit, edit machine: Machine, edit model: Model) {
       stretch = Stretch { near: distance_of(near), far: distance_of(near) + distance_of(size) }
       machine.obey(:flip_in_place(stretch))
       tape.flip_in_place(stretch)
+
+      // Undoing Throw away doesn't undo this.
+      if model.is_same_loop and edit model.earlier is some(earlier) {
+        offcut = earlier.throw_away()
+        earlier.flip_in_place(stretch, keeps_join: true)
+        earlier.take_back(offcut)
+      }
     }
     :splice_back => {
       machine.obey(:splice_back)
@@ -96,12 +104,17 @@ fn make_edit(step: Edit, edit machine: Machine, edit model: Model) {
     }
     :throw_away => {
       machine.obey(:throw_away)
-      if not tape.offcut.is_empty() { model.earlier = tape }
+      if not tape.offcut.is_empty() {
+        model.earlier = tape
+        model.is_same_loop = true
+      }
+
       _ = tape.throw_away()
     }
     :fresh_tape => {
       machine.obey(:fresh_tape)
       model.earlier = replace(edit tape, Tape())
+      model.is_same_loop = false
     }
     :undo => {
       machine.obey(:undo)
@@ -125,7 +138,16 @@ test "every edit is made within 10 ms, and in order, however soon it comes" (
   edits: [(Edit, u8); 8],
 ) {
   set_time_limit(5m)
+  compare_with_model(edits)
+}
 
+test "a flip in place keeps its turn between a discard and its Undo" {
+  discard = each(Edit.throw_away, :fresh_tape)
+  steps: List<Edit> = [:cut(20, 9), discard, :flip_in_place(each(5, 25), 30), :undo, :splice_back]
+  compare_with_model(steps.map(step => (step, u8(1))))
+}
+
+fn compare_with_model(edits: [(Edit, u8)]) {
   // The tape is stopped, so that it makes no difference just when an edit is made.
   var machine = Machine(Controls { is_running: false, is_recording: false })
   machine.run_unheard(80_000)
