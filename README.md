@@ -61,7 +61,8 @@ needs https or a local address. Without it, the page says so and the tape runs i
 - **It's refused while an offcut is on the block,** since the second blade is then off the deck. As
   a cut is, it's also refused if the blades were last drawn beyond the end of the loop.
 - **It doesn't end the offer of Undo.** An offcut that Undo brings back still has its own join,
-  which has moved with the tape if it was between the blades.
+  which has moved with the tape if it was between the blades. To keep that join, a loop that's
+  flipped after Throw away is saved from there, so its file starts elsewhere in the same lap.
 
 ## Keeping a performance
 
@@ -98,8 +99,8 @@ needs https or a local address. Without it, the page says so and the tape runs i
   splicing block together. No session without those three loses or doubles a bit of tape, though
   Record still replaces the sound that's on it.
 - If no cut or Fresh tape is asked for in between, Undo brings back the very tape that Fresh tape
-  took off, or else the offcut, the same way round, to a loop that has only run on. It never brings
-  either back twice.
+  took off, or else the offcut, the same way round. Unless some was flipped in place meanwhile, that
+  offcut's loop has only run on. Undo never brings either back twice.
 - A cut takes just the stretch that it's given, and a splice puts the offcut just where it's told
   to. Both keep the order of the rest. Cutting and splicing straight back moves nothing.
 - Flip and Throw away leave the loop alone. Obeying a note, a switch, a fader or a turn of the reel
@@ -121,7 +122,23 @@ tape, and how long Undo is offered.
 
 **Flipping twice restores a stretch exactly.** That's proved for the whole machine, however long you
 wait between the flips, and whatever else you do that leaves the offcut on the block. Flips that
-come while another edit is waiting are only tested.
+come while another edit is waiting are only tested. It's also proved that flipping the same stretch
+of still tape in place twice puts every sample back.
+
+**Flip in place never changes the lap, and every note outside the blades keeps its time.** These are
+proved:
+
+- With the block empty, it reverses just the stretch that it's given, on a loop of any length, and
+  every other sample stays as far from the record head as it was. With the block in use, or a
+  stretch that's off the loop, it changes nothing.
+- Once the block is empty and no edit is waiting, the loop is the same length at every sample until
+  a cut, Fresh tape or Undo is asked for, however often it's flipped.
+- A flip that doesn't wait changes no sample within 3,000 of a playback head. One that has waited is
+  made only when all three are silent.
+
+That it never clicks also depends on the heads lifting for its splices, which is only tested. So are
+its blue, its sparing and its dips, that the stretch is the one between the blades, and that an
+offcut which Undo brings back finds its own join.
 
 **Each head plays only what's passing beneath it.** These are proved:
 
@@ -187,8 +204,9 @@ bend from the reel, the WAV file, and all else that the page draws and does with
 Page tests can't run the audio thread, so test/sound.mjs measures each of the built page's speakers
 in Chromium, and test/takes.mjs compares saved takes with them. The sound has been measured, but no
 programmer has listened to it. test/layouts.mjs tries the shortcuts on other keyboards,
-test/focus.mjs looks for focus rings, and test/cleanup.mjs checks that the scripts' browser leaves
-nothing behind. slow/longest_take.mjs makes a five-minute take in real time.
+test/focus.mjs looks for focus rings, test/undo_key.mjs checks that Undo shows F8 once, and
+test/cleanup.mjs checks that the scripts' browser leaves nothing behind. slow/longest_take.mjs makes
+a five-minute take in real time.
 
     stet prove --thorough
     stet test --thorough --scripts
@@ -200,7 +218,7 @@ nothing behind. slow/longest_take.mjs makes a five-minute take in real time.
   holds one offcut, and a second cut is refused until that's spliced in or thrown away.
 - Samples are never faded into each other at a splice. A head lifts off for a few milliseconds
   there instead, so that the join doesn't click. An offcut that goes back unflipped leaves no
-  splices, unless its join has been recorded over meanwhile.
+  splices, unless its join has been recorded over or flipped meanwhile.
 - One head is fed back, even if it's muted. More feedback leaves less room for the last lap, and
   from 100% up it replaces that lap altogether.
 - The page opens with a riff playing in silence. The first touch turns the sound on, and the first
