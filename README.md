@@ -183,9 +183,9 @@ that the page joins the parts into one file.
   instrument fades out first.
 
 It's only tested what Listen plays, which other controls end it, and that it doesn't click. That
-the audio thread has enough time is only measured. In two runs, a five-minute take took under 3
-seconds to save. The longest wait between blocks was 26 ms while it was made and 19 ms while it was
-saved, against 16 ms in a quarter minute with no take.
+the audio thread has enough time is only measured. In two runs, a five-minute take took about 4 and
+5 seconds to save. The longest wait between blocks was 43 ms while it was made and 30 ms while it
+was saved, against 17 ms in a quarter minute with no take. Through ten flips in place it was 18 ms.
 
 It isn't proved that the machine never panics, which would stop the sound. A few things are checked
 as it runs instead, such as that the tape is within a sample of its last whole step.
