@@ -93,14 +93,17 @@ needs https or a local address. Without it, the page says so and the tape runs i
 
 ## The rules that it keeps
 
+The proofs about sound stop at the samples that are handed to the browser. It's only tested that
+those reach the speakers, and that edits, saved loops and Listen don't click.
+
 **Cutting and splicing lose no sample.** These are proved:
 
 - Every command but Throw away, Fresh tape and Undo leaves the same samples on the loop and the
   splicing block together. No session without those three loses or doubles a bit of tape, though
   Record still replaces the sound that's on it.
-- If no cut or Fresh tape is asked for in between, Undo brings back the very tape that Fresh tape
-  took off, or else the offcut, the same way round. Unless some was flipped in place meanwhile, that
-  offcut's loop has only run on. Undo never brings either back twice.
+- Undo brings back the very tape that Fresh tape took off, or the offcut that was thrown away, the
+  same way round, if no cut or Fresh tape is asked for in between. Bringing back an offcut leaves
+  the loop alone. Undo never brings anything back twice.
 - A cut takes just the stretch that it's given, and a splice puts the offcut just where it's told
   to. Both keep the order of the rest. Cutting and splicing straight back moves nothing.
 - Flip and Throw away leave the loop alone. Obeying a note, a switch, a fader or a turn of the reel
@@ -131,14 +134,14 @@ proved:
 - With the block empty, it reverses just the stretch that it's given, on a loop of any length, and
   every other sample stays as far from the record head as it was. With the block in use, or a
   stretch that's off the loop, it changes nothing.
-- Once the block is empty and no edit is waiting, the loop is the same length at every sample until
-  a cut, Fresh tape or Undo is asked for, however often it's flipped.
-- A flip that doesn't wait changes no sample within 3,000 of a playback head. One that has waited is
-  made only when all three are silent.
+- Once the block is empty and no edit is waiting, the loop keeps its length at every moment, however
+  often it's flipped, until a cut, Fresh tape or Undo is asked for.
+- A flip changes no tape within 3,000 samples of a playback head, unless it has waited until all
+  three are silent.
 
-That it never clicks also depends on the heads lifting for its splices, which is only tested. So are
-its blue, its sparing and its dips, that the stretch is the one between the blades, and that an
-offcut which Undo brings back finds its own join.
+It's only tested that the heads fade out and in smoothly, for a flip and for its splices, which is
+what keeps it from clicking. So are its blue, its sparing and its dips, that the stretch is the one
+between the blades, and that an offcut which Undo brings back finds its own join.
 
 **Each head plays only what's passing beneath it.** These are proved:
 
@@ -165,34 +168,37 @@ room still depends on your own volume control.
 
 - A take that's put on the shelf is an unbroken run of the very samples that the speakers last got,
   none of them from Listen. Reading it changes only the first 160 and the last 64,000.
-- Each part of its file has the next of those samples, in order, left and then right.
+- Its file is written in parts. Each has the next of those samples, in order, left and then right.
 - Nothing that's done to the tape ends a running take, or changes what it has caught.
 - No take outlasts five minutes. The shelf never has more than three, in order and with different
   numbers, and a new take's number is higher than any before. Undo straight after Discard leaves the
   same takes in the same places.
 
-It's only tested just where a take begins and ends, the shape of its fades, the file's header, and
-that the page joins the parts into one file.
+It's only tested that a finished take reaches the shelf and stays there, and that Save take and
+Discard act on the right one. So are just where a take begins and ends, the shape of its fades, the
+file's header, and that the file has all of its parts.
 
 **Takes don't disturb the instrument.** These are proved:
 
 - A press of Take, Save take or Discard changes nothing in the machine. Unless a take is
   being listened to or the instrument is fading back in, the speakers get the machine's own samples.
-- While a take plays, the tape doesn't move and none of its samples changes. Any command that could
-  change the tape ends listening. The tape does run on for the few milliseconds in which the
-  instrument fades out first.
+- While a take plays, the tape doesn't move and none of its samples changes. The tape does run on
+  for the few milliseconds in which the instrument fades out first.
 
-It's only tested what Listen plays, which other controls end it, and that it doesn't click. That
-the audio thread has enough time is only measured. In two runs, a five-minute take took about 4 and
-5 seconds to save. The longest wait between blocks was 43 ms while it was made and 30 ms while it
-was saved, against 17 ms in a quarter minute with no take. Through ten flips in place it was 18 ms.
+It's only tested what Listen plays, which controls end it, and that the instrument comes back
+afterward.
+
+That the audio thread has enough time is only measured. In two runs, a five-minute take took about 4
+and 5 seconds to save. The longest wait between blocks of sound was 43 ms while it was made and
+30 ms while it was saved, against 17 ms in a quarter minute with no take. Through ten flips in place
+it was 18 ms, and through eight presses of Fresh tape it was 58 ms.
 
 It isn't proved that the machine never panics, which would stop the sound. A few things are checked
 as it runs instead, such as that the tape is within a sample of its last whole step.
 
 Three smaller things are proved:
 
-- Saving changes no sample that's over 160 from a join that was found, and keeps the loop's length.
+- Save loop keeps the loop's length, and changes only samples within 160 of a join that was found.
   Finding the joins, and the dips themselves, are only tested.
 - A loop that's called too short can't be cut from any placing of the blades. That any other loop
   can be is only tested.
