@@ -47,3 +47,64 @@ README.md allows or mentions each of these, but a player could be hurt by them.
   3.60 s. With 30 ms between them it was right.
 - **A head's time is drawn across a blade** that's at the same place, as at 0.30 s, and two close
   blades overlap on a wheel. They can still be made out, but README.md says that nothing is half hidden.
+
+## 2027-01-08, a second look
+
+I found three more bugs, with a second finger and with the start of the sound. I found no panic, and
+no edit that loses a sample. The code hasn't changed, so the two bugs above are still open.
+
+I drove the built page in Chromium, with its real audio thread and emulated touch. I didn't listen to
+it. These all kept the rules:
+
+- Three five-minute takes in a row, full of notes and flips. I saved them all at once, while
+  discarding one and listening to another. Each file matched the speakers between its fades.
+- Double taps and clicks where another Discard, Fresh tape or Undo moves under the second one.
+- Space and Enter after the focused button is disabled or removed. Undo while Help is open. Notes
+  held through Cut and F8, dragged off the keys, or held with two mouse buttons.
+- Leaving and coming back by the Back button, and refusing a reload in the middle of a take.
+- Swipes over more keys than there are voices, and 300 flips on one loop.
+
+### Bugs
+
+1. **While one finger holds something, another finger can't press a button.**
+   - Input: on a touch screen of 390x800, hold the reel until the tape stops, and tap Cut with
+     another finger. At 1180x820, hold a piano key, the reel or a head, and tap Cut, Flip in place,
+     Record or Take.
+   - Right answer: the button acts. SPEC.md has the player thumb the reel and snip the tape while it
+     sounds, and a touch screen has no shortcuts to do that with. A second finger does move a head
+     or a fader.
+   - What it did: nothing, in all 13 tries, even after the first finger was lifted. So Take doesn't
+     start, and Record goes on fading the loop. Each button worked when it was tapped alone.
+2. **What's played while the sound starts up is held back, and then all done at once.**
+   - Input: have the server take 1 s over `assets/audio-*.js`, as a slow connection would. Click to
+     turn the sound on, and 0.2 s later tap A, S, D and F, a quarter second apart.
+   - Right answer: four notes a quarter second apart on the tape, as there are with no delay, or else
+     a page that says it isn't ready.
+   - What it did: it already said "Play a few keys", and then recorded the four as one chord, at the
+     limiter's ceiling. The wait from the first key to sound was 0.25 s on a local server, and 0.5 s
+     with the processor slowed four times.
+   - Edits are held too. With a delay of 0.5 s, press X, V and X as the first keys, a quarter second
+     apart. The lap should be 3.60 s, since README.md lets an edit wait 10 ms, and use old blades
+     for only about a frame. It was 3.90 s. With no delay, and keys 0.1 s apart, that happened in
+     one try of two.
+3. **One failed download turns the sound off for good, and the page blames the browser.**
+   - Input: open the page, and have the server fail `assets/audio-*.js` at the first key, as when
+     the connection has dropped since the page loaded. Let it work again, and play on.
+   - Right answer: the sound comes on at a later key, or the page says that something didn't load.
+     README.md gives only the lack of https as a reason for silence.
+   - What it did: it said "This browser won't make sound", and stayed silent with Take disabled,
+     through later keys and clicks. Nothing says to reload.
+
+### For the owner to decide
+
+- **Splices never heal, so Z wears the loop out.** The heads lift at every old splice, even in a note
+  that was recorded over it afterward. After 10 flips on moving tape, a newly held note's echo had 20
+  gaps a lap. After 100 it had 158, and was silent for 14% of the lap, and after 300 for 37%. Only
+  Fresh tape clears them all, and neither Help nor README.md warns of it.
+- **A take says "Saved" even if the browser refused the download.** With downloads blocked, a reload
+  then lost it without asking. A page can't tell, but it could say less.
+- **The masthead can put Fresh tape where Throw away just was.** At 844x390, scroll until Throw away
+  is at the top, and tap it twice, 0.6 s apart. The second tap wipes the loop. Undo brings back the
+  loop, but the offcut is gone.
+- **With forced colors,** as in Windows' high contrast, the Tape peak meter is blank, and the black
+  keys look like white ones.
