@@ -76,3 +76,8 @@ pub fn place_of(tab: BrowserTab, label: Str) -> (F64, F64) {
 pub fn numbers_in(text: Str) -> List<F64> {
   text.words().list().filter_map(word => word.to_float())
 }
+
+// How many marks' worth of the loop are drawn in this way.
+pub fn marks_drawn(tab: BrowserTab, way: Str) -> Int? {
+  tab.attribute(css("#deck .{way}"), "d").map(path => path.bytes.count(c => c == 'M'))
+}

@@ -45,6 +45,20 @@ test "a note that's short of the blades, or past them, keeps its time" {
   expect peak_between(sound, 1s, 5100ms) < 0.001 and peak_between(sound, 5500ms, 9900ms) < 0.001
 }
 
+test "a note that's flipped twice on still tape is erased, as it is with no flips" {
+  flips = each(0..5)
+  var machine = Machine(Controls { ..one_head(), sustain: 0 })
+  _ = listen(edit machine, 100ms)
+  tap(edit machine)
+  _ = listen(edit machine, 2800ms)
+  adjust(edit machine, (edit it) => it.is_running = false)
+  _ = listen(edit machine, 3s)
+  for _ in 0..flips { machine.obey(:flip_in_place(between_blades)) }
+  adjust(edit machine, (edit it) => it.is_running = true)
+  heard = peak(listen(edit machine, 4800ms))
+  expect if flips % 2 == 0 { heard == 0.0 } else { heard.is_near(0.15, 0.01) }
+}
+
 fn drone_on_all_heads() -> Machine {
   var machine = drone()
   machine.obey(:adjust(Controls { ..machine.controls, heads: Controls {}.heads }))

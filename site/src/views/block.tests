@@ -1,5 +1,7 @@
 import test_tabs { BrowserTab, css, role, wait }
-import ../helpers { NoSoundCard, open_deck, open_stopped_deck, saved_samples, undipped }
+import ../helpers {
+  NoSoundCard, marks_drawn, open_deck, open_stopped_deck, saved_samples, undipped,
+}
 import ../state/speakers { SoundCard }
 
 with test_tabs, SoundCard = NoSoundCard {}
@@ -10,11 +12,6 @@ fn idler_x(tab: BrowserTab) -> Text? {
   place = try tab.attribute(css(".idler"), "transform")
   x = try place.replace("translate(", "").cut(' ').0.to_float()
   x.to_fixed(0)
-}
-
-// How many marks' worth of the loop are drawn in this way.
-fn marks_drawn(tab: BrowserTab, way: Str) -> Int? {
-  tab.attribute(css("#deck .{way}"), "d").map(path => path.bytes.count(c => c == 'M'))
 }
 
 test "a stretch is cut, flipped and spliced back" {
@@ -127,6 +124,40 @@ test "Z turns just what's between the blades, and saves the lap that X, C and V 
   other = open_stopped_deck()
   for letter in ["x", "c", "v"] { other.press(letter) }
   expect saved_samples(other) == after
+}
+
+// An edit moves the place in the lap at which its file starts.
+fn is_same_lap(one: [u16], other: [u16]) -> Bool {
+  twice = one.list() + one
+  for start in 0..one.size {
+    if twice[start] == other[0] and twice[start..start + one.size] == other { return true }
+  }
+
+  false
+}
+
+test "two flips of still tape leave no trace, either way, and three leave what one does" {
+  set_time_limit(5m)
+  tab = open_deck()
+  for step in ["Riff", "Fresh tape", "Bass"] { tab.click(step) }
+  tab.key_down("h")
+  wait(4800ms)
+  tab.click("Record")
+  tab.key_up("h")
+  tab.click("Motor")
+  wait(3s)
+  before = saved_samples(tab)
+  for keys in ["zz", "xcvxcv", "zxcv", "xcvz"] {
+    for letter in keys.chars { tab.press("{letter}") }
+    expect marks_drawn(tab, "splices") == 0 and marks_drawn(tab, "flipped") == 0
+    expect is_same_lap(saved_samples(tab), before)
+  }
+
+  tab.press("z")
+  once = saved_samples(tab)
+  for _ in 0..2 { tab.press("z") }
+  expect marks_drawn(tab, "splices") == 2 and marks_drawn(tab, "flipped") == 119
+  expect saved_samples(tab) == once and not is_same_lap(once, before)
 }
 
 fn blade_places(tab: BrowserTab) -> List<Text> {
