@@ -187,3 +187,73 @@ test "flips in place lose no splice, though an offcut comes back after them" (
     }
   }
 }
+
+// All that a player could find out about one place on the deck.
+data Finding { sample: Sample, grain: Direction?, is_spared: Bool }
+
+fn findings(take tape: Tape) -> List<Finding> {
+  for _ in 0..300 { tape.step(:backward) }
+  List.filled_by(600, _ => {
+    tape.step(:forward)
+    Finding { sample: tape.beneath(0), grain: tape.grain(0, 1), is_spared: tape.take_spared() }
+  })
+}
+
+type Way = in_place | spliced_back | spliced_at_blade
+
+data Flip { near: Few, size: Few, way: Way }
+
+fn Flip.make(self, edit tape: Tape) {
+  stretch = Stretch { near: @near, far: @near + @size }
+  if @way is :in_place { return tape.flip_in_place(stretch) }
+  tape.cut(stretch)
+  tape.flip()
+  if @way is :spliced_back { tape.splice_back() } else { tape.splice_at(@near) }
+}
+
+// It has splices and spared tape all round the record head.
+fn worn_tape(rounds: [Round]) -> Tape {
+  var tape = Tape()
+  record_swell(edit tape, :forward, 50)
+  for round in rounds {
+    tape.cut(Stretch { near: round.near, far: round.near + round.size })
+    if round.is_flipped { tape.flip() }
+    record_swell(edit tape, round.run.0, round.run.1)
+    if round.place is some(place) { tape.splice_at(place) } else { tape.splice_back() }
+  }
+
+  tape
+}
+
+test "a flip spares its stretch, and flipping that back leaves all as it was, on any still tape" (
+  rounds: [Round; 2],
+  flips: [(Flip, Way); 3],
+) {
+  var tape = worn_tape(rounds), earlier = List<List<Finding>>()
+  for (flip, _) in flips {
+    earlier.push(findings(tape))
+    flip.make(edit tape)
+    if flips.count(((other, _)) => other.size == flip.size) == 1
+        and rounds.all(round => round.size != flip.size) {
+      expect findings(tape)[300 - flip.near - flip.size..300 - flip.near].all(it => it.is_spared)
+    }
+  }
+
+  for i, (flip, way) in reverse flips {
+    Flip { ..flip, way }.make(edit tape)
+    expect findings(tape) == earlier[i]
+  }
+}
+
+test "a flip that comes between two flips of another stretch leaves what it would alone" (
+  rounds: [Round; 2],
+  twice: Flip,
+  once: Flip,
+) {
+  var tape = worn_tape(rounds), alone = copy tape
+  beyond = Flip { ..once, near: min(twice.near + twice.size + once.near - 1, 40) }
+  if beyond.near < twice.near + twice.size { return }
+  for flip in [twice, beyond, twice] { flip.make(edit tape) }
+  beyond.make(edit alone)
+  expect findings(tape) == findings(alone)
+}
