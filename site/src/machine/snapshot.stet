@@ -69,12 +69,15 @@ fn marks_of(tape: Tape, samples: [Sample], is_loop: Bool = false) -> List<Mark> 
   List.filled_by(samples.size.ceil_div(mark_length), index => {
     start = index * mark_length
     end = min(start + mark_length, samples.size)
-    next = if is_loop { end } else { min(end, samples.size - 1) }
     loudest = loudest_of(samples[start..end])
     Mark {
       peak: loudest.level.abs(),
       ink: loudest.ink(),
-      grain: tape.grain_between(samples[start], samples[next % samples.size], next - start),
+      grain: if is_loop {
+        tape.grain(tape.at - end, tape.at - start)
+      } else {
+        tape.offcut_grain(start, min(end, samples.size - 1))
+      },
     }
   })
 }

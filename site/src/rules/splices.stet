@@ -1,25 +1,82 @@
-// Where the tape has been cut through. The order of its samples can't tell, since two ends that
-// were once neighbors may be joined again after one of them has been recorded over.
+// Where the tape has been cut through. A splice is two cut ends that face each other.
+//
+// Samples are counted here by their indexes, through the loop and on into the offcut.
 import ./tape { Serial, full_length }
 
-// A splice is named by the serial of the sample that came before it on the fresh loop, which no
-// later edit changes. They're kept in order, since each head looks for one at every sample.
-pub type Splices { serials: List<Serial> = [] }
-  claim @serials.is_sorted()
+// Names two samples, whichever way round they lie.
+pub type Pair { lower: Serial, higher: Serial }
+
+pub fn Pair.new(one: Serial, other: Serial) -> Pair {
+  Pair { lower: min(one, other), higher: max(one, other) }
+}
+
+pub type Index = Int where 0 <= it < full_length
+
+// The sample at index i lies between the edges 2i and 2i + 1.
+type Edge = Int where 0 <= it < 2 * full_length
+
+// Where one sample is followed by another.
+pub data Joint { before: Index, after: Index }
+
+fn Joint.edges(self) -> [Edge; 2] { [2 * @before + 1, 2 * @after] }
+
+// `parted` is the two samples that the blade came between. The sound runs on from this end to the
+// other one from that cut, until either is recorded over.
+type End { edge: Edge, parted: Pair? }
+
+// The ends are kept in order, since each head looks for one at every sample.
+pub type Splices { ends: List<End> = [] }
+  claim @ends.is_sorted_by(end => end.edge)
 
 pub fn Splices.new() -> Splices { Splices {} }
 
-pub fn Splices.add(edit self, serial: Serial) {
-  claim is_permutation(@serials, old @serials + [serial])
+// Whether there's one anywhere from the middle of the sample at `first` to that of the `last`.
+pub fn Splices.has_between(self, first: Int, last: Int) -> Bool {
+  claim result == any end in @ends { 2 * first < end.edge <= 2 * last }
 
-  @serials.insert(@serials.partition_point(other => other < serial), serial)
+  next = @ends.partition_point(end => end.edge <= 2 * first)
+  next < @ends.size and @ends[next].edge <= 2 * last
 }
 
-// Whether there's one in the `span` samples that followed `start` round the fresh loop.
-pub fn Splices.has_within(self, start: Serial, span: Int) -> Bool {
-  claim result == any serial in @serials { (serial - start).floor_mod(full_length) < span }
-
-  if @serials.is_empty() { return false }
-  next = @serials[@serials.partition_point(serial => serial < start) % @serials.size]
-  (next - start).floor_mod(full_length) < span
+// Cuts through a joint, unless it's a splice already.
+pub fn Splices.part(edit self, joint: Joint, parted: Pair) {
+  for edge in joint.edges() {
+    if @ends.any(end => end.edge == edge) { continue }
+    @ends.insert(@ends.partition_point(end => end.edge < edge), End { edge, parted })
+  }
 }
+
+// The two ends of one cut leave no splice when they meet again.
+pub fn Splices.rejoin(edit self, joint: Joint) {
+  [one, other] = @ends.filter(end => joint.edges().has(end.edge)) else return
+  if one.parted is not none and one.parted == other.parted { @remove(joint) }
+}
+
+fn Splices.remove(edit self, joint: Joint) { @ends.retain(end => not joint.edges().has(end.edge)) }
+
+pub fn Splices.record_over(edit self, joint: Joint) {
+  for edit end in @ends {
+    if joint.edges().has(end.edge) { end.parted = none }
+  }
+}
+
+// Follows a loop of this length that's renumbered to begin at `start`.
+pub fn Splices.rotate(edit self, start: Index, length: Size) {
+  proved require start < length <= full_length
+
+  @move(edge => if edge < 2 * length { (edge - 2 * start).floor_mod(2 * length) } else { edge })
+}
+
+// Follows the samples from `start` to the end of the loop, as they're turned end for end.
+pub fn Splices.turn(edit self, start: Index, length: Size) {
+  proved require start < length <= full_length
+
+  @move(edge => if 2 * start <= edge < 2 * length { 2 * (start + length) - 1 - edge } else { edge })
+}
+
+fn Splices.move(edit self, moved: fn(Edge) -> Edge) {
+  @ends = @ends.map(end => End { ..end, edge: moved(end.edge) }).sorted_by(end => end.edge)
+}
+
+// Forgets those of an offcut that was thrown away.
+pub fn Splices.truncate(edit self, length: Size) { @ends.retain(end => end.edge < 2 * length) }

@@ -1,6 +1,6 @@
 // A loop of tape, which moves past a record head, and can be cut and spliced.
 import ./level { Level }
-import ./splices { Splices }
+import ./splices { Index, Joint, Pair, Splices }
 
 // At normal speed, this many samples pass a head each second.
 pub const sample_rate = 32_000
@@ -25,10 +25,10 @@ pub fn Sample.ink(self) -> Ink { Ink { note: @note, age: @age } }
 // `at` is the sample that's under the record head. It goes up as the tape runs forward.
 // `offcut` is the stretch that's on the splicing block, and is empty if there's none. It came from
 // between the last of the samples and the first.
-// `splices_before_cut` has every splice but the cut's own. It's kept until the offcut's join is
-// recorded over or flipped, so that putting it back just as it was leaves no trace.
-// `spared` says, for each serial, whether it has been spliced in flipped, or flipped in place,
-// since it last passed the record head.
+// `splices` has the offcut's too, as they lay when it was cut.
+// `sparings` counts, for each serial, the flips that it has had since it last passed the record
+// head. `flips` has the ends of each stretch that was flipped since any tape passed that head, so
+// that flipping it back can take that flip off the count.
 // `passed` is only for proofs. It has the `at` of each sample that has come under the record head.
 pub type Tape {
   pub readonly samples: List<Sample>,
@@ -36,13 +36,13 @@ pub type Tape {
   pub readonly offcut: List<Sample> = [],
   pub readonly is_flipped: Bool = false,
   splices: Splices = Splices(),
-  splices_before_cut: Splices? = none,
-  spared: List<Bool> = List.filled(full_length, false),
+  sparings: List<Int> = List.filled(full_length, 0),
+  flips: List<Pair> = [],
   pub readonly passed: ProofOnly<List<Int>> = proof_only([]),
 }
   claim 0 <= @at < @samples.size
   claim least_length <= @samples.size and @samples.size + @offcut.size <= full_length
-  claim @spared.size == full_length
+  claim @sparings.size == full_length
 
 pub spec fn Tape.is_fresh(self) -> Bool {
   @length() == full_length
@@ -65,31 +65,39 @@ pub fn Tape.beneath(self, distance: Int) -> read Sample {
 
 pub type Direction = forward | backward
 
-// Which way round the tape lies between two samples that are `span` apart, or none if there's a
-// splice between them.
-pub fn Tape.grain_between(self, first: Sample, last: Sample, span: Int) -> Direction? {
-  rise = (last.serial - first.serial).floor_mod(full_length)
-  if rise == span and not @splices.has_within(first.serial, span) { return :forward }
-  if rise == full_length - span and not @splices.has_within(last.serial, span) { return :backward }
-  none
-}
-
+// Which way round the tape lies from `far` to `near`, or none if there's a splice between them.
 pub fn Tape.grain(self, near: Int, far: Int) -> Direction? {
-  @grain_between(@beneath(far), @beneath(near), far - near)
+  first = (@at - far).floor_mod(@length())
+  if @has_splice_after(first, far - near) { none } else { grain_at(@samples, first) }
 }
 
-// Notes a splice just before the sample at `distance`, unless there's one there already.
-fn Tape.note_splice(edit self, distance: Int) {
-  claim identical(self, Tape {
-    ..old self,
-    splices: @splices,
-    splices_before_cut: @splices_before_cut,
-  })
+fn Tape.has_splice_after(self, first: Index, span: Int) -> Bool {
+  (last, end) = (first + span, @length() - 1)
+  @splices.has_between(first, min(last, end))
+    or (last > end and @splices.has_between(-1, min(last - @length(), end)))
+}
 
-  grain = @grain(distance - 1, distance) else return
-  serial = @beneath(if grain is :forward { distance } else { distance - 1 }).serial
-  @splices.add(serial)
-  if edit @splices_before_cut is some(earlier) { earlier.add(serial) }
+// The same for the offcut, from one of its indexes to another.
+pub fn Tape.offcut_grain(self, first: Int, last: Int) -> Direction? {
+  start = @length() + if @is_flipped { @offcut.size - 1 - last } else { first }
+  if @splices.has_between(start, start + last - first) { none } else { grain_at(@offcut, first) }
+}
+
+fn grain_at(samples: [Sample], index: Int) -> Direction {
+  fall = samples[index].serial - samples[(index + 1) % samples.size].serial
+  if fall.floor_mod(full_length) == 1 { :backward } else { :forward }
+}
+
+fn Tape.joint_before(self, index: Int) -> Joint {
+  Joint { before: (index - 1).floor_mod(@length()), after: index.floor_mod(@length()) }
+}
+
+// Cuts through the tape just before the sample at `index`, and moves nothing.
+fn Tape.part_before(edit self, index: Int) {
+  claim identical(self, Tape { ..old self, splices: @splices })
+
+  joint = @joint_before(index)
+  @splices.part(joint, Pair(@samples[joint.before].serial, @samples[joint.after].serial))
 }
 
 // Moves the tape by one sample.
@@ -112,9 +120,10 @@ pub fn Tape.step(edit self, direction: Direction) {
 
 // Whether the sample under the record head is to be spared, which it is only once.
 pub fn Tape.take_spared(edit self) -> Bool {
-  claim identical(self, Tape { ..old self, spared: @spared })
+  claim identical(self, Tape { ..old self, sparings: @sparings, flips: @flips })
 
-  replace(edit @spared[@samples[@at].serial], false)
+  if not @flips.is_empty() { @flips.clear() }
+  replace(edit @sparings[@samples[@at].serial], 0) != 0
 }
 
 // Records over the sample that's under the record head, and no other.
@@ -124,7 +133,9 @@ pub fn Tape.record(edit self, level: Level, ink: Ink) {
     == Sample { level, note: ink.note, age: ink.age, serial: old @beneath(0).serial }
   claim every i in 0..@length() { i == @at or @samples[i] == (old @samples)[i] }
 
-  if @at == 0 or @at == @length() - 1 { @splices_before_cut = none }
+  if @grain(-1, 1) is none {
+    for index in @at..=@at + 1 { @splices.record_over(@joint_before(index)) }
+  }
 
   // Writing a field at a time leaves no garbage for the audio thread to collect.
   edit sample = @samples[@at]
@@ -158,10 +169,12 @@ fn Tape.open_at(edit self, distance: Int) {
   require 1 <= distance <= @length()
   claim @samples == (old self).opened_at(distance)
   claim is_permutation(@samples, old @samples)
-  claim identical(self, Tape { ..old self, samples: @samples, at: distance - 1 })
+  claim identical(self, Tape { ..old self, samples: @samples, at: distance - 1, splices: @splices })
   claim every place in 0..@length() { @beneath(place) == (old self).beneath(place) }
 
-  @samples.rotate_left((@at - distance + 1).floor_mod(@length()))
+  start = (@at - distance + 1).floor_mod(@length())
+  @samples.rotate_left(start)
+  @splices.rotate(start, @length())
   @at = distance - 1
 }
 
@@ -205,12 +218,13 @@ pub fn Tape.cut(edit self, stretch: Stretch) {
   claim if is_allowed { @is_cut_from(old self, stretch) }
 
   if not @can_cut(stretch) { return }
-  earlier = copy @splices
-  @note_splice(stretch.near)
-  @note_splice(stretch.far)
-  @splices_before_cut = earlier
+  @splices.truncate(@length())
   @open_at(stretch.near)
-  @offcut = @samples.split_off(@length() - (stretch.far - stretch.near))
+  start = @length() - (stretch.far - stretch.near)
+  @part_before(0)
+  @part_before(start)
+  @offcut = @samples.split_off(start)
+  @splices.rejoin(@joint_before(0))
   @is_flipped = false
 }
 
@@ -233,16 +247,44 @@ pub fn Tape.splice_back(edit self) {
   claim @samples == old @samples + old @offcut and @offcut.is_empty() and @at == old @at
 
   if @offcut.is_empty() { return }
-  if not @is_flipped and @splices_before_cut.take() is some(earlier) { @splices = earlier }
   @append_offcut()
 }
 
 fn Tape.append_offcut(edit self) {
-  if @is_flipped {
-    for sample in @offcut { @spared[sample.serial] = true }
+  proved require not @offcut.is_empty()
+
+  start = @length()
+  @part_before(0)
+  @samples.append(@offcut.take())
+  @join_from(start, is_turned: @is_flipped)
+}
+
+// Finishes putting in the last of the loop's samples, from `start` on.
+fn Tape.join_from(edit self, start: Size, is_turned: Bool) {
+  proved require start < @length()
+  claim identical(self, Tape { ..old self, splices: @splices, sparings: @sparings, flips: @flips })
+
+  if is_turned {
+    @splices.turn(start, @length())
+    @count_flip_from(start)
   }
 
-  @samples.append(@offcut.take())
+  @splices.rejoin(@joint_before(0))
+  @splices.rejoin(@joint_before(start))
+}
+
+fn Tape.count_flip_from(edit self, start: Size) {
+  proved require start < @length()
+  claim identical(self, Tape { ..old self, sparings: @sparings, flips: @flips })
+
+  ends = Pair(@samples[start].serial, @samples[@length() - 1].serial)
+  if @flips.find(ends) is some(earlier) {
+    @flips.remove(earlier)
+    for sample in @samples[start..] { @sparings[sample.serial] -= 1 }
+  } else {
+    @flips.push(ends)
+    for sample in @samples[start..] { @sparings[sample.serial] += 1 }
+  }
 }
 
 // As it looks on the deck: the offcut lies from `distance` on. The tape before it hasn't moved, and
@@ -270,7 +312,6 @@ pub fn Tape.splice_at(edit self, distance: Int) {
 
   // Opening the loop would lose the join of an offcut that may yet be taken back.
   if @offcut.is_empty() { return }
-  @note_splice(distance)
   @open_at(distance)
   @append_offcut()
 }
@@ -309,9 +350,6 @@ pub fn Tape.flip_in_place(edit self, stretch: Stretch, keeps_join: Bool = false)
   if not @can_flip_in_place(stretch) { return }
   Stretch { near, far } = stretch
   join = @at + 1
-  if near <= join <= far { @splices_before_cut = none }
-  @note_splice(near)
-  @note_splice(far)
   @turn(stretch)
   if keeps_join {
     @open_at(if near < join < far { near + far - join } else { join })
@@ -321,21 +359,16 @@ pub fn Tape.flip_in_place(edit self, stretch: Stretch, keeps_join: Bool = false)
 fn Tape.turn(edit self, stretch: Stretch) {
   proved require 0 < stretch.near < stretch.far <= @length()
   claim is_permutation(@samples, old @samples) and @is_flipped_from(old self, stretch)
-  claim identical(self, Tape { ..old self, samples: @samples, at: @at, spared: @spared })
+  claim @offcut == old @offcut and @is_flipped == old @is_flipped and @passed == old @passed
 
   @open_at(stretch.near)
-  spec opened = self
   start = @length() - (stretch.far - stretch.near)
+  @part_before(0)
+  @part_before(start)
+  spec opened = self
   @samples[start..].reverse()
   prove @is_flipped_from(opened, stretch)
-  @spare_from(start)
-}
-
-fn Tape.spare_from(edit self, start: Size) {
-  proved require start <= @length()
-  claim identical(self, Tape { ..old self, spared: @spared })
-
-  for sample in @samples[start..] { @spared[sample.serial] = true }
+  @join_from(start, is_turned: true)
 }
 
 pub fn Tape.throw_away(edit self) -> List<Sample> {

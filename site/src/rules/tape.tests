@@ -93,8 +93,8 @@ test "an offcut that's taken back finds its own join, wherever a flip in place h
   (near, far, serials, splices) = each(
     (4, 7, [10, 9, 8, 7, 6, 5, 2, 3], [6, 9].list()),
     (2, 7, [10, 9, 2, 3, 4, 5, 7, 6], [2, 6, 8, 9].list()),
-    (3, 5, [10, 9, 8, 7, 6, 4, 5, 3], [3, 5, 7].list()),
-    (1, 3, [10, 8, 9, 7, 6, 5, 4, 3], [1, 3, 5].list()),
+    (3, 5, [10, 9, 8, 7, 6, 4, 5, 3], [5, 7].list()),
+    (1, 3, [10, 8, 9, 7, 6, 5, 4, 3], [1, 3].list()),
   )
   var tape = wound_tape()
   tape.cut(Stretch { near: 3, far: 5 })
@@ -155,7 +155,7 @@ test "flipping in place leaves just what a cut, a flip and a splice would" (
   }
 
   expect tape.samples == by_steps.samples and tape.at == by_steps.at
-  expect tape.splices == by_steps.splices and tape.spared == by_steps.spared
+  expect tape.splices == by_steps.splices and tape.sparings == by_steps.sparings
 }
 
 test "flips in place lose no splice, though an offcut comes back after them" (
