@@ -34,3 +34,14 @@ test "a held reel goes as far as the hand turns it, and picks up speed when it's
   _ = run(edit motor, steady, 2s)
   expect motor.speed.is_near(1.0, 1e-6)
 }
+
+// Tape that crept on would bring another stretch between the blades for a second flip.
+test "the tape is still a moment after the gauge has come down to 0%" {
+  running = Controls { speed: each(50, 100, 200), wobble: each(0, 100) }
+  stopped = each(Controls { ..running, is_running: false }, Controls { ..running, hand: :holding })
+  var motor = Motor()
+  _ = run(edit motor, running, 2s)
+  while motor.speed >= 0.005 { motor.advance(stopped) }
+  _ = run(edit motor, stopped, 100ms)
+  expect run(edit motor, stopped, 2s) < 0.01
+}
