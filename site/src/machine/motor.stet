@@ -8,6 +8,9 @@ pub const top_speed = 6.0
 // A held reel follows the hand this many seconds behind, which smooths the pointer's jumps.
 const hand_lag = 0.06
 
+// A reel that's stopping stops dead at this speed, or it would creep on while it looked still.
+const creep = 0.01
+
 // `drive` is the motor's own speed, and `grip` is how much the hand has taken over from it.
 // `slack` is how many samples the hand has turned that the reel has yet to follow.
 pub type Motor {
@@ -26,6 +29,8 @@ pub fn Motor.advance(edit self, controls: Controls) {
   @seconds += tick
   @drive = eased(@drive, wanted_speed(controls), 0.16)
   @grip = eased(@grip, if controls.hand is :holding { 1.0 } else { 0.0 }, 0.13)
+  if wanted_speed(controls) == 0.0 and @drive.abs() < creep { @drive = 0.0 }
+  if controls.hand is :holding and @grip > 1.0 - creep { @grip = 1.0 }
 
   pull = (@slack * tick / hand_lag).clamp(-top_speed, top_speed)
   @slack -= pull
