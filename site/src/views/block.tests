@@ -52,6 +52,15 @@ test "splicing back leaves two joins, if the loop has been recorded over meanwhi
   expect marks_drawn(tab, "splices") == joins
 }
 
+test "splices that are recorded over are no longer drawn, and flipped tape is still blue" {
+  set_time_limit(2m)
+  tab = open_deck()
+  tab.press("z")
+  expect marks_drawn(tab, "splices") == 2
+  wait(10s)
+  expect marks_drawn(tab, "splices") == 0 and marks_drawn(tab, "flipped") == 120
+}
+
 test "flipping twice draws the offcut just as it was" {
   tab = open_deck()
   stroke = css("#offcut .marks path:first-child")

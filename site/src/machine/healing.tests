@@ -1,0 +1,93 @@
+// Listens to splices as they're recorded over.
+import ../rules/lap { Lap }
+import ../rules/tape { Stretch }
+import ./controls { Controls }
+import ./listening { biggest_step, peak }
+import ./machine { Machine }
+import ./playing { Speaker, adjust, drone, listen, low_note, one_head }
+import ./snapshot { Snapshot }
+
+// This is where the blades are when the page opens.
+const between_blades = Stretch { near: 81_920, far: 120_320 }
+
+fn splices_drawn(machine: Machine) -> Int {
+  Snapshot.of(machine).marks.count(mark => mark.grain is none)
+}
+
+fn saved_loop(machine: Machine) -> List<F64> {
+  Lap.of(machine.tape, is_recording: not machine.recorder.is_faded_out())
+    .dipped()
+    .map(level => F64(level))
+}
+
+// The file is played as a loop, so its last sample comes before its first.
+fn biggest_jump(file: [F64]) -> F64 { biggest_step(file.list() + [file[0]]) }
+
+// Holds a note for over a lap, and gives what's heard on a later one.
+fn echo_of_new_note(edit machine: Machine) -> List<F64> {
+  machine.obey(:press(low_note))
+  _ = listen(edit machine, 5500ms)
+  adjust(edit machine, (edit it) => it.is_recording = false)
+  machine.obey(:release(low_note))
+  _ = listen(edit machine, 1s)
+  listen(edit machine, 4800ms)
+}
+
+test "however often the loop was flipped, a note that's recorded two laps later has no gap" {
+  set_time_limit(2m)
+  var machine = Machine(Controls { ..one_head(), sustain: 0 }), unflipped = copy machine
+  for _ in 0..each(10, 100) {
+    machine.obey(:flip_in_place(between_blades))
+    _ = listen(edit machine, 170ms)
+  }
+
+  expect splices_drawn(machine) > 10
+  _ = listen(edit machine, 10s)
+  expect splices_drawn(machine) == 0
+
+  _ = listen(edit unflipped, 1s)
+  whole = echo_of_new_note(edit unflipped)
+  expect echo_of_new_note(edit machine) == whole and peak(whole) > 0.05
+  expect saved_loop(machine).sorted() == saved_loop(unflipped).sorted()
+}
+
+test "splices stay while Record is off, and heal without a click once it's on" {
+  set_time_limit(2m)
+  speaker = each(Speaker.left, :right)
+  var machine = drone()
+  machine.obey(:adjust(Controls { ..machine.controls, heads: Controls {}.heads }))
+  steady = biggest_step(listen(edit machine, 4800ms, speaker))
+  machine.obey(:flip_in_place(between_blades))
+  flipped = machine.tape.samples
+  var sound = listen(edit machine, 14_400ms, speaker)
+  expect splices_drawn(machine) == 2 and machine.tape.samples == flipped
+
+  machine.obey(:adjust(Controls {
+    ..machine.controls,
+    sustain: 100,
+    darkening: 0,
+    is_recording: true,
+  }))
+
+  sound += listen(edit machine, 14_400ms, speaker)
+  expect splices_drawn(machine) == 0 and biggest_step(sound) <= 1.5 * steady
+  file = saved_loop(machine)
+  expect file.size == 153_600 and biggest_jump(file) <= 600.0 and peak(file) > 5000.0
+}
+
+test "an offcut finds its own join after that has healed, and doesn't click there" {
+  set_time_limit(2m)
+  var machine = drone()
+  machine.obey(:adjust(one_head()))
+  machine.obey(:cut(between_blades))
+  var sound = listen(edit machine, 10_800ms)
+  expect splices_drawn(machine) == 0
+
+  machine.obey(:splice_back)
+  machine.finish_edits()
+  first = machine.tape.samples[0].serial
+  for i, sample in machine.tape.samples { expect sample.serial == (first + i) % 153_600 }
+  expect machine.tape.length() == 153_600 and splices_drawn(machine) == 2
+  expect biggest_step(listen(edit machine, 10s)) <= 0.01 and biggest_step(sound) <= 0.01
+  expect splices_drawn(machine) == 0
+}
