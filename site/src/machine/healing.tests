@@ -1,7 +1,7 @@
 // Listens to splices as they're recorded over.
 import ../rules/lap { Lap }
 import ../rules/tape { Stretch }
-import ./controls { Controls }
+import ./controls { Controls, Hand }
 import ./listening { biggest_step, peak }
 import ./machine { Machine }
 import ./playing { Speaker, adjust, drone, listen, low_note, one_head }
@@ -90,4 +90,87 @@ test "an offcut finds its own join after that has healed, and doesn't click ther
   expect machine.tape.length() == 153_600 and splices_drawn(machine) == 2
   expect biggest_step(listen(edit machine, 10s)) <= 0.01 and biggest_step(sound) <= 0.01
   expect splices_drawn(machine) == 0
+}
+
+// These are small, so that splices meet each other, and come while the record head is changing.
+type Few = Int where 1 <= it <= 400
+
+// Each stretch ends `ahead` samples short of the record head, to which it's coming.
+type Step =
+  | flip_in_place(ahead: Few, size: Few)
+  | cut(ahead: Few, size: Few)
+  | flip
+  | splice_back
+  | splice_at(ahead: Few)
+  | switch_record
+  | handle(Hand)
+
+fn take_step(step: Step, edit machine: Machine) {
+  end = machine.tape.length() + 1
+  match step {
+    :flip_in_place(ahead, size) =>
+      machine.obey(:flip_in_place(Stretch { near: end - ahead - size, far: end - ahead }))
+    :cut(ahead, size) => machine.obey(:cut(Stretch { near: end - ahead - size, far: end - ahead }))
+    :flip => machine.obey(:flip)
+    :splice_back => machine.obey(:splice_back)
+    :splice_at(ahead) => machine.obey(:splice_at(end - ahead))
+    :switch_record => adjust(edit machine, (edit it) => it.is_recording = not it.is_recording)
+    :handle(hand) => adjust(edit machine, (edit it) => it.hand = hand)
+  }
+}
+
+test "whatever made a splice, and whenever, two laps of recording heal it, and it never clicks" (
+  steps: [(Step, Few); 8],
+  sustain: u8,
+  has_feedback: Bool,
+) {
+  set_time_limit(5m)
+  var machine = drone()
+  recording = Controls {
+    ..one_head(),
+    sustain: 100 - Int(sustain) % 101,
+    feedback: if has_feedback { 35 } else { 0 },
+  }
+
+  machine.obey(:adjust(recording))
+  _ = listen(edit machine, 100ms)
+  for (step, pause) in steps {
+    take_step(step, edit machine)
+    machine.run_unheard(pause - 1)
+  }
+
+  machine.obey(:adjust(recording))
+  for _ in 0..2 {
+    expect biggest_jump(saved_loop(machine)) <= 600.0
+    expect biggest_step(listen(edit machine, 4900ms)) <= 0.01
+  }
+
+  expect machine.tape.grain(0, machine.tape.length()) is not none
+  expect biggest_jump(saved_loop(machine)) <= 600.0
+}
+
+test "a splice heals though the tape round it is flipped, and so spared, before every pass" {
+  var machine = Machine(one_head())
+  machine.obey(:flip_in_place(between_blades))
+  for _ in 0..2 {
+    machine.obey(:flip_in_place(Stretch { near: 60_000, far: 140_000 }))
+    _ = listen(edit machine, 4800ms)
+  }
+
+  expect machine.tape.grain(60_001, 139_999) is not none
+}
+
+test "nothing heals while Record is off, the reel is held or the tape runs backward" {
+  controls = each(
+    Controls { is_recording: false },
+    Controls { hand: :holding },
+    Controls { hand: :braking, is_running: false },
+  )
+  var machine = Machine(controls)
+  _ = listen(edit machine, 1s)
+  machine.obey(:flip_in_place(between_blades))
+  machine.obey(:turn_reel(if controls.hand is :holding { 400_000.0 } else { 0.0 }))
+  start = machine.travel
+  _ = listen(edit machine, 10s)
+  expect (machine.travel - start).abs() > 153_600.0 and splices_drawn(machine) == 2
 }
