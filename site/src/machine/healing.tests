@@ -41,7 +41,7 @@ test "however often the loop was flipped, a note that's recorded two laps later 
     _ = listen(edit machine, 170ms)
   }
 
-  expect splices_drawn(machine) > 10
+  expect splices_drawn(machine) > 5
   _ = listen(edit machine, 10s)
   expect splices_drawn(machine) == 0
 

@@ -198,12 +198,16 @@ spec fn Machine.is_only_playing(self) -> Bool {
 }
 
 // Running changes only the samples that pass the record head. Once that head has faded out, it
-// changes none for as long as Record is off or the reel is held.
+// changes none, and heals no splice, for as long as Record is off or the reel is held.
 spec fn Machine.has_only_run_since(self, before: Machine) -> Bool {
   @tape.has_only_run_since(before.tape)
     and identical(@waiting, before.waiting)
     and identical(@discarded, before.discarded)
-    and if before.is_only_playing() { @is_only_playing() and @tape.samples == before.tape.samples }
+    and if before.is_only_playing() {
+      @is_only_playing()
+        and @tape.samples == before.tape.samples
+        and identical(@tape.splices, before.tape.splices)
+    }
 }
 
 // Runs for one sample, and gives the left speaker's level and the right's.

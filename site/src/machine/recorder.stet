@@ -1,5 +1,6 @@
 // The record head. It mixes new notes with the feedback and with what's already on the tape.
 import math { tau }
+import ../rules/lap { dip_reach }
 import ../rules/level { Limiter, to_signal }
 import ../rules/pickup { blend, in_parts }
 import ../rules/tape { Ink, Tape }
@@ -31,12 +32,14 @@ fn Input.level_at(self, ago: F64) -> F64 { @level + (@previous - @level) * ago }
 // `depth` is how much of the old sample is replaced, from 0 to 1. `dark` and `rumble` are the
 // states of two low-pass filters. `lamp` is how long the limiter's lamp has left to shine.
 // `spared` is how much of the last sample was neither faded nor darkened, if that was recorded on.
+// `dip` is how much of the old sound is used, from `dip_reach` down to 0 at a splice.
 pub type Recorder {
   pub note: Input = Input {},
   pub echo: Input = Input {},
   limiter: Limiter = Limiter(),
   depth: F64 = 0.0,
   spared: F64? = none,
+  dip: Int = dip_reach,
   lamp: F64 = 0.0,
   dark: F64 = 0.0,
   rumble: F64 = 0.0,
@@ -63,13 +66,19 @@ pub fn Recorder.record(edit self, edit tape: Tape, ago: F64, controls: Controls)
   is_spared = not is_scratch and tape.take_spared()
   if @is_faded_out() {
     @spared = none
+    @dip = dip_reach
     return
   }
 
+  // The old sound dips at a splice just as it does in a saved loop, and new sound runs on over it.
+  can_heal = @dip == 0 and @depth == 1.0
+  @dip = if tape.grain(-dip_reach, 1) is none { max(@dip - 1, 0) } else { min(@dip + 1, dip_reach) }
   before = tape.beneath(0).level
+  dipped = F64(before * @dip / dip_reach)
+
   played = @note.level_at(ago)
-  untouched = F64(before) * @share_spared(tape, is_spared)
-  kept = (F64(before) - untouched) * share_kept(controls)
+  untouched = dipped * @share_spared(tape, is_spared)
+  kept = (dipped - untouched) * share_kept(controls)
   fed_back = @echo.level_at(ago) * ratio(controls.feedback)
   copied = untouched + @darken(kept + fed_back, controls.darkening)
 
@@ -86,6 +95,7 @@ pub fn Recorder.record(edit self, edit tape: Tape, ago: F64, controls: Controls)
   // The limiter comes before the fade, so that a fade ends at just the level that was there.
   after = @limiter.rein(to_signal(copied + played))
   tape.record(blend(before, after, in_parts(@depth)), ink)
+  if can_heal { tape.heal() }
   if @limiter.is_working() { @lamp = lamp_seconds }
 }
 

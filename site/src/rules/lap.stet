@@ -3,7 +3,7 @@ import ./level { Level }
 import ./tape { Tape }
 
 // A dip takes in this many samples on each side of its join.
-const dip_reach = 160
+pub const dip_reach = 160
 
 // The audio thread looks for splices this many samples at a time, since most tape has none.
 const search_span = 320

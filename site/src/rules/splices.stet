@@ -52,7 +52,9 @@ pub fn Splices.rejoin(edit self, joint: Joint) {
   if one.parted is not none and one.parted == other.parted { @remove(joint) }
 }
 
-fn Splices.remove(edit self, joint: Joint) { @ends.retain(end => not joint.edges().has(end.edge)) }
+pub fn Splices.remove(edit self, joint: Joint) {
+  @ends.retain(end => not joint.edges().has(end.edge))
+}
 
 pub fn Splices.record_over(edit self, joint: Joint) {
   for edit end in @ends {

@@ -35,7 +35,7 @@ pub type Tape {
   pub readonly at: Int = 0,
   pub readonly offcut: List<Sample> = [],
   pub readonly is_flipped: Bool = false,
-  splices: Splices = Splices(),
+  pub readonly splices: Splices = Splices(),
   sparings: List<Int> = List.filled(full_length, 0),
   flips: List<Pair> = [],
   pub readonly passed: ProofOnly<List<Int>> = proof_only([]),
@@ -142,6 +142,13 @@ pub fn Tape.record(edit self, level: Level, ink: Ink) {
   sample.level = level
   sample.note = ink.note
   sample.age = ink.age
+}
+
+// Takes away any splice that has just passed the record head, which has left no step in it.
+pub fn Tape.heal(edit self) {
+  claim identical(self, Tape { ..old self, splices: @splices })
+
+  @splices.remove(@joint_before(@at))
 }
 
 // All that running may do to a tape. Every sample keeps its place in the loop, one is recorded over
