@@ -22,13 +22,15 @@ pub data Sample { level: Level = 0, note: Int = 0, age: Int = 0, serial: Serial 
 
 pub fn Sample.ink(self) -> Ink { Ink { note: @note, age: @age } }
 
+// A stretch that has been spliced in flipped, or flipped in place.
+data Flipped { ends: Pair, serials: List<Serial> }
+
 // `at` is the sample that's under the record head. It goes up as the tape runs forward.
 // `offcut` is the stretch that's on the splicing block, and is empty if there's none. It came from
 // between the last of the samples and the first.
 // `splices` has the offcut's too, as they lay when it was cut.
-// `sparings` counts, for each serial, the flips that it has had since it last passed the record
-// head. `flips` has the ends of each stretch that was flipped since any tape passed that head, so
-// that flipping it back can take that flip off the count.
+// `spared` says, for each serial, whether it has been flipped since it last passed the record head.
+// A flip waits in `flips` until any tape passes that head, and so can be taken back on still tape.
 // `passed` is only for proofs. It has the `at` of each sample that has come under the record head.
 pub type Tape {
   pub readonly samples: List<Sample>,
@@ -36,13 +38,13 @@ pub type Tape {
   pub readonly offcut: List<Sample> = [],
   pub readonly is_flipped: Bool = false,
   pub readonly splices: Splices = Splices(),
-  sparings: List<Int> = List.filled(full_length, 0),
-  flips: List<Pair> = [],
+  spared: List<Bool> = List.filled(full_length, false),
+  flips: List<Flipped> = [],
   pub readonly passed: ProofOnly<List<Int>> = proof_only([]),
 }
   claim 0 <= @at < @samples.size
   claim least_length <= @samples.size and @samples.size + @offcut.size <= full_length
-  claim @sparings.size == full_length
+  claim @spared.size == full_length
 
 pub spec fn Tape.is_fresh(self) -> Bool {
   @length() == full_length
@@ -120,10 +122,13 @@ pub fn Tape.step(edit self, direction: Direction) {
 
 // Whether the sample under the record head is to be spared, which it is only once.
 pub fn Tape.take_spared(edit self) -> Bool {
-  claim identical(self, Tape { ..old self, sparings: @sparings, flips: @flips })
+  claim identical(self, Tape { ..old self, spared: @spared, flips: @flips })
 
-  if not @flips.is_empty() { @flips.clear() }
-  replace(edit @sparings[@samples[@at].serial], 0) != 0
+  while @flips.pop() is some(flipped) {
+    for serial in flipped.serials { @spared[serial] = true }
+  }
+
+  replace(edit @spared[@samples[@at].serial], false)
 }
 
 // Records over the sample that's under the record head, and no other.
@@ -269,28 +274,26 @@ fn Tape.append_offcut(edit self) {
 // Finishes putting in the last of the loop's samples, from `start` on.
 fn Tape.join_from(edit self, start: Size, is_turned: Bool) {
   proved require start < @length()
-  claim identical(self, Tape { ..old self, splices: @splices, sparings: @sparings, flips: @flips })
+  claim identical(self, Tape { ..old self, splices: @splices, flips: @flips })
 
   if is_turned {
     @splices.turn(start, @length())
-    @count_flip_from(start)
+    @note_flip_from(start)
   }
 
   @splices.rejoin(@joint_before(0))
   @splices.rejoin(@joint_before(start))
 }
 
-fn Tape.count_flip_from(edit self, start: Size) {
+fn Tape.note_flip_from(edit self, start: Size) {
   proved require start < @length()
-  claim identical(self, Tape { ..old self, sparings: @sparings, flips: @flips })
+  claim identical(self, Tape { ..old self, flips: @flips })
 
   ends = Pair(@samples[start].serial, @samples[@length() - 1].serial)
-  if @flips.find(ends) is some(earlier) {
+  if @flips.find_where(flipped => flipped.ends == ends) is some(earlier) {
     @flips.remove(earlier)
-    for sample in @samples[start..] { @sparings[sample.serial] -= 1 }
   } else {
-    @flips.push(ends)
-    for sample in @samples[start..] { @sparings[sample.serial] += 1 }
+    @flips.push(Flipped { ends, serials: @samples[start..].map(sample => sample.serial) })
   }
 }
 

@@ -155,7 +155,7 @@ test "flipping in place leaves just what a cut, a flip and a splice would" (
   }
 
   expect tape.samples == by_steps.samples and tape.at == by_steps.at
-  expect tape.splices == by_steps.splices and tape.sparings == by_steps.sparings
+  expect tape.splices == by_steps.splices and tape.flips == by_steps.flips
 }
 
 test "flips in place lose no splice, though an offcut comes back after them" (
