@@ -1,0 +1,58 @@
+import test_tabs { BrowserTab, css, open_blank_tab, role, wait }
+import ../helpers { SimulatedSoundCard, marks_drawn, speed }
+import ./speakers { SoundCard }
+
+with test_tabs, SoundCard = SimulatedSoundCard {}
+
+fn open_touch_screen(width: Int) -> BrowserTab {
+  tab = open_blank_tab()
+  tab.add_touch_screen()
+  tab.resize(width, if width < 600 { 800 } else { 820 })
+  tab.visit("/")
+  tab.set_frame_rate(10)
+  wait(200ms)
+  tab
+}
+
+fn hold_reel(tab: BrowserTab) { tab.finger_down(css("#deck"), 275.0, 175.0) }
+
+fn hold_key(tab: BrowserTab) { tab.finger_down(css("#keys"), 10.0, 100.0) }
+
+fn tap_with_second_finger(tab: BrowserTab, button: Str) {
+  tab.finger_down(button, 12.0, 12.0, finger: 2)
+  tab.finger_up(finger: 2)
+}
+
+fn lap(tab: BrowserTab) -> Text { tab.texts(css("#lap"))[0] }
+
+fn is_on(tab: BrowserTab, switch: Str) -> Bool { tab.attribute(switch, "aria-pressed") == "true" }
+
+test "one finger holds the tape still while another cuts it" {
+  set_time_limit(2m)
+  tab = open_touch_screen(390)
+  hold_reel(tab)
+  wait(1s)
+  tap_with_second_finger(tab, "Cut")
+  wait(1s)
+  expect lap(tab) == "3.60 s" and speed(tab) == 0
+  tab.finger_up()
+  wait(2s)
+  expect lap(tab) == "3.60 s" and speed(tab) > 95
+}
+
+test "Record, Flip in place and Take each act once, while a note is held or alone" {
+  set_time_limit(2m)
+  tab = open_touch_screen(1180)
+  is_holding = each(true, false)
+  if is_holding { hold_key(tab) }
+  for button in ["Record", "Flip in place", "Take"] {
+    tap_with_second_finger(tab, button)
+    wait(100ms)
+    expect tab.texts(css(".key.down")).size == if is_holding { 1 } else { 0 }
+  }
+
+  if is_holding { tab.finger_up() }
+  wait(100ms)
+  expect not is_on(tab, "Record") and marks_drawn(tab, "splices") == 2
+  expect tab.texts(css("#take-advice")) == ["A take is running. Press again to end it."]
+}
