@@ -90,6 +90,14 @@ export async function withPage(site, prepare, steps, timeout = 180_000) {
           await send("Input.dispatchMouseEvent", { type, x, y, button: "left", clickCount: 1 })
         }
       },
+      async useTouchScreen(width, height) {
+        await send("Emulation.setTouchEmulationEnabled", { enabled: true, maxTouchPoints: 5 })
+        const screen = { width, height, deviceScaleFactor: 1, mobile: true }
+        await send("Emulation.setDeviceMetricsOverride", screen)
+      },
+      // `change` is Start, Move or End, and `finger` is a number.
+      touch: (change, finger, { x, y }) => send("Input.dispatchTouchEvent",
+        { type: `touch${change}`, touchPoints: [{ id: finger, x, y }] }),
       async setHidden(isHidden) {
         const { windowId } = await call("Browser.getWindowForTarget", { targetId })
         const bounds = { windowState: isHidden ? "minimized" : "normal" }

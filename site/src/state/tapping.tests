@@ -56,3 +56,45 @@ test "Record, Flip in place and Take each act once, while a note is held or alon
   expect not is_on(tab, "Record") and marks_drawn(tab, "splices") == 2
   expect tab.texts(css("#take-advice")) == ["A take is running. Press again to end it."]
 }
+
+test "a finger keeps its hold while Help is opened and closed, and can let go meanwhile" {
+  set_time_limit(2m)
+  tab = open_touch_screen(1180)
+  hold_reel(tab)
+  tab.finger_down(css("#keys"), 10.0, 100.0, finger: 3)
+  tap_with_second_finger(tab, "Help")
+  wait(1s)
+  expect tab.count(role(:dialog)) == 1 and speed(tab) == 0 and tab.count(css(".key.down")) == 1
+  tab.finger_up(finger: 3)
+  expect tab.count(css(".key.down")) == 0
+  tap_with_second_finger(tab, "Back to the tape")
+  expect tab.count(role(:dialog)) == 0 and tab.count(css(".reel.held")) == 1
+  tab.finger_up()
+  expect tab.count(css(".reel.held")) == 0
+}
+
+test "a finger that scrolls or slides presses nothing, even if it ends where it began" {
+  set_time_limit(2m)
+  tab = open_touch_screen(390)
+  if each(true, false) { hold_key(tab) }
+  tab.finger_down("Cut", 12.0, 12.0, finger: 2)
+  for y in [-60.0, 12.0] { tab.finger_move("Cut", 12.0, y, finger: 2) }
+  tab.finger_up(finger: 2)
+  wait(100ms)
+  expect lap(tab) == "4.80 s"
+  tap_with_second_finger(tab, "Cut")
+  expect lap(tab) == "3.60 s"
+}
+
+test "a second finger's double tap on Fresh tape counts once, and leaves no button for Space" {
+  set_time_limit(2m)
+  tab = open_touch_screen(1180)
+  tab.press("x")
+  tab.focus("Fresh tape")
+  hold_reel(tab)
+  for button in ["Fresh tape", "Fresh tape"] { tap_with_second_finger(tab, button) }
+  tab.press("space")
+  expect lap(tab) == "4.80 s"
+  tap_with_second_finger(tab, "Undo")
+  expect lap(tab) == "3.60 s"
+}
