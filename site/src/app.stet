@@ -6,6 +6,7 @@ import ./state/reel
 import ./state/speakers { BrowserSoundCard, SoundCard }
 import ./state/splicing
 import ./state/takes
+import ./state/tapping
 import ./state/typing
 import ./views/action_button { ActionButton }
 import ./views/block { SplicingBlock }
@@ -40,6 +41,7 @@ claim never uses takes.discard except [Takes]
 view Page() {
   <main
     class="dark"
+    on.mount={tapping.hear_fingers()}
     on.pointerdown={speakers.wake()}
     on.pointerup={speakers.wake()}
     on.keydown={

@@ -48,6 +48,12 @@ pub fn lift(finger: Finger) {
   if not @held.any((_, other) => other == note) { engine.send(:release(note)) }
 }
 
+pub fn lift_typed() {
+  for finger in @held.keys() {
+    if finger is :typing(_) { lift(finger) }
+  }
+}
+
 pub fn lift_all() {
   for finger in @held.keys() { lift(finger) }
 }

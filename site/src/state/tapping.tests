@@ -90,11 +90,14 @@ test "a second finger's double tap on Fresh tape counts once, and leaves no butt
   set_time_limit(2m)
   tab = open_touch_screen(1180)
   tab.press("x")
+  wait(100ms)
   tab.focus("Fresh tape")
   hold_reel(tab)
   for button in ["Fresh tape", "Fresh tape"] { tap_with_second_finger(tab, button) }
   tab.press("space")
+  wait(100ms)
   expect lap(tab) == "4.80 s"
   tap_with_second_finger(tab, "Undo")
+  wait(100ms)
   expect lap(tab) == "3.60 s"
 }

@@ -55,7 +55,12 @@ task let_go_on_leaving {
   }
 }
 
-pub fn let_go() {
+pub fn let_go_of_keys() {
+  playing.lift_typed()
+  reel.stop_leaning()
+}
+
+fn let_go() {
   playing.lift_all()
   dragging.let_go_of_all()
   reel.stop_leaning()

@@ -2,9 +2,7 @@
 import browser
 import widgets/toasts
 import ../state/splicing
-
-// Not every browser counts taps as it does clicks.
-const double_tap_ms = 500.0
+import ../state/tapping { double_tap_ms }
 
 // Space or Enter would press whichever of them had the focus. A tap sends a mousedown too.
 fn drop_focus(event: PointerEvent) {
@@ -12,7 +10,8 @@ fn drop_focus(event: PointerEvent) {
   if document.active_element is some(element) { element.blur() }
 }
 
-// A double click or a held Enter counts once, or it would leave only blank tape for Undo.
+// A double click or a held Enter counts once, or it would leave only blank tape for Undo. Not every
+// browser counts taps as it does clicks.
 pub view DiscardButton(on.press, children: view(), ...button) {
   var last_tap: F64? = none
 

@@ -39,7 +39,8 @@ pub view Help() {
 
   <button
     on.click={
-      typing.let_go()
+      // A key's release never leaves a dialog.
+      typing.let_go_of_keys()
       @is_open = true
     }
   >

@@ -173,6 +173,19 @@ test "a double tap or a held Enter discards one take, though another moves into 
   expect shelved(tab) == ["Take 3"] and tab.is_visible("Take 2 discarded")
 }
 
+test "a second finger's double tap discards one take, though another moves into its place" {
+  set_time_limit(5m)
+  tab = open_full_shelf()
+  tab.click("Discard take 1")
+  tab.finger_down(css("#deck"), 275.0, 175.0)
+  for button in ["Discard take 2", "Discard take 3"] {
+    tab.finger_down(button, 12.0, 12.0, finger: 2)
+    tab.finger_up(finger: 2)
+  }
+
+  expect shelved(tab) == ["Take 3"] and tab.is_visible("Take 2 discarded")
+}
+
 fn is_playing(tab: BrowserTab) -> Bool { tab.is_visible("Stop take 1") }
 
 test "Listen shows how far it has got, with the tape still, and ends by itself or on Stop" {
