@@ -1,7 +1,9 @@
 #!/usr/bin/env node
 // Tries every shortcut on other keyboards than the US one, which is all that a page test has.
+import assert from "node:assert/strict"
+import { setTimeout as sleep } from "node:timers/promises"
 import { withPage } from "./support/browser.mjs"
-import { click } from "./support/takes.mjs"
+import { click, shows } from "./support/takes.mjs"
 
 // What each keyboard types at these places of a US one, without Shift and with it.
 const places = "zxcvb1238907"
@@ -53,6 +55,16 @@ await withPage(process.env.SITE, () => {}, async (page) => {
       }
 
       await page.run(() => document.querySelector("[aria-label^=Discard]")?.click())
+    }
+  }
+
+  await click(page, "Fresh tape")
+  await page.eventually("Undo is offered", shows("Tape discarded"))
+  for (const [layout, key, code] of [["Dvorak", "z", "Slash"], ["Turkish F", "x", "Backslash"]]) {
+    await page.press(key, { code })
+    await sleep(300)
+    for (const isAsItWas of [hasFlippedTape(false), shows("4.80 s"), shows("Tape discarded")]) {
+      assert(await page.run(isAsItWas), `The ${layout} keyboard's ${key} edited the tape.`)
     }
   }
 
