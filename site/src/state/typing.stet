@@ -2,7 +2,7 @@
 import widgets/shortcuts
 import ../drawing/keys { key_for }
 import ../machine/controls { Hand }
-import ./actions
+import ./actions { Action }
 import ./dragging
 import ./playing
 import ./reel
@@ -23,9 +23,24 @@ fn by_place(event: KeyEvent) -> KeyEvent {
   KeyEvent { ..event, key: cap.lower_ascii(), shift: false }
 }
 
+// Where each shortcut is on a US keyboard.
+spec fn is_place_of(chosen: Action, code: Str) -> Bool {
+  match chosen {
+    :flip_in_place => code == "KeyZ"
+    :cut => code == "KeyX"
+    :flip => code == "KeyC"
+    :splice_back => code == "KeyV"
+    :splice_at_blade => code == "KeyB"
+    else => code.starts_with("Digit") or code.starts_with("Numpad")
+  }
+}
+
 pub fn key_down(event: KeyEvent) {
   // A piano key or a key that's repeating is never a shortcut.
   claim if event.repeat or key_for(event.code) is not none { actions.run never called }
+
+  // A shortcut answers only at its own place, whatever any key types.
+  claim before actions.run(chosen) { is_place_of(chosen, event.code) }
 
   // A Mac doesn't report the keys that are let go while Command is down.
   if event.meta { let_go() }
