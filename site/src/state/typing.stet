@@ -1,13 +1,10 @@
 // What the computer's keyboard does.
-import widgets/shortcuts
 import ../drawing/keys { key_for }
 import ../machine/controls { Hand }
 import ./actions { Action }
 import ./dragging
 import ./playing
 import ./reel
-
-var listener = shortcuts.Listener()
 
 // These are the keys that have < and > on them.
 table lean_for(code: Str) -> Hand? {
@@ -18,9 +15,9 @@ table lean_for(code: Str) -> Hand? {
 
 // Shortcuts go by a key's place, as notes do, so that no layout puts the two on one key. Shift
 // makes no difference, since it may be down for < or >.
-fn by_place(event: KeyEvent) -> KeyEvent {
-  cap = event.code.strip_prefix("Key") else event.code.strip_prefix("Digit") else return event
-  KeyEvent { ..event, key: cap.lower_ascii(), shift: false }
+fn is_key(event: KeyEvent, cap: Str) -> Bool {
+  if cap.bytes is not ['0'..='9'] { return event.code == "Key{cap.upper_ascii()}" }
+  event.code == "Digit{cap}" or (event.code == "Numpad{cap}" and event.key == cap)
 }
 
 // Where each shortcut is on a US keyboard.
@@ -52,8 +49,9 @@ pub fn key_down(event: KeyEvent) {
   } else if lean_for(event.code) is some(lean) {
     reel.set_leaning(lean, true)
   } else if not event.repeat
-      and @listener.press(by_place(event), actions.commands) is some(chosen) {
-    actions.run(chosen)
+      and actions.commands.first_where(command => is_key(event, command.keys)) is some(command) {
+    event.prevent_default()
+    actions.run(command.id)
   }
 }
 
