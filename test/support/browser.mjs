@@ -12,8 +12,9 @@ const types = { ".html": "text/html", ".css": "text/css", ".js": "text/javascrip
 // Where a letter or a digit is on a US keyboard.
 const codeOf = (key) => (/\d/.test(key) ? `Digit${key}` : `Key${key.toUpperCase()}`)
 
-function serve(site) {
-  return createServer((request, response) => {
+function serve(site, network) {
+  return createServer(async (request, response) => {
+    await sleep(network.delay)
     const { pathname } = new URL(request.url, "http://127.0.0.1")
     const folder = pathname === "/tap.js" ? import.meta.dirname : site
     const file = join(folder, pathname === "/" ? "index.html" : pathname)
@@ -43,7 +44,8 @@ function connect(chromium) {
 
 // Runs `prepare` in the page before the site's own code, and then calls `steps` with the page.
 export async function withPage(site, prepare, steps, timeout = 180_000) {
-  const server = serve(site)
+  const network = { delay: 0 }
+  const server = serve(site, network)
   const profile = mkdtempSync(join(tmpdir(), "tape-"))
   const chromium = spawn(
     process.env.CHROME_PATH ?? "chromium",
@@ -77,6 +79,7 @@ export async function withPage(site, prepare, steps, timeout = 180_000) {
     }
     await steps({
       profile,
+      network,
       run,
       async eventually(what, condition) {
         for (let tries = 0; tries < 600; tries++) {

@@ -50,14 +50,16 @@ export async function heard(page) {
   return Buffer.concat(parts)
 }
 
-// Saves a take, and gives the file's samples.
-export async function save(page, number) {
-  await click(page, `Save take ${number}`)
-  const path = join(page.profile, `take-${number}.wav`)
+// Presses a button, and gives the samples of the file that it saves.
+export async function download(page, button, name) {
+  await click(page, button)
+  const path = join(page.profile, name)
   for (let tries = 0; tries < 1200 && !existsSync(path); tries++) await sleep(50)
   const file = readFileSync(path)
   assert.equal(file.readUInt32LE(40), file.length - 44)
   return file.subarray(44)
 }
+
+export const save = (page, number) => download(page, `Save take ${number}`, `take-${number}.wav`)
 
 export const unfaded = (take) => take.subarray(160 * frameBytes, -64_000 * frameBytes)
