@@ -11,9 +11,20 @@ const isStarting = shows("The sound is starting")
 const isOn = () => document.querySelector("header").textContent.includes("Play a few keys")
 
 // A busy computer is late with a script's keys, so the notes are compared with when those came.
-function timeKeys() {
+// `times` has each key that came while the page didn't say that the sound was on.
+function watchStart() {
   window.times = []
-  addEventListener("keydown", (event) => times.push(event.timeStamp / 1000), { capture: true })
+  addEventListener("keydown", (event) => {
+    const isOn = document.querySelector("header").textContent.includes("Play a few keys")
+    if (!isOn) times.push(event.timeStamp / 1000)
+  }, { capture: true })
+
+  const { resume } = AudioContext.prototype
+  AudioContext.prototype.resume = async function () {
+    window.audio = this
+    if (window.isSlowToWake) await new Promise((wake) => setTimeout(wake, 1500))
+    return resume.call(this)
+  }
 }
 
 async function pressInTurn(page, keys, gap = 250) {
@@ -37,6 +48,16 @@ async function savedNotes(page) {
     .sort((a, b) => a - b)
 }
 
+async function expectNotesOnTime(page, count) {
+  await click(page, "Record")
+  const [notes, times] = [await savedNotes(page), await page.run(() => times)]
+  const report = `The keys came at ${times}, and the notes are at ${notes}.`
+  assert(0 < times.length && times.length <= notes.length && notes.length <= count, report)
+  for (const [i, time] of times.entries()) assert(Math.abs(notes[i] - time + times[0]) <= 0.1, report)
+  console.log(`ok: ${times.length} of ${count} notes came before the sound, each at its own time`)
+  return notes.length
+}
+
 async function clearTape(page) {
   await page.eventually("the page opens", () => !!document.querySelector(".marks path"))
   for (const fader of ["Wobble", "Feedback"]) await slide(page, fader, 0)
@@ -45,7 +66,7 @@ async function clearTape(page) {
   await click(page, "Fresh tape")
 }
 
-await withPage(process.env.SITE, timeKeys, async (page) => {
+await withPage(process.env.SITE, watchStart, async (page) => {
   await clearTape(page)
   page.network.delay = 1000
   await page.click(5, 300)
@@ -55,16 +76,39 @@ await withPage(process.env.SITE, timeKeys, async (page) => {
   await page.eventually("the sound comes on", isOn)
   assert(!(await page.run(isStarting)), "The page still says that the sound is starting.")
 
-  const [notes, times] = [await savedNotes(page), await page.run(() => times)]
-  assert.equal(notes.length, 4, `The notes are at ${notes}.`)
-  for (const [i, note] of notes.entries()) assert(Math.abs(note - (times[i] - times[0])) <= 0.1)
+  assert.equal(await expectNotesOnTime(page, 4), 4)
 })
 
-await withPage(process.env.SITE, timeKeys, async (page) => {
+await withPage(process.env.SITE, watchStart, async (page) => {
   await page.eventually("the page opens", () => !!document.querySelector(".marks path"))
   page.network.delay = 500
   await pressInTurn(page, "xvx")
   await page.eventually("the sound comes on", isOn)
   await sleep(500)
   assert.equal(await page.run(() => document.querySelector("#lap").innerText), "3.60 s")
+})
+
+// The notes go on through every stage of the start, wherever that falls among them.
+for (const [delay, slowness] of [[0, 1], [700, 1], [300, 3]]) {
+  await withPage(process.env.SITE, watchStart, async (page) => {
+    await clearTape(page)
+    page.network.delay = delay
+    await page.slowDown(slowness)
+    await pressInTurn(page, "asdfghjk")
+    await page.slowDown(1)
+    await page.eventually("the sound comes on", isOn)
+    await expectNotesOnTime(page, 8)
+  })
+}
+
+// A phone may put the sound to sleep, and take a while to wake it.
+await withPage(process.env.SITE, watchStart, async (page) => {
+  await clearTape(page)
+  await page.click(5, 300)
+  await page.eventually("the sound comes on", isOn)
+  await page.run(() => audio.suspend().then(() => (window.isSlowToWake = true)))
+  await page.eventually("it's asleep", `() => !(${isOn})()`)
+  await pressInTurn(page, "asdf")
+  await page.eventually("it wakes", isOn)
+  await expectNotesOnTime(page, 4)
 })

@@ -93,6 +93,7 @@ export async function withPage(site, prepare, steps, timeout = 180_000) {
           await send("Input.dispatchMouseEvent", { type, x, y, button: "left", clickCount: 1 })
         }
       },
+      slowDown: (rate) => send("Emulation.setCPUThrottlingRate", { rate }),
       async useTouchScreen(width, height) {
         await send("Emulation.setTouchEmulationEnabled", { enabled: true, maxTouchPoints: 5 })
         const screen = { width, height, deviceScaleFactor: 1, mobile: true }
