@@ -16,7 +16,7 @@ function watchStart() {
   window.times = []
   addEventListener("keydown", (event) => {
     const isOn = document.querySelector("header").textContent.includes("Play a few keys")
-    if (!isOn) times.push(event.timeStamp / 1000)
+    if (event.isTrusted && !isOn) times.push(event.timeStamp / 1000)
   }, { capture: true })
 
   const { resume } = AudioContext.prototype

@@ -108,8 +108,9 @@ export async function withPage(site, prepare, steps, timeout = 180_000) {
         await call("Browser.setWindowBounds", { windowId, bounds })
       },
       hold: (key) => sendKey("keyDown", key),
+      // The release doesn't wait for a busy page to take the press, or the note would be held.
       press: (key, overrides) =>
-        sendKey("keyDown", key, overrides).then(() => sendKey("keyUp", key, overrides)),
+        Promise.all(["keyDown", "keyUp"].map((type) => sendKey(type, key, overrides))),
     })
   } finally {
     // A page with an unsaved take asks before it's left, and Chromium would wait for an answer.

@@ -28,12 +28,22 @@ data Errand {
   elapsed: Int = 0,
   wants_loop: Bool = false,
   wants_part: Bool = false,
+  wants_studio: Bool = false,
 }
 
 data Reply { seen: Snapshot, overview: Overview, lap: Lap?, part: Part? }
 
 var errand = Errand {}
 var copied_loop: List<Level>? = none
+
+// How far time has been counted, in samples.
+var counted: Int? = none
+
+// The studio runs on the page until a copy on the audio thread has caught up with it. `missed` has
+// the errands that have been run since it was copied, and that the copy has yet to run.
+var is_on_page = true
+var copied_studio: Studio? = none
+var missed: List<Errand>? = none
 
 pub fn send(command: Command) { @errand.requests.push(:play(command)) }
 
@@ -61,14 +71,36 @@ pub fn copy_loop() -> List<Level> {
 }
 
 task count_frames {
-  var last = samples_at(await Window.next_frame())
-  loop {
-    now = samples_at(await Window.next_frame())
+  loop { count_up_to(await Window.next_frame()) }
+}
 
-    // A hidden tab gets no frames, so a long gap counts as a short one.
-    @errand.elapsed = min(@errand.elapsed + now - last, sample_rate / 4)
-    last = now
-  }
+// Starting the sound holds up the page's frames, so a key or a pointer then brings its own time.
+task count_events {
+  run while speakers.card is :real and speakers.status is :asleep | :starting
+
+  document.on_keydown(event => count_event(event), capture: true)
+  document.on_keyup(event => count_event(event), capture: true)
+  document.on_pointerdown(event => count_event(event), capture: true)
+  document.on_pointerup(event => count_event(event), capture: true)
+  await until speakers.status is :missing
+}
+
+// Stet passes a key on to the page by a copy of its event, which has a later time.
+fn count_event(event: Event) {
+  if event.is_trusted { count_up_to(event.time_stamp) }
+}
+
+fn count_up_to(milliseconds: F64) {
+  now = samples_at(milliseconds)
+  last = @counted else now
+
+  // An errand's time comes before its requests, so any time after those is left for the next.
+  if now < last or not @errand.requests.is_empty() { return }
+
+  // A hidden tab gets no frames, so a long gap counts as a short one.
+  longest = if speakers.status is :starting { 2 * sample_rate } else { sample_rate / 4 }
+  @errand.elapsed = min(@errand.elapsed + now - last, longest)
+  @counted = now
 }
 
 fn samples_at(milliseconds: F64) -> Int {
@@ -76,7 +108,9 @@ fn samples_at(milliseconds: F64) -> Int {
 }
 
 // The tape turns in silence until there can be sound, and goes on so if there can't.
-task run_machine {
+task run_on_page {
+  run while @is_on_page
+
   var studio = Studio(Machine(@controls))
   studio.run_unheard(head_start)
   loop {
@@ -84,11 +118,23 @@ task run_machine {
     is_heard = speakers.card is :simulated and speakers.status is :awake
     if is_heard { studio.run(next.elapsed) } else { studio.run_unheard(next.elapsed) }
     receive(run_errand(edit studio, next, is_heard: is_heard))
-    if speakers.status is :awake and speakers.context is some(context) {
-      await play_aloud(studio, context)
-      speakers.give_up()
+    if edit @missed is some(errands) { errands.push(next) }
+    if next.wants_studio {
+      @copied_studio = studio
+      @missed = []
     }
   }
+}
+
+fn copy_studio() -> Studio {
+  @errand.wants_studio = true
+  await until @copied_studio is not none
+  @copied_studio.take() else panic("it has just arrived")
+}
+
+fn take_missed() -> List<Errand> {
+  edit errands = @missed else panic("the studio has been copied")
+  errands.take()
 }
 
 // The browser may run a node before it's connected, when a take would catch what nobody heard.
@@ -98,15 +144,53 @@ fn Output.fill(edit self, edit block: [F32]) {
   if @is_connected { @studio.fill(edit block) }
 }
 
-// Carries on with a copy of the studio on the audio thread. It returns only if that can't start.
-fn play_aloud(studio: Studio, context: AudioContext) {
-  var (node, kept) =
-    await sound.keep(context, () => Output { studio }, Output.fill, channels: 2) else return
+fn Output.catch_up(edit self, errands: [Errand]) {
+  for next in errands {
+    @studio.run_unheard(next.elapsed)
+    for request in next.requests { @studio.obey(request) }
+    @studio.finish_edits()
+  }
+}
+
+// Catching up is many times quicker than playing, so little is left after this many rounds.
+const most_rounds = 3
+
+task run_on_audio_thread {
+  await until speakers.status is :starting
+  context = speakers.context else panic("the sound starts only in a context")
+  studio = await copy_studio()
+  var (node, kept) = await sound.keep(
+    context,
+    () => Output { studio },
+    Output.fill,
+    channels: 2,
+  ) else {
+    @missed = none
+    return speakers.give_up()
+  }
+
   node.connect(context.destination)
-  await kept.run((edit it) => it.is_connected = true)
+  var errands = take_missed()
+  for _ in 0..most_rounds {
+    if errands.sum(next => next.elapsed) < sample_rate / 4 { break }
+    await kept.run((edit it) => it.catch_up(errands))
+    errands = take_missed()
+  }
+
+  @is_on_page = false
+  speakers.note_connected(context)
+  await kept.run((edit it) => {
+    it.catch_up(errands)
+    it.is_connected = true
+  })
+
   loop {
     next = await next_errand()
-    receive(await kept.run((edit it) => run_errand(edit it.studio, next, is_heard: true)))
+    is_waking = speakers.status is :starting and context.state is not :running
+    receive(await kept.run((edit it) => {
+      if is_waking { it.studio.run_unheard(next.elapsed) }
+      run_errand(edit it.studio, next, is_heard: not is_waking)
+    }))
   }
 }
 

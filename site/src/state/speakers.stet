@@ -22,18 +22,22 @@ pub BrowserSoundCard is SoundCard {
   }
 }
 
-pub type Status = asleep | awake | missing
+// It's `starting` from when the browser will allow sound until there is some.
+pub type Status = asleep | starting | awake | missing
 
 pub var card = SoundCard.kind()
 pub var status = Status.asleep
 pub var context: AudioContext? = none
+
+// Whether the studio has reached the speakers.
+var is_connected = false
 
 pub live can_sound = @card is not :absent and @status is not :missing
 
 pub action wake() {
   overlap if running
 
-  if @status is not :asleep { return }
+  if @status is :awake | :missing { return }
   if @card is :simulated {
     @status = :awake
     return
@@ -41,8 +45,19 @@ pub action wake() {
 
   if @context is none { open() }
   audio = @context else return give_up()
+  if is_allowed() { @status = :starting }
   await audio.resume() catch _ { return give_up() }
   note_state(audio)
+}
+
+// A finger that has only landed doesn't give leave, and nor does Escape.
+fn is_allowed() -> Bool {
+  navigator.supports("userActivation") and navigator.user_activation.has_been_active
+}
+
+pub fn note_connected(audio: AudioContext) {
+  @is_connected = true
+  if audio.state is :running { note_state(audio) }
 }
 
 pub fn give_up() { @status = :missing }
@@ -62,7 +77,12 @@ task follow_state {
 }
 
 fn note_state(audio: AudioContext) {
-  if @status is not :missing {
-    @status = if audio.state is :running { :awake } else { :asleep }
+  if @status is :missing { return }
+  @status = if audio.state is not :running {
+    :asleep
+  } else if @is_connected {
+    :awake
+  } else {
+    :starting
   }
 }

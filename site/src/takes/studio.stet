@@ -149,8 +149,10 @@ pub fn Studio.run(edit self, samples: Size) {
   for _ in 0..samples { _ = @next() }
 }
 
-// With no sound, the tape turns and a take waits.
-pub fn Studio.run_unheard(edit self, samples: Size) { @machine.run_unheard(samples) }
+// With no sound, the tape turns and a take waits. So does the tape, for one that's to be heard.
+pub fn Studio.run_unheard(edit self, samples: Size) {
+  if @monitor.chosen() is none { @machine.run_unheard(samples) }
+}
 
 pub fn Studio.finish_edits(edit self) { @machine.finish_edits() }
 

@@ -16,6 +16,18 @@ header :global(.toast) { margin: 0; padding: 2px 2px 2px 12px; border-color: var
 header :global(.toast button) { margin: 0; padding: 0 18px }
 header :global(.toast-dismiss) { display: none }
 
+/* The word that the sound is starting then moves down, onto the edge of the deck. */
+header:has(:global(.toast)) .starting {
+  z-index: 1;
+  margin: 0 auto;
+  padding: 4px 12px;
+  border-radius: var(--radius);
+  background: #212821;
+  translate: 0 42px;
+  visibility: visible;
+  pointer-events: none;
+}
+
 /* That place stays with the offer when the page is scrolled down to the shelf. */
 @media (max-width: 1179px) {
   header:has(:global(.toast)) {

@@ -24,6 +24,7 @@ pub view Masthead() {
         :asleep => <button class="primary" on.click={speakers.wake()}>
           <Icon name={icons.volume_2}/>"Turn the sound on"
         </button>
+        :starting => <p class="starting">"The sound is starting…"</p>
         :awake => <p>"Play a few keys, then bend and cut their echoes."</p>
         :missing => <p role="alert">
           "This browser won't make sound, so the tape runs in silence."

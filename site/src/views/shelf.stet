@@ -26,7 +26,7 @@ live advice = if not speakers.can_sound {
 } else if engine.overview.notice is some(notice) {
   notice.text
 } else if takes.running is some(running) {
-  if speakers.status is :asleep {
+  if speakers.status is :asleep | :starting {
     "The take is waiting for the sound to come on."
   } else if running.is_ringing_out {
     "The take is ringing out."
