@@ -1,4 +1,10 @@
-header { display: grid; grid-template-columns: auto 1fr auto; align-items: center; gap: 6px 18px }
+header {
+  position: relative;
+  display: grid;
+  grid-template-columns: auto 1fr auto;
+  align-items: center;
+  gap: 6px 18px;
+}
 
 h1 { margin: 0; font: italic 700 1.75rem/1.2 Georgia, "Times New Roman", serif }
 
@@ -16,18 +22,6 @@ header :global(.toast) { margin: 0; padding: 2px 2px 2px 12px; border-color: var
 header :global(.toast button) { margin: 0; padding: 0 18px }
 header :global(.toast-dismiss) { display: none }
 
-/* The word that the sound is starting then moves down, onto the edge of the deck. */
-header:has(:global(.toast)) .starting {
-  z-index: 1;
-  margin: 0 auto;
-  padding: 4px 12px;
-  border-radius: var(--radius);
-  background: #212821;
-  translate: 0 42px;
-  visibility: visible;
-  pointer-events: none;
-}
-
 /* That place stays with the offer when the page is scrolled down to the shelf. */
 @media (max-width: 1179px) {
   header:has(:global(.toast)) {
@@ -38,6 +32,17 @@ header:has(:global(.toast)) .starting {
     padding: 10px 12px;
     background: #212821;
   }
+}
+
+/* While Undo is offered, the word that the sound is starting takes the title's place. */
+header:has(:global(.toast)):has(.starting) h1 { opacity: 0 }
+
+header:has(:global(.toast)) .starting {
+  position: absolute;
+  inset: 0;
+  grid-area: 1 / 1 / 2 / 2;
+  align-content: center;
+  visibility: visible;
 }
 
 @media (max-width: 700px) {
