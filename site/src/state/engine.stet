@@ -140,7 +140,10 @@ fn take_missed() -> List<Errand> {
 // The browser may run a node before it's connected, when a take would catch what nobody heard.
 data Output { studio: Studio, is_connected: Bool = false }
 
+// This is the very last step, whose block goes to the browser.
 fn Output.fill(edit self, edit block: [F32]) {
+  claim every sample in block { sample.abs() <= 0.5 }
+
   if @is_connected { @studio.fill(edit block) }
 }
 
