@@ -144,6 +144,7 @@ data Output { studio: Studio, is_connected: Bool = false }
 fn Output.fill(edit self, edit block: [F32]) {
   claim every sample in block { sample.abs() <= 0.5 }
 
+  block.fill(0.0)
   if @is_connected { @studio.fill(edit block) }
 }
 

@@ -132,6 +132,7 @@ pub fn Studio.next_part(edit self) -> Part? {
 // Fills a block with left and right samples in turn. This is all that the speakers ever get.
 pub fn Studio.fill(edit self, edit block: [F32]) {
   claim every i in 0..block.size / 2 * 2 { block[i].abs() <= 0.5 }
+  claim every i in block.size / 2 * 2..block.size { identical(block[i], (old block)[i]) }
   claim @played.size == old @played.size + block.size / 2
   claim every i in 0..block.size / 2 {
     frame = @played[old @played.size + i]
