@@ -153,7 +153,7 @@ pub fn Tape.record(edit self, level: Level, ink: Ink) {
 pub fn Tape.heal(edit self) {
   claim identical(self, Tape { ..old self, splices: @splices })
 
-  @splices.remove(@joint_before(@at))
+  if @grain(0, 1) is none { @splices.remove(@joint_before(@at)) }
 }
 
 // All that running may do to a tape. Every sample keeps its place in the loop, one is recorded over
