@@ -40,6 +40,11 @@ pub fn Splices.has_between(self, first: Int, last: Int) -> Bool {
 
 // Cuts through a joint, unless it's a splice already.
 pub fn Splices.part(edit self, joint: Joint, parted: Pair) {
+  claim every end in old @ends { @ends.has(end) }
+  claim every edge in joint.edges() {
+    any end in @ends { end.edge == edge }
+  }
+
   for edge in joint.edges() {
     if @ends.any(end => end.edge == edge) { continue }
     @ends.insert(@ends.partition_point(end => end.edge < edge), End { edge, parted })
