@@ -33,7 +33,8 @@ await withPage(process.env.SITE, countPresses, async (page) => {
   await page.useTouchScreen(1180, 820)
   await page.eventually("the page opens", () => !!document.querySelector(".marks path"))
   await page.press("q")
-  await page.eventually("the sound is on", () => document.body.innerText.includes("Play a few keys"))
+  await page.eventually("the sound is on", () =>
+    document.body.innerText.includes("Play a few keys"))
   const middleOf = (selector) => page.run(`() => middleOf(document.querySelector("${selector}"))`)
   const buttons = await page.run(() =>
     buttons().map((button) => ({ ...middleOf(button), isEnabled: !button.disabled })))
@@ -73,7 +74,7 @@ await withPage(process.env.SITE, countPresses, async (page) => {
         await page.touch(step < 2 ? "Start" : "End", finger, places[finger])
       }
       const expected = order.slice(2).map((finger) => buttons.indexOf(places[finger]))
-      await expectPresses(expected.filter((index) => index >= 0), `taps count in the order ${order}`)
+      await expectPresses(expected.filter((index) => index >= 0), `taps count as ${order}`)
     }
   }
 })

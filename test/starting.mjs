@@ -39,7 +39,8 @@ async function pressInTurn(page, keys, gap = 250) {
 // When each note on the saved loop begins, in seconds from the first.
 async function savedNotes(page) {
   const file = await download(page, "Save loop", "tape-loop.wav")
-  const levels = Array.from({ length: file.length / 2 }, (_, i) => Math.abs(file.readInt16LE(2 * i)))
+  const levels = Array.from({ length: file.length / 2 }, (_, i) =>
+    Math.abs(file.readInt16LE(2 * i)))
   const loud = levels.flatMap((level, i) => (level > 2500 ? [i] : []))
   const gaps = loud.map((at, i) => (at - loud.at(i - 1) + levels.length) % levels.length)
   const first = loud[gaps.indexOf(Math.max(...new Set(gaps)))]
@@ -53,7 +54,9 @@ async function expectNotesOnTime(page, count) {
   const [notes, times] = [await savedNotes(page), await page.run(() => times)]
   const report = `The keys came at ${times}, and the notes are at ${notes}.`
   assert(0 < times.length && times.length <= notes.length && notes.length <= count, report)
-  for (const [i, time] of times.entries()) assert(Math.abs(notes[i] - time + times[0]) <= 0.1, report)
+  for (const [i, time] of times.entries()) {
+    assert(Math.abs(notes[i] - time + times[0]) <= 0.1, report)
+  }
   console.log(`ok: ${times.length} of ${count} notes came before the sound, each at its own time`)
   return notes.length
 }
