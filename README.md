@@ -10,10 +10,17 @@ synthesizes all of its own sound.
 It's written in Stet, whose pages are experimental, and it has been tried only in Chromium. Sound
 needs https or a local address. Without it, the page says so and the tape runs in silence.
 
+While the sound is starting, or waking after the browser put it to sleep, the page says so. The tape
+runs in silence meanwhile, and takes each note and edit at its own time, to within 0.1 s.
+
 ## Playing it
 
 - **Play** with the mouse, your fingers, or the letters from A to L and the row above them.
   All letters and digits here name a key's place on a US keyboard, whatever yours types there.
+  They answer nowhere else, except that the number pad's digits work too.
+- **Use both hands** on a touch screen. A tap on any button acts once, whatever other fingers hold,
+  and they keep their hold, even through Help. A finger that scrolls, or strays over 15 pixels,
+  presses nothing. Double taps are guarded as they are for one finger.
 - **Slide a head** by dragging it, or with the arrow keys. 1, 2 and 3 mute the heads.
 - **Thumb the reel.** Hold it to stop the tape, or wind it either way. `<` and `>` slow and hurry it.
 - **Cut** (X) takes out what's between the two blue blades. **Flip** (C) turns it round. **Splice
@@ -38,6 +45,15 @@ needs https or a local address. Without it, the page says so and the tape runs i
   counts as its first, but winding it past by hand doesn't.
 - **Recording pauses** while a pointer holds the reel or the tape runs backward. The record head
   shows that, and the Record switch stays as it's set. Notes are still heard.
+- **A splice heals as it's recorded over.** It's then no longer drawn, and what's recorded from then
+  on has no gap there. The older sound keeps the dip that a saved loop would have given it, even on
+  spared tape, and flipped tape stays blue. One pass is enough, unless the splice or the recording
+  began just as it reached the record head. Nothing heals while Record is off or paused, or below a
+  quarter of normal speed, where that head is fading out.
+- **Flipping a stretch of still tape twice leaves no trace,** by Z or by X, C and V. Its samples,
+  color, splices and sparing are as they were, and a splice that was there before stays. Save loop
+  gives the same lap, though after any edit its file may start elsewhere in it. A reel that's
+  stopping is still within a moment of its gauge reading 0%.
 - **No cut or splice clicks.** An edit may wait up to 10 ms for the heads to lift, and none is
   dropped or reordered. They don't lift for an edit that's behind all three.
 - **A saved loop dips** for 160 samples on each side of a splice, and of the record head if that was
@@ -53,8 +69,7 @@ needs https or a local address. Without it, the page says so and the tape runs i
 - **It never changes the lap,** and every note outside the blades keeps its time. So it works on a
   loop that's too short to cut. The tape may be moving or still, and the blades stay where they are.
 - **It leaves what X, C and V would** on still tape: a blue stretch with a white splice at each end,
-  which is spared on its first pass and dips at its splices in a saved loop. Flipping the same
-  stretch again restores its samples, and leaves the splices.
+  which is spared on its first pass and dips at its splices in a saved loop.
 - **It's an edit like the others.** It never clicks, may wait up to 10 ms, and keeps its turn. The
   heads lift only if one is in the stretch or close to it. It ends listening, and doesn't interrupt
   a take. Holding Z down counts as one press.
@@ -94,7 +109,7 @@ needs https or a local address. Without it, the page says so and the tape runs i
 ## The rules that it keeps
 
 The proofs about sound stop at the samples that are handed to the browser. It's only tested that
-those reach the speakers, and that edits, saved loops and Listen don't click.
+those reach the speakers, and that edits, healing, saved loops and Listen don't click.
 
 **Cutting and splicing lose no sample.** These are proved:
 
@@ -110,23 +125,27 @@ those reach the speakers, and that edits, saved loops and Listen don't click.
   doesn't touch the tape.
 - While the machine runs between edits, the loop keeps its order, and only a sample that comes under
   the record head can change. Once Record is off and that head has faded out, none does. Nor does
-  any once a held reel has paused recording, however it's wound.
+  any once a held reel has paused recording, however it's wound. No splice heals then either.
 - An edit is either made at once or put behind those that are waiting.
 - The page asks for an edit only from a shortcut or a button's action, and a piano key is never a
   shortcut. Only the splicing block asks to throw the offcut away, only the masthead asks for fresh
   tape, and only its offer asks to undo. These proofs rest on Stet's experimental model of pages.
+- Z, X, C, V and B edit the tape only from their own places, whatever any key types. No other
+  shortcut answers to a key that's outside the digits' row and the number pad.
 - The blades are always on the loop and in order, and wherever they are, a fresh loop can be cut.
 
 It's only tested that each key and button has the right action, that the machine gets just the
 commands that were asked for, once and in order, that a cut or a splice falls where the blades are
 drawn, and that the tape moves as far as the reel. It's also only tested which edits wait, that
 those are made in order and within 10 ms, that recording pauses when it should and spares backward
-tape, and how long Undo is offered.
+tape, and how long Undo is offered. So are that a splice heals and leaves no gap, that a second
+finger's tap acts once, and that what's played while the sound starts keeps its time.
 
 **Flipping twice restores a stretch exactly.** That's proved for the whole machine, however long you
 wait between the flips, and whatever else you do that leaves the offcut on the block. Flips that
 come while another edit is waiting are only tested. It's also proved that flipping the same stretch
-of still tape in place twice puts every sample back.
+of still tape in place twice puts every sample back. That its splices, color and sparing come back
+too is only tested.
 
 **Flip in place never changes the lap, and every note outside the blades keeps its time.** These are
 proved:
@@ -159,9 +178,10 @@ machine hands its heads to the mixer and each mix to its own speaker. machine/pl
 compares both speakers with a plain model of the loop, through random edits and in both directions.
 
 **Feedback can't exceed a safe level,** which is half of full scale. It's proved that no sample on
-the tape, in a take or handed to the speakers is louder than that. It's also proved that the limiter
-never boosts a signal, and that a limiter at rest leaves a safe signal alone. It's only tested that
-it turns a loud wave down smoothly, and lets go afterward. How loud half of full scale is in the
+the tape, in a take or handed to the speakers is louder than that. For the speakers, the proof is
+of the very last step, which fills the browser's own block. It's also proved that the limiter never
+boosts a signal, and that a limiter at rest leaves a safe signal alone. It's only tested that it
+turns a loud wave down smoothly, and lets go afterward. How loud half of full scale is in the
 room still depends on your own volume control.
 
 **A take is exactly what the speakers got.** These are proved:
@@ -210,9 +230,10 @@ bend from the reel, the WAV file, and all else that the page draws and does with
 Page tests can't run the audio thread, so test/sound.mjs measures each of the built page's speakers
 in Chromium, and test/takes.mjs compares saved takes with them. The sound has been measured, but no
 programmer has listened to it. test/layouts.mjs tries the shortcuts on other keyboards,
-test/focus.mjs looks for focus rings, test/undo_key.mjs checks that Undo shows F8 once, and
-test/cleanup.mjs checks that the scripts' browser leaves nothing behind. slow/longest_take.mjs makes
-a five-minute take in real time.
+test/fingers.mjs taps every button with a second finger, test/starting.mjs plays on a slow
+connection, test/focus.mjs looks for focus rings, test/undo_key.mjs checks that Undo shows F8 once,
+and test/cleanup.mjs checks that the scripts' browser leaves nothing behind. slow/longest_take.mjs
+makes a five-minute take in real time.
 
     stet prove --thorough
     stet test --thorough --scripts
@@ -223,8 +244,8 @@ a five-minute take in real time.
 - A cut really shortens the loop, from 4.8 seconds down to 2.7 at the least. The splicing block
   holds one offcut, and a second cut is refused until that's spliced in or thrown away.
 - Samples are never faded into each other at a splice. A head lifts off for a few milliseconds
-  there instead, so that the join doesn't click. An offcut that goes back unflipped leaves no
-  splices, unless its join has been recorded over or flipped meanwhile.
+  there instead, so that the join doesn't click. The two ends of one cut leave no splice when they
+  meet again, unless either has been recorded over meanwhile.
 - One head is fed back, even if it's muted. More feedback leaves less room for the last lap, and
   from 100% up it replaces that lap altogether.
 - The page opens with a riff playing in silence. The first touch turns the sound on, and the first
@@ -248,4 +269,5 @@ It uses Stet's look, icons, dialog, toasts, tooltips and shortcuts. These parts 
 - extra/undo keeps versions of a document, and the tape changes 32,000 times a second.
 - A take's Undo isn't a toast. A page has one list of those, and a phone's masthead has room for
   only the tape's.
-- The piano keys, `<` and `>` don't use widgets/shortcuts, since they have to hear a key's release.
+- widgets/shortcuts lists the keys in Help, but doesn't hear them. It goes by what a key types, and
+  the piano keys, `<` and `>` have to hear a key's release.

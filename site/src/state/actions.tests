@@ -58,6 +58,10 @@ test "Help lists the shortcuts, and leaves no note stuck" {
   expect tab.has_text(role(:dialog), "Flip the offcut")
   expect tab.has_text(css("dl.shortcuts"), "Flip in place")
   expect tab.has_text(role(:dialog), "Z is the quick way to a swell.")
+  for idea in ["Flip it back.", "Let a splice heal.", "Use both hands.", "on a US keyboard"] {
+    expect tab.has_text(role(:dialog), idea)
+  }
+
   tab.click("Back to the tape")
   expect tab.count(role(:dialog)) == 0 and tab.count(css(".key.down")) == 0
 }

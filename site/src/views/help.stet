@@ -25,8 +25,20 @@ const ideas = [
     outcome: "Z is the quick way to a swell. It takes one press, and the rest keeps its time.",
   },
   Idea {
+    step: "Flip it back.",
+    outcome: "While the tape stays still, a second flip of the same stretch leaves no trace.",
+  },
+  Idea {
+    step: "Let a splice heal.",
+    outcome: "Its white line goes as it's recorded over, and new notes have no gap there.",
+  },
+  Idea {
     step: "Turn Record off.",
-    outcome: "The loop stops fading, so you can cut it at leisure.",
+    outcome: "The loop stops fading and nothing heals, so you can cut it at leisure.",
+  },
+  Idea {
+    step: "Use both hands.",
+    outcome: "On a touch screen, hold the reel or a key, and tap any button with another finger.",
   },
   Idea {
     step: "Turn Feedback right up.",
@@ -58,6 +70,10 @@ pub view Help() {
         <section>
           <h2>"Keys"</h2>
           <shortcuts.Sheet commands={commands}/>
+          <p class="aside">"Each is at its place on a US keyboard, whatever yours types there."</p>
+          <p class="aside">
+            "While the sound is starting, the tape runs in silence and records what you play."
+          </p>
         </section>
         <section class="about-takes">
           <h2>"Takes"</h2>
