@@ -72,7 +72,7 @@ pub fn Recorder.record(edit self, edit tape: Tape, ago: F64, controls: Controls)
 
   // The old sound dips at a splice just as it does in a saved loop, and new sound runs on over it.
   can_heal = @dip == 0 and @depth == 1.0
-  @dip = if tape.grain(-dip_reach, 1) is none { max(@dip - 1, 0) } else { min(@dip + 1, dip_reach) }
+  @dip = if tape.has_splice(-dip_reach, 1) { max(@dip - 1, 0) } else { min(@dip + 1, dip_reach) }
   before = tape.beneath(0).level
   dipped = F64(before * @dip / dip_reach)
 

@@ -10,7 +10,7 @@ pub fn Pair.new(one: Serial, other: Serial) -> Pair {
   Pair { lower: min(one, other), higher: max(one, other) }
 }
 
-pub type Index = Int where 0 <= it < full_length
+type Index = Int where 0 <= it < full_length
 
 // The sample at index i lies between the edges 2i and 2i + 1.
 type Edge = Int where 0 <= it < 2 * full_length
@@ -29,6 +29,8 @@ pub type Splices { ends: List<End> = [] }
   claim @ends.is_sorted_by(end => end.edge)
 
 pub fn Splices.new() -> Splices { Splices {} }
+
+pub fn Splices.is_empty(self) -> Bool { @ends.is_empty() }
 
 // Whether there's one anywhere from the middle of the sample at `first` to that of the `last`.
 pub fn Splices.has_between(self, first: Int, last: Int) -> Bool {

@@ -1,6 +1,6 @@
 // A loop of tape, which moves past a record head, and can be cut and spliced.
 import ./level { Level }
-import ./splices { Index, Joint, Pair, Splices }
+import ./splices { Joint, Pair, Splices }
 
 // At normal speed, this many samples pass a head each second.
 pub const sample_rate = 32_000
@@ -69,12 +69,13 @@ pub type Direction = forward | backward
 
 // Which way round the tape lies from `far` to `near`, or none if there's a splice between them.
 pub fn Tape.grain(self, near: Int, far: Int) -> Direction? {
-  first = (@at - far).floor_mod(@length())
-  if @has_splice_after(first, far - near) { none } else { grain_at(@samples, first) }
+  if @has_splice(near, far) { none } else { grain_at(@samples, (@at - far).floor_mod(@length())) }
 }
 
-fn Tape.has_splice_after(self, first: Index, span: Int) -> Bool {
-  (last, end) = (first + span, @length() - 1)
+pub fn Tape.has_splice(self, near: Int, far: Int) -> Bool {
+  if @splices.is_empty() { return false }
+  first = (@at - far).floor_mod(@length())
+  (last, end) = (first + far - near, @length() - 1)
   @splices.has_between(first, min(last, end))
     or (last > end and @splices.has_between(-1, min(last - @length(), end)))
 }
@@ -138,7 +139,7 @@ pub fn Tape.record(edit self, level: Level, ink: Ink) {
     == Sample { level, note: ink.note, age: ink.age, serial: old @beneath(0).serial }
   claim every i in 0..@length() { i == @at or @samples[i] == (old @samples)[i] }
 
-  if @grain(-1, 1) is none {
+  if @has_splice(-1, 1) {
     for index in @at..=@at + 1 { @splices.record_over(@joint_before(index)) }
   }
 
@@ -153,7 +154,7 @@ pub fn Tape.record(edit self, level: Level, ink: Ink) {
 pub fn Tape.heal(edit self) {
   claim identical(self, Tape { ..old self, splices: @splices })
 
-  if @grain(0, 1) is none { @splices.remove(@joint_before(@at)) }
+  if @has_splice(0, 1) { @splices.remove(@joint_before(@at)) }
 }
 
 // All that running may do to a tape. Every sample keeps its place in the loop, one is recorded over
