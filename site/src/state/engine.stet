@@ -28,7 +28,6 @@ data Errand {
   elapsed: Int = 0,
   wants_loop: Bool = false,
   wants_part: Bool = false,
-  wants_studio: Bool = false,
 }
 
 data Reply { seen: Snapshot, overview: Overview, lap: Lap?, part: Part? }
@@ -42,7 +41,6 @@ var counted: Int? = none
 // The studio runs on the page until a copy on the audio thread has caught up with it. `missed` has
 // the errands that have been run since it was copied, and that the copy has yet to run.
 var is_on_page = true
-var copied_studio: Studio? = none
 var missed: List<Errand>? = none
 
 pub fn send(command: Command) { @errand.requests.push(:play(command)) }
@@ -118,18 +116,13 @@ task run_on_page {
     is_heard = speakers.card is :simulated and speakers.status is :awake
     if is_heard { studio.run(next.elapsed) } else { studio.run_unheard(next.elapsed) }
     receive(run_errand(edit studio, next, is_heard: is_heard))
-    if edit @missed is some(errands) { errands.push(next) }
-    if next.wants_studio {
-      @copied_studio = studio
+    if edit @missed is some(errands) {
+      errands.push(next)
+    } else if speakers.status is :starting and speakers.context is some(context) {
       @missed = []
+      play_aloud(studio, context)
     }
   }
-}
-
-fn copy_studio() -> Studio {
-  @errand.wants_studio = true
-  await until @copied_studio is not none
-  @copied_studio.take() else panic("it has just arrived")
 }
 
 fn take_missed() -> List<Errand> {
@@ -159,10 +152,11 @@ fn Output.catch_up(edit self, errands: [Errand]) {
 // Catching up is many times quicker than playing, so little is left after this many rounds.
 const most_rounds = 3
 
-task run_on_audio_thread {
-  await until speakers.status is :starting
-  context = speakers.context else panic("the sound starts only in a context")
-  studio = await copy_studio()
+// Carries on with a copy of the studio on the audio thread. It ends only if that can't start.
+// The studio isn't passed through a var, which would make every change to its tape slower.
+action play_aloud(studio: Studio, context: AudioContext) {
+  skip if running
+
   var (node, kept) = await sound.keep(
     context,
     () => Output { studio },
@@ -176,7 +170,7 @@ task run_on_audio_thread {
   node.connect(context.destination)
   var errands = take_missed()
   for _ in 0..most_rounds {
-    if errands.sum(next => next.elapsed) < sample_rate / 4 { break }
+    if errands.sum(next => next.elapsed) < sample_rate / 10 { break }
     await kept.run((edit it) => it.catch_up(errands))
     errands = take_missed()
   }
