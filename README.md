@@ -208,10 +208,11 @@ file's header, and that the file has all of its parts.
 It's only tested what Listen plays, which controls end it, and that the instrument comes back
 afterward.
 
-That the audio thread has enough time is only measured. In two runs, a five-minute take took about 4
-and 5 seconds to save. The longest wait between blocks of sound was 43 ms while it was made and
-30 ms while it was saved, against 17 ms in a quarter minute with no take. Through ten flips in place
-it was 18 ms, and through eight presses of Fresh tape it was 58 ms.
+That the audio thread has enough time is only measured. A five-minute take took about 4 seconds to
+save. The longest wait between blocks of sound was 20 ms while it was made and 14 ms while it was
+saved, against 15 ms in a quarter minute with no take. Through a thousand flips in place it was
+22 ms, and 14 ms while their splices healed. Through eight presses of Fresh tape it has been from 22
+to 60 ms. On a local server, the sound comes about half a second after the first key.
 
 It isn't proved that the machine never panics, which would stop the sound. A few things are checked
 as it runs instead, such as that the tape is within a sample of its last whole step.
