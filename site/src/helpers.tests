@@ -44,6 +44,27 @@ pub fn open_stopped_deck() -> BrowserTab {
   tab
 }
 
+// The riff is off, the tape is fresh, and Wobble and Feedback are 0.
+pub fn open_blank_deck() -> BrowserTab {
+  tab = open_deck()
+  for fader in ["Wobble", "Feedback"] { tab.type(fader, "0") }
+  tab.click("Riff")
+  wait(1s)
+  tab.click("Fresh tape")
+  tab
+}
+
+// Holds a bass note for one lap, turns Record and then Motor off, and lets the tape come to rest.
+pub fn record_drone_and_stop(tab: BrowserTab) {
+  tab.click("Bass")
+  tab.key_down("h")
+  wait(4800ms)
+  tab.click("Record")
+  tab.key_up("h")
+  tab.click("Motor")
+  wait(3s)
+}
+
 // The lap is 2.74 s, and the cut has pushed heads 2 and 3 back to its end.
 pub fn open_shortest_loop() -> BrowserTab {
   tab = open_deck()
@@ -64,6 +85,16 @@ pub fn saved_samples(tab: BrowserTab) -> List<u16> {
 
 // A saved loop dips for 160 samples on each side of a splice. This is the rest of a stretch.
 pub fn undipped(stretch: [u16]) -> [u16] { stretch[160..stretch.size - 160] }
+
+// An edit moves the place in the lap at which its file starts.
+pub fn is_same_lap(one: [u16], other: [u16]) -> Bool {
+  twice = one.list() + one
+  for start in 0..one.size {
+    if twice[start] == other[0] and twice[start..start + one.size] == other { return true }
+  }
+
+  false
+}
 
 // Where on the deck the blade or head with this label is drawn.
 pub fn place_of(tab: BrowserTab, label: Str) -> (F64, F64) {

@@ -45,18 +45,39 @@ test "a note that's short of the blades, or past them, keeps its time" {
   expect peak_between(sound, 1s, 5100ms) < 0.001 and peak_between(sound, 5500ms, 9900ms) < 0.001
 }
 
-test "a note that's flipped twice on still tape is erased, as it is with no flips" {
-  flips = each(0..5)
+// The note is between the blades, the tape is still, and the record head will erase what it can.
+fn stopped_after_a_tap() -> Machine {
   var machine = Machine(Controls { ..one_head(), sustain: 0 })
   _ = listen(edit machine, 100ms)
   tap(edit machine)
   _ = listen(edit machine, 2800ms)
   adjust(edit machine, (edit it) => it.is_running = false)
   _ = listen(edit machine, 3s)
+  machine
+}
+
+test "a note that's flipped twice on still tape is erased, as it is with no flips" {
+  flips = each(0..5)
+  var machine = stopped_after_a_tap()
   for _ in 0..flips { machine.obey(:flip_in_place(between_blades)) }
   adjust(edit machine, (edit it) => it.is_running = true)
   heard = peak(listen(edit machine, 4800ms))
   expect if flips % 2 == 0 { heard == 0.0 } else { heard.is_near(0.15, 0.01) }
+}
+
+test "a flip still spares its note after Fresh tape and Undo, and can still be taken back" {
+  var machine = stopped_after_a_tap()
+  for command in [Command.flip_in_place(between_blades), :fresh_tape, :undo] {
+    machine.obey(command)
+    _ = listen(edit machine, 100ms)
+  }
+
+  is_flipped_back = each(true, false)
+  if is_flipped_back { machine.obey(:flip_in_place(between_blades)) }
+  adjust(edit machine, (edit it) => it.is_running = true)
+  heard = peak(listen(edit machine, 4800ms))
+  expect if is_flipped_back { heard == 0.0 } else { heard.is_near(0.15, 0.01) }
+  expect peak(listen(edit machine, 4800ms)) == 0.0
 }
 
 fn drone_on_all_heads() -> Machine {

@@ -86,6 +86,26 @@ test "a finger that scrolls or slides presses nothing, even if it ends where it 
   expect lap(tab) == "3.60 s"
 }
 
+test "a second finger may slide 10 pixels along its button, but not 20" {
+  set_time_limit(2m)
+  tab = open_touch_screen(1180)
+  hold_reel(tab)
+  wait(1s)
+  always(
+    () => speed(tab) == 0,
+    () => {
+      // Only the first of these switches Record.
+      for slide in [10.0, 20.0] {
+        tab.finger_down("Record", 12.0, 12.0, finger: 2)
+        tab.finger_move("Record", 12.0 + slide, 12.0, finger: 2)
+        tab.finger_up(finger: 2)
+        wait(1s)
+        expect not is_on(tab, "Record")
+      }
+    },
+  )
+}
+
 test "a second finger's double tap on Fresh tape counts once, and leaves no button for Space" {
   set_time_limit(2m)
   tab = open_touch_screen(1180)

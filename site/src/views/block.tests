@@ -1,6 +1,7 @@
 import test_tabs { BrowserTab, css, role, wait }
 import ../helpers {
-  NoSoundCard, marks_drawn, open_deck, open_stopped_deck, saved_samples, undipped,
+  NoSoundCard, is_same_lap, marks_drawn, open_deck, open_stopped_deck, record_drone_and_stop,
+  saved_samples, undipped,
 }
 import ../state/speakers { SoundCard }
 
@@ -135,26 +136,11 @@ test "Z turns just what's between the blades, and saves the lap that X, C and V 
   expect saved_samples(other) == after
 }
 
-// An edit moves the place in the lap at which its file starts.
-fn is_same_lap(one: [u16], other: [u16]) -> Bool {
-  twice = one.list() + one
-  for start in 0..one.size {
-    if twice[start] == other[0] and twice[start..start + one.size] == other { return true }
-  }
-
-  false
-}
-
 test "two flips of still tape leave no trace, either way, and three leave what one does" {
   set_time_limit(5m)
   tab = open_deck()
-  for step in ["Riff", "Fresh tape", "Bass"] { tab.click(step) }
-  tab.key_down("h")
-  wait(4800ms)
-  tab.click("Record")
-  tab.key_up("h")
-  tab.click("Motor")
-  wait(3s)
+  for step in ["Riff", "Fresh tape"] { tab.click(step) }
+  record_drone_and_stop(tab)
   before = saved_samples(tab)
   for keys in ["zz", "xcvxcv", "zxcv", "xcvz"] {
     for letter in keys.chars { tab.press("{letter}") }
