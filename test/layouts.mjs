@@ -70,4 +70,10 @@ await withPage(process.env.SITE, () => {}, async (page) => {
 
   await page.press("1", { code: "Numpad1" })
   await page.eventually("the number pad works too", isSwitched(switches[1], false))
+
+  await page.press("PageUp", { code: "Numpad9" })
+  await sleep(300)
+  assert(await page.run(isSwitched("Record", true)), "The pad's 9 worked with Num Lock off.")
+  await page.press("9", { code: "Numpad9" })
+  await page.eventually("its 9 works with Num Lock on", isSwitched("Record", false))
 })

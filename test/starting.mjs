@@ -1,5 +1,5 @@
 #!/usr/bin/env node
-// Plays while the sound is starting, on a slow connection.
+// Plays while the sound is starting, on a slow connection or one that has dropped.
 import assert from "node:assert/strict"
 import { setTimeout as sleep } from "node:timers/promises"
 import { withPage } from "./support/browser.mjs"
@@ -36,11 +36,15 @@ async function pressInTurn(page, keys, gap = 250) {
   await Promise.all(presses)
 }
 
+// How loud each sample of the saved loop is.
+async function savedLevels(page) {
+  const file = await download(page, "Save loop", "tape-loop.wav")
+  return Array.from({ length: file.length / 2 }, (_, i) => Math.abs(file.readInt16LE(2 * i)))
+}
+
 // When each note on the saved loop begins, in seconds from the first.
 async function savedNotes(page) {
-  const file = await download(page, "Save loop", "tape-loop.wav")
-  const levels = Array.from({ length: file.length / 2 }, (_, i) =>
-    Math.abs(file.readInt16LE(2 * i)))
+  const levels = await savedLevels(page)
   const loud = levels.flatMap((level, i) => (level > 2500 ? [i] : []))
   const gaps = loud.map((at, i) => (at - loud.at(i - 1) + levels.length) % levels.length)
   const first = loud[gaps.indexOf(Math.max(...new Set(gaps)))]
@@ -114,4 +118,50 @@ await withPage(process.env.SITE, watchStart, async (page) => {
   await pressInTurn(page, "asdf")
   await page.eventually("it wakes", isOn)
   await expectNotesOnTime(page, 4)
+})
+
+// A take counts none of the time that the sound took to start.
+await withPage(process.env.SITE, watchStart, async (page) => {
+  const timer = () => document.querySelector("[role=timer]")?.innerText
+  await page.eventually("the page opens", () => !!document.querySelector(".marks path"))
+
+  // The download takes 2 s, or for as much longer as a busy computer needs for these steps.
+  let finishDownload
+  page.network.held = new Promise((resolve) => (finishDownload = resolve))
+  page.network.delay = 2000
+  await page.press("7")
+  await page.eventually("the sound is starting", isStarting)
+  await page.eventually("the take waits for it", shows("The take is waiting for the sound"))
+  assert.equal((await savedLevels(page)).length, 153_600)
+  await sleep(1000)
+  assert.equal(await page.run(timer), "0:00.0")
+  finishDownload()
+
+  const reading = await page.run(`async () => {
+    while (!(${isOn})()) await new Promise(requestAnimationFrame)
+    const start = audio.currentTime
+    while (audio.currentTime < start + 1) await new Promise(requestAnimationFrame)
+    return (${timer})()
+  }`)
+  assert("0:00.5" < reading && reading < "0:01.5", `After a second, the take reads ${reading}.`)
+  assert(await page.run(shows("A take is running.")), "The page doesn't say that it's running.")
+})
+
+// The tape can still be edited and saved if the sound's script never comes.
+await withPage(process.env.SITE, watchStart, async (page) => {
+  const turn = () => document.querySelector(".reel > g").getAttribute("transform")
+  await page.eventually("the page opens", () => !!document.querySelector(".marks path"))
+  page.network.isDown = true
+  await page.press("a")
+  await page.eventually("it says that there's no sound",
+    shows("This browser won't make sound, so the tape runs in silence."))
+  assert(await page.run(() => document.querySelector("[aria-label=Take]").disabled))
+  await page.eventually("the tape still turns", `() => (${turn})() !== "${await page.run(turn)}"`)
+
+  await page.press("x")
+  await page.eventually("X cuts it", () => document.querySelector("#lap").innerText === "3.60 s")
+  const levels = await savedLevels(page)
+  assert(levels.length === 115_200 && levels.some((level) => level > 0))
+  await page.press("v")
+  await page.eventually("V mends it", () => document.querySelector("#lap").innerText === "4.80 s")
 })

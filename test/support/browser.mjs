@@ -12,9 +12,12 @@ const types = { ".html": "text/html", ".css": "text/css", ".js": "text/javascrip
 // Where a letter or a digit is on a US keyboard.
 const codeOf = (key) => (/\d/.test(key) ? `Digit${key}` : `Key${key.toUpperCase()}`)
 
+// Each reply takes `network.delay` milliseconds, and waits for the promise `network.held`. None
+// comes while `network.isDown`.
 function serve(site, network) {
   return createServer(async (request, response) => {
-    await sleep(network.delay)
+    if (network.isDown) return response.destroy()
+    await Promise.all([sleep(network.delay), network.held])
     const { pathname } = new URL(request.url, "http://127.0.0.1")
     const folder = pathname === "/tap.js" ? import.meta.dirname : site
     const file = join(folder, pathname === "/" ? "index.html" : pathname)
@@ -44,7 +47,7 @@ function connect(chromium) {
 
 // Runs `prepare` in the page before the site's own code, and then calls `steps` with the page.
 export async function withPage(site, prepare, steps, timeout = 180_000) {
-  const network = { delay: 0 }
+  const network = { delay: 0, held: null, isDown: false }
   const server = serve(site, network)
   const profile = mkdtempSync(join(tmpdir(), "tape-"))
   const chromium = spawn(
