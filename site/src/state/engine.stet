@@ -4,11 +4,11 @@ import sound
 import ../machine/controls { Controls }
 import ../machine/machine { Command, Machine }
 import ../machine/snapshot { Snapshot }
-import ../rules/lap { Lap }
 import ../rules/level { Level }
 import ../rules/tape { sample_rate }
+import ../takes/errand { Errand, Reply }
+import ../takes/output { Output }
 import ../takes/overview { Overview }
-import ../takes/saving { Part }
 import ../takes/studio { Request, Studio }
 import ./downloads
 import ./speakers
@@ -22,17 +22,7 @@ pub var controls = opening_controls
 pub var seen = Snapshot.blank(opening_controls)
 pub var overview = Overview {}
 
-// What has built up for the studio since its last reply. `elapsed` is time, in samples.
-data Errand {
-  requests: List<Request> = [],
-  elapsed: Int = 0,
-  wants_loop: Bool = false,
-  wants_part: Bool = false,
-}
-
-data Reply { seen: Snapshot, overview: Overview, lap: Lap?, part: Part? }
-
-var errand = Errand {}
+var pending = Errand {}
 var copied_loop: List<Level>? = none
 
 // How far time has been counted, in samples.
@@ -43,13 +33,13 @@ var counted: Int? = none
 var is_on_page = true
 var missed: List<Errand>? = none
 
-pub fn send(command: Command) { @errand.requests.push(:play(command)) }
+pub fn send(command: Command) { @pending.requests.push(:play(command)) }
 
 // The machine's commands can't get round `send` this way.
 pub fn ask(request: Request) {
   proved require request is not :play(_)
 
-  @errand.requests.push(request)
+  @pending.requests.push(request)
 }
 
 pub fn adjust(change: fn(edit Controls)) {
@@ -63,7 +53,7 @@ pub fn adjust(change: fn(edit Controls)) {
 
 // Waits for one lap of the tape.
 pub fn copy_loop() -> List<Level> {
-  @errand.wants_loop = true
+  @pending.wants_loop = true
   await until @copied_loop is not none
   @copied_loop.take() else panic("it has just arrived")
 }
@@ -93,11 +83,11 @@ fn count_up_to(milliseconds: F64) {
   last = @counted else now
 
   // An errand's time comes before its requests, so any time after those is left for the next.
-  if now < last or not @errand.requests.is_empty() { return }
+  if now < last or not @pending.requests.is_empty() { return }
 
   // A hidden tab gets no frames, so a long gap counts as a short one.
   longest = if speakers.status is :starting { 2 * sample_rate } else { sample_rate / 4 }
-  @errand.elapsed = min(@errand.elapsed + now - last, longest)
+  @pending.elapsed = min(@pending.elapsed + now - last, longest)
   @counted = now
 }
 
@@ -114,8 +104,8 @@ task run_on_page {
   loop {
     next = await next_errand()
     is_heard = speakers.card is :simulated and speakers.status is :awake
-    if is_heard { studio.run(next.elapsed) } else { studio.run_unheard(next.elapsed) }
-    receive(run_errand(edit studio, next, is_heard: is_heard))
+    if is_heard { studio.run(next.elapsed) }
+    receive(next.run(edit studio, is_heard: is_heard))
     if edit @missed is some(errands) {
       errands.push(next)
     } else if speakers.status is :starting and speakers.context is some(context) {
@@ -130,25 +120,6 @@ fn take_missed() -> List<Errand> {
   errands.take()
 }
 
-// The browser may run a node before it's connected, when a take would catch what nobody heard.
-data Output { studio: Studio, is_connected: Bool = false }
-
-// This is the very last step, whose block goes to the browser.
-fn Output.fill(edit self, edit block: [F32]) {
-  claim every sample in block { sample.abs() <= 0.5 }
-
-  block.fill(0.0)
-  if @is_connected { @studio.fill(edit block) }
-}
-
-fn Output.catch_up(edit self, errands: [Errand]) {
-  for next in errands {
-    @studio.run_unheard(next.elapsed)
-    for request in next.requests { @studio.obey(request) }
-    @studio.finish_edits()
-  }
-}
-
 // Catching up is many times quicker than playing, so little is left after this many rounds.
 const most_rounds = 3
 
@@ -159,7 +130,7 @@ action play_aloud(studio: Studio, context: AudioContext) {
 
   var (node, kept) = await sound.keep(
     context,
-    () => Output { studio },
+    () => Output(studio),
     Output.fill,
     channels: 2,
   ) else {
@@ -177,52 +148,19 @@ action play_aloud(studio: Studio, context: AudioContext) {
 
   @is_on_page = false
   speakers.note_connected(context)
-  await kept.run((edit it) => {
-    it.catch_up(errands)
-    it.is_connected = true
-  })
+  await kept.run((edit it) => it.take_over(errands))
 
   loop {
     next = await next_errand()
     is_waking = speakers.status is :starting and context.state is not :running
-    receive(await kept.run((edit it) => {
-      if is_waking { it.studio.run_unheard(next.elapsed) }
-      run_errand(edit it.studio, next, is_heard: not is_waking)
-    }))
+    receive(await kept.run((edit it) => next.run(edit it.studio, is_heard: not is_waking)))
   }
 }
 
 // A command doesn't wait for a frame, since that would make notes late.
 fn next_errand() -> Errand {
-  await until @errand != (Errand {})
-  replace(edit @errand, Errand {})
-}
-
-fn run_errand(edit studio: Studio, next: Errand, is_heard: Bool = false) -> Reply {
-  for request in next.requests { studio.obey(request) }
-
-  // In silence, the machine wouldn't otherwise run until the next frame.
-  if not is_heard { studio.finish_edits() }
-  var snapshot = Snapshot.of(studio.machine)
-  if studio.monitor.source is :replay(_) { snapshot.stand_by() }
-  part = studio.next_part()
-  Reply {
-    seen: snapshot,
-    overview: Overview.of(studio),
-    lap: if next.wants_loop { lap_to_save(studio.machine) } else { none },
-    part,
-  }
-}
-
-// It has every edit that was asked for before it. Only a copy can be hurried without a click.
-fn lap_to_save(machine: Machine) -> Lap {
-  if not machine.is_editing() {
-    return Lap.of(machine.tape, is_recording: not machine.recorder.is_faded_out())
-  }
-
-  var ahead = copy machine
-  ahead.finish_edits()
-  lap_to_save(ahead)
+  await until @pending != (Errand {})
+  replace(edit @pending, Errand {})
 }
 
 fn receive(reply: Reply) {
@@ -232,5 +170,5 @@ fn receive(reply: Reply) {
   if reply.part is some(part) { downloads.receive(part) }
 
   // A save doesn't wait for frames, of which a hidden tab gets none.
-  if not @overview.saving.is_empty() { @errand.wants_part = true }
+  if not @overview.saving.is_empty() { @pending.wants_part = true }
 }

@@ -1,5 +1,8 @@
+import ../machine/controls { Controls }
 import ../machine/listening { biggest_step }
+import ../machine/machine { Command }
 import ../machine/playing { drone, low_note, one_head }
+import ../rules/level { Level }
 import ../rules/tape { Stretch }
 
 fn errand_of(commands: [Command], wants_loop: Bool = false) -> Errand {
@@ -9,7 +12,7 @@ fn errand_of(commands: [Command], wants_loop: Bool = false) -> Errand {
 test "commands that arrive together are all obeyed, in order" {
   var studio = Studio(Machine(Controls {}))
   commands: List<Command> = [:cut(Stretch { near: 2, far: 5 }), :flip, :splice_back]
-  reply = run_errand(edit studio, errand_of(commands))
+  reply = errand_of(commands).run(edit studio)
   expect reply.seen.length == 153_600
   played = studio.machine
   newest = played.tape.beneath(0).serial
@@ -19,13 +22,13 @@ test "commands that arrive together are all obeyed, in order" {
 test "a save has the edits that came before it, though they're still waiting for the heads" {
   var played = Studio(Machine(Controls {}))
   next = errand_of([:cut(Stretch { near: 2, far: 5 })], wants_loop: true)
-  reply = run_errand(edit played, next, is_heard: true)
+  reply = next.run(edit played, is_heard: true)
   expect reply.seen.length == 153_600 and reply.lap?.levels.size == 153_597
 }
 
 fn save(edit machine: Machine, commands: List<Command> = []) -> List<Level> {
   var studio = Studio(machine)
-  reply = run_errand(edit studio, errand_of(commands, wants_loop: true))
+  reply = errand_of(commands, wants_loop: true).run(edit studio)
   machine = studio.machine
   reply.lap?.dipped() else panic("it was wanted")
 }
