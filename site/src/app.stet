@@ -7,6 +7,7 @@ import ./state/speakers { BrowserSoundCard, SoundCard }
 import ./state/splicing
 import ./state/takes
 import ./state/tapping
+import ./state/timing  // Nothing calls this, but its tasks start with the page.
 import ./state/typing
 import ./views/action_button { ActionButton }
 import ./views/block { SplicingBlock }

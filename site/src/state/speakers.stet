@@ -1,6 +1,7 @@
 // Gets the browser's leave to make sound, which it gives only after a click, a tap or a key.
 import browser
 import ../rules/tape { sample_rate }
+import ./handover
 
 // The audio thread doesn't follow a test's clock. So a test has no sound, or else a simulated card,
 // for which the sound is made on the page and goes nowhere.
@@ -29,9 +30,6 @@ pub var card = SoundCard.kind()
 pub var status = Status.asleep
 pub var context: AudioContext? = none
 
-// Whether the studio has reached the speakers.
-var is_connected = false
-
 pub live can_sound = @card is not :absent and @status is not :missing
 
 pub action wake() {
@@ -55,8 +53,7 @@ fn is_allowed() -> Bool {
   navigator.supports("userActivation") and navigator.user_activation.has_been_active
 }
 
-pub fn note_connected(audio: AudioContext) {
-  @is_connected = true
+pub fn note_handover(audio: AudioContext) {
   if audio.state is :running { note_state(audio) }
 }
 
@@ -80,7 +77,7 @@ fn note_state(audio: AudioContext) {
   if @status is :missing { return }
   @status = if audio.state is not :running {
     :asleep
-  } else if @is_connected {
+  } else if handover.is_done() {
     :awake
   } else {
     :starting
