@@ -63,7 +63,7 @@ pub fn Recorder.follow(edit self, controls: Controls, speed: F64, must_pause: Bo
 pub fn Recorder.record(edit self, edit tape: Tape, ago: F64, controls: Controls) {
   // Scratching doesn't count as a flipped offcut's first pass.
   is_scratch = @is_faded_out() and controls.hand is :holding
-  is_spared = not is_scratch and tape.take_spared()
+  is_spared = not is_scratch and tape.count_pass()
   if @is_faded_out() {
     @spared = none
     @dip = dip_reach

@@ -1,5 +1,6 @@
 // A loop of tape, which moves past a record head, and can be cut and spliced.
 import ./level { Level }
+import ./sparing { Sparing }
 import ./splices { Joint, Pair, Splices }
 
 // At normal speed, this many samples pass a head each second.
@@ -22,15 +23,10 @@ pub data Sample { level: Level = 0, note: Int = 0, age: Int = 0, serial: Serial 
 
 pub fn Sample.ink(self) -> Ink { Ink { note: @note, age: @age } }
 
-// A stretch that has been spliced in flipped, or flipped in place.
-data Flipped { ends: Pair, serials: List<Serial> }
-
 // `at` is the sample that's under the record head. It goes up as the tape runs forward.
 // `offcut` is the stretch that's on the splicing block, and is empty if there's none. It came from
 // between the last of the samples and the first.
 // `splices` has the offcut's too, as they lay when it was cut.
-// `spared` says, for each serial, whether it has been flipped since it last passed the record head.
-// A flip waits in `flips` until any tape passes that head, and so can be taken back on still tape.
 // `passed` is only for proofs. It has the `at` of each sample that has come under the record head.
 pub type Tape {
   pub readonly samples: List<Sample>,
@@ -38,13 +34,11 @@ pub type Tape {
   pub readonly offcut: List<Sample> = [],
   pub readonly is_flipped: Bool = false,
   pub readonly splices: Splices = Splices(),
-  spared: List<Bool> = List.filled(full_length, false),
-  flips: List<Flipped> = [],
+  sparing: Sparing = Sparing(),
   pub readonly passed: ProofOnly<List<Int>> = proof_only([]),
 }
   claim 0 <= @at < @samples.size
   claim least_length <= @samples.size and @samples.size + @offcut.size <= full_length
-  claim @spared.size == full_length
 
 pub spec fn Tape.is_fresh(self) -> Bool {
   @length() == full_length
@@ -121,15 +115,12 @@ pub fn Tape.step(edit self, direction: Direction) {
   @passed = proof_only(@passed + [@at])
 }
 
-// Whether the sample under the record head is to be spared, which it is only once.
-pub fn Tape.take_spared(edit self) -> Bool {
-  claim identical(self, Tape { ..old self, spared: @spared, flips: @flips })
+// Counts a pass of the sample that's under the record head, and says whether it's spared on this
+// one. Flipping back no longer cancels the sparing of any earlier flip.
+pub fn Tape.count_pass(edit self) -> Bool {
+  claim identical(self, Tape { ..old self, sparing: @sparing })
 
-  while @flips.pop() is some(flipped) {
-    for serial in flipped.serials { @spared[serial] = true }
-  }
-
-  replace(edit @spared[@samples[@at].serial], false)
+  @sparing.count_pass(@samples[@at].serial)
 }
 
 // Records over the sample that's under the record head, and no other.
@@ -275,27 +266,15 @@ fn Tape.append_offcut(edit self) {
 // Finishes putting in the last of the loop's samples, from `start` on.
 fn Tape.join_from(edit self, start: Size, is_turned: Bool) {
   proved require start < @length()
-  claim identical(self, Tape { ..old self, splices: @splices, flips: @flips })
+  claim identical(self, Tape { ..old self, splices: @splices, sparing: @sparing })
 
   if is_turned {
     @splices.turn(start, @length())
-    @note_flip_from(start)
+    @sparing.note_or_cancel_flip(@samples[start..])
   }
 
   @splices.rejoin(@joint_before(0))
   @splices.rejoin(@joint_before(start))
-}
-
-fn Tape.note_flip_from(edit self, start: Size) {
-  proved require start < @length()
-  claim identical(self, Tape { ..old self, flips: @flips })
-
-  ends = Pair(@samples[start].serial, @samples[@length() - 1].serial)
-  if @flips.find_where(flipped => flipped.ends == ends) is some(earlier) {
-    @flips.remove(earlier)
-  } else {
-    @flips.push(Flipped { ends, serials: @samples[start..].map(sample => sample.serial) })
-  }
 }
 
 // As it looks on the deck: the offcut lies from `distance` on. The tape before it hasn't moved, and

@@ -155,7 +155,7 @@ test "flipping in place leaves just what a cut, a flip and a splice would" (
   }
 
   expect tape.samples == by_steps.samples and tape.at == by_steps.at
-  expect tape.splices == by_steps.splices and tape.flips == by_steps.flips
+  expect tape.splices == by_steps.splices and tape.sparing == by_steps.sparing
 }
 
 test "flips in place lose no splice, though an offcut comes back after them" (
@@ -195,7 +195,7 @@ fn findings(take tape: Tape) -> List<Finding> {
   for _ in 0..300 { tape.step(:backward) }
   List.filled_by(600, _ => {
     tape.step(:forward)
-    Finding { sample: tape.beneath(0), grain: tape.grain(0, 1), is_spared: tape.take_spared() }
+    Finding { sample: tape.beneath(0), grain: tape.grain(0, 1), is_spared: tape.count_pass() }
   })
 }
 
