@@ -89,9 +89,9 @@ fn make_edit(step: Edit, edit machine: Machine, edit model: Model) {
 
       // Undoing Throw away doesn't undo this.
       if model.is_same_loop and edit model.earlier is some(earlier) {
-        offcut = earlier.throw_away()
+        scrap = earlier.throw_away()
         earlier.flip_in_place(stretch, keeps_join: true)
-        earlier.take_back(offcut)
+        earlier.take_back(scrap)
       }
     }
     :splice_back => {

@@ -1,6 +1,6 @@
 // The whole instrument. It's a plain value, so it runs the same on the audio thread as in a test.
 import ../rules/level { Level, for_speaker }
-import ../rules/tape { Ink, Sample, Stretch, Tape, can_spare, full_length }
+import ../rules/tape { Ink, Scrap, Stretch, Tape, can_spare, full_length }
 import ./controls { Controls, clearance }
 import ./head { Head }
 import ./motor { Motor }
@@ -12,7 +12,7 @@ import ./synth { Note, Synth }
 part sessions
 
 // What Undo would bring back.
-pub type Discarded = nothing | tape(Tape) | offcut(List<Sample>)
+pub type Discarded = nothing | tape(Tape) | offcut(Scrap)
 
 // `phase` is how far the tape is past its last whole step, from 0 up to 1.
 // `travel` is how many samples the reel has turned in all.
@@ -31,8 +31,8 @@ pub type Machine {
   waiting: List<Command> = [],
   riff: Riff = Riff(),
 }
-  claim if @discarded is :offcut(offcut) {
-    @tape.offcut.is_empty() and @tape.length() + offcut.size <= full_length
+  claim if @discarded is :offcut(scrap) {
+    @tape.offcut.is_empty() and @tape.length() + scrap.samples.size <= full_length
   }
 
 pub fn Machine.new(controls: Controls) -> Machine {
@@ -136,7 +136,7 @@ spec fn Machine.has_carried_out(self, command: Command, earlier: Machine) -> Boo
     :fresh_tape => @tape.is_fresh()
     :undo => match earlier.discarded {
       :tape(kept) => identical(@tape, kept)
-      :offcut(offcut) => @tape.has_loop_of(before) and @tape.offcut == offcut
+      :offcut(scrap) => @tape.has_loop_of(before) and @tape.offcut == scrap.samples
       :nothing => identical(@tape, before)
     }
     else => identical(@tape, before)
@@ -180,7 +180,7 @@ fn Machine.carry_out(edit self, command: Command) {
         @tape = kept
         @recorder = Recorder()
       }
-      :offcut(offcut) => @tape.take_back(offcut)
+      :offcut(scrap) => @tape.take_back(scrap)
       :nothing => {}
     }
   }

@@ -87,5 +87,23 @@ fn Splices.move(edit self, moved: fn(Edge) -> Edge) {
   @ends = @ends.map(end => End { ..end, edge: moved(end.edge) }).sorted_by(end => end.edge)
 }
 
-// Forgets those of an offcut that was thrown away.
-pub fn Splices.truncate(edit self, length: Size) { @ends.retain(end => end.edge < 2 * length) }
+// The two have all of these ends between them, and no others.
+pub spec fn Splices.is_made_of(self, one: Splices, other: Splices) -> Bool {
+  is_permutation(@ends, one.ends + other.ends)
+}
+
+// The first has just those of a loop of this length, and the second has the rest.
+pub spec fn Splices.is_split_into(self, on_loop: Splices, beyond: Splices, length: Size) -> Bool {
+  @is_made_of(on_loop, beyond)
+    and every end in on_loop.ends { end.edge < 2 * length }
+    and every end in beyond.ends { end.edge >= 2 * length }
+}
+
+// Takes out those of the offcut, which come after a loop of this length.
+pub fn Splices.split_off(edit self, length: Size) -> Splices {
+  Splices { ends: @ends.split_off(@ends.partition_point(end => end.edge < 2 * length)) }
+}
+
+pub fn Splices.merge(edit self, other: Splices) {
+  @ends = (@ends + other.ends).sorted_by(end => end.edge)
+}

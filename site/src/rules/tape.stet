@@ -185,6 +185,18 @@ fn Tape.open_at(edit self, distance: Int) {
 // The tape from `near` up to `far`, which are distances from the record head.
 pub data Stretch { near: Size, far: Size }
 
+// Cuts through the tape at both ends of a stretch, and renumbers the samples so that it comes last.
+// It gives the index at which the stretch then starts. Nothing moves on the deck.
+fn Tape.open_stretch(edit self, stretch: Stretch) -> Size {
+  proved require 0 < stretch.near < stretch.far <= @length()
+
+  @open_at(stretch.near)
+  start = @length() - (stretch.far - stretch.near)
+  @part_before(0)
+  @part_before(start)
+  start
+}
+
 // Whether a loop of this length has the stretch, and would still fit its wheels without it.
 pub fn can_spare(length: Size, stretch: Stretch) -> Bool {
   0 < stretch.near < stretch.far <= length and length - (stretch.far - stretch.near) >= least_length
@@ -222,11 +234,7 @@ pub fn Tape.cut(edit self, stretch: Stretch) {
   claim if is_allowed { @is_cut_from(old self, stretch) }
 
   if not @can_cut(stretch) { return }
-  @splices.truncate(@length())
-  @open_at(stretch.near)
-  start = @length() - (stretch.far - stretch.near)
-  @part_before(0)
-  @part_before(start)
+  start = @open_stretch(stretch)
   @offcut = @samples.split_off(start)
   @splices.rejoin(@joint_before(0))
   @is_flipped = false
@@ -351,28 +359,32 @@ fn Tape.turn(edit self, stretch: Stretch) {
   claim is_permutation(@samples, old @samples) and @is_flipped_from(old self, stretch)
   claim @offcut == old @offcut and @is_flipped == old @is_flipped and @passed == old @passed
 
-  @open_at(stretch.near)
-  start = @length() - (stretch.far - stretch.near)
-  @part_before(0)
-  @part_before(start)
+  start = @open_stretch(stretch)
   spec opened = self
   @samples[start..].reverse()
   prove @is_flipped_from(opened, stretch)
   @join_from(start, is_turned: true)
 }
 
-pub fn Tape.throw_away(edit self) -> List<Sample> {
-  claim result == old @offcut and identical(self, Tape { ..old self, offcut: [] })
+// An offcut that has been thrown away, with the splices that go with it.
+pub type Scrap { pub readonly samples: List<Sample>, splices: Splices }
 
-  @offcut.take()
+pub fn Tape.throw_away(edit self) -> Scrap {
+  claim result.samples == old @offcut
+  claim identical(self, Tape { ..old self, offcut: [], splices: @splices })
+  claim (old @splices).is_split_into(@splices, result.splices, @length())
+
+  Scrap { samples: @offcut.take(), splices: @splices.split_off(@length()) }
 }
 
 // Returns to the block what was last thrown away.
-pub fn Tape.take_back(edit self, take offcut: List<Sample>) {
-  proved require @offcut.is_empty() and @length() + offcut.size <= full_length
-  claim identical(self, Tape { ..old self, offcut })
+pub fn Tape.take_back(edit self, take scrap: Scrap) {
+  proved require @offcut.is_empty() and @length() + scrap.samples.size <= full_length
+  claim identical(self, Tape { ..old self, offcut: scrap.samples, splices: @splices })
+  claim @splices.is_made_of(old @splices, scrap.splices)
 
-  @offcut = offcut
+  @splices.merge(scrap.splices)
+  @offcut = take scrap.samples
 }
 
 pub proof fn flipping_twice_restores(tape: Tape) { claim identical(flipped_twice(tape), tape) }

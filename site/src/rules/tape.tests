@@ -98,11 +98,29 @@ test "an offcut that's taken back finds its own join, wherever a flip in place h
   )
   var tape = wound_tape()
   tape.cut(Stretch { near: 3, far: 5 })
-  offcut = tape.throw_away()
+  scrap = tape.throw_away()
   tape.flip_in_place(Stretch { near, far }, keeps_join: true)
-  tape.take_back(offcut)
+  tape.take_back(scrap)
   tape.splice_back()
   expect nearest_serials(tape) == serials and splice_places(tape) == splices
+}
+
+test "an offcut's splices are thrown away with it, and come back with it" {
+  var tape = wound_tape()
+  tape.flip_in_place(Stretch { near: 4, far: 6 })
+  tape.cut(Stretch { near: 2, far: 8 })
+  before = copy tape.splices
+  expect tape.offcut_grain(0, 5) is none
+  scrap = tape.throw_away()
+
+  var cut_again = copy tape
+  cut_again.cut(Stretch { near: 10, far: 16 })
+  expect cut_again.offcut_grain(0, 5) is some(:forward)
+  cut_again.splice_back()
+  expect splice_places(cut_again) == [2]
+
+  tape.take_back(scrap)
+  expect tape.splices == before
 }
 
 // These are small, so that the edits meet each other and the record head.
@@ -165,7 +183,7 @@ test "flips in place lose no splice, though an offcut comes back after them" (
 ) {
   var tape = Tape()
   tape.cut(Stretch { near: cut.0, far: cut.0 + cut.1 })
-  offcut = tape.throw_away()
+  scrap = tape.throw_away()
 
   // The second flip rejoins ends that were neighbors, one of which may have been recorded over.
   for i, (near, size) in flips {
@@ -179,7 +197,7 @@ test "flips in place lose no splice, though an offcut comes back after them" (
     tape.flip_in_place(Stretch { near, far: near + size }, keeps_join: true)
   }
 
-  tape.take_back(offcut)
+  tape.take_back(scrap)
   tape.splice_back()
   for at in -200..200 {
     if (tape.beneath(at).level - tape.beneath(at + 1).level).abs() > flips.size {
