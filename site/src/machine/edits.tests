@@ -35,7 +35,7 @@ test "a cut, two flips and a splice that come together leave the loop as it was"
   for command in [Command.cut(under_head), :flip, :flip, :splice_back] { machine.obey(command) }
   _ = listen(edit machine, 10ms)
   _ = listen(edit untouched, 10ms)
-  expect lies_alike(machine.tape, untouched.tape) and machine.tape.grain(0, 153_599) is not none
+  expect lies_alike(machine.tape, untouched.tape) and not machine.tape.has_splice(0, 153_599)
 }
 
 fn lies_alike(tape: Tape, other: Tape) -> Bool {
@@ -192,7 +192,7 @@ test "undoing Fresh tape and Throw away gives back the whole drone" {
   give(edit machine, [:flip, :splice_back])
   var restored = copy machine.tape.samples
   restored.rotate_right(restored[0].serial)
-  expect restored == whole and machine.tape.grain(0, 153_599) is not none
+  expect restored == whole and not machine.tape.has_splice(0, 153_599)
 }
 
 test "a tape that's changed in the middle of a note comes back with no click in it" {

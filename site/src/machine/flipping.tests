@@ -100,7 +100,7 @@ test "flipping under two heads never clicks or shortens the loop, and nor do the
     }
   }
 
-  expect machine.tape.grain(0, 153_599) is none
+  expect machine.tape.has_splice(0, 153_599)
   expect biggest_step(sound + listen(edit machine, 4800ms, speaker)) <= 1.5 * steady
 }
 

@@ -90,7 +90,7 @@ pub fn Head.play(edit self, tape: Tape, phase: F64, speed: F64, is_editing: Bool
 
   // Only a splice or an edit lifts it off the tape.
   spec near = (old self).sample_beneath(phase)
-  claim if old @contact == 1.0 and not is_editing and tape.grain(near - 96, near + 96) is not none {
+  claim if old @contact == 1.0 and not is_editing and not tape.has_splice(near - 96, near + 96) {
     @contact == 1.0
   }
 
@@ -99,7 +99,7 @@ pub fn Head.play(edit self, tape: Tape, phase: F64, speed: F64, is_editing: Bool
   passing = (speed - @slide).abs()
 
   // Fast tape brings a splice sooner, so the head has less time to lift.
-  is_at_splice = tape.grain(distance - splice_reach, distance + splice_reach) is none
+  is_at_splice = tape.has_splice(distance - splice_reach, distance + splice_reach)
   wanted = if is_at_splice or is_editing { 0.0 } else { 1.0 }
   @contact = ramped(@contact, wanted, max(passing, 1.0) / lift_samples)
 
@@ -123,7 +123,7 @@ pub proof fn plays_nothing_else(head: Head, tape: Tape, other: Tape, phase: F64,
 
   require tape.beneath(near).level == other.beneath(near).level
   require tape.beneath(near + 1).level == other.beneath(near + 1).level
-  require (tape.grain(near - 96, near + 96) is none) == (other.grain(near - 96, near + 96) is none)
+  require tape.has_splice(near - 96, near + 96) == other.has_splice(near - 96, near + 96)
 
   claim level_played(head, tape, phase, speed) == level_played(head, other, phase, speed)
 }

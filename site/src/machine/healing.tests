@@ -145,7 +145,7 @@ test "whatever made a splice, and whenever, two laps of recording heal it, and i
     expect biggest_step(listen(edit machine, 4900ms)) <= 0.01
   }
 
-  expect machine.tape.grain(0, machine.tape.length()) is not none
+  expect not machine.tape.has_splice(0, machine.tape.length())
   expect biggest_jump(saved_loop(machine)) <= 600.0
 }
 
@@ -157,7 +157,7 @@ test "a splice heals though the tape round it is flipped, and so spared, before 
     _ = listen(edit machine, 4800ms)
   }
 
-  expect machine.tape.grain(60_001, 139_999) is not none
+  expect not machine.tape.has_splice(60_001, 139_999)
 }
 
 test "nothing heals while Record is off, the reel is held or the tape runs backward" {

@@ -105,7 +105,7 @@ fn aged(ink: Ink) -> Ink { Ink { ..ink, age: ink.age + 1 } }
 // to fade in, since no head would lift for the step.
 fn Recorder.share_spared(edit self, tape: Tape, is_spared: Bool) -> F64 {
   var share = if is_spared { 1.0 } else { 0.0 }
-  if @spared is some(last) and last != share and tape.grain(0, 1) is not none {
+  if @spared is some(last) and last != share and not tape.has_splice(0, 1) {
     share = ramped(last, share, fade_stride)
   }
 

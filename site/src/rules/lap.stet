@@ -8,10 +8,6 @@ pub const dip_reach = 160
 // The audio thread looks for splices this many samples at a time, since most tape has none.
 const search_span = 320
 
-fn has_splice(tape: Tape, first: Int, last: Int) -> Bool {
-  tape.grain(tape.at - last, tape.at - first) is none
-}
-
 // Each of the `joins` is how many samples come before it.
 pub data Lap { levels: List<Level>, joins: List<Size> }
 
@@ -22,9 +18,10 @@ pub fn Lap.of(tape: Tape, is_recording: Bool) -> Lap {
   if is_recording { joins.push(tape.at + 1) }
   for start in 0..tape.length() by search_span {
     end = min(start + search_span, tape.length())
-    if not has_splice(tape, start, end) { continue }
+    if not tape.has_splice(tape.at - end, tape.at - start) { continue }
     for index in start..end {
-      if has_splice(tape, index, index + 1) { joins.push(index + 1) }
+      distance = tape.at - index
+      if tape.has_splice(distance - 1, distance) { joins.push(index + 1) }
     }
   }
 

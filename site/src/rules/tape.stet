@@ -59,19 +59,20 @@ pub fn Tape.beneath(self, distance: Int) -> read Sample {
   @samples[(@at - distance).floor_mod(@length())]
 }
 
-pub type Direction = forward | backward
-
-// Which way round the tape lies from `far` to `near`, or none if there's a splice between them.
-pub fn Tape.grain(self, near: Int, far: Int) -> Direction? {
-  if @has_splice(near, far) { none } else { grain_at(@samples, (@at - far).floor_mod(@length())) }
-}
-
+// Whether there's a splice anywhere between the samples at these two distances.
 pub fn Tape.has_splice(self, near: Int, far: Int) -> Bool {
   if @splices.is_empty() { return false }
   first = (@at - far).floor_mod(@length())
   (last, end) = (first + far - near, @length() - 1)
   @splices.has_between(first, min(last, end))
     or (last > end and @splices.has_between(-1, min(last - @length(), end)))
+}
+
+pub type Direction = forward | backward
+
+// Which way round the tape lies from `far` to `near`, or none if there's a splice between them.
+pub fn Tape.grain(self, near: Int, far: Int) -> Direction? {
+  if @has_splice(near, far) { none } else { grain_at(@samples, (@at - far).floor_mod(@length())) }
 }
 
 // The same for the offcut, from one of its indexes to another.

@@ -85,7 +85,7 @@ test "flipping in place is refused beyond the loop's end, and while the block is
 }
 
 fn splice_places(tape: Tape) -> List<Int> {
-  List.filled_by(20, place => place).filter(place => tape.grain(place - 1, place) is none)
+  List.filled_by(20, place => place).filter(place => tape.has_splice(place - 1, place))
 }
 
 test "an offcut that's taken back finds its own join, wherever a flip in place has left that" {
@@ -147,10 +147,10 @@ test "wherever editing has left a jump in the sound, a splice is found" (rounds:
 
     var splices = 0
     for at in -500..500 {
-      if tape.grain(at, at + 1) is none { splices += 1 }
+      if tape.has_splice(at, at + 1) { splices += 1 }
       if (tape.beneath(at).level - tape.beneath(at + 1).level).abs() > i + 1 {
         // A head looks for it from further off.
-        expect tape.grain(at, at + 1) is none and tape.grain(at - 96, at + 96) is none
+        expect tape.has_splice(at, at + 1) and tape.has_splice(at - 96, at + 96)
       }
     }
 
@@ -201,7 +201,7 @@ test "flips in place lose no splice, though an offcut comes back after them" (
   tape.splice_back()
   for at in -200..200 {
     if (tape.beneath(at).level - tape.beneath(at + 1).level).abs() > flips.size {
-      expect tape.grain(at, at + 1) is none and tape.grain(at - 96, at + 96) is none
+      expect tape.has_splice(at, at + 1) and tape.has_splice(at - 96, at + 96)
     }
   }
 }

@@ -82,6 +82,6 @@ test "a saved loop never clicks, and differs from the tape only near a join" (
   for i, level in file {
     if level == tape.samples[i].level { continue }
     distance = (tape.at - i + 160).floor_mod(file.size) - 160
-    expect tape.grain(distance - 160, distance + 160) is none or (is_recording and distance < 160)
+    expect tape.has_splice(distance - 160, distance + 160) or (is_recording and distance < 160)
   }
 }
