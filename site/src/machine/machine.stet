@@ -1,5 +1,5 @@
 // The whole instrument. It's a plain value, so it runs the same on the audio thread as in a test.
-import ../rules/level { Level, for_speaker }
+import ../rules/level { Level }
 import ../rules/tape { Ink, Scrap, Stretch, Tape, can_spare, full_length }
 import ./controls { Controls, clearance }
 import ./head { Head }
@@ -226,22 +226,12 @@ pub fn Machine.next(edit self) -> (Level, Level) {
 // Waits where it is. Volume doesn't, or the sound would come back at the level that it left at.
 pub fn Machine.stand_by(edit self) { @mixer.settle_volume(@controls) }
 
-// Fills a block with left and right samples in turn.
-pub fn Machine.fill(edit self, edit block: [F32]) {
-  claim every i in 0..block.size / 2 * 2 { block[i].abs() <= 0.5 }
+// Runs with no speakers. Studio.fill is what runs it for those.
+pub fn Machine.run_unheard(edit self, samples: Size) {
   claim if not old @is_editing() { @has_only_run_since(old self) }
   claim @has_kept_every_bit_since(old self) and @has_kept_lap_and_undo_since(old self)
 
-  for frame in 0..block.size / 2 {
-    (left, right) = @next()
-    block[frame * 2] = for_speaker(left)
-    block[frame * 2 + 1] = for_speaker(right)
-  }
-}
-
-pub fn Machine.run_unheard(edit self, samples: Size) {
-  var block = List.filled(samples * 2, F32(0.0))
-  @fill(edit block)
+  for _ in 0..samples { _ = @next() }
 }
 
 // Runs on for the few milliseconds that the waiting edits need.

@@ -1,4 +1,5 @@
 // Compares both speakers, sample for sample, with a plain list that's cut and spliced alongside.
+import ../rules/level { for_speaker }
 import ../rules/tape { Stretch }
 import ./controls { Controls, HeadSetting }
 import ./machine { Command, Machine }
@@ -99,8 +100,10 @@ fn Model.has_join_near(self, distance: Int) -> Bool {
 fn compare(edit machine: Machine, edit model: Model, direction: Int) -> Bool {
   heads = copy machine.controls.heads
   past = machine.travel.floor_mod(1.0)
-  var block = List.filled(2 * frames, F32(0.0))
-  machine.fill(edit block)
+  heard = List.filled_by(frames, _ => {
+    (left, right) = machine.next()
+    [for_speaker(left), for_speaker(right)]
+  })
 
   is_clear = not heads.any(head => head.is_on and model.has_join_near(head.distance))
   if is_clear {
@@ -115,7 +118,7 @@ fn compare(edit machine: Machine, edit model: Model, direction: Int) -> Bool {
         }
 
         // Each head rounds to a whole level, and so does the mixer.
-        expect (F64(block[2 * frame + side]) * 32_768.0).is_near(expected, 3.0)
+        expect (F64(heard[frame][side]) * 32_768.0).is_near(expected, 3.0)
       }
     }
   }

@@ -1,4 +1,5 @@
 // Ways for a test to play the machine.
+import ../rules/level { for_speaker }
 import ./controls { Controls }
 import ./listening { samples_in }
 import ./machine { Machine }
@@ -7,9 +8,10 @@ import ./synth { Note, Voice }
 pub type Speaker = left | right
 
 pub fn listen(edit machine: Machine, time: Duration, speaker: Speaker = :left) -> List<F64> {
-  var block = List.filled(samples_in(time) * 2, F32(0.0))
-  machine.fill(edit block)
-  List.filled_by(samples_in(time), frame => F64(block[frame * 2 + Int(speaker)]))
+  List.filled_by(samples_in(time), _ => {
+    (left, right) = machine.next()
+    F64(for_speaker(if speaker is :left { left } else { right }))
+  })
 }
 
 pub fn tap(edit machine: Machine, voice: Voice = :skank) {
