@@ -86,21 +86,24 @@ pub fn Machine.obey(edit self, command: Command) {
 
 pub fn Machine.is_editing(self) -> Bool { not @waiting.is_empty() }
 
-// Most edits shift all the tape past them, and a cut may push back a head that's just short of it.
 fn Machine.would_click(self, command: Command) -> Bool {
   has_offcut = not @tape.offcut.is_empty()
-  start = match command {
-    :cut(stretch) if @tape.can_cut(stretch) => stretch.near
-    :flip_in_place(stretch) if @tape.can_flip_in_place(stretch) =>
-      return @heads.any(head => head.is_close_to(stretch))
-    :splice_back if has_offcut => @tape.at + 1
-    :splice_at(distance) if has_offcut => distance
-    :fresh_tape => 0
-    :undo if @discarded is :tape(_) => 0
-    else => return false
+  match command {
+    :cut(stretch) => @tape.can_cut(stretch) and @has_head_past(stretch.near)
+    :flip_in_place(stretch) =>
+      @tape.can_flip_in_place(stretch) and @heads.any(head => head.is_close_to(stretch))
+    :splice_back => has_offcut and @has_head_past(@tape.at + 1)
+    :splice_at(distance) => has_offcut and @has_head_past(distance)
+    :fresh_tape => true
+    :undo => @discarded is :tape(_)
+    else => false
   }
+}
 
-  @heads.any(head => F64(start) < head.distance + F64(clearance))
+// A cut or a splice shifts all the tape past it, and a cut may push back a head that's just short
+// of it.
+fn Machine.has_head_past(self, distance: Int) -> Bool {
+  @heads.any(head => F64(distance) < head.distance + F64(clearance))
 }
 
 // The record head fades out for this, or a tape that Undo brought back would have a step in it.
