@@ -6,7 +6,7 @@ pub type Event = command(Command) | wait(samples: Size)
 
 fn Machine.undergo(edit self, event: Event) {
   claim asks_to_discard_or_undo(event) or @has_kept_every_bit_since(old self)
-  claim ends_undo(event) or @has_kept_lap_and_undo_since(old self)
+  claim asks_to_cut_or_swap(event) or @has_kept_lap_and_undo_since(old self)
 
   match event {
     :command(command) => @obey(command)
@@ -77,20 +77,23 @@ pub fn winding_changes_nothing(edit machine: Machine, events: [Event]) {
   }
 }
 
-fn changes_lap_or_undo(command: Command) -> Bool { command is :cut(_) | :fresh_tape | :undo }
+// While the block is empty, only these can change the lap, or what Undo would bring back.
+fn cuts_or_swaps_tape(command: Command) -> Bool { command is :cut(_) | :fresh_tape | :undo }
 
-fn ends_undo(event: Event) -> Bool { event is :command(command) and changes_lap_or_undo(command) }
+fn asks_to_cut_or_swap(event: Event) -> Bool {
+  event is :command(command) and cuts_or_swaps_tape(command)
+}
 
 fn flips_in_place(event: Event) -> Bool { event is :command(:flip_in_place(_)) }
 
-// With the block empty, no other edit has any tape to add to the loop or to throw away.
-spec fn Machine.is_uncut(self) -> Bool {
-  @tape.offcut.is_empty() and not @waiting.any(changes_lap_or_undo)
+// There's no offcut to splice in or throw away, and no edit is waiting that could change the lap.
+spec fn Machine.has_steady_lap(self) -> Bool {
+  @tape.offcut.is_empty() and not @waiting.any(cuts_or_swaps_tape)
 }
 
 spec fn Machine.has_kept_lap_and_undo_since(self, before: Machine) -> Bool {
-  if before.is_uncut() {
-    @is_uncut()
+  if before.has_steady_lap() {
+    @has_steady_lap()
       and @tape.length() == before.tape.length()
       and @tape.is_flipped == before.tape.is_flipped
       and identical(@discarded, before.discarded)
@@ -99,15 +102,17 @@ spec fn Machine.has_kept_lap_and_undo_since(self, before: Machine) -> Bool {
 
 // However often the player flips in place, the lap is as long at any moment as it was at the start.
 pub fn flipping_keeps_the_lap(edit machine: Machine, events: [Event]) {
-  require not events.any(ends_undo) and not machine.is_editing() and machine.tape.offcut.is_empty()
+  require not events.any(asks_to_cut_or_swap)
+    and not machine.is_editing()
+    and machine.tape.offcut.is_empty()
   claim machine.tape.length() == old machine.tape.length()
 
-  machine.await_undo(events)
+  for event in events { machine.undergo(event) }
 }
 
 // Undoing Fresh tape brings back the very same tape, whatever is played or pressed in between.
 pub fn undo_restores_tape(edit machine: Machine, between: [Event]) {
-  require not between.any(ends_undo) and not machine.is_editing()
+  require not between.any(asks_to_cut_or_swap) and not machine.is_editing()
   claim identical(machine.tape, old machine.tape)
 
   machine.carry_out(:fresh_tape)
@@ -118,7 +123,7 @@ pub fn undo_restores_tape(edit machine: Machine, between: [Event]) {
 // Undoing Throw away brings back the offcut, the same way round. The loop has only run on, unless
 // the player has flipped some of it in place.
 pub fn undo_restores_offcut(edit machine: Machine, between: [Event]) {
-  require not between.any(ends_undo) and not machine.is_editing()
+  require not between.any(asks_to_cut_or_swap) and not machine.is_editing()
   require not machine.tape.offcut.is_empty()
   claim machine.tape.offcut == old machine.tape.offcut
   claim machine.tape.is_flipped == old machine.tape.is_flipped
@@ -130,7 +135,9 @@ pub fn undo_restores_offcut(edit machine: Machine, between: [Event]) {
 }
 
 fn Machine.await_undo(edit self, events: [Event]) {
-  proved require not events.any(ends_undo) and not @is_editing() and @tape.offcut.is_empty()
+  proved require not events.any(asks_to_cut_or_swap)
+    and not @is_editing()
+    and @tape.offcut.is_empty()
   claim @has_kept_lap_and_undo_since(old self)
   claim events.any(flips_in_place) or @tape.has_only_run_since(old @tape)
 

@@ -1,4 +1,5 @@
-// Which tape the record head is to spare. A flipped sample is spared on its next pass, and only then.
+// Which tape the record head is to spare. A flipped sample is spared on its next pass, and only
+// then.
 //
 // Flipping a stretch of still tape back has to leave its sparing as it was, though some of it may
 // have been spared already. So a flip is first only noted, and is settled when any tape next passes
