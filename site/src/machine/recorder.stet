@@ -60,6 +60,7 @@ pub fn Recorder.follow(edit self, controls: Controls, speed: F64, must_pause: Bo
   @lamp -= tick
 }
 
+// Records over the sample that came under the record head `ago` of a tick before now.
 pub fn Recorder.record(edit self, edit tape: Tape, ago: F64, controls: Controls) {
   // Scratching doesn't count as a flipped offcut's first pass.
   is_scratch = @is_faded_out() and controls.hand is :holding
@@ -70,36 +71,47 @@ pub fn Recorder.record(edit self, edit tape: Tape, ago: F64, controls: Controls)
     return
   }
 
-  // The old sound dips at a splice just as it does in a saved loop, and new sound runs on over it.
+  // A splice that could heal now lies between the last sample and this one. It leaves no step only
+  // if the last had no old sound in it either, so this looks at the dip before that moves on.
   can_heal = @dip == 0 and @depth == 1.0
-  @dip = if tape.has_splice(-dip_reach, 1) { max(@dip - 1, 0) } else { min(@dip + 1, dip_reach) }
-  before = tape.beneath(0).level
-  dipped = F64(before * @dip / dip_reach)
+  @move_dip(tape)
+  @overdub(edit tape, is_spared, ago, controls)
+  if can_heal { tape.heal() }
+}
 
-  played = @note.level_at(ago)
+// The old sound dips at a splice just as it does in a saved loop, and new sound runs on over it.
+fn Recorder.move_dip(edit self, tape: Tape) {
+  @dip = if tape.has_splice(-dip_reach, 1) { max(@dip - 1, 0) } else { min(@dip + 1, dip_reach) }
+}
+
+// Mixes the note and the feedback with the old sound. The loudest of them gives the ink.
+fn Recorder.overdub(edit self, edit tape: Tape, is_spared: Bool, ago: F64, controls: Controls) {
+  dipped = F64(tape.beneath(0).level * @dip / dip_reach)
   untouched = dipped * @share_spared(tape, is_spared)
   kept = (dipped - untouched) * share_kept(controls)
   fed_back = @echo.level_at(ago) * ratio(controls.feedback)
   copied = untouched + @darken(kept + fed_back, controls.darkening)
+  played = @note.level_at(ago)
 
-  ink = if played.abs() > copied.abs() {
-    @note.ink
-  } else if fed_back.abs() > (untouched + kept).abs() {
-    aged(@echo.ink)
-  } else if is_spared {
-    tape.beneath(0).ink()
-  } else {
-    aged(tape.beneath(0).ink())
-  }
+  is_echo = fed_back.abs() > (untouched + kept).abs()
+  ink = if played.abs() > copied.abs() { @note.ink } else { @copied_ink(tape, is_echo, is_spared) }
+  @write(edit tape, copied + played, ink)
+}
 
-  // The limiter comes before the fade, so that a fade ends at just the level that was there.
-  after = @limiter.rein(to_signal(copied + played))
-  tape.record(blend(before, after, in_parts(@depth)), ink)
-  if can_heal { tape.heal() }
-  if @limiter.is_working() { @lamp = lamp_seconds }
+// A mark gets older each time that it's copied, unless it's spared.
+fn Recorder.copied_ink(self, tape: Tape, is_echo: Bool, is_spared: Bool) -> Ink {
+  if is_echo { return aged(@echo.ink) }
+  if is_spared { tape.beneath(0).ink() } else { aged(tape.beneath(0).ink()) }
 }
 
 fn aged(ink: Ink) -> Ink { Ink { ..ink, age: ink.age + 1 } }
+
+// The limiter comes before the fade, so that a fade ends at just the level that was there.
+fn Recorder.write(edit self, edit tape: Tape, sound: F64, ink: Ink) {
+  reined = @limiter.rein(to_signal(sound))
+  tape.record(blend(tape.beneath(0).level, reined, in_parts(@depth)), ink)
+  if @limiter.is_working() { @lamp = lamp_seconds }
+}
 
 // Sparing begins and ends at a splice, unless the tape was wound back during its pass. Then it has
 // to fade in, since no head would lift for the step.
