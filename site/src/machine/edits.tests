@@ -3,14 +3,11 @@ import ../rules/tape { Stretch, Tape }
 import ./controls { Controls }
 import ./listening { biggest_step }
 import ./machine { Command, Machine }
-import ./playing { adjust, drone, levels_on, listen, low_note, one_head }
+import ./playing { adjust, between_blades, drone, levels_on, listen, low_note, one_head }
 import ./snapshot { Snapshot }
 
 // From 0.10 to 0.41 seconds, which has head 1 in it.
 const under_head = Stretch { near: 3200, far: 13_120 }
-
-// This is where the blades are when the page opens, behind all three heads.
-const behind = Stretch { near: 81_920, far: 120_320 }
 
 test "cutting and splicing under a head doesn't click" {
   var machine = drone(), sound = listen(edit machine, 100ms)
@@ -163,7 +160,13 @@ fn compare_with_model(edits: [(Edit, u8)]) {
 
 test "an edit that's behind every head, or that's refused, makes no difference to the sound" {
   var machine = drone(), untouched = copy machine
-  for command in [Command.splice_at(5), :cut(behind), :cut(under_head), :flip, :splice_back] {
+  for command in [
+    Command.splice_at(5),
+    :cut(between_blades),
+    :cut(under_head),
+    :flip,
+    :splice_back,
+  ] {
     machine.obey(command)
     expect listen(edit machine, 20ms) == listen(edit untouched, 20ms)
   }
@@ -177,7 +180,7 @@ fn give(edit machine: Machine, commands: [Command]) {
 test "undoing Fresh tape and Throw away gives back the whole drone" {
   var machine = drone()
   whole = machine.tape.samples
-  give(edit machine, [:cut(behind), :flip])
+  give(edit machine, [:cut(between_blades), :flip])
   (before, drawn) = (machine.tape, Snapshot.of(machine))
   give(edit machine, [:fresh_tape, :adjust(one_head()), :press(low_note)])
   _ = listen(edit machine, 2s)
@@ -209,6 +212,11 @@ test "a tape that's changed in the middle of a note comes back with no click in 
 
 test "a cut that's refused doesn't end the chance to undo" {
   var machine = Machine(Controls {})
-  give(edit machine, [:cut(behind), :throw_away, :cut(Stretch { near: 1, far: 60_000 }), :undo])
+  give(edit machine, [
+    :cut(between_blades),
+    :throw_away,
+    :cut(Stretch { near: 1, far: 60_000 }),
+    :undo,
+  ])
   expect machine.tape.offcut.size == 38_400
 }

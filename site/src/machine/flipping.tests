@@ -3,10 +3,9 @@ import ../rules/tape { Stretch }
 import ./controls { Controls }
 import ./listening { biggest_step, peak, samples_in }
 import ./machine { Command, Machine }
-import ./playing { Speaker, adjust, drone, listen, one_head, tap }
-
-// This is where the blades are when the page opens, from 2.56 to 3.76 seconds.
-const between_blades = Stretch { near: 81_920, far: 120_320 }
+import ./playing {
+  Speaker, adjust, between_blades, drone, drone_on_all_heads, listen, one_head, tap,
+}
 
 // What's heard from a tap of the skank on, with a flip after `delay`.
 fn tap_and_flip(sustain: Int, delay: Duration) -> List<F64> {
@@ -80,13 +79,6 @@ test "a flip still spares its note after Fresh tape and Undo, and can still be t
   expect peak(listen(edit machine, 4800ms)) == 0.0
 }
 
-fn drone_on_all_heads() -> Machine {
-  var machine = drone()
-  machine.obey(:adjust(Controls { ..machine.controls, heads: Controls {}.heads }))
-  _ = listen(edit machine, 100ms)
-  machine
-}
-
 test "flipping under two heads never clicks or shortens the loop, and nor do the splices click" {
   set_time_limit(2m)
   speaker = each(Speaker.left, :right)
@@ -141,8 +133,13 @@ test "no flip leaves a click in what's recorded and fed back" (flips: [(u8, u8, 
 
 test "the heads don't lift for a flip that's clear of them all, or that's refused" {
   var machine = drone_on_all_heads(), untouched = copy machine
-  for (near, far) in [(81_920, 120_320), (14_000, 20_000), (2000, 6000), (9000, 153_601)] {
-    machine.obey(:flip_in_place(Stretch { near, far }))
+  for stretch in [
+    between_blades,
+    Stretch { near: 14_000, far: 20_000 },
+    Stretch { near: 2000, far: 6000 },
+    Stretch { near: 9000, far: 153_601 },
+  ] {
+    machine.obey(:flip_in_place(stretch))
     expect listen(edit machine, 20ms) == listen(edit untouched, 20ms)
   }
 }

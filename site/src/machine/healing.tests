@@ -2,13 +2,12 @@
 import ../rules/lap { Lap }
 import ../rules/tape { Stretch }
 import ./controls { Controls, Hand }
-import ./listening { biggest_step, peak }
+import ./listening { biggest_jump, biggest_step, peak }
 import ./machine { Machine }
-import ./playing { Speaker, adjust, drone, listen, low_note, one_head }
+import ./playing {
+  Speaker, adjust, between_blades, drone, drone_on_all_heads, listen, low_note, one_head,
+}
 import ./snapshot { Snapshot }
-
-// This is where the blades are when the page opens.
-const between_blades = Stretch { near: 81_920, far: 120_320 }
 
 fn splices_drawn(machine: Machine) -> Int {
   Snapshot.of(machine).marks.count(mark => mark.grain is none)
@@ -19,9 +18,6 @@ fn saved_loop(machine: Machine) -> List<F64> {
     .dipped()
     .map(level => F64(level))
 }
-
-// The file is played as a loop, so its last sample comes before its first.
-fn biggest_jump(file: [F64]) -> F64 { biggest_step(file.list() + [file[0]]) }
 
 // Holds a note for over a lap, and gives what's heard on a later one.
 fn echo_of_new_note(edit machine: Machine) -> List<F64> {
@@ -54,8 +50,7 @@ test "however often the loop was flipped, a note that's recorded two laps later 
 test "splices stay while Record is off, and heal without a click once it's on" {
   set_time_limit(2m)
   speaker = each(Speaker.left, :right)
-  var machine = drone()
-  machine.obey(:adjust(Controls { ..machine.controls, heads: Controls {}.heads }))
+  var machine = drone_on_all_heads()
   steady = biggest_step(listen(edit machine, 4800ms, speaker))
   machine.obey(:flip_in_place(between_blades))
   flipped = machine.tape.samples

@@ -26,3 +26,6 @@ pub fn brightness(sound: [F64]) -> F64 {
 pub fn biggest_step(sound: [F64]) -> F64 {
   peak(List.filled_by(sound.size - 1, i => sound[i + 1] - sound[i]))
 }
+
+// The same for a file that's played as a loop, so that its last sample comes before its first.
+pub fn biggest_jump(file: [F64]) -> F64 { biggest_step(file.list() + [file[0]]) }

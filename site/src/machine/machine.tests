@@ -1,6 +1,6 @@
 import ./controls { HeadName }
 import ./listening { biggest_step, brightness, hertz, peak, samples_in }
-import ./playing { Speaker, after_a_tap, listen, low_note }
+import ./playing { Speaker, after_a_tap, levels_on, listen, low_note }
 
 // The heads are 0.3, 0.75 and 1.2 seconds from the record head.
 const plain = Controls { wobble: 0, feedback: 0, volume: 100 }
@@ -85,9 +85,9 @@ test "feedback under 100% dies away, even at full sustain" {
 
 test "pushing the reel bends what's already recorded" {
   var machine = Machine(solo(:three))
-  machine.obey(:press(Note { voice: :bass, pitch: 69 }))
+  machine.obey(:press(low_note))
   _ = listen(edit machine, 4800ms)
-  machine.obey(:release(Note { voice: :bass, pitch: 69 }))
+  machine.obey(:release(low_note))
   machine.obey(:adjust(Controls { ..solo(:three), hand: :pushing }))
   _ = listen(edit machine, 1500ms)
   expect hertz(listen(edit machine, 1s)).is_near(165.0, 1.0)
@@ -110,9 +110,9 @@ test "stopped tape is silent, until a head slides over a mark" {
 test "a sliding head that a cut has stopped is silent on stopped tape" {
   var stopped = Controls { ..solo(:three), is_running: false }
   var machine = Machine(solo(:three))
-  machine.obey(:press(Note { voice: :bass, pitch: 69 }))
+  machine.obey(:press(low_note))
   _ = listen(edit machine, 4800ms)
-  machine.obey(:release(Note { voice: :bass, pitch: 69 }))
+  machine.obey(:release(low_note))
   machine.obey(:adjust(stopped))
   _ = listen(edit machine, 3s)
   stopped.head(:three).distance = 150_000
@@ -163,7 +163,7 @@ test "the tape moves as far as the reel, and just what passed the record head is
 // The sharpest corner in the first half second of a held bass note, as it lies on the tape.
 fn sharpest_corner(controls: Controls) -> Int {
   var machine = Machine(controls)
-  machine.obey(:press(Note { voice: :bass, pitch: 69 }))
+  machine.obey(:press(low_note))
   _ = listen(edit machine, 1s)
   levels = machine.tape.samples[1000..16_000].map(sample => sample.level)
   corners = List.filled_by(levels.size - 2, i => levels[i] - 2 * levels[i + 1] + levels[i + 2])
@@ -202,9 +202,9 @@ test "in a flipped stretch, the echoes swell up before their note" {
 
 test "a splice in the middle of a note passes a head without a click" {
   var machine = Machine(solo(:three))
-  machine.obey(:press(Note { voice: :bass, pitch: 69 }))
+  machine.obey(:press(low_note))
   _ = listen(edit machine, 600ms)
-  machine.obey(:release(Note { voice: :bass, pitch: 69 }))
+  machine.obey(:release(low_note))
 
   // This is half a wave, so the two ends don't meet.
   machine.obey(:cut(Stretch { near: 3080, far: 3225 }))
@@ -237,12 +237,11 @@ test "an offcut doesn't click when it goes back into a note that was played over
 
 test "switching Record off in the middle of a note leaves no click on the tape" {
   var machine = Machine(plain)
-  machine.obey(:press(Note { voice: :bass, pitch: 69 }))
+  machine.obey(:press(low_note))
   _ = listen(edit machine, 502ms)
   machine.obey(:adjust(Controls { ..plain, is_recording: false }))
   _ = listen(edit machine, 500ms)
-  levels = machine.tape.samples.map(sample => F64(sample.level))
-  expect biggest_step(levels) < 500.0
+  expect biggest_step(levels_on(machine)) < 500.0
 }
 
 type Move =

@@ -1,5 +1,6 @@
 // Ways for a test to play the machine.
 import ../rules/level { for_speaker }
+import ../rules/tape { Stretch }
 import ./controls { Controls }
 import ./listening { samples_in }
 import ./machine { Machine }
@@ -39,6 +40,9 @@ pub fn one_head() -> Controls {
   controls
 }
 
+// Where the blades are when the page opens, from 2.56 to 3.76 seconds. That's behind every head.
+pub const between_blades = Stretch { near: 81_920, far: 120_320 }
+
 pub const low_note = Note { voice: :bass, pitch: 69 }
 
 // A bass note has been held for one lap and has died away, and Record is off.
@@ -49,6 +53,13 @@ pub fn drone() -> Machine {
   adjust(edit machine, (edit it) => it.is_recording = false)
   machine.obey(:release(low_note))
   machine.run_unheard(samples_in(500ms))
+  machine
+}
+
+pub fn drone_on_all_heads() -> Machine {
+  var machine = drone()
+  machine.obey(:adjust(Controls { ..machine.controls, heads: Controls {}.heads }))
+  _ = listen(edit machine, 100ms)
   machine
 }
 

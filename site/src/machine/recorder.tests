@@ -2,7 +2,9 @@ import ../rules/tape { Stretch }
 import ./controls { Hand }
 import ./listening { biggest_step, peak }
 import ./machine { Command, Machine }
-import ./playing { adjust, after_a_tap, drone, levels_on, listen, low_note, one_head, tap }
+import ./playing {
+  adjust, after_a_tap, between_blades, drone, levels_on, listen, low_note, one_head, tap,
+}
 import ./synth { Note }
 
 test "scratching a note under the record head leaves it whole, and a key is heard meanwhile" {
@@ -86,9 +88,6 @@ test "pausing and resuming leave no click on the tape, at any point of a wave" {
     expect biggest_step(levels_on(machine)) < 1.5 * steady
   }
 }
-
-// This is where the blades are when the page opens.
-const between_blades = Stretch { near: 81_920, far: 120_320 }
 
 test "a flipped note is heard once in full, though the record head erases all else" {
   (flips, feedback) = each((1, 0), (2, 0), (1, 100))

@@ -137,13 +137,17 @@ fn record_swell(edit tape: Tape, direction: Direction, height: Int) {
   }
 }
 
+fn Round.play(self, edit tape: Tape) {
+  tape.cut(Stretch { near: @near, far: @near + @size })
+  if @is_flipped { tape.flip() }
+  record_swell(edit tape, @run.0, @run.1)
+  if @place is some(place) { tape.splice_at(place) } else { tape.splice_back() }
+}
+
 test "wherever editing has left a jump in the sound, a splice is found" (rounds: [Round; 3]) {
   var tape = Tape()
   for i, round in rounds {
-    tape.cut(Stretch { near: round.near, far: round.near + round.size })
-    if round.is_flipped { tape.flip() }
-    record_swell(edit tape, round.run.0, round.run.1)
-    if round.place is some(place) { tape.splice_at(place) } else { tape.splice_back() }
+    round.play(edit tape)
 
     var splices = 0
     for at in -500..500 {
@@ -233,13 +237,7 @@ fn Flip.make(self, edit tape: Tape) {
 fn worn_tape(rounds: [Round]) -> Tape {
   var tape = Tape()
   record_swell(edit tape, :forward, 50)
-  for round in rounds {
-    tape.cut(Stretch { near: round.near, far: round.near + round.size })
-    if round.is_flipped { tape.flip() }
-    record_swell(edit tape, round.run.0, round.run.1)
-    if round.place is some(place) { tape.splice_at(place) } else { tape.splice_back() }
-  }
-
+  for round in rounds { round.play(edit tape) }
   tape
 }
 

@@ -6,7 +6,8 @@ data Span { eighths: Int where 0 <= it <= 100, extra: Int where -1 <= it <= 1 }
 
 fn Span.frames(self) -> Int { max(@eighths * 4000 + @extra, 0) }
 
-// This is the ticket's rule, for someone who has the whole sound to hand.
+// Picks a take out of the whole sound. It runs from 10 seconds before the first press to 2 after
+// the second, and keeps a quarter second of its opening silence.
 fn plain_take(sound: [Frame], first_press: Int, second_press: Int) -> List<Frame>? {
   whole = sound[max(first_press - 320_000, 0)..second_press + 64_000]
   silence = try whole.find_where(frame => max(frame.left.abs(), frame.right.abs()) * 1000 >= 32_768)

@@ -1,8 +1,7 @@
 import ../machine/controls { Controls }
-import ../machine/listening { biggest_step }
+import ../machine/listening { biggest_jump }
 import ../machine/machine { Command }
-import ../machine/playing { drone, low_note, one_head }
-import ../rules/level { Level }
+import ../machine/playing { between_blades, drone, levels_on, low_note, one_head }
 import ../rules/tape { Stretch }
 
 fn errand_of(commands: [Command], wants_loop: Bool = false) -> Errand {
@@ -26,25 +25,21 @@ test "a save has the edits that came before it, though they're still waiting for
   expect reply.seen.length == 153_600 and reply.lap?.levels.size == 153_597
 }
 
-fn save(edit machine: Machine, commands: List<Command> = []) -> List<Level> {
+fn save(edit machine: Machine, commands: List<Command> = []) -> List<F64> {
   var studio = Studio(machine)
   reply = errand_of(commands, wants_loop: true).run(edit studio)
   machine = studio.machine
-  reply.lap?.dipped() else panic("it was wanted")
-}
-
-// The file is played as a loop, so its last sample comes before its first.
-fn biggest_jump(file: [Level]) -> F64 {
-  biggest_step((file.list() + [file[0]]).map(level => F64(level)))
+  lap = reply.lap else panic("it was wanted")
+  lap.dipped().map(level => F64(level))
 }
 
 test "a saved drone doesn't click where it was flipped, and is otherwise the tape's own" {
   var played = drone()
   played.run_unheard(104_650)  // This brings the note's loud start to the second blade.
-  expect save(edit played) == played.tape.samples.map(sample => sample.level)
+  expect save(edit played) == levels_on(played)
 
-  file = save(edit played, [:cut(Stretch { near: 81_920, far: 120_320 }), :flip, :splice_back])
-  own = played.tape.samples.map(sample => sample.level)
+  file = save(edit played, [:cut(between_blades), :flip, :splice_back])
+  own = levels_on(played)
   expect file.size == 153_600 and biggest_jump(own) > 1000.0
   expect biggest_jump(file) <= 1000.0
   expect file[160..115_040] == own[160..115_040] and file[115_360..153_440] == own[115_360..153_440]
@@ -80,7 +75,7 @@ test "a saved loop never clicks, and differs from the tape only near a join" (
   expect played.tape.samples == tape.samples and played.tape.offcut == tape.offcut
   expect file.size == tape.length() and biggest_jump(file) <= 1000.0
   for i, level in file {
-    if level == tape.samples[i].level { continue }
+    if level == F64(tape.samples[i].level) { continue }
     distance = (tape.at - i + 160).floor_mod(file.size) - 160
     expect tape.has_splice(distance - 160, distance + 160) or (is_recording and distance < 160)
   }

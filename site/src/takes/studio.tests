@@ -1,5 +1,6 @@
 import ../machine/controls { Controls }
 import ../machine/listening { peak }
+import ../machine/playing { between_blades }
 import ../rules/tape { Stretch }
 import ./performing { droning, frames_of, hear, make_take, numbers_on, set, tap_skank, unfaded }
 
@@ -83,7 +84,7 @@ test "nothing done to the tape interrupts a take, and a take changes neither sou
 
 test "a take runs on through a flip in place, and another ends listening to it" {
   set_time_limit(2m)
-  stretch = each(Stretch { near: 81_920, far: 120_320 }, Stretch { near: 3200, far: 28_800 })
+  stretch = each(between_blades, Stretch { near: 3200, far: 28_800 })
   var studio = droning()
   studio.obey(:fall_asleep)
   studio.obey(:press_take)
