@@ -3,20 +3,20 @@ import ../rules/tape { Stretch, Tape }
 import ./controls { Controls }
 import ./listening { biggest_step }
 import ./machine { Command, Machine }
-import ./playing { adjust, between_blades, drone, levels_on, listen, low_note, one_head }
+import ./playing { adjust, between_blades, drone, hear, levels_on, low_note, one_head }
 import ./snapshot { Snapshot }
 
 // From 0.10 to 0.41 seconds, which has head 1 in it.
 const under_head = Stretch { near: 3200, far: 13_120 }
 
 test "cutting and splicing under a head doesn't click" {
-  var machine = drone(), sound = listen(edit machine, 100ms)
+  var machine = drone(), sound = hear(edit machine, 100ms)
   for _ in 0..10 {
     machine.obey(:cut(under_head))
-    sound += listen(edit machine, 313ms)
+    sound += hear(edit machine, 313ms)
     expect machine.tape.length() == 143_680
     machine.obey(:splice_back)
-    sound += listen(edit machine, 271ms)
+    sound += hear(edit machine, 271ms)
     expect machine.tape.length() == 153_600
   }
 
@@ -27,11 +27,11 @@ test "a cut, two flips and a splice that come together leave the loop as it was"
   var machine = drone()
   is_running = each(true, false)
   adjust(edit machine, (edit it) => it.is_running = is_running)
-  _ = listen(edit machine, 3s)
+  _ = hear(edit machine, 3s)
   var untouched = copy machine
   for command in [Command.cut(under_head), :flip, :flip, :splice_back] { machine.obey(command) }
-  _ = listen(edit machine, 10ms)
-  _ = listen(edit untouched, 10ms)
+  _ = hear(edit machine, 10ms)
+  _ = hear(edit untouched, 10ms)
   expect lies_alike(machine.tape, untouched.tape) and not machine.tape.has_splice(0, 153_599)
 }
 
@@ -122,13 +122,13 @@ fn make_edit(step: Edit, edit machine: Machine, edit model: Model) {
 
 test "no edit clicks, wherever it falls and however soon it comes" (edits: [(Edit, u8); 8]) {
   set_time_limit(5m)
-  var machine = drone(), model = Model { tape: Tape() }, sound = listen(edit machine, 10ms)
+  var machine = drone(), model = Model { tape: Tape() }, sound = hear(edit machine, 10ms)
   for (step, pause) in edits {
     make_edit(step, edit machine, edit model)
-    sound += listen(edit machine, Duration.from_ms(pause / 8))
+    sound += hear(edit machine, Duration.from_ms(pause / 8))
   }
 
-  expect biggest_step(sound + listen(edit machine, 400ms)) <= 0.01
+  expect biggest_step(sound + hear(edit machine, 400ms)) <= 0.01
 }
 
 test "every edit is made within 10 ms, and in order, however soon it comes" (
@@ -154,7 +154,7 @@ fn compare_with_model(edits: [(Edit, u8)]) {
     make_edit(step, edit machine, edit model)
   }
 
-  _ = listen(edit machine, 10ms)
+  _ = hear(edit machine, 10ms)
   expect lies_alike(machine.tape, model.tape)
 }
 
@@ -168,7 +168,7 @@ test "an edit that's behind every head, or that's refused, makes no difference t
     :splice_back,
   ] {
     machine.obey(command)
-    expect listen(edit machine, 20ms) == listen(edit untouched, 20ms)
+    expect hear(edit machine, 20ms) == hear(edit untouched, 20ms)
   }
 }
 
@@ -183,9 +183,9 @@ test "undoing Fresh tape and Throw away gives back the whole drone" {
   give(edit machine, [:cut(between_blades), :flip])
   (before, drawn) = (machine.tape, Snapshot.of(machine))
   give(edit machine, [:fresh_tape, :adjust(one_head()), :press(low_note)])
-  _ = listen(edit machine, 2s)
+  _ = hear(edit machine, 2s)
   give(edit machine, [:adjust(Controls { ..one_head(), is_recording: false }), :undo, :undo])
-  _ = listen(edit machine, 100ms)
+  _ = hear(edit machine, 100ms)
   expect machine.tape.samples == before.samples and machine.tape.offcut == before.offcut
   expect machine.tape.is_flipped and Snapshot.of(machine).marks == drawn.marks
 
@@ -201,7 +201,7 @@ test "undoing Fresh tape and Throw away gives back the whole drone" {
 test "a tape that's changed in the middle of a note comes back with no click in it" {
   var machine = Machine(one_head())
   machine.obey(:press(low_note))
-  _ = listen(edit machine, 502ms)
+  _ = hear(edit machine, 502ms)
 
   // After a cut, the heads have all but lifted when Fresh tape is asked for.
   if each(true, false) { machine.obey(:cut(under_head)) }

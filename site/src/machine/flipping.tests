@@ -3,9 +3,7 @@ import ../rules/tape { Stretch }
 import ./controls { Controls }
 import ./listening { biggest_step, peak, samples_in }
 import ./machine { Command, Machine }
-import ./playing {
-  Speaker, adjust, between_blades, drone, drone_on_all_heads, listen, one_head, tap,
-}
+import ./playing { Speaker, adjust, between_blades, drone, drone_on_all_heads, hear, one_head, tap }
 
 // What's heard from a tap of the skank on, with a flip after `delay`.
 fn tap_and_flip(sustain: Int, delay: Duration) -> List<F64> {
@@ -13,11 +11,11 @@ fn tap_and_flip(sustain: Int, delay: Duration) -> List<F64> {
   var machine = Machine(Controls {})
   machine.run_unheard(136_000)
   machine.obey(:adjust(Controls { ..one_head(), sustain }))
-  _ = listen(edit machine, 1s)
+  _ = hear(edit machine, 1s)
   tap(edit machine)
-  sound = listen(edit machine, delay)
+  sound = hear(edit machine, delay)
   machine.obey(:flip_in_place(between_blades))
-  sound + listen(edit machine, 11s - delay)
+  sound + hear(edit machine, 11s - delay)
 }
 
 fn peak_between(sound: [F64], from: Duration, to: Duration) -> F64 {
@@ -47,11 +45,11 @@ test "a note that's short of the blades, or past them, keeps its time" {
 // The note is between the blades, the tape is still, and the record head will erase what it can.
 fn stopped_after_a_tap() -> Machine {
   var machine = Machine(Controls { ..one_head(), sustain: 0 })
-  _ = listen(edit machine, 100ms)
+  _ = hear(edit machine, 100ms)
   tap(edit machine)
-  _ = listen(edit machine, 2800ms)
+  _ = hear(edit machine, 2800ms)
   adjust(edit machine, (edit it) => it.is_running = false)
-  _ = listen(edit machine, 3s)
+  _ = hear(edit machine, 3s)
   machine
 }
 
@@ -60,7 +58,7 @@ test "a note that's flipped twice on still tape is erased, as it is with no flip
   var machine = stopped_after_a_tap()
   for _ in 0..flips { machine.obey(:flip_in_place(between_blades)) }
   adjust(edit machine, (edit it) => it.is_running = true)
-  heard = peak(listen(edit machine, 4800ms))
+  heard = peak(hear(edit machine, 4800ms))
   expect if flips % 2 == 0 { heard == 0.0 } else { heard.is_near(0.15, 0.01) }
 }
 
@@ -68,32 +66,32 @@ test "a flip still spares its note after Fresh tape and Undo, and can still be t
   var machine = stopped_after_a_tap()
   for command in [Command.flip_in_place(between_blades), :fresh_tape, :undo] {
     machine.obey(command)
-    _ = listen(edit machine, 100ms)
+    _ = hear(edit machine, 100ms)
   }
 
   is_flipped_back = each(true, false)
   if is_flipped_back { machine.obey(:flip_in_place(between_blades)) }
   adjust(edit machine, (edit it) => it.is_running = true)
-  heard = peak(listen(edit machine, 4800ms))
+  heard = peak(hear(edit machine, 4800ms))
   expect if is_flipped_back { heard == 0.0 } else { heard.is_near(0.15, 0.01) }
-  expect peak(listen(edit machine, 4800ms)) == 0.0
+  expect peak(hear(edit machine, 4800ms)) == 0.0
 }
 
 test "flipping under two heads never clicks or shortens the loop, and nor do the splices click" {
   set_time_limit(2m)
   speaker = each(Speaker.left, :right)
-  var machine = drone_on_all_heads(), sound = listen(edit machine, 4800ms, speaker)
+  var machine = drone_on_all_heads(), sound = hear(edit machine, 4800ms, speaker)
   steady = biggest_step(sound)
   for _ in 0..10 {
     machine.obey(:flip_in_place(Stretch { near: 3200, far: 28_800 }))
     for _ in 0..700 {
-      sound += listen(edit machine, 1ms, speaker)
+      sound += hear(edit machine, 1ms, speaker)
       expect machine.tape.length() == 153_600
     }
   }
 
   expect machine.tape.has_splice(0, 153_599)
-  expect biggest_step(sound + listen(edit machine, 4800ms, speaker)) <= 1.5 * steady
+  expect biggest_step(sound + hear(edit machine, 4800ms, speaker)) <= 1.5 * steady
 }
 
 test "a flip that ends close to a head doesn't click, on either side and at any speed" {
@@ -101,7 +99,7 @@ test "a flip that ends close to a head doesn't click, on either side and at any 
   var running = drone()
   speed = each(100, 200, -200)
   adjust(edit running, (edit it) => it.speed = speed)
-  _ = listen(edit running, 1s)
+  _ = hear(edit running, 1s)
   for gap in [-3201, -3200, -200, -97, -40, -1, 0, 1, 40, 97, 200, 3199, 3200] {
     // Head 1 is at 9600.
     for stretch in [
@@ -109,9 +107,9 @@ test "a flip that ends close to a head doesn't click, on either side and at any 
       Stretch { near: 9600 + gap, far: 19_000 },
     ] {
       var machine = copy running
-      sound = listen(edit machine, 1ms)
+      sound = hear(edit machine, 1ms)
       machine.obey(:flip_in_place(stretch))
-      expect biggest_step(sound + listen(edit machine, 150ms)) <= 0.01 * F64(speed.abs() / 100)
+      expect biggest_step(sound + hear(edit machine, 150ms)) <= 0.01 * F64(speed.abs() / 100)
     }
   }
 }
@@ -120,15 +118,15 @@ test "no flip leaves a click in what's recorded and fed back" (flips: [(u8, u8, 
   set_time_limit(5m)
   var machine = drone()
   machine.obey(:adjust(Controls { ..one_head(), feedback: 35, wobble: 20 }))
-  var sound = listen(edit machine, 10ms)
+  var sound = hear(edit machine, 10ms)
   for (one, other, pause) in flips {
     // These reach from just past the record head to just short of it.
     (near, far) = (600 * Int(min(one, other)) + 1, 600 * Int(max(one, other)) + 600)
     machine.obey(:flip_in_place(Stretch { near, far }))
-    sound += listen(edit machine, Duration.from_ms(pause))
+    sound += hear(edit machine, Duration.from_ms(pause))
   }
 
-  expect biggest_step(sound + listen(edit machine, 5200ms)) <= 0.01
+  expect biggest_step(sound + hear(edit machine, 5200ms)) <= 0.01
 }
 
 test "the heads don't lift for a flip that's clear of them all, or that's refused" {
@@ -140,7 +138,7 @@ test "the heads don't lift for a flip that's clear of them all, or that's refuse
     Stretch { near: 9000, far: 153_601 },
   ] {
     machine.obey(:flip_in_place(stretch))
-    expect listen(edit machine, 20ms) == listen(edit untouched, 20ms)
+    expect hear(edit machine, 20ms) == hear(edit untouched, 20ms)
   }
 }
 

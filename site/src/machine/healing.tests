@@ -5,7 +5,7 @@ import ./controls { Controls, Hand }
 import ./listening { biggest_jump, biggest_step, peak }
 import ./machine { Machine }
 import ./playing {
-  Speaker, adjust, between_blades, drone, drone_on_all_heads, listen, low_note, one_head,
+  Speaker, adjust, between_blades, drone, drone_on_all_heads, hear, low_note, one_head,
 }
 import ./snapshot { Snapshot }
 
@@ -22,11 +22,11 @@ fn saved_loop(machine: Machine) -> List<F64> {
 // Holds a note for over a lap, and gives what's heard on a later one.
 fn echo_of_new_note(edit machine: Machine) -> List<F64> {
   machine.obey(:press(low_note))
-  _ = listen(edit machine, 5500ms)
+  _ = hear(edit machine, 5500ms)
   adjust(edit machine, (edit it) => it.is_recording = false)
   machine.obey(:release(low_note))
-  _ = listen(edit machine, 1s)
-  listen(edit machine, 4800ms)
+  _ = hear(edit machine, 1s)
+  hear(edit machine, 4800ms)
 }
 
 test "however often the loop was flipped, a note that's recorded two laps later has no gap" {
@@ -34,14 +34,14 @@ test "however often the loop was flipped, a note that's recorded two laps later 
   var machine = Machine(Controls { ..one_head(), sustain: 0 }), unflipped = copy machine
   for _ in 0..each(10, 100) {
     machine.obey(:flip_in_place(between_blades))
-    _ = listen(edit machine, 170ms)
+    _ = hear(edit machine, 170ms)
   }
 
   expect splices_drawn(machine) > 5
-  _ = listen(edit machine, 10s)
+  _ = hear(edit machine, 10s)
   expect splices_drawn(machine) == 0
 
-  _ = listen(edit unflipped, 1s)
+  _ = hear(edit unflipped, 1s)
   whole = echo_of_new_note(edit unflipped)
   expect echo_of_new_note(edit machine) == whole and peak(whole) > 0.05
   expect saved_loop(machine).sorted() == saved_loop(unflipped).sorted()
@@ -51,10 +51,10 @@ test "splices stay while Record is off, and heal without a click once it's on" {
   set_time_limit(2m)
   speaker = each(Speaker.left, :right)
   var machine = drone_on_all_heads()
-  steady = biggest_step(listen(edit machine, 4800ms, speaker))
+  steady = biggest_step(hear(edit machine, 4800ms, speaker))
   machine.obey(:flip_in_place(between_blades))
   flipped = machine.tape.samples
-  var sound = listen(edit machine, 14_400ms, speaker)
+  var sound = hear(edit machine, 14_400ms, speaker)
   expect splices_drawn(machine) == 2 and machine.tape.samples == flipped
 
   machine.obey(:adjust(Controls {
@@ -64,7 +64,7 @@ test "splices stay while Record is off, and heal without a click once it's on" {
     is_recording: true,
   }))
 
-  sound += listen(edit machine, 14_400ms, speaker)
+  sound += hear(edit machine, 14_400ms, speaker)
   expect splices_drawn(machine) == 0 and biggest_step(sound) <= 1.5 * steady
   file = saved_loop(machine)
   expect file.size == 153_600 and biggest_jump(file) <= 600.0 and peak(file) > 5000.0
@@ -75,7 +75,7 @@ test "an offcut finds its own join after that has healed, and doesn't click ther
   var machine = drone()
   machine.obey(:adjust(one_head()))
   machine.obey(:cut(between_blades))
-  var sound = listen(edit machine, 10_800ms)
+  var sound = hear(edit machine, 10_800ms)
   expect splices_drawn(machine) == 0
 
   machine.obey(:splice_back)
@@ -83,7 +83,7 @@ test "an offcut finds its own join after that has healed, and doesn't click ther
   first = machine.tape.samples[0].serial
   for i, sample in machine.tape.samples { expect sample.serial == (first + i) % 153_600 }
   expect machine.tape.length() == 153_600 and splices_drawn(machine) == 2
-  expect biggest_step(listen(edit machine, 10s)) <= 0.01 and biggest_step(sound) <= 0.01
+  expect biggest_step(hear(edit machine, 10s)) <= 0.01 and biggest_step(sound) <= 0.01
   expect splices_drawn(machine) == 0
 }
 
@@ -128,7 +128,7 @@ test "whatever made a splice, and whenever, two laps of recording heal it, and i
   }
 
   machine.obey(:adjust(recording))
-  _ = listen(edit machine, 100ms)
+  _ = hear(edit machine, 100ms)
   for (step, pause) in steps {
     take_step(step, edit machine)
     machine.run_unheard(pause - 1)
@@ -137,7 +137,7 @@ test "whatever made a splice, and whenever, two laps of recording heal it, and i
   machine.obey(:adjust(recording))
   for _ in 0..2 {
     expect biggest_jump(saved_loop(machine)) <= 600.0
-    expect biggest_step(listen(edit machine, 4900ms)) <= 0.01
+    expect biggest_step(hear(edit machine, 4900ms)) <= 0.01
   }
 
   expect not machine.tape.has_splice(0, machine.tape.length())
@@ -149,7 +149,7 @@ test "a splice heals though the tape round it is flipped, and so spared, before 
   machine.obey(:flip_in_place(between_blades))
   for _ in 0..2 {
     machine.obey(:flip_in_place(Stretch { near: 60_000, far: 140_000 }))
-    _ = listen(edit machine, 4800ms)
+    _ = hear(edit machine, 4800ms)
   }
 
   expect not machine.tape.has_splice(60_001, 139_999)
@@ -162,10 +162,10 @@ test "nothing heals while Record is off, the reel is held or the tape runs backw
     Controls { hand: :braking, is_running: false },
   )
   var machine = Machine(controls)
-  _ = listen(edit machine, 1s)
+  _ = hear(edit machine, 1s)
   machine.obey(:flip_in_place(between_blades))
   machine.obey(:turn_reel(if controls.hand is :holding { 400_000.0 } else { 0.0 }))
   start = machine.travel
-  _ = listen(edit machine, 10s)
+  _ = hear(edit machine, 10s)
   expect (machine.travel - start).abs() > 153_600.0 and splices_drawn(machine) == 2
 }

@@ -8,7 +8,7 @@ import ./synth { Note, Voice }
 
 pub type Speaker = left | right
 
-pub fn listen(edit machine: Machine, time: Duration, speaker: Speaker = :left) -> List<F64> {
+pub fn hear(edit machine: Machine, time: Duration, speaker: Speaker = :left) -> List<F64> {
   List.filled_by(samples_in(time), _ => {
     (left, right) = machine.next()
     F64(for_speaker(if speaker is :left { left } else { right }))
@@ -59,7 +59,7 @@ pub fn drone() -> Machine {
 pub fn drone_on_all_heads() -> Machine {
   var machine = drone()
   machine.obey(:adjust(Controls { ..machine.controls, heads: Controls {}.heads }))
-  _ = listen(edit machine, 100ms)
+  _ = hear(edit machine, 100ms)
   machine
 }
 

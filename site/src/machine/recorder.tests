@@ -3,35 +3,35 @@ import ./controls { Hand }
 import ./listening { biggest_step, peak }
 import ./machine { Command, Machine }
 import ./playing {
-  adjust, after_a_tap, between_blades, drone, levels_on, listen, low_note, one_head, tap,
+  adjust, after_a_tap, between_blades, drone, hear, levels_on, low_note, one_head, tap,
 }
 import ./synth { Note }
 
 test "scratching a note under the record head leaves it whole, and a key is heard meanwhile" {
   var machine = after_a_tap(Controls { wobble: 0 })
-  _ = listen(edit machine, 150ms)
+  _ = hear(edit machine, 150ms)
   adjust(edit machine, (edit it) => it.hand = :holding)
-  _ = listen(edit machine, 1s)
+  _ = hear(edit machine, 1s)
   before = machine.tape.samples
   for _ in 0..4 {
     for samples in [-12_000.0, 12_000.0] {
       machine.obey(:turn_reel(samples))
-      _ = listen(edit machine, 400ms)
+      _ = hear(edit machine, 400ms)
     }
 
     machine.obey(:press(low_note))
   }
 
-  expect peak(listen(edit machine, 100ms)) > 0.2
+  expect peak(hear(edit machine, 100ms)) > 0.2
   machine.obey(:release(low_note))
-  _ = listen(edit machine, 1s)
+  _ = hear(edit machine, 1s)
   expect machine.tape.samples == before and machine.controls.is_recording
 
   adjust(edit machine, (edit it) => it.hand = :off)
-  _ = listen(edit machine, 1s)
+  _ = hear(edit machine, 1s)
   start = machine.tape.at
   machine.obey(:press(low_note))
-  _ = listen(edit machine, 100ms)
+  _ = hear(edit machine, 100ms)
   expect peak(levels_on(machine)[start..]) > 9000.0
 }
 
@@ -39,13 +39,13 @@ test "no winding of a held reel changes a sample" (turns: [i16; 6], feedback: u8
   set_time_limit(5m)
   var machine = Machine(Controls { feedback: Int(feedback) % 131, is_riffing: true })
   machine.obey(:press(low_note))
-  _ = listen(edit machine, 200ms)
+  _ = hear(edit machine, 200ms)
   adjust(edit machine, (edit it) => it.hand = :holding)
-  _ = listen(edit machine, 5ms)
+  _ = hear(edit machine, 5ms)
   before = machine.tape.samples
   for turn in turns {
     machine.obey(:turn_reel(F64(turn)))
-    _ = listen(edit machine, 100ms)
+    _ = hear(edit machine, 100ms)
   }
 
   expect machine.tape.samples == before
@@ -55,10 +55,10 @@ test "tape that runs backward is never recorded on, whatever drives it" {
   var machine = Machine(Controls { is_running: false, hand: each(:braking, :holding) })
   machine.obey(:press(low_note))
   machine.obey(:turn_reel(-200_000.0))
-  _ = listen(edit machine, 500ms)
+  _ = hear(edit machine, 500ms)
   before = machine.tape.samples
   adjust(edit machine, (edit it) => it.hand = :off)
-  _ = listen(edit machine, 500ms)
+  _ = hear(edit machine, 500ms)
   expect machine.motor.speed < 0.0 and machine.tape.samples == before
 }
 
@@ -68,7 +68,7 @@ test "pausing and resuming leave no click on the tape, at any point of a wave" {
   var running = drone()
   running.obey(:adjust(Controls { ..one_head(), feedback, sustain: 0, darkening: 100 }))
   if feedback > 0 { running.obey(:press(low_note)) }
-  _ = listen(edit running, 1500ms)
+  _ = hear(edit running, 1500ms)
   expect running.recorder.is_reined_in() == (feedback > 0)
 
   // This leaves out the record head's own place, where the last lap meets this one.
@@ -80,11 +80,11 @@ test "pausing and resuming leave no click on the tape, at any point of a wave" {
     running.run_unheard(29)
     var machine = copy running
     machine.obey(:adjust(Controls { ..running.controls, hand, is_running: hand is :holding }))
-    _ = listen(edit machine, if hand is :holding { 30ms } else { 2s })
+    _ = hear(edit machine, if hand is :holding { 30ms } else { 2s })
     machine.obey(:adjust(running.controls))
-    _ = listen(edit machine, 200ms)
+    _ = hear(edit machine, 200ms)
     adjust(edit machine, (edit it) => it.is_recording = false)
-    _ = listen(edit machine, 100ms)
+    _ = hear(edit machine, 100ms)
     expect biggest_step(levels_on(machine)) < 1.5 * steady
   }
 }
@@ -92,22 +92,22 @@ test "pausing and resuming leave no click on the tape, at any point of a wave" {
 test "a flipped note is heard once in full, though the record head erases all else" {
   (flips, feedback) = each((1, 0), (2, 0), (1, 100))
   var machine = Machine(Controls { ..one_head(), sustain: 0 })
-  _ = listen(edit machine, 100ms)
+  _ = hear(edit machine, 100ms)
   tap(edit machine)
-  _ = listen(edit machine, 290ms)
-  first_echo = peak(listen(edit machine, 3010ms))
+  _ = hear(edit machine, 290ms)
+  first_echo = peak(hear(edit machine, 3010ms))
   expect first_echo.is_near(0.15, 0.01)
 
   machine.obey(:cut(between_blades))
   for _ in 0..flips { machine.obey(:flip) }
   machine.obey(:splice_back)
   adjust(edit machine, (edit it) => it.feedback = feedback)
-  heard = peak(listen(edit machine, 4800ms)) / first_echo
+  heard = peak(hear(edit machine, 4800ms)) / first_echo
   if feedback == 100 {
     expect heard > 0.95
   } else {
     expect if flips == 1 { heard.is_near(1.0, 0.05) } else { heard == 0.0 }
-    expect peak(listen(edit machine, 4800ms)) == 0.0
+    expect peak(hear(edit machine, 4800ms)) == 0.0
   }
 }
 
@@ -115,10 +115,10 @@ test "a flipped note is heard once in full, though the record head erases all el
 // record head to repeat any of the offcut while that's passing.
 fn with_flipped_offcut() -> Machine {
   var machine = after_a_tap(Controls { ..one_head(), source: :three })
-  _ = listen(edit machine, 1500ms)
+  _ = hear(edit machine, 1500ms)
   machine.obey(:cut(Stretch { near: 30_000, far: 50_000 }))
   machine.obey(:flip)
-  _ = listen(edit machine, 10ms)
+  _ = hear(edit machine, 10ms)
   machine
 }
 
@@ -140,7 +140,7 @@ test "a flipped offcut passes the record head untouched just once, however the f
   )
 
   // It gets past head 3 before any of it can be fed back.
-  _ = listen(edit machine, 300ms)
+  _ = hear(edit machine, 300ms)
   machine.obey(:adjust(Controls {
     ..machine.controls,
     feedback: Int(faders[0]) % 131,
@@ -187,11 +187,11 @@ test "a lap with Record off is a flipped offcut's first pass, but a scratch isn'
   if is_scratched {
     machine.obey(:adjust(Controls { ..erasing, hand: :holding }))
     for samples in [130_000.0, -130_000.0] {
-      _ = listen(edit machine, 2s)
+      _ = hear(edit machine, 2s)
       machine.obey(:turn_reel(samples))
     }
 
-    _ = listen(edit machine, 2s)
+    _ = hear(edit machine, 2s)
   } else {
     machine.obey(:adjust(Controls { ..erasing, is_recording: false }))
     run_past_offcut(edit machine)
@@ -211,9 +211,9 @@ test "a flipped offcut doesn't click, though it's wound back halfway through its
   for command in [Command.cut(between_blades), :flip, :splice_back] { machine.obey(command) }
   erasing = Controls { ..one_head(), sustain: 0 }
   machine.obey(:adjust(erasing))
-  var sound = listen(edit machine, 1500ms + each(0ms, 2ms))
+  var sound = hear(edit machine, 1500ms + each(0ms, 2ms))
   machine.obey(:adjust(Controls { ..erasing, hand: :braking, is_running: false }))
-  sound += listen(edit machine, 1s)
+  sound += hear(edit machine, 1s)
   machine.obey(:adjust(erasing))
-  expect biggest_step(sound + listen(edit machine, 2s)) <= 0.01
+  expect biggest_step(sound + hear(edit machine, 2s)) <= 0.01
 }

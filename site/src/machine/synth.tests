@@ -1,13 +1,13 @@
 import ./listening { hertz, peak, samples_in }
 
-fn listen(edit synth: Synth, time: Duration) -> List<F64> {
+fn hear(edit synth: Synth, time: Duration) -> List<F64> {
   List.filled_by(samples_in(time), _ => synth.next())
 }
 
 test "the bass plays A two octaves below 440 Hz" {
   var synth = Synth()
   synth.press(Note { voice: :bass, pitch: 69 })
-  expect hertz(listen(edit synth, 1s)).is_near(110.0, 1.0)
+  expect hertz(hear(edit synth, 1s)).is_near(110.0, 1.0)
 }
 
 test "the quickest tap is heard, and then ends" {
@@ -15,8 +15,8 @@ test "the quickest tap is heard, and then ends" {
   var synth = Synth()
   synth.press(note)
   synth.release(note)
-  expect peak(listen(edit synth, 2500ms)) > 4000.0
-  expect peak(listen(edit synth, 10ms)) == 0.0
+  expect peak(hear(edit synth, 2500ms)) > 4000.0
+  expect peak(hear(edit synth, 10ms)) == 0.0
 }
 
 test "a held note outlasts a long run of taps" {

@@ -4,7 +4,7 @@ import ../machine/machine { Command }
 import ../machine/playing { low_note }
 import ../rules/tape { Stretch }
 import ./audio { Audio }
-import ./performing { droning, frames_of, hear, make_take, run_for, set, tap_skank, unfaded }
+import ./performing { adjust, droning, frames_of, hear, make_take, run_for, tap, unfaded }
 import ./studio { Request, Studio }
 
 // Take 1 is of the drone, and lasts 17 seconds.
@@ -31,7 +31,7 @@ test "Listen plays a take's own samples at the Volume that's set, while the tape
   set_time_limit(2m)
   share = each(1, 2)
   var studio = with_long_take()
-  set(edit studio, (edit it) => {
+  adjust(edit studio, (edit it) => {
     it = Controls { ..it, is_recording: true, is_riffing: true, sustain: 0, volume: 100 / share }
   })
 
@@ -53,11 +53,11 @@ test "Listen plays a take's own samples at the Volume that's set, while the tape
 
 test "a note ends listening and is recorded, and the next take begins with it" {
   var studio = with_long_take()
-  set(edit studio, (edit it) => it.is_recording = true)
+  adjust(edit studio, (edit it) => it.is_recording = true)
   studio.obey(:play(:fresh_tape))
   studio.obey(:listen(1))
   _ = hear(edit studio, 3s)
-  tap_skank(edit studio)
+  tap(edit studio)
   var heard = hear(edit studio, 1s)
   expect studio.machine.tape.samples.any(sample => sample.level > 5000)
   heard.extend(make_take(edit studio, 4s))
@@ -79,7 +79,7 @@ test "a take that ends listening has nothing that Listen played" {
 
 test "only Volume, letting go, and what's done to other takes leave a take playing" {
   var studio = with_short_takes()
-  set(edit studio, (edit it) => it.hand = :pushing)
+  adjust(edit studio, (edit it) => it.hand = :pushing)
   controls = copy studio.machine.controls
   harmless: List<Request> = [
     :play(:adjust(Controls { ..controls, volume: 5 })),
@@ -120,7 +120,7 @@ test "Listen does nothing while a take is running or ringing out" {
 
 test "another take replaces the first within 10 ms, from its start" {
   var studio = with_short_takes()
-  set(edit studio, (edit it) => it.volume = 100)
+  adjust(edit studio, (edit it) => it.volume = 100)
   studio.obey(:listen(1))
   _ = hear(edit studio, 500ms)
   studio.obey(:listen(2))
@@ -131,7 +131,7 @@ test "the instrument comes back silent if Volume was turned right down meanwhile
   var studio = with_short_takes()
   studio.obey(:listen(1))
   _ = hear(edit studio, 100ms)
-  set(edit studio, (edit it) => it.volume = 0)
+  adjust(edit studio, (edit it) => it.volume = 0)
   _ = hear(edit studio, 10ms)
   studio.obey(:stop_listening)
   expect hear(edit studio, 100ms).all(it => it.peak() == 0)
@@ -149,7 +149,7 @@ test "an edit that comes just before Listen isn't left waiting" {
 
 test "starting, replacing, turning down, stopping and running out leave no click in the drone" {
   var studio = with_short_takes()
-  set(edit studio, (edit it) => it.volume = 100)
+  adjust(edit studio, (edit it) => it.volume = 100)
   var heard = run_for(edit studio, each(1, 60, 130, 200))
   quiet = Request.play(:adjust(Controls { ..studio.machine.controls, volume: 0 }))
   loud = Request.play(:adjust(studio.machine.controls))

@@ -1,4 +1,5 @@
-// Ways for a test to play in the studio.
+// Ways for a test to play in the studio, named as they are for the machine in
+// machine/playing.tests.
 import ../machine/controls { Controls }
 import ../machine/listening { samples_in }
 import ../machine/machine { Machine }
@@ -20,13 +21,13 @@ pub fn hear(edit studio: Studio, time: Duration) -> List<Frame> {
   run_for(edit studio, samples_in(time))
 }
 
-pub fn set(edit studio: Studio, change: fn(edit Controls)) {
+pub fn adjust(edit studio: Studio, change: fn(edit Controls)) {
   var controls = studio.machine.controls
   change(edit controls)
   studio.obey(:play(:adjust(controls)))
 }
 
-pub fn tap_skank(edit studio: Studio) {
+pub fn tap(edit studio: Studio) {
   studio.obey(:play(:press(Note { voice: :skank, pitch: 69 })))
   studio.obey(:play(:release(Note { voice: :skank, pitch: 69 })))
 }
@@ -36,7 +37,7 @@ pub fn droning() -> Studio {
   var studio = Studio(Machine(Controls { wobble: 0, feedback: 0 }))
   studio.obey(:play(:press(low_note)))
   _ = hear(edit studio, 4800ms)
-  set(edit studio, (edit it) => it.is_recording = false)
+  adjust(edit studio, (edit it) => it.is_recording = false)
   studio.obey(:play(:release(low_note)))
   studio
 }

@@ -2,7 +2,7 @@ import ../machine/controls { Controls }
 import ../machine/listening { peak }
 import ../machine/playing { between_blades }
 import ../rules/tape { Stretch }
-import ./performing { droning, frames_of, hear, make_take, numbers_on, set, tap_skank, unfaded }
+import ./performing { adjust, droning, frames_of, hear, make_take, numbers_on, tap, unfaded }
 
 // Whether each speaker peaks within 0.01 of its level, in the tenth of a second from `ms`.
 fn peaks_at(frames: [Frame], ms: Int, left: F64, right: F64) -> Bool {
@@ -16,7 +16,7 @@ test "a note after a long silence is a quarter second into its take, with its ec
   _ = hear(edit studio, 12s)
   studio.obey(:press_take)
   _ = hear(edit studio, 2s)
-  tap_skank(edit studio)
+  tap(edit studio)
   _ = hear(edit studio, 3s)
   studio.obey(:press_take)
   _ = hear(edit studio, 2s)
@@ -63,8 +63,8 @@ fn dub(edit studio: Studio) -> List<Frame> {
     heard.extend(hear(edit studio, 400ms))
   }
 
-  set(edit studio, (edit it) => it.head(:one).distance = 30_000)
-  set(edit studio, (edit it) => it.head(:two).is_on = false)
+  adjust(edit studio, (edit it) => it.head(:one).distance = 30_000)
+  adjust(edit studio, (edit it) => it.head(:two).is_on = false)
   heard + hear(edit studio, 1s)
 }
 
@@ -141,7 +141,7 @@ test "a take that's all silence isn't kept, and uses no number" {
   _ = hear(edit studio, 12s)
   _ = make_take(edit studio, 1s)
   expect numbers_on(studio) == [] and studio.notice is some(:nothing_heard)
-  tap_skank(edit studio)
+  tap(edit studio)
   _ = make_take(edit studio, 1s)
   expect numbers_on(studio) == [1] and studio.notice is none
 }
