@@ -36,6 +36,19 @@ pub fn speed(tab: BrowserTab) -> Int {
   tab.texts(css("#speed"))[0].replace("%", "").to_int() else panic("the gauge shows a number")
 }
 
+// What the lap gauge reads.
+pub fn lap(tab: BrowserTab) -> Text {
+  [reading] = tab.texts(css("#lap")) else panic("there's one gauge")
+  reading
+}
+
+pub fn hold_reel(tab: BrowserTab) { tab.finger_down(css("#deck"), 275.0, 175.0) }
+
+pub fn tap_with_second_finger(tab: BrowserTab, button: Str) {
+  tab.finger_down(button, 12.0, 12.0, finger: 2)
+  tab.finger_up(finger: 2)
+}
+
 // With the tape stopped and Record off, nothing changes but by the test's own steps.
 pub fn open_stopped_deck() -> BrowserTab {
   tab = open_deck()

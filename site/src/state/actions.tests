@@ -1,5 +1,5 @@
 import test_tabs { css, role }
-import ../helpers { NoSoundCard, open_deck, open_stopped_deck }
+import ../helpers { NoSoundCard, lap, open_deck, open_stopped_deck }
 import ./speakers { SoundCard }
 
 with test_tabs, SoundCard = NoSoundCard {}
@@ -12,7 +12,7 @@ test "X, C and V cut, flip and splice, and a held key flips only once" {
   tab.key_up("c")
   expect tab.has_text(role(:status), "1.20 s of tape, flipped.")
   tab.press("v")
-  expect tab.texts(css("#lap")) == ["4.80 s"]
+  expect lap(tab) == "4.80 s"
 }
 
 test "a held Z flips once, and plays no note" {
@@ -32,7 +32,7 @@ test "keys that come out of order, or twice, lose no tape" {
   for letter in ["c", "v", "b", "x", "x"] { tab.press(letter) }
   expect tab.has_text(role(:status), "1.20 s of tape, just as it was cut.")
   for letter in ["b", "v"] { tab.press(letter) }
-  expect tab.texts(css("#lap")) == ["4.80 s"]
+  expect lap(tab) == "4.80 s"
 }
 
 test "the number keys work the switches" {
@@ -47,7 +47,7 @@ test "X cuts while Shift is down to hold <" {
   tab.key_down("shift")
   tab.key_down(",")
   tab.press("x")
-  expect tab.texts(css("#lap")) == ["3.60 s"]
+  expect lap(tab) == "3.60 s"
 }
 
 test "Help lists the shortcuts, and leaves no note stuck" {

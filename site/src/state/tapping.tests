@@ -1,5 +1,5 @@
 import test_tabs { BrowserTab, css, open_blank_tab, role, wait }
-import ../helpers { SimulatedSoundCard, marks_drawn, speed }
+import ../helpers { SimulatedSoundCard, hold_reel, lap, marks_drawn, speed, tap_with_second_finger }
 import ./speakers { SoundCard }
 
 with test_tabs, SoundCard = SimulatedSoundCard {}
@@ -14,16 +14,7 @@ fn open_touch_screen(width: Int) -> BrowserTab {
   tab
 }
 
-fn hold_reel(tab: BrowserTab) { tab.finger_down(css("#deck"), 275.0, 175.0) }
-
 fn hold_key(tab: BrowserTab) { tab.finger_down(css("#keys"), 10.0, 100.0) }
-
-fn tap_with_second_finger(tab: BrowserTab, button: Str) {
-  tab.finger_down(button, 12.0, 12.0, finger: 2)
-  tab.finger_up(finger: 2)
-}
-
-fn lap(tab: BrowserTab) -> Text { tab.texts(css("#lap"))[0] }
 
 fn is_on(tab: BrowserTab, switch: Str) -> Bool { tab.attribute(switch, "aria-pressed") == "true" }
 

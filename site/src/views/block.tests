@@ -1,13 +1,11 @@
 import test_tabs { BrowserTab, css, role, wait }
 import ../helpers {
-  NoSoundCard, is_same_lap, marks_drawn, open_deck, open_stopped_deck, record_drone_and_stop,
+  NoSoundCard, is_same_lap, lap, marks_drawn, open_deck, open_stopped_deck, record_drone_and_stop,
   saved_samples, undipped,
 }
 import ../state/speakers { SoundCard }
 
 with test_tabs, SoundCard = NoSoundCard {}
-
-fn lap(tab: BrowserTab) -> Text { tab.texts(css("#lap"))[0] }
 
 fn idler_x(tab: BrowserTab) -> Text? {
   place = try tab.attribute(css(".idler"), "transform")

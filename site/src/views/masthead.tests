@@ -1,5 +1,7 @@
 import test_tabs { BrowserTab, css, role, wait }
-import ../helpers { NoSoundCard, open_deck, open_stopped_deck, saved_samples, shades, undipped }
+import ../helpers {
+  NoSoundCard, lap, open_deck, open_stopped_deck, saved_samples, shades, undipped,
+}
 import ../state/speakers { SoundCard }
 
 with test_tabs, SoundCard = NoSoundCard {}
@@ -30,7 +32,7 @@ fn saved_seconds(tab: BrowserTab) -> F64 {
 test "a loop that's played at half speed is saved at half speed" {
   tab = open_deck()
   tab.type("Speed", "50")
-  expect tab.texts(css("#lap")) == ["9.60 s"]
+  expect lap(tab) == "9.60 s"
   expect saved_seconds(tab) == 9.6
 }
 
@@ -41,7 +43,7 @@ test "a saved loop lasts as long as the Lap gauge says, at every speed, whether 
     wait(200ms)  // Only ten downloads can begin in 1.2 seconds.
     tab.type("Speed", "{percent}")
     tab.click(if percent % 10 == 0 { "Cut" } else { "Splice back" })
-    expect tab.texts(css("#lap")) == ["{saved_seconds(tab).to_fixed(2)} s"]
+    expect lap(tab) == "{saved_seconds(tab).to_fixed(2)} s"
   }
 }
 

@@ -1,5 +1,8 @@
 import test_tabs { BoundingBox, BrowserTab, css, open_tab, role, wait }
-import ../helpers { NoSoundCard, SimulatedSoundCard, open_deck, saved_samples, speed }
+import ../helpers {
+  NoSoundCard, SimulatedSoundCard, hold_reel, lap, open_deck, saved_samples, speed,
+  tap_with_second_finger,
+}
 import ../state/speakers { SoundCard }
 
 with test_tabs, SoundCard = SimulatedSoundCard {}
@@ -177,12 +180,8 @@ test "a second finger's double tap discards one take, though another moves into 
   set_time_limit(5m)
   tab = open_full_shelf()
   tab.click("Discard take 1")
-  tab.finger_down(css("#deck"), 275.0, 175.0)
-  for button in ["Discard take 2", "Discard take 3"] {
-    tab.finger_down(button, 12.0, 12.0, finger: 2)
-    tab.finger_up(finger: 2)
-  }
-
+  hold_reel(tab)
+  for button in ["Discard take 2", "Discard take 3"] { tap_with_second_finger(tab, button) }
   expect shelved(tab) == ["Take 3"] and tab.is_visible("Take 2 discarded")
 }
 
@@ -231,7 +230,7 @@ test "every control of the instrument but Volume ends listening, and then acts a
 
     expect not is_playing(tab)
     wait(100ms)
-    if step == "Cut" { expect tab.texts(css("#lap")) == ["3.60 s"] }
+    if step == "Cut" { expect lap(tab) == "3.60 s" }
   }
 
   expect tab.count(role(:timer)) == 1 and tab.is_disabled("Listen to take 1")

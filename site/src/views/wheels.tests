@@ -1,5 +1,5 @@
 import test_tabs { BrowserTab, css, wait }
-import ../helpers { NoSoundCard, open_deck, shades, speed }
+import ../helpers { NoSoundCard, hold_reel, open_deck, shades, speed }
 import ../state/speakers { SoundCard }
 
 with test_tabs, SoundCard = NoSoundCard {}
@@ -32,7 +32,7 @@ test "holding the reel stops the tape, and dragging turns it as far as the point
 
 test "an interrupted touch lets the reel go" {
   tab = open_deck()
-  tab.finger_down(css("#deck"), 275.0, 175.0)
+  hold_reel(tab)
   wait(1s)
   expect speed(tab) == 0
   tab.cancel_touch()
