@@ -5,8 +5,8 @@
 import assert from "node:assert/strict"
 import { setTimeout as sleep } from "node:timers/promises"
 import { withPage } from "../test/support/browser.mjs"
-import { frameBytes, heard, save, shows, slide, tapSpeakers, unfaded }
-  from "../test/support/takes.mjs"
+import { shows, slide } from "../test/support/controls.mjs"
+import { frameBytes, heard, save, tapSpeakers, unfaded } from "../test/support/takes.mjs"
 
 // A long pause on the audio thread would be a gap in the room. It depends on the computer, so it's
 // printed for comparison with the pauses that there are anyway.

@@ -14,7 +14,7 @@ const isFocused = (index, isRinged) => `() =>
 async function pressRider(page, index, share) {
   const { x, y, width, height } = await page.run(`() =>
     riders()[${index}].querySelector(".tag, .grip").getBoundingClientRect().toJSON()`)
-  await page.click(x + width * share, y + height / 2)
+  await page.clickAt(x + width * share, y + height / 2)
 }
 
 await withPage(process.env.SITE, findRings, async (page) => {

@@ -3,7 +3,7 @@
 import assert from "node:assert/strict"
 import { setTimeout as sleep } from "node:timers/promises"
 import { withPage } from "./support/browser.mjs"
-import { click, shows } from "./support/takes.mjs"
+import { click, shows } from "./support/controls.mjs"
 
 // What each keyboard types at these places of a US one, without Shift and with it.
 const places = "zxcvb1238907"

@@ -2,10 +2,11 @@
 // Listens to what the built page sends to the speakers, which a page test can't do.
 import { setTimeout as sleep } from "node:timers/promises"
 import { withPage } from "./support/browser.mjs"
+import { click, slide } from "./support/controls.mjs"
 
 // Gives the page a `peaks()`, which is the loudest that each speaker has been in the last quarter
 // second. One analyser would average the two, which could hide one that's silent or too loud.
-function tapSpeakers() {
+function meterSpeakers() {
   const connect = AudioNode.prototype.connect
   AudioNode.prototype.connect = function (destination) {
     const samples = new Float32Array(8192)
@@ -21,13 +22,13 @@ function tapSpeakers() {
   }
 }
 
-await withPage(process.env.SITE, tapSpeakers, async (page) => {
+await withPage(process.env.SITE, meterSpeakers, async (page) => {
   const { eventually } = page
   await eventually("the tape has marks", () => document.querySelector(".marks path") !== null)
 
   // A script's click doesn't turn the sound on, so this cut is made before the audio thread starts.
   const isCut = () => document.querySelector("#lap").innerText === "3.60 s"
-  await page.run(() => document.querySelector("button.cut").click())
+  await click(page, "Cut")
   await eventually("a cut in silence shortens the lap", isCut)
   await page.press("f")
   await eventually("echoes outlast the note", () =>
@@ -45,22 +46,16 @@ await withPage(process.env.SITE, tapSpeakers, async (page) => {
     document.querySelector("#deck .flipped").getAttribute("d"))
 
   // These wait for the heads to lift, which the audio thread has to do by itself.
-  const click = (name) => page.run(`() =>
-    [...document.querySelectorAll("button")].find((it) => it.innerText === "${name}").click()`)
   await page.press("x")
   await eventually("it's cut again", isCut)
-  await click("Fresh tape")
+  await click(page, "Fresh tape")
   await eventually("fresh tape comes with Undo", () =>
     document.querySelector("#lap").innerText === "4.80 s" && !!document.querySelector(".toast"))
-  await click("Undo")
+  await click(page, "Undo")
   await eventually("Undo brings the cut loop back", isCut)
 
   await page.hold("a")
-  await page.run(() => {
-    const fader = document.querySelector("[aria-label=Feedback]")
-    fader.value = 130
-    fader.dispatchEvent(new Event("input", { bubbles: true }))
-  })
+  await slide(page, "Feedback", 130)
   await eventually("feedback is reined in", () =>
     document.querySelector("#limiter.reined") !== null)
   for (let count = 0; count < 10; count++) {

@@ -3,7 +3,7 @@
 import assert from "node:assert/strict"
 import { setTimeout as sleep } from "node:timers/promises"
 import { withPage } from "./support/browser.mjs"
-import { click, download, shows, slide } from "./support/takes.mjs"
+import { click, download, shows, slide } from "./support/controls.mjs"
 
 const isStarting = shows("The sound is starting")
 
@@ -76,7 +76,7 @@ async function clearTape(page) {
 await withPage(process.env.SITE, watchStart, async (page) => {
   await clearTape(page)
   page.network.delay = 1000
-  await page.click(5, 300)
+  await page.clickAt(5, 300)
   await sleep(200)
   assert(await page.run(isStarting), "The page doesn't say that the sound is starting.")
   await pressInTurn(page, "asdf")
@@ -111,7 +111,7 @@ for (const [delay, slowness] of [[0, 1], [700, 1], [300, 3]]) {
 // A phone may put the sound to sleep, and take a while to wake it.
 await withPage(process.env.SITE, watchStart, async (page) => {
   await clearTape(page)
-  await page.click(5, 300)
+  await page.clickAt(5, 300)
   await page.eventually("the sound comes on", isOn)
   await page.run(() => audio.suspend().then(() => (window.isSlowToWake = true)))
   await page.eventually("it's asleep", `() => !(${isOn})()`)

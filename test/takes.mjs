@@ -3,8 +3,8 @@
 import assert from "node:assert/strict"
 import { setTimeout as sleep } from "node:timers/promises"
 import { withPage } from "./support/browser.mjs"
-import { click, frameBytes, heard, save, shows, slide, tapSpeakers, unfaded }
-  from "./support/takes.mjs"
+import { click, shows, slide } from "./support/controls.mjs"
+import { frameBytes, heard, save, tapSpeakers, unfaded } from "./support/takes.mjs"
 
 const length = () => document.querySelector("[role=timer]")?.innerText
 const asksFirst = () => !window.dispatchEvent(new Event("beforeunload", { cancelable: true }))

@@ -18,7 +18,7 @@ await withPage(process.env.SITE, findButtons, async (page) => {
   const waysToPress = {
     async pointer() {
       const { x, y } = await page.run(() => freshTape().getBoundingClientRect().toJSON())
-      await page.click(x + 10, y + 10)
+      await page.clickAt(x + 10, y + 10)
     },
     key: () => page.run(() => freshTape().focus()).then(pressEnter),
   }

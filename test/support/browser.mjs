@@ -91,7 +91,7 @@ export async function withPage(site, prepare, steps, timeout = 180_000) {
         }
         throw new Error(`It never happened that ${what}.`)
       },
-      async click(x, y) {
+      async clickAt(x, y) {
         for (const type of ["mousePressed", "mouseReleased"]) {
           await send("Input.dispatchMouseEvent", { type, x, y, button: "left", clickCount: 1 })
         }

@@ -1,8 +1,5 @@
 // Ways for a script to make takes, and to compare them with what the speakers got.
-import assert from "node:assert/strict"
-import { existsSync, readFileSync } from "node:fs"
-import { join } from "node:path"
-import { setTimeout as sleep } from "node:timers/promises"
+import { download } from "./controls.mjs"
 
 export const frameBytes = 4
 
@@ -27,17 +24,6 @@ export function tapSpeakers() {
   }
 }
 
-export const click = (page, name) => page.run(`() => [...document.querySelectorAll("button")]
-  .find((it) => (it.ariaLabel ?? it.innerText) === "${name}").click()`)
-
-export const slide = (page, name, percent) => page.run(`() => {
-  const fader = document.querySelector("[aria-label=${name}]")
-  fader.value = ${percent}
-  fader.dispatchEvent(new Event("input", { bubbles: true }))
-}`)
-
-export const shows = (words) => `() => document.body.innerText.includes("${words}")`
-
 // All that the speakers have got so far, as a WAV file would hold it.
 export async function heard(page) {
   const parts = []
@@ -48,16 +34,6 @@ export async function heard(page) {
     }`), "base64"))
   }
   return Buffer.concat(parts)
-}
-
-// Presses a button, and gives the samples of the file that it saves.
-export async function download(page, button, name) {
-  await click(page, button)
-  const path = join(page.profile, name)
-  for (let tries = 0; tries < 1200 && !existsSync(path); tries++) await sleep(50)
-  const file = readFileSync(path)
-  assert.equal(file.readUInt32LE(40), file.length - 44)
-  return file.subarray(44)
 }
 
 export const save = (page, number) => download(page, `Save take ${number}`, `take-${number}.wav`)
