@@ -248,12 +248,12 @@ as it runs instead, such as that the tape is within a sample of its last whole s
 
 That the audio thread has enough time is only measured, and no programmer has listened to the page.
 On a local server, the sound comes within about half a second of the first key. A five-minute take
-took about 4 seconds to save. These were the longest waits between blocks of sound:
+took 2 to 4 seconds to save. These were the longest waits between blocks of sound:
 
 | During | Longest wait |
 |-|-|
-| A quarter minute with no take | 15 ms |
-| A five-minute take, and then its save | 20 ms, and then 14 ms |
+| A quarter minute with no take | 11 to 15 ms |
+| A five-minute take, and then its save | 15 to 20 ms, and then 14 to 17 ms |
 | A thousand flips in place, and then their healing | 22 ms, and then 14 ms |
 | Eight presses of Fresh tape | 22 to 60 ms |
 
